@@ -1,0 +1,60 @@
+// The yes-or-no facts of a story, and the sets of them that a player carries down a branch.
+import json { Json }
+
+// Every combination of facts is followed separately, so each new fact can double the work.
+pub const max_facts = 12
+
+pub type FactId = Int where 0 <= it < max_facts
+
+// `cues` has the words that give the fact away, separated by commas.
+pub data Fact { key id: FactId, name: Text, cues: Text = "" }
+pub Fact is Json
+
+pub fn Fact.label(self) -> Text {
+  if @name.is_blank() { "Fact {@id + 1}" } else { @name.trim() }
+}
+
+// A fact with a yes or a no, as a row requires or sets it.
+pub data Mark { key fact: FactId, value: Bool }
+pub Mark is Json
+
+pub fn yes(fact: FactId) -> Mark { Mark { fact, value: true } }
+pub fn no(fact: FactId) -> Mark { Mark { fact, value: false } }
+
+pub fn marked(marks: [Mark], fact: FactId) -> Bool? {
+  marks.last_where(mark => mark.fact == fact)?.value
+}
+
+// Replaces the fact's mark, or removes it if `value` is none.
+pub fn set_mark(edit marks: List<Mark>, fact: FactId, value: Bool?) {
+  marks.retain(mark => mark.fact != fact)
+  if value is some(chosen) { marks.push(Mark { fact, value: chosen }) }
+  marks.sort_by(mark => mark.fact)
+}
+
+// The facts that are true at one moment, with a bit for each.
+pub type FactSet = u16
+
+pub const nothing_true: FactSet = 0
+
+pub fn is_true(facts: FactSet, fact: FactId) -> Bool { facts & (u16(1) << fact) != 0 }
+
+pub fn meets(facts: FactSet, needs: [Mark]) -> Bool {
+  needs.all(need => is_true(facts, need.fact) == need.value)
+}
+
+pub fn with_mark(facts: FactSet, mark: Mark) -> FactSet {
+  claim is_true(result, mark.fact) == mark.value
+  claim every other: FactId {
+    if other != mark.fact { is_true(result, other) == is_true(facts, other) }
+  }
+
+  bit = u16(1) << mark.fact
+  if mark.value { facts | bit } else { facts & ~bit }
+}
+
+pub fn with_marks(facts: FactSet, marks: [Mark]) -> FactSet {
+  var changed = facts
+  for mark in marks { changed = with_mark(changed, mark) }
+  changed
+}

@@ -1,0 +1,95 @@
+// The rows of an outline. They're kept in one list, from top to bottom, and each says how deeply
+// it's nested. A row's *branch* is the row and all that's nested under it.
+import json { Json }
+import ./facts { Mark }
+
+pub table Kind | label: Str | is_spoken: Bool | holds_rows: Bool {
+  scene        | "Scene"    | false           | true
+  line         | "Line"     | true            | true
+  reply        | "Reply"    | true            | true
+  jump         | "Jump"     | false           | false
+  ending       | "Ending"   | false           | false
+}
+
+// All that a writer types or picks for a row.
+pub data Content {
+  speaker: Text = "",
+  text: Text = "",
+  direction: Text = "",  // A note for the actor.
+  target: Int? = none,   // The id of the scene that a jump leads to.
+  needs: List<Mark> = [],
+  sets: List<Mark> = [],
+  mentions: List<Mark> = [],  // The writer's own word on a mention, which overrules the cue words.
+}
+
+pub data Row { key id: Int, depth: Size, kind: Kind, content: Content }
+pub Row is Json
+
+// The identifier that writers and actors see, and that a recording is filed under.
+pub fn code_of(id: Int) -> Text { "L{id.zero_pad(4)}" }
+
+// Scenes, and only scenes, are at the top level. Any other row is inside one that can hold it.
+pub fn is_well_nested(rows: [Row]) -> Bool {
+  claim result == (every at in 0..rows.size { fits(rows, at) })
+
+  for at in 0..rows.size {
+    if not fits(rows, at) { return false }
+  }
+
+  true
+}
+
+fn fits(rows: [Row], at: Size) -> Bool {
+  require at < rows.size
+
+  row = rows[at]
+  if row.kind == :scene { return row.depth == 0 }
+  if at == 0 or row.depth == 0 { return false }
+  above = rows[at - 1]
+  row.depth <= above.depth or (row.depth == above.depth + 1 and above.kind.holds_rows)
+}
+
+// Returns the position just past the branch that starts at `at`.
+pub fn branch_end(rows: [Row], at: Size) -> Size {
+  require at < rows.size
+  claim at < result <= rows.size
+  claim every inner in at + 1..result { rows[inner].depth > rows[at].depth }
+  claim result == rows.size or rows[result].depth <= rows[at].depth
+
+  for end in at + 1..rows.size {
+    if rows[end].depth <= rows[at].depth { return end }
+  }
+
+  rows.size
+}
+
+pub fn parent_of(rows: [Row], at: Size) -> Size? {
+  require at < rows.size
+  claim if result is some(parent) { parent < at }
+
+  rows[..at].find_last_where(row => row.depth < rows[at].depth)
+}
+
+pub fn next_sibling(rows: [Row], at: Size) -> Size? {
+  require at < rows.size
+  claim if result is some(next) { at < next < rows.size }
+
+  end = branch_end(rows, at)
+  if end < rows.size and rows[end].depth == rows[at].depth { end } else { none }
+}
+
+pub fn previous_sibling(rows: [Row], at: Size) -> Size? {
+  require at < rows.size
+  claim if result is some(previous) { previous < at }
+
+  above = try rows[..at].find_last_where(row => row.depth <= rows[at].depth)
+  if rows[above].depth == rows[at].depth { above } else { none }
+}
+
+pub fn scene_of(rows: [Row], at: Size) -> Size {
+  require at < rows.size
+  claim result <= at
+
+  rows[..at + 1].find_last_where(row => row.kind == :scene)
+    else panic("an outline starts with a scene")
+}
