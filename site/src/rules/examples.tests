@@ -1,0 +1,64 @@
+// Stories for the other tests to use.
+import ./draft { Draft, rows_of }
+import ./facts { Fact, Mark }
+import ./rows { Content, Kind, Row }
+import ./story { Story }
+
+pub const letter = 0
+pub const coin = 1
+pub const lamp = 11
+
+fn some_facts() -> List<Fact> {
+  [
+    Fact { id: letter, name: "Letter", cues: "letter" },
+    Fact { id: coin, name: "Coin" },
+    Fact { id: lamp, name: "Lamp" },
+  ]
+}
+
+pub fn story_of(scenes: [Draft]) -> Story {
+  Story.of("Test", some_facts(), rows_of(scenes)) else panic("the drafts aren't well nested")
+}
+
+// What a generated row is made from.
+pub data Seed { kind: u8, depth: u8, target: u8, needs: u8, sets: u8, mentions: u8 }
+
+const likely_kinds: List<Kind> = [:line, :reply, :line, :reply, :reply, :jump, :scene, :ending]
+
+// Any seeds make a story, whose jumps may lead forward, backward or nowhere.
+pub fn grown_from(seeds: [Seed]) -> Story {
+  var rows: List<Row> = [Row { id: 1, depth: 0, kind: :scene, content: Content {} }]
+  for seed in seeds {
+    above = rows[rows.size - 1]
+    kind = likely_kinds[seed.kind % 8]
+    deepest = above.depth + (if above.kind.holds_rows { 1 } else { 0 })
+    depth = if kind == :scene { 0 } else { max(1, deepest - seed.depth % 3) }
+    content = if kind == :scene { Content {} } else { content_from(seed) }
+    rows.push(Row { id: rows.size + 1, depth, kind, content })
+  }
+
+  scenes = rows.filter(row => row.kind == :scene).map(row => row.id)
+  for at, seed in seeds {
+    rows[at + 1].content.target = scenes.get(seed.target % (scenes.size + 1))
+  }
+
+  Story.of("Grown", some_facts(), rows) else panic("each row fits under the one above")
+}
+
+fn content_from(seed: Seed) -> Content {
+  Content {
+    speaker: ["Żaneta", "żaneta ", "Olek", "", "Player"][seed.target % 5],
+    needs: marks_from(seed.needs),
+    sets: marks_from(seed.sets),
+    mentions: marks_from(seed.mentions),
+  }
+}
+
+fn marks_from(seed: u8) -> List<Mark> {
+  match seed % 10 {
+    1 | 2 => [Mark { fact: letter, value: seed % 2 == 1 }]
+    3 | 4 => [Mark { fact: coin, value: seed % 2 == 1 }]
+    5 | 6 => [Mark { fact: coin, value: false }, Mark { fact: lamp, value: seed % 2 == 1 }]
+    else => []
+  }
+}
