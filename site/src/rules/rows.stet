@@ -65,7 +65,7 @@ pub fn branch_end(rows: [Row], at: Size) -> Size {
 
 pub fn parent_of(rows: [Row], at: Size) -> Size? {
   require at < rows.size
-  claim if result is some(parent) { parent < at }
+  claim if result is some(parent) { parent < at < branch_end(rows, parent) }
 
   rows[..at].find_last_where(row => row.depth < rows[at].depth)
 }

@@ -1,0 +1,97 @@
+// What it means to play a conversation. The search and the player both go by this file, and every
+// claim about routes is stated in its terms.
+import ./facts { FactSet, Mark, meets, nothing_true, with_marks }
+
+// Where the conversation goes from a row.
+pub type Exit =
+  | to(List<Size>)  // The next row, or all the replies of a menu.
+  | ending
+  | runs_out
+  | broken_jump
+  | not_offered(menu: List<Size>)
+
+// `then` is taken if the facts meet the row's needs, and `otherwise` if they don't.
+pub data Node { needs: List<Mark>, sets: List<Mark>, then: Exit, otherwise: Exit }
+
+// There's a node for each row of the outline, at the same position.
+pub type Flow { pub readonly nodes: List<Node> }
+  claim leads_forward(@nodes)
+
+pub fn Flow.new(take nodes: List<Node>) -> Flow {
+  proved require leads_forward(nodes)
+
+  Flow { nodes }
+}
+
+// A conversation only goes down the outline, so it can't loop.
+pub spec fn leads_forward(nodes: [Node]) -> Bool {
+  every at, node in nodes {
+    leads_between(node.then, at, nodes.size) and leads_between(node.otherwise, at, nodes.size)
+  }
+}
+
+pub spec fn leads_between(exit: Exit, after: Int, before: Int) -> Bool {
+  if exit is :to(targets) {
+    every target in targets { after < target < before }
+  } else {
+    true
+  }
+}
+
+// A row comes up, with these facts true on arrival.
+pub data Visit { at: Size, facts: FactSet }
+
+pub const start = Visit { at: 0, facts: nothing_true }
+
+pub type DeadEnd = runs_out | broken_jump | no_reply
+
+pub fn Flow.permits(self, visit: Visit) -> Bool {
+  require visit.at < @nodes.size
+
+  meets(visit.facts, @nodes[visit.at].needs)
+}
+
+pub fn Flow.facts_after(self, visit: Visit) -> FactSet {
+  require visit.at < @nodes.size
+
+  if @permits(visit) { with_marks(visit.facts, @nodes[visit.at].sets) } else { visit.facts }
+}
+
+pub fn Flow.exit(self, visit: Visit) -> read Exit {
+  require visit.at < @nodes.size
+
+  if @permits(visit) { @nodes[visit.at].then } else { @nodes[visit.at].otherwise }
+}
+
+// Returns the visits that can come straight after this one.
+pub fn Flow.next(self, visit: Visit) -> List<Visit> {
+  require visit.at < @nodes.size
+  claim every next in result { visit.at < next.at < @nodes.size }
+
+  :to(targets) = @exit(visit) else return []
+  facts = @facts_after(visit)
+  targets.map(at => Visit { at, facts })
+}
+
+// A menu that offers nothing counts once, at its first reply.
+pub fn Flow.dead_end(self, visit: Visit) -> DeadEnd? {
+  require visit.at < @nodes.size
+
+  match @exit(visit) {
+    :to(_) | :ending => none
+    :runs_out => :runs_out
+    :broken_jump => :broken_jump
+    :not_offered(menu) => {
+      if menu.first() != visit.at { return none }
+      if menu.any(at => @permits(Visit { at, facts: visit.facts })) { none } else { :no_reply }
+    }
+  }
+}
+
+// A route starts at the top with nothing true, and each visit follows from the one before.
+pub spec fn is_route(flow: Flow, route: [Visit]) -> Bool {
+  route.size > 0
+    and route[0] == start
+    and (every visit in route { visit.at < flow.nodes.size })
+    and (every step in 1..route.size { flow.next(route[step - 1]).has(route[step]) })
+}
