@@ -91,20 +91,18 @@ pub spec fn is_reachable(flow: Flow, visit: Visit) -> Bool {
   any route: List<Visit> { is_route(flow, route) and route[route.size - 1] == visit }
 }
 
-// Returns every set of facts that the row can come up with, and no other.
-pub fn Reach.fact_sets(self, at: Size) -> List<FactSet> {
+// Returns a visit for every set of facts that the row can come up with, and for no other.
+pub fn Reach.visits(self, at: Size) -> List<Visit> {
   require at < @flow.nodes.size
-  claim every facts: FactSet {
-    result.has(facts) == is_reachable(@flow, Visit { at, facts })
+  claim every visit: Visit {
+    result.has(visit) == (visit.at == at and is_reachable(@flow, visit))
   }
 
-  prove every facts: FactSet {
-    @arrivals[at].has(facts) == is_reachable(@flow, Visit { at, facts })
-  } by {
-    lists_what_is_reachable(self, Visit { at, facts })
+  prove every visit: Visit { is_listed(@arrivals, visit) == is_reachable(@flow, visit) } by {
+    lists_what_is_reachable(self, visit)
   }
 
-  @arrivals[at].keys()
+  @arrivals[at].keys().map(facts => Visit { at, facts })
 }
 
 pub fn Reach.route_to(self, visit: Visit) -> List<Visit> {

@@ -12,7 +12,7 @@ test "sets of facts stay apart where branches meet" {
       ending(),
     ]),
   ])))
-  expect reach.fact_sets(3) == [0b01, 0b10]
+  expect reach.visits(3).map(visit => visit.facts) == [0b01, 0b10]
   expect reach.route_to(Visit { at: 3, facts: 0b10 }).map(visit => visit.at) == [0, 2, 3]
 }
 
@@ -70,6 +70,6 @@ test "the search agrees with reading every route down the outline" (seeds: [Seed
   reach = Reach(flow_of(rows))
   for at in 0..rows.size {
     expected = seen.keys().filter(visit => visit.at == at).map(visit => visit.facts)
-    expect reach.fact_sets(at).sorted() == expected.sorted()
+    expect reach.visits(at).map(visit => visit.facts).sorted() == expected.sorted()
   }
 }
