@@ -1,0 +1,53 @@
+// Which facts a line mentions. A fact's cue words find most mentions, and the writer can overrule
+// them on any row.
+import unicode
+import ./facts { Fact, FactId, marked }
+import ./rows { Row }
+
+// A fact's cues, each in the form that `spaced_words` gives.
+type Cues { fact: FactId, phrases: List<Text> }
+
+// A cue that ends in * takes any ending, since Polish inflects its nouns: "pierście*" finds both
+// "pierścień" and "pierścienia".
+fn cues_of(fact: Fact) -> Cues {
+  var phrases = List<Text>()
+  for cue in fact.cues.split(',') {
+    phrase = spaced_words(cue)
+    if phrase.is_blank() { continue }
+    phrases.push(if cue.trim().ends_with("*") { " {phrase.trim()}" } else { phrase })
+  }
+
+  Cues { fact: fact.id, phrases }
+}
+
+// Returns the words in lower case, with one space before, between and after them.
+fn spaced_words(text: Str) -> Text {
+  var words = " "
+  for char in unicode.lower(unicode.nfc(text)).chars {
+    if unicode.is_word_char(char) {
+      words.push_char(char)
+    } else if not words.ends_with(" ") {
+      words.push(' ')
+    }
+  }
+
+  if words.ends_with(" ") { words } else { words + " " }
+}
+
+pub fn has_cue(text: Str, fact: Fact) -> Bool { cues_of(fact).are_in(spaced_words(text)) }
+
+fn Cues.are_in(self, words: Str) -> Bool { @phrases.any(phrase => words.contains(phrase)) }
+
+fn mentioned_by(row: Row, all_cues: [Cues]) -> List<FactId> {
+  if not row.kind.is_spoken { return [] }
+  words = spaced_words(row.content.text)
+  all_cues
+    .filter(cues => marked(row.content.mentions, cues.fact) else cues.are_in(words))
+    .map(cues => cues.fact)
+}
+
+// Returns the facts that each row mentions.
+pub fn mentions_in(rows: [Row], facts: [Fact]) -> List<List<FactId>> {
+  all_cues = facts.map(cues_of)
+  rows.map(row => mentioned_by(row, all_cues))
+}

@@ -1,0 +1,30 @@
+import ./draft { line, reply, scene }
+import ./examples { coin, letter, story_of }
+import ./facts { no, yes }
+
+fn finds(cues: Str, text: Str) -> Bool { has_cue(text, Fact { id: 0, name: "Any", cues }) }
+
+test "a cue is a whole word or phrase, in any case" {
+  expect finds("list", "„LIST?” — zapytała.")
+  expect not finds("list", "W listopadzie.") and not finds("list", "A cellist.")
+  expect finds("coin, old mill", "At the old  mill")
+  expect not finds("old mill", "The mill is old.")
+}
+
+test "a star allows any ending" {
+  expect finds("pierście*", each("PIERŚCIEŃ!", "Nie mam pierścienia.", "piers\u{301}cien\u{301}"))
+  expect not finds("pierście*", "pierwszy")
+}
+
+test "Polish letters are parts of words, and aren't the same as plain ones" {
+  expect not finds("sad", "sąd") and not finds("ka", "łąka")
+}
+
+expect not finds(each("", " , ", "*"), "Anything at all")
+
+test "the writer overrules the cues, and a scene's title mentions nothing" {
+  story = story_of([scene("The letter", [line("Ola", "A letter!"), reply("To the letter.")])])
+  var rows = copy story.rows
+  rows[2].content.mentions = [no(letter), yes(coin)]
+  expect mentions_in(rows, story.facts) == [[], [letter], [coin]]
+}
