@@ -22,16 +22,13 @@ fn cues_of(fact: Fact) -> Cues {
 
 // Returns the words in lower case, with one space before, between and after them.
 fn spaced_words(text: Str) -> Text {
-  var words = " "
+  var words = " ", is_in_word = false
   for char in unicode.lower(unicode.nfc(text)).chars {
-    if unicode.is_word_char(char) {
-      words.push_char(char)
-    } else if not words.ends_with(" ") {
-      words.push(' ')
-    }
+    was_in_word = replace(edit is_in_word, unicode.is_word_char(char))
+    if is_in_word { words.push_char(char) } else if was_in_word { words.push(' ') }
   }
 
-  if words.ends_with(" ") { words } else { words + " " }
+  if is_in_word { words + " " } else { words }
 }
 
 pub fn has_cue(text: Str, fact: Fact) -> Bool { cues_of(fact).are_in(spaced_words(text)) }
