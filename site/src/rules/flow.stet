@@ -15,10 +15,10 @@ pub data Node { needs: List<Mark>, sets: List<Mark>, then: Exit, otherwise: Exit
 
 // There's a node for each row of the outline, at the same position.
 pub type Flow { pub readonly nodes: List<Node> }
-  claim leads_forward(@nodes)
+  claim leads_forward(@nodes) and only_menus_branch(@nodes)
 
 pub fn Flow.new(take nodes: List<Node>) -> Flow {
-  proved require leads_forward(nodes)
+  proved require leads_forward(nodes) and only_menus_branch(nodes)
 
   Flow { nodes }
 }
@@ -38,12 +38,31 @@ pub spec fn leads_between(exit: Exit, after: Int, before: Int) -> Bool {
   }
 }
 
+// Nothing is left to chance: where there are several ways on, the player chooses.
+pub spec fn only_menus_branch(nodes: [Node]) -> Bool {
+  every node in nodes {
+    is_row_or_menu(nodes, node.then) and is_row_or_menu(nodes, node.otherwise)
+  }
+}
+
+pub spec fn is_row_or_menu(nodes: [Node], exit: Exit) -> Bool {
+  :to(targets) = exit else return true
+  targets.size == 1
+    or every at in targets { at < nodes.size and nodes[at].otherwise is :not_offered(_) }
+}
+
 // A row comes up, with these facts true on arrival.
 pub data Visit { at: Size, facts: FactSet }
 
 pub const start = Visit { at: 0, facts: nothing_true }
 
 pub type DeadEnd = runs_out | broken_jump | no_reply
+
+pub fn Flow.is_reply(self, visit: Visit) -> Bool {
+  require visit.at < @nodes.size
+
+  @nodes[visit.at].otherwise is :not_offered(_)
+}
 
 pub fn Flow.permits(self, visit: Visit) -> Bool {
   require visit.at < @nodes.size

@@ -13,9 +13,18 @@ pub fn flow_of(rows: [Row]) -> Flow {
   Flow(List.filled_by(rows.size, at => node_of(rows, at)))
 }
 
+// The exit leads further down than `after`, either to one row or to replies.
+spec fn leads_on(rows: [Row], exit: Exit, after: Int) -> Bool {
+  :to(targets) = exit else return true
+  leads_between(exit, after, rows.size)
+    and (targets.size == 1 or every at in targets { rows[at].kind == :reply })
+}
+
 fn node_of(rows: [Row], at: Size) -> Node {
   require at < rows.size
-  claim leads_between(result.then, at, rows.size) and leads_between(result.otherwise, at, rows.size)
+  claim leads_on(rows, result.then, at) and leads_on(rows, result.otherwise, at)
+  claim (result.otherwise is :not_offered(_)) == (rows[at].kind == :reply)
+  claim result.needs == rows[at].content.needs and result.sets == rows[at].content.sets
 
   row = rows[at]
   then: Exit = match row.kind {
@@ -49,7 +58,7 @@ pub fn jump_target(rows: [Row], at: Size) -> Size? {
 
 fn enter(rows: [Row], at: Size) -> Exit {
   require at < rows.size
-  claim leads_between(result, at - 1, rows.size)
+  claim leads_on(rows, result, at - 1)
 
   if rows[at].kind == :reply { :to(replies_from(rows, at)) } else { :to([at]) }
 }
@@ -57,7 +66,7 @@ fn enter(rows: [Row], at: Size) -> Exit {
 // Where the conversation goes once the branch at `at` is over.
 fn leave(rows: [Row], at: Size) -> Exit {
   require at < rows.size
-  claim leads_between(result, branch_end(rows, at) - 1, rows.size)
+  claim leads_on(rows, result, branch_end(rows, at) - 1) and result is not :not_offered(_)
 
   if rows[at].kind == :scene { return :runs_out }
   if next_sibling(rows, at) is some(next) {
@@ -81,8 +90,8 @@ pub fn menu_of(rows: [Row], at: Size) -> List<Size> {
 }
 
 fn replies_from(rows: [Row], first: Size) -> List<Size> {
-  require first < rows.size
-  claim every at in result { first <= at < rows.size }
+  require first < rows.size and rows[first].kind == :reply
+  claim every at in result { first <= at < rows.size and rows[at].kind == :reply }
 
   var replies: List<Size> = [first], last = first
   while next_sibling(rows, last) is some(below) and rows[below].kind == :reply {
