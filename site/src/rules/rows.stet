@@ -25,6 +25,16 @@ pub data Content {
 pub data Row { key id: Int, depth: Size, kind: Kind, content: Content }
 pub Row is Json
 
+// The row's text, or something to show in its place while it's blank.
+pub fn Row.words(self) -> Text {
+  if not @content.text.is_blank() { return @content.text.trim() }
+  match @kind {
+    :scene => "Untitled scene"
+    :ending => "The end"
+    :line | :reply | :jump => "(no words yet)"
+  }
+}
+
 // The identifier that writers and actors see, and that a recording is filed under.
 pub fn code_of(id: Int) -> Text { "L{id.zero_pad(4)}" }
 

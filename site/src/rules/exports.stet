@@ -1,0 +1,55 @@
+// Recording scripts as files: plain text for the booth, and CSV for a spreadsheet.
+import csv
+import unicode
+import ./rows { Row, code_of }
+import ./script { Script, speaker_of }
+
+pub const unheard_note = "Can never be heard"
+
+pub fn quoted(row: Row) -> Text { "{speaker_of(row)}: {row.words()}" }
+
+pub fn as_text(title: Str, script: Script) -> Text {
+  var text = "{title}\nRecording script for {script.name}\n", scene_id: Int? = none
+  for line in script.takes {
+    if scene_id != line.scene.id { text.add("\n== {line.scene.words()} ==\n") }
+    scene_id = line.scene.id
+    text.add("\n{code_of(line.row.id)}\n")
+    if not line.can_be_heard { text.add("  [{unheard_note}]\n") }
+    for lead_in in line.lead_ins { text.add("  [After {quoted(lead_in)}]\n") }
+    if not line.row.content.direction.is_blank() { text.add("  ({line.row.content.direction})\n") }
+    text.add("  {line.row.words()}\n")
+  }
+
+  text
+}
+
+// Without the byte-order mark at the start, Excel garbles Polish letters.
+pub fn as_csv(scripts: [Script]) -> Text {
+  var sheet = csv.Writer.for_people(',')
+  sheet.write_row(["ID", "Character", "Scene", "Line", "Direction", "Comes after", "Note"])
+  for script in scripts {
+    for line in script.takes {
+      sheet.write_row([
+        code_of(line.row.id),
+        script.name,
+        line.scene.words(),
+        line.row.content.text,
+        line.row.content.direction,
+        line.lead_ins.map(quoted).join("\n"),
+        if line.can_be_heard { "" } else { unheard_note },
+      ])
+    }
+  }
+
+  "\u{feff}{sheet.take_text()}"
+}
+
+pub fn file_name(title: Str, extension: Str) -> Text {
+  var letters = ""
+  for char in unicode.lower(title).chars {
+    letters.push_char(if unicode.is_word_char(char) { char } else { ' ' })
+  }
+
+  stem = letters.words().list().join("-")
+  if stem.is_empty() { "untitled.{extension}" } else { "{stem}.{extension}" }
+}

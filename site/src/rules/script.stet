@@ -1,0 +1,110 @@
+// The recording script. It's made from the outline's rows and not from its routes, so a line in a
+// shared scene is there once, however many ways lead to it.
+import unicode
+import ./evidence { can_happen }
+import ./flow { Flow, Visit }
+import ./reach { Reach }
+import ./rows { Row, scene_of }
+import ./story { Story }
+
+pub fn speaker_of(row: Row) -> Text {
+  name = unicode.trim(row.content.speaker)
+  if row.kind == :reply { "Player" } else if name.is_empty() { "Unassigned" } else { name }
+}
+
+// "Żaneta" and "żaneta " are the same character.
+pub fn character_of(row: Row) -> Text { unicode.name_key(speaker_of(row)) }
+
+// Returns each character's rows, in the order that the characters first speak.
+pub fn parts_of(story: Story) -> Map<Text, List<Size>> {
+  // Every spoken row is in its character's part, and a part has nothing else.
+  claim every at, row in story.rows {
+    if row.kind.is_spoken { result.get(character_of(row)) is some(part) and part.has(at) }
+  }
+
+  claim every character, part in result {
+    every at in part {
+      at < story.rows.size and is_said_by(story.rows[at], character)
+    }
+  }
+
+  // No identifier comes twice.
+  claim every _, part in result {
+    every later in 0..part.size {
+      every earlier in 0..later { story.rows[part[earlier]].id != story.rows[part[later]].id }
+    }
+  }
+
+  var parts = Map<Text, List<Size>>()
+  for at, row in story.rows {
+    invariant every _, part in parts {
+      every earlier in part { earlier < at }
+    }
+
+    if row.kind.is_spoken { parts.get_or_insert(character_of(row), []).push(at) }
+  }
+
+  parts
+}
+
+spec fn is_said_by(row: Row, character: Str) -> Bool {
+  row.kind.is_spoken and character_of(row) == character
+}
+
+// `lead_ins` are all the lines that can be heard just before it, since one take has to suit them
+// all.
+pub data Take { row: Row, scene: Row, lead_ins: List<Row>, can_be_heard: Bool }
+
+pub data Script { key character: Text, name: Text, takes: List<Take> }
+
+pub fn scripts_of(story: Story, reach: Reach) -> List<Script> {
+  rows = story.rows
+  lead_ins = lead_ins_of(rows, reach)
+  parts_of(story).map((character, part) => Script {
+    character,
+    name: speaker_of(rows[part[0]]),
+    takes: part.map(at => Take {
+      row: rows[at],
+      scene: rows[scene_of(rows, at)],
+      lead_ins: lead_ins[at].map(before => rows[before]),
+      can_be_heard: can_happen(reach, :heard, at),
+    }),
+  })
+}
+
+// A dash on its own isn't a word.
+pub fn Script.word_count(self) -> Int {
+  var count = 0
+  for line in @takes {
+    for word in line.row.content.text.words() {
+      if word.chars.any(unicode.is_word_char) { count += 1 }
+    }
+  }
+
+  count
+}
+
+fn lead_ins_of(rows: [Row], reach: Reach) -> List<Set<Size>> {
+  var lead_ins = List.filled(rows.size, Set<Size>())
+  for at, row in rows {
+    for visit in reach.visits(at) {
+      if not row.kind.is_spoken or not reach.flow.permits(visit) { continue }
+      for next in heard_next(rows, reach.flow, visit) { lead_ins[next].add(at) }
+    }
+  }
+
+  lead_ins
+}
+
+fn heard_next(rows: [Row], flow: Flow, visit: Visit) -> List<Size> {
+  var heard = List<Size>(), waiting = flow.next(visit)
+  while waiting.pop() is some(next) {
+    if rows[next.at].kind.is_spoken and flow.permits(next) {
+      heard.push(next.at)
+    } else {
+      waiting.append(flow.next(next))
+    }
+  }
+
+  heard
+}
