@@ -1,0 +1,37 @@
+// Each fact has a lane down the side of the outline, which is solid where the fact is always true
+// on arrival, broken where it's sometimes true, and a hairline where it never is.
+import ../rules/evidence { Truth, truth_on_arrival }
+import ../state/analysis
+import ../state/editor
+
+pub view Lanes(at: Size) {
+  <span class="lanes">
+    for fact in editor.story.facts {
+      truth = truth_on_arrival(analysis.reach, at, fact.id)
+      words = "{fact.label()}: {truth?.label else "no route arrives"}"
+      <span
+        class="lane fact-{fact.id}"
+        data-truth={truth?.label}
+        role="img"
+        aria-label={words}
+        data-tip={words}
+      ></span>
+    }
+  </span>
+}
+
+pub view LaneHeadings() {
+  <div class="lane-headings">
+    <p class="legend">
+      <span>"True on arrival:"</span>
+      for truth in Truth.all {
+        <span><span class="lane" data-truth={truth.label}></span>{truth.label}</span>
+      }
+    </p>
+    <span class="lanes">
+      for fact in editor.story.facts {
+        <span class="lane-name fact-{fact.id}"><span>{fact.label()}</span></span>
+      }
+    </span>
+  </div>
+}

@@ -1,0 +1,68 @@
+import extra/tree_view
+import extra/viewers/trees
+import ../rules/rows { Row, code_of, parent_of }
+import ../rules/script { speaker_of }
+import ../state/analysis
+import ../state/editor
+import ./lanes { LaneHeadings, Lanes }
+import ./parts { KindIcon, Marks }
+
+pub view Outline() {
+  live items = tree_of(editor.story.rows)
+  live selected = editor.selected_id.map(id => "{id}")
+  live tree = tree_view.tree(
+    @items,
+    selected: @selected,
+    selects_branches: true,
+    on.select: editor.select(value.to_int()),
+  )
+
+  <section class="outline" aria-label="Conversation">
+    <LaneHeadings/>
+    <tree_view.Rows tree={@tree} label="Outline">
+      view row(item) {
+        <tree_view.TreeRow tree={@tree} row={item}>
+          <OutlineRow at={item.position}/>
+        </tree_view.TreeRow>
+      }
+    </tree_view.Rows>
+  </section>
+}
+
+// A row has the same position in the tree as in the story.
+fn tree_of(rows: [Row]) -> trees.Tree {
+  trees.from_records(
+    List.filled_by(rows.size, at => at),
+    at => trees.Item { id: "{rows[at].id}", label: rows[at].words(), starts_open: true },
+    at => parent_of(rows, at).map(parent => "{rows[parent].id}"),
+  )
+}
+
+view OutlineRow(at: Size) {
+  row = editor.story.rows.get(at) else return
+
+  <span
+    class="outline-row {row.kind.name}"
+    class.unheard={analysis.problems[at].has(:unreachable)}
+    data-row={row.id}
+  >
+    <span class="says">
+      if row.kind.is_spoken {
+        <b class="speaker">"{speaker_of(row)} "</b>
+      } else {
+        <KindIcon kind={row.kind}/>
+      }
+      <span class="words">{caption(editor.story.rows, row)}</span>
+      <span class="needs"><Marks marks={row.content.needs} for_yes="if" for_no="if not"/></span>
+      <Marks marks={row.content.sets} for_yes="sets" for_no="clears"/>
+    </span>
+    if row.kind.is_spoken { <span class="code">{code_of(row.id)}</span> }
+    <Lanes at={at}/>
+  </span>
+}
+
+pub fn caption(rows: [Row], row: Row) -> Text {
+  if row.kind != :jump { return row.words() }
+  scene = rows.first_where(other => other.id == row.content.target) else return "Jump to no scene"
+  "Jump to {scene.words()}"
+}

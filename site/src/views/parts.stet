@@ -1,0 +1,28 @@
+// Small pieces that several views draw.
+import icons { Icon }
+import ../rules/facts { Mark }
+import ../rules/rows { Kind }
+import ../state/editor
+
+pub view KindIcon(kind: Kind) {
+  match kind {
+    :scene => <Icon name={icons.clapperboard}/>
+    :line => <Icon name={icons.message_square}/>
+    :reply => <Icon name={icons.corner_down_right}/>
+    :jump => <Icon name={icons.arrow_down_right}/>
+    :ending => <Icon name={icons.flag}/>
+  }
+}
+
+// A chip for each mark, such as "if not Has ring".
+pub view Marks(marks: [Mark], for_yes: Str, for_no: Str) {
+  for i, mark in marks key i {
+    " "
+    <span class="mark fact-{mark.fact}">
+      <i>
+        {if mark.value { for_yes } else { for_no }}
+      </i>
+      " {editor.story.fact_label(mark.fact)}"
+    </span>
+  }
+}
