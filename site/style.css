@@ -1,6 +1,7 @@
 @import "stet/look";
 @import "./styles/frame.css";
 @import "./styles/outline.css";
+@import "./styles/panels.css";
 
 @palette { color: #1f5f7a; gray: warm }
 

@@ -1,7 +1,7 @@
 import icons { Icon }
 import widgets/tooltips
 import ./state/editor
-import ./views/outline { Outline }
+import ./views/workspace { Workspace }
 
 view Page() {
   <div class="app">
@@ -9,7 +9,7 @@ view Page() {
       <span class="logo"><Icon name={icons.git_fork}/></span>
       <h1>{editor.story.title}</h1>
     </header>
-    <main><Outline/></main>
+    <main><Workspace/></main>
     <tooltips.Tooltips/>
   </div>
 }

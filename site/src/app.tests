@@ -23,3 +23,23 @@ test "the lanes show what's true on arrival, before the row sets anything" {
   expect lanes(tab, 35) == "never never never always"
   expect lanes(tab, 38) == "always sometimes never never"
 }
+
+test "the sample's three mistakes are listed, and marked on their rows" {
+  tab = open_sample()
+  expect tab.texts(css(".problems h2")) == ["3 problems"]
+  expect tab.texts(css(".problem small")) == ["The inn", "The landing", "The landing"]
+  expect tab.texts(css(".problem p")) == [
+    "No route arrives with “Password” true and “Has ring” true at once.",
+    "It mentions “Seen letter”, and can be heard while that's false.",
+    "The player can get to these replies with none of them on offer.",
+  ]
+  expect tab.count(css(".outline .badge")) == 3
+  expect [12, 27, 28].flat_map(id => tab.texts(row(id, ".badge")))
+    == ["Unreachable", "Too early", "Dead end"]
+}
+
+test "a problem leads to its row" {
+  tab = open_sample()
+  tab.click(css(".problem:nth-child(3) .words"))
+  expect tab.texts(css("[aria-selected=true] .code")) == ["L0028"]
+}

@@ -4,8 +4,9 @@ import ../rules/rows { Row, code_of, parent_of }
 import ../rules/script { speaker_of }
 import ../state/analysis
 import ../state/editor
+import ../wording { caption }
 import ./lanes { LaneHeadings, Lanes }
-import ./parts { KindIcon, Marks }
+import ./parts { KindIcon, Marks, ProblemBadge }
 
 pub view Outline() {
   live items = tree_of(editor.story.rows)
@@ -55,14 +56,9 @@ view OutlineRow(at: Size) {
       <span class="words">{caption(editor.story.rows, row)}</span>
       <span class="needs"><Marks marks={row.content.needs} for_yes="if" for_no="if not"/></span>
       <Marks marks={row.content.sets} for_yes="sets" for_no="clears"/>
+      for i, problem in analysis.problems[at] key i { <ProblemBadge problem={problem}/> }
     </span>
     if row.kind.is_spoken { <span class="code">{code_of(row.id)}</span> }
     <Lanes at={at}/>
   </span>
-}
-
-pub fn caption(rows: [Row], row: Row) -> Text {
-  if row.kind != :jump { return row.words() }
-  scene = rows.first_where(other => other.id == row.content.target) else return "Jump to no scene"
-  "Jump to {scene.words()}"
 }

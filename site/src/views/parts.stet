@@ -1,8 +1,10 @@
 // Small pieces that several views draw.
 import icons { Icon }
 import ../rules/facts { Mark }
+import ../rules/problems { Problem }
 import ../rules/rows { Kind }
 import ../state/editor
+import ../wording { title_of, tone_of }
 
 pub view KindIcon(kind: Kind) {
   match kind {
@@ -25,4 +27,15 @@ pub view Marks(marks: [Mark], for_yes: Str, for_no: Str) {
       " {editor.story.fact_label(mark.fact)}"
     </span>
   }
+}
+
+pub view ProblemBadge(problem: Problem) {
+  <span class="badge {tone_of(problem)}">
+    match problem {
+      :dead_end(_) => <Icon name={icons.octagon_x}/>
+      :too_early(_) => <Icon name={icons.alarm_clock}/>
+      :unreachable => <Icon name={icons.ear_off}/>
+    }
+    {title_of(problem)}
+  </span>
 }

@@ -1,0 +1,41 @@
+import icons { Icon }
+import ../rules/problems { Finding }
+import ../rules/rows { scene_of }
+import ../state/analysis
+import ../state/editor
+import ../wording { caption, explain }
+import ./parts { ProblemBadge }
+
+pub view ProblemList() {
+  <section class="panel problems" aria-label="Problems">
+    <h2>{analysis.findings.size.with_noun("problem", "problems")}</h2>
+    if analysis.findings.is_empty() {
+      <p class="all-clear">
+        <Icon name={icons.circle_check}/>
+        "Every line can be heard, nothing is mentioned too early, and every route has an ending."
+      </p>
+    }
+    <ul>
+      for i, finding in analysis.findings key i { <ProblemCard finding={finding}/> }
+    </ul>
+  </section>
+}
+
+view ProblemCard(finding: Finding) {
+  rows = editor.story.rows
+  row = rows.get(finding.at) else return
+
+  <li class="problem" class.selected={editor.selected_id == row.id}>
+    <header>
+      <ProblemBadge problem={finding.problem}/>
+      <small class="muted">{rows[scene_of(rows, finding.at)].words()}</small>
+    </header>
+    <button class="plain words" on.click={editor.select(row.id)}>{caption(rows, row)}</button>
+    <p>
+      {explain(editor.story, analysis.reach, finding.at, finding.problem)}
+      if finding.more_rows > 0 {
+        " That cuts off {finding.more_rows.with_noun("more row", "more rows")}."
+      }
+    </p>
+  </li>
+}

@@ -1,0 +1,55 @@
+// How the page puts a row or a problem into words.
+import ./rules/evidence { can_happen }
+import ./rules/facts { Mark }
+import ./rules/flow { DeadEnd }
+import ./rules/problems { Problem }
+import ./rules/reach { Reach }
+import ./rules/rows { Row }
+import ./rules/story { Story }
+
+pub fn caption(rows: [Row], row: Row) -> Text {
+  if row.kind != :jump { return row.words() }
+  scene = rows.first_where(other => other.id == row.content.target) else return "Jump to no scene"
+  "Jump to {scene.words()}"
+}
+
+pub table title_of(problem: Problem) -> Str {
+  :dead_end(_)  => "Dead end"
+  :too_early(_) => "Too early"
+  :unreachable  => "Unreachable"
+}
+
+pub table tone_of(problem: Problem) -> Literal {
+  :dead_end(_)  => "danger"
+  :too_early(_) => "warning"
+  :unreachable  => "lost"
+}
+
+pub table explain_dead_end(cause: DeadEnd) -> Str {
+  :runs_out    => "The scene runs out here, with no jump or ending to take."
+  :broken_jump => "This jump doesn't lead to a scene further down."
+  :no_reply    => "The player can get to these replies with none of them on offer."
+}
+
+pub fn explain(story: Story, reach: Reach, at: Size, problem: Problem) -> Text {
+  match problem {
+    :dead_end(cause) => explain_dead_end(cause)
+    :too_early(fact) =>
+      "It mentions “{story.fact_label(fact)}”, and can be heard while that's false."
+    :unreachable => explain_unreachable(story, reach, at)
+  }
+}
+
+fn explain_unreachable(story: Story, reach: Reach, at: Size) -> Text {
+  row = story.rows[at]
+  if row.kind == :scene { return "No route jumps to this scene." }
+  if not can_happen(reach, :arrives, at) { return "No route gets this far." }
+  needs = row.content.needs
+  if needs.first_where(need => not can_happen(reach, :arrives_with(need), at)) is some(need) {
+    return "It requires {describe(story, need)}, and no route arrives that way."
+  }
+
+  "No route arrives with {needs.map(need => describe(story, need)).join(" and ")} at once."
+}
+
+pub fn describe(story: Story, mark: Mark) -> Text { "“{story.fact_label(mark.fact)}” {mark.value}" }
