@@ -2,6 +2,7 @@
 @import "./styles/frame.css";
 @import "./styles/outline.css";
 @import "./styles/panels.css";
+@import "./styles/play.css";
 
 @palette { color: #1f5f7a; gray: warm }
 

@@ -26,6 +26,7 @@
 }
 .outline .tree-row:has(.scene) { box-shadow: inset 0 1px var(--border) }
 .outline .tree-row:has(.scene):not([aria-selected="true"]) { background-color: var(--desk) }
+.outline .tree-row:has(.on-route) { box-shadow: inset 4px 0 var(--ring) }
 .outline .tree-arrow { width: var(--indent); height: 2.15rem; margin: 0; padding: 0 }
 .outline .tree-row:has(.scene) .tree-arrow { height: 2.7rem }
 .outline .tree-text { display: block; flex: 1; min-width: 0; overflow: visible; white-space: normal }

@@ -4,9 +4,10 @@ import ../rules/rows { Row, code_of, parent_of }
 import ../rules/script { speaker_of }
 import ../state/analysis
 import ../state/editor
+import ../state/player
 import ../wording { caption }
 import ./lanes { LaneHeadings, Lanes }
-import ./parts { KindIcon, Marks, ProblemBadge }
+import ./parts { KindIcon, Needs, ProblemBadge, Sets }
 
 pub view Outline() {
   live items = tree_of(editor.story.rows)
@@ -45,6 +46,7 @@ view OutlineRow(at: Size) {
   <span
     class="outline-row {row.kind.name}"
     class.unheard={analysis.problems[at].has(:unreachable)}
+    class.on-route={player.route.any(visit => visit.at == at and analysis.flow.permits(visit))}
     data-row={row.id}
   >
     <span class="says">
@@ -54,8 +56,8 @@ view OutlineRow(at: Size) {
         <KindIcon kind={row.kind}/>
       }
       <span class="words">{caption(editor.story.rows, row)}</span>
-      <span class="needs"><Marks marks={row.content.needs} for_yes="if" for_no="if not"/></span>
-      <Marks marks={row.content.sets} for_yes="sets" for_no="clears"/>
+      <Needs row={row}/>
+      <Sets row={row}/>
       for i, problem in analysis.problems[at] key i { <ProblemBadge problem={problem}/> }
     </span>
     if row.kind.is_spoken { <span class="code">{code_of(row.id)}</span> }

@@ -2,7 +2,7 @@
 import icons { Icon }
 import ../rules/facts { Mark }
 import ../rules/problems { Problem }
-import ../rules/rows { Kind }
+import ../rules/rows { Kind, Row }
 import ../state/editor
 import ../wording { title_of, tone_of }
 
@@ -16,8 +16,16 @@ pub view KindIcon(kind: Kind) {
   }
 }
 
+pub view Needs(row: Row) {
+  <span class="needs"><Marks marks={row.content.needs} for_yes="if" for_no="if not"/></span>
+}
+
+pub view Sets(row: Row) {
+  <Marks marks={row.content.sets} for_yes="sets" for_no="clears"/>
+}
+
 // A chip for each mark, such as "if not Has ring".
-pub view Marks(marks: [Mark], for_yes: Str, for_no: Str) {
+view Marks(marks: [Mark], for_yes: Str, for_no: Str) {
   for i, mark in marks key i {
     " "
     <span class="mark fact-{mark.fact}">

@@ -1,8 +1,10 @@
 import icons { Icon }
+import ../rules/evidence { can_happen }
 import ../rules/problems { Finding }
 import ../rules/rows { scene_of }
 import ../state/analysis
 import ../state/editor
+import ../state/player
 import ../wording { caption, explain }
 import ./parts { ProblemBadge }
 
@@ -37,5 +39,11 @@ view ProblemCard(finding: Finding) {
         " That cuts off {finding.more_rows.with_noun("more row", "more rows")}."
       }
     </p>
+    if can_happen(analysis.reach, finding.problem.event(), finding.at) {
+      <button class="small" on.click={player.replay(:problem(row.id, finding.problem))}>
+        <Icon name={icons.play}/>
+        if finding.problem == :unreachable { "Play a route past it" } else { "Play a route to it" }
+      </button>
+    }
   </li>
 }

@@ -1,0 +1,95 @@
+// What the player is showing. It keeps the question or the choices, and not the route, so that an
+// edit can never leave it showing a route that the story no longer has.
+import ../rules/evidence { sample_route }
+import ../rules/facts { Mark }
+import ../rules/flow { Visit }
+import ../rules/playing { play, replies_in }
+import ../rules/problems { Problem }
+import ./analysis
+import ./editor
+
+pub type Source =
+  | choices(ids: List<Int>)
+  | problem(id: Int, problem: Problem)
+  | arrival(id: Int, mark: Mark)
+
+const longest_step = 550ms
+const longest_replay = 8s
+
+pub var source: Source = :choices([])
+
+// How much of the route has been shown, while it's being replayed.
+pub var steps_shown: Size? = none
+
+live whole_route = route_of(@source) else []
+
+pub live route: List<Visit> =
+  @whole_route[..min(@steps_shown else @whole_route.size, @whole_route.size)]
+
+// A route may end at a reply that isn't offered. That's shown in its menu, and not as if it's said.
+pub live transcript =
+  @route.filter(visit => not analysis.flow.is_reply(visit) or analysis.flow.permits(visit))
+
+pub live menu: List<Visit> = match @transcript.last() {
+  some(last) if @source is :choices(_) or @transcript.size < @route.size => analysis.flow.next(last)
+  else => []
+}
+
+fn route_of(source: Source) -> List<Visit>? {
+  if editor.story.rows.is_empty() { return none }
+  match source {
+    :choices(ids) => play(analysis.flow, ids.filter_map(id => editor.story.position_of(id)))
+    :arrival(id, mark) =>
+      sample_route(analysis.reach, :arrives_with(mark), try editor.story.position_of(id))
+    :problem(id, problem) => {
+      at = try editor.story.position_of(id)
+      if not analysis.problems[at].has(problem) { return none }
+      sample_route(analysis.reach, problem.event(), at)
+    }
+  }
+}
+
+// Shows a route a step at a time, while the outline's selection follows it.
+pub action replay(source: Source) {
+  restart if running
+
+  @source = source
+  steps = @whole_route.size
+  for step in 1..steps {
+    @steps_shown = step
+    select_last_row()
+    await sleep(min(longest_step, longest_replay / steps))
+  }
+
+  @steps_shown = none
+  select_last_row()
+}
+
+pub fn stop_replay() {
+  replay.stop()
+  @steps_shown = none
+}
+
+pub fn skip_ahead() {
+  stop_replay()
+  select_last_row()
+}
+
+pub fn choose(at: Size) { play_with(replies_in(analysis.flow, @transcript) + [at]) }
+
+// Goes back to the menu that has the reply at `at`.
+pub fn rewind(at: Size) {
+  play_with(replies_in(analysis.flow, @transcript).filter(reply => reply < at))
+}
+
+pub fn play_on() { play_with(replies_in(analysis.flow, @transcript)) }
+pub fn start_over() { play_with([]) }
+
+fn play_with(replies: [Size]) {
+  @source = :choices(replies.map(at => editor.story.rows[at].id))
+  skip_ahead()
+}
+
+fn select_last_row() {
+  if @route.last() is some(last) { editor.select(editor.story.rows[last.at].id) }
+}
