@@ -1,7 +1,9 @@
 .app { display: grid; grid-template: auto minmax(0, 1fr) / minmax(0, 1fr); height: 100dvh; background: var(--desk) }
 
-.top-bar { display: flex; align-items: center; gap: 0.5rem; padding: 0.5rem 1rem; border-bottom: 1px solid var(--border) }
-.top-bar h1 { margin: 0; font: 700 1.2rem var(--font-story) }
+.top-bar { display: flex; flex-wrap: wrap; align-items: center; gap: 0.5rem; padding: 0.5rem 1rem; border-bottom: 1px solid var(--border) }
+.top-bar .title { flex: 1; width: 5rem; border-color: transparent; background: none; box-shadow: none; font: 700 1.2rem var(--font-story); text-overflow: ellipsis }
+.top-bar .title:hover { border-color: var(--border) }
+.top-bar .alert { width: 100%; margin: 0 }
 .logo {
   display: grid;
   flex: none;

@@ -1,9 +1,63 @@
-// The story that's open, and the row that's selected.
+// The story that's open, the row that's selected, and the history for Undo.
+import extra/undo
+import storage
+import ../rules/story { Story }
 import ../sample { sample_story }
 
-pub var story = sample_story()
+data Version { story: Story, selected_id: Int? }
+
+var history = undo.History<Version>.new(max_steps: 200)
+
+// The field that the last change was typed in. More typing there is part of the same step.
+var typing_in: Text? = none
+
+// Undo would erase another tab's work, so the history goes when that tab saves.
+live saved = storage.slot("story", sample_story(), area: :unsent, on.outside_change: forget_history())
+
+pub live story = @saved.value
+pub live is_unreadable = @saved.is_unreadable
+pub live can_undo = @history.can_undo()
+pub live can_redo = @history.can_redo()
 
 pub var selected_id: Int? = none
 pub live selected_at: Size? = if @selected_id is some(id) { @story.position_of(id) } else { none }
 
-pub fn select(id: Int?) { @selected_id = id }
+pub fn select(id: Int?) {
+  @selected_id = id
+  @typing_in = none
+}
+
+// Makes a change that can be undone, and saves it.
+pub fn change(make_change: fn(edit Story), typed_in: Str? = none) {
+  var changed = copy @story
+  make_change(edit changed)
+  if changed == @story { return }
+  if typed_in is none or typed_in != @typing_in {
+    @history.record(Version { story: @story, selected_id: @selected_id })
+  }
+
+  @typing_in = typed_in
+  @saved.set(changed)
+}
+
+pub fn undo_change() {
+  var version = Version { story: @story, selected_id: @selected_id }
+  if @history.undo(edit version) { go_to(version) }
+}
+
+pub fn redo_change() {
+  var version = Version { story: @story, selected_id: @selected_id }
+  if @history.redo(edit version) { go_to(version) }
+}
+
+fn go_to(version: Version) {
+  var restored = copy @story
+  restored.restore(version.story)
+  @saved.set(restored)
+  select(version.selected_id)
+}
+
+fn forget_history() {
+  @history.clear()
+  @typing_in = none
+}
