@@ -21,3 +21,11 @@ pub fn lanes(tab: BrowserTab, id: Int) -> Text {
     )
     .join(" ")
 }
+
+pub fn pick(tab: BrowserTab, field: Str, option: Str) {
+  tab.type(field, option)
+  tab.click(css("[role=option]", text: option))
+  tab.press("escape")
+}
+
+pub fn problems(tab: BrowserTab) -> List<Text> { tab.texts(css(".problem .badge")) }

@@ -10,7 +10,7 @@
 
 /* The headings keep room for a scrollbar too, so that they stay above their lanes. */
 .outline .tree, .lane-headings { scrollbar-gutter: stable; scrollbar-width: thin }
-.outline .tree { flex: 1; min-height: 0; padding: 0; border: 0; border-radius: 0; background: none; outline: 0 }
+.outline .tree { flex: 1; min-height: 0; padding: 0; border: 0; border-radius: 0; background: none; outline: 0; scroll-padding-block: 20% }
 
 .outline .tree-row {
   align-items: stretch;

@@ -23,3 +23,22 @@
 
 .all-clear { display: grid; gap: 0.5rem; padding: 1rem; border-radius: 0.6rem; background: var(--success-soft); color: var(--success) }
 .all-clear svg { width: 1.5rem; height: 1.5rem }
+
+.details { display: flex; flex-direction: column; height: 100% }
+.details > [role="tablist"] { flex: none; margin: 0; padding-inline: 1rem }
+.details > [role="tabpanel"] { flex: 1; min-height: 0; margin: 0; padding: 0 }
+
+.row-panel > header { display: flex; gap: 0.45rem; align-items: center }
+.row-panel textarea { min-height: 0; resize: none }
+.row-panel h3 { padding-top: 0.85rem; border-top: 1px solid var(--border); font-size: 0.875rem }
+.row-panel .alert { display: block }
+.field, .panel label { display: grid; gap: 0.25rem; align-content: start; min-width: 0; margin: 0 }
+.field-pair { display: grid; grid-auto-columns: minmax(0, 1fr); grid-auto-flow: column; gap: 0.6rem }
+.field-pair input { width: 100% }
+
+.panel .arrival { gap: 0.1rem }
+.arrival li { display: flex; align-items: center; min-height: 1.9rem; margin: 0 }
+.arrival .lane { flex: none; width: 1rem; height: 1.5rem; margin-right: 0.3rem }
+.arrival p { flex: 1; font-size: 0.82rem; overflow-wrap: anywhere }
+.arrival b { color: var(--ink) }
+.arrival button { gap: 0.2rem; padding-inline: 0.35rem }

@@ -1,8 +1,8 @@
 // Which facts a line mentions. A fact's cue words find most mentions, and the writer can overrule
 // them on any row.
 import unicode
-import ./facts { Fact, FactId, marked }
-import ./rows { Row }
+import ./facts { Fact, FactId, marked, set_mark }
+import ./rows { Content, Row }
 
 // A fact's cues, each in the form that `spaced_words` gives.
 type Cues { fact: FactId, phrases: List<Text> }
@@ -31,7 +31,7 @@ fn spaced_words(text: Str) -> Text {
   if is_in_word { words + " " } else { words }
 }
 
-pub fn has_cue(text: Str, fact: Fact) -> Bool { cues_of(fact).are_in(spaced_words(text)) }
+fn has_cue(text: Str, fact: Fact) -> Bool { cues_of(fact).are_in(spaced_words(text)) }
 
 fn Cues.are_in(self, words: Str) -> Bool { @phrases.any(phrase => words.contains(phrase)) }
 
@@ -47,4 +47,14 @@ fn mentioned_by(row: Row, all_cues: [Cues]) -> List<FactId> {
 pub fn mentions_in(rows: [Row], facts: [Fact]) -> List<List<FactId>> {
   all_cues = facts.map(cues_of)
   rows.map(row => mentioned_by(row, all_cues))
+}
+
+// Makes a row mention just the `wanted` facts, and overrules the cues only where it has to.
+pub fn set_mentioned(edit content: Content, facts: [Fact], wanted: [FactId]) {
+  for fact in facts {
+    is_cued = has_cue(content.text, fact)
+    is_wanted = wanted.has(fact.id)
+    if is_wanted == (marked(content.mentions, fact.id) else is_cued) { continue }
+    set_mark(edit content.mentions, fact.id, if is_wanted == is_cued { none } else { is_wanted })
+  }
 }

@@ -51,6 +51,10 @@ spec fn is_said_by(row: Row, character: Str) -> Bool {
   row.kind.is_spoken and character_of(row) == character
 }
 
+pub fn cast_of(story: Story) -> List<Text> {
+  parts_of(story).map((_, part) => speaker_of(story.rows[part[0]]))
+}
+
 // `lead_ins` are all the lines that can be heard just before it, since one take has to suit them
 // all.
 pub data Take { row: Row, scene: Row, lead_ins: List<Row>, can_be_heard: Bool }

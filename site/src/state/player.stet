@@ -30,6 +30,8 @@ pub live route: List<Visit> =
 pub live transcript =
   @route.filter(visit => not analysis.flow.is_reply(visit) or analysis.flow.permits(visit))
 
+pub live heard = Set.of(@route.filter(visit => analysis.flow.permits(visit)).map(visit => visit.at))
+
 pub live menu: List<Visit> = match @transcript.last() {
   some(last) if @source is :choices(_) or @transcript.size < @route.size => analysis.flow.next(last)
   else => []

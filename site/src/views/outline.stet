@@ -4,6 +4,7 @@ import ../rules/rows { Row, code_of, parent_of }
 import ../rules/script { speaker_of }
 import ../state/analysis
 import ../state/editor
+import ../state/navigation
 import ../state/player
 import ../wording { caption }
 import ./lanes { LaneHeadings, Lanes }
@@ -16,7 +17,7 @@ pub view Outline() {
     @items,
     selected: @selected,
     selects_branches: true,
-    on.select: editor.select(value.to_int()),
+    on.select: navigation.edit_row(value.to_int()),
   )
 
   <section class="outline" aria-label="Conversation">
@@ -46,7 +47,7 @@ view OutlineRow(at: Size) {
   <span
     class="outline-row {row.kind.name}"
     class.unheard={analysis.problems[at].has(:unreachable)}
-    class.on-route={player.route.any(visit => visit.at == at and analysis.flow.permits(visit))}
+    class.on-route={navigation.panel == :play and player.heard.has(at)}
     data-row={row.id}
   >
     <span class="says">

@@ -4,7 +4,7 @@ import ../rules/problems { Finding }
 import ../rules/rows { scene_of }
 import ../state/analysis
 import ../state/editor
-import ../state/player
+import ../state/navigation
 import ../wording { caption, explain }
 import ./parts { ProblemBadge }
 
@@ -32,7 +32,7 @@ view ProblemCard(finding: Finding) {
       <ProblemBadge problem={finding.problem}/>
       <small class="muted">{rows[scene_of(rows, finding.at)].words()}</small>
     </header>
-    <button class="plain words" on.click={editor.select(row.id)}>{caption(rows, row)}</button>
+    <button class="plain words" on.click={navigation.edit_row(row.id)}>{caption(rows, row)}</button>
     <p>
       {explain(editor.story, analysis.reach, finding.at, finding.problem)}
       if finding.more_rows > 0 {
@@ -40,7 +40,7 @@ view ProblemCard(finding: Finding) {
       }
     </p>
     if can_happen(analysis.reach, finding.problem.event(), finding.at) {
-      <button class="small" on.click={player.replay(:problem(row.id, finding.problem))}>
+      <button class="small" on.click={navigation.play_route(:problem(row.id, finding.problem))}>
         <Icon name={icons.play}/>
         if finding.problem == :unreachable { "Play a route past it" } else { "Play a route to it" }
       </button>

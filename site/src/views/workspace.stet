@@ -1,8 +1,11 @@
 // The outline, and the panes beside it.
 import extra/panes { Pane, Panes }
+import widgets/tabs
+import ../state/navigation { Panel }
 import ./outline { Outline }
 import ./play_panel { PlayPanel }
 import ./problem_list { ProblemList }
+import ./row_panel { RowPanel }
 
 const layout = [
   Pane { label: "Problems", size: 290, least: 200, collapses: true },
@@ -16,8 +19,22 @@ pub view Workspace() {
       match index {
         0 => <ProblemList/>
         1 => <Outline/>
-        else => <PlayPanel/>
+        else => <Details/>
       }
     }
   </Panes>
+}
+
+view Details() {
+  <div class="details">
+    <tabs.Tabs id="details" aria-label="Details" items={Panel.all} selected={navigation.panel} on.select={navigation.show(value)}>
+      view label(panel) { {panel.label} }
+    </tabs.Tabs>
+    <tabs.Panel id="details">
+      match navigation.panel {
+        :row => <RowPanel/>
+        :play => <PlayPanel/>
+      }
+    </tabs.Panel>
+  </div>
 }

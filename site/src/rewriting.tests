@@ -1,0 +1,87 @@
+import test_tabs { css, wait }
+import ./driving { lanes, open_sample, pick, problems, row }
+
+with test_tabs
+
+test "typing a cue word flags the line at once, and the writer can overrule it" {
+  tab = open_sample()
+  tab.click(row(2))
+  tab.type("Words", "Did you ring the bell?")
+  expect tab.texts(row(2)) == ["Did you ring the bell?"]
+    and tab.texts(row(2, ".badge")) == ["Too early"]
+  tab.click(css(".mentions-field .chip-remove"))
+  expect tab.count(row(2, ".badge")) == 0
+  pick(tab, "Mentions", "Followed")
+  expect tab.texts(css(".row-panel .alert"))
+    == ["It mentions “Followed”, and can be heard while that's false."]
+}
+
+test "mending the sample's mistakes clears the list" {
+  tab = open_sample()
+  tab.click(row(27))
+  tab.click("Require that fact")
+  expect problems(tab) == ["Unreachable", "Dead end"]
+  tab.click(row(12))
+  pick(tab, "Requires", "not Password")
+  expect tab.texts(row(12, ".mark")) == ["if not Password", "if Has ring"]
+  expect problems(tab) == ["Dead end"]
+  tab.click(row(22))
+  pick(tab, "Sets", "Followed")
+  expect lanes(tab, 23) == "never never never always"
+  expect problems(tab).is_empty() and tab.is_visible(css(".all-clear"))
+}
+
+test "the route to a problem is withdrawn once it's mended" {
+  tab = open_sample()
+  tab.click(css(".problem:nth-child(2) .small"))
+  tab.click(row(27))
+  wait(10s)
+  tab.click("Require that fact")
+  tab.click("Play")
+  expect tab.count(css(".step")) == 0 and tab.has_text(css(".verdict"), "no longer such a route")
+}
+
+test "a replay doesn't take the selection from someone who has begun to edit" {
+  tab = open_sample()
+  tab.click(css(".problem:nth-child(3) .small"))
+  tab.click(row(4))
+  wait(10s)
+  expect tab.texts(css(".row-panel .code")) == ["L0004"]
+}
+
+test "a fact that's sometimes true has a route for each side" {
+  tab = open_sample()
+  tab.click(row(38))
+  expect tab.texts(css(".arrival p")) == [
+    "Seen letter is always true",
+    "Password is sometimes true",
+    "Has ring is never true",
+    "Followed is never true",
+  ]
+  (side, reply) =
+    each(("true", "The heron flies at night."), ("false", "Will this ring cover the fare?"))
+  tab.click("Play a route where Password is {side}")
+  tab.click("Skip ahead")
+  expect tab.texts(css(".step.reply .words")).last() == reply
+}
+
+test "a speaker is suggested from the cast, and each row keeps its own fields" {
+  tab = open_sample()
+  tab.click(row(2))
+  tab.type("Speaker", "bla")
+  tab.click(css("[role=option]", text: "Błażej"))
+  tab.type("Direction", "gruff")
+  tab.click(row(4))
+  expect tab.value("Speaker") == "Halina" and tab.value("Direction") == ""
+  tab.click(row(2))
+  expect tab.value("Speaker") == "Błażej" and tab.value("Direction") == "gruff"
+}
+
+test "a jump is offered only the scenes further down" {
+  tab = open_sample()
+  tab.click(row(23))
+  expect tab.count(css("select option")) == 3
+  tab.type("Leads to", "The crossing")
+  expect tab.texts(row(23)) == ["Jump to The crossing"]
+    and tab.texts(row(39, ".badge")) == ["Too early"]
+}

@@ -1,0 +1,110 @@
+// The form for the selected row.
+import icons { Icon }
+import text_search
+import widgets/combobox
+import ../rules/evidence { can_happen }
+import ../rules/facts { set_mark, yes }
+import ../rules/problems { Problem }
+import ../rules/rows { Row, code_of }
+import ../rules/script { cast_of }
+import ../rules/wiring { jump_target }
+import ../state/analysis
+import ../state/editor
+import ../state/navigation
+import ../state/writing { rewrite }
+import ../wording { explain, tone_of }
+import ./parts { KindIcon }
+import ./row_facts { FactFields, OnArrival }
+
+pub view RowPanel() {
+  <section class="panel row-panel" aria-label="Selected row">
+    if editor.selected_at is some(at) {
+      <RowForm key={editor.story.rows[at].id} at={at}/>
+    } else {
+      <p class="empty">"Click a row in the outline to edit it."</p>
+    }
+  </section>
+}
+
+view RowForm(at: Size) {
+  row = editor.story.rows.get(at) else return
+
+  <header>
+    <KindIcon kind={row.kind}/>
+    <h2>{row.kind.label}</h2>
+    if row.kind.is_spoken { <span class="code">{code_of(row.id)}</span> }
+  </header>
+  match row.kind {
+    :line | :reply => <SpokenFields row={row}/>
+    :jump => <JumpField row={row} at={at}/>
+    :scene | :ending => <TextField row={row} label="Title"/>
+  }
+  if row.kind != :scene { <FactFields row={row} at={at}/> }
+  for i, problem in analysis.problems[at] key i { <ProblemNote row={row} at={at} problem={problem}/> }
+  <OnArrival row={row} at={at}/>
+}
+
+view TextField(row: Row, label: Str) {
+  <label>
+    {label}
+    <textarea id="row-text" class="words" rows="1" value={row.content.text}
+      on.input={rewrite(row.id, content => content.text = copy value, typed_in: "text")}></textarea>
+  </label>
+}
+
+view SpokenFields(row: Row) {
+  <TextField row={row} label="Words"/>
+  <div class="field-pair">
+    if row.kind == :line { <SpeakerField row={row}/> }
+    <label>
+      "Direction"
+      <input placeholder="A note for the actor" value={row.content.direction}
+        on.input={rewrite(row.id, content => content.direction = copy value, typed_in: "direction")}/>
+    </label>
+  </div>
+}
+
+view SpeakerField(row: Row) {
+  live others = cast_of(editor.story).filter(name => name != row.content.speaker.trim())
+
+  fn set_speaker(name: Text) { rewrite(row.id, content => content.speaker = name, typed_in: "speaker") }
+
+  <div class="field">
+    <label for="speaker">"Speaker"</label>
+    <combobox.Combobox id="speaker" text={row.content.speaker} no_options=""
+      options={@others.filter(name => text_search.contains(name, row.content.speaker))}
+      on.input={set_speaker(value)} on.pick={set_speaker(value)}>
+      view row(name) { {name} }
+    </combobox.Combobox>
+  </div>
+}
+
+view JumpField(row: Row, at: Size) {
+  rows = editor.story.rows
+  target = jump_target(rows, at).map(scene => rows[scene].id)
+
+  <label>
+    "Leads to"
+    <select id="row-text" value={target.map(id => "{id}") else ""}
+      on.change={rewrite(row.id, content => content.target = value.to_int())}>
+      <option value="">"Choose a scene further down"</option>
+      for scene in rows[at..].filter(below => below.kind == :scene) {
+        <option value="{scene.id}">{scene.words()}</option>
+      }
+    </select>
+  </label>
+  if target is not none {
+    <p><button class="link" on.click={navigation.edit_row(target)}>"Go to that scene"</button></p>
+  }
+}
+
+view ProblemNote(row: Row, at: Size, problem: Problem) {
+  <div class="alert {tone_of(problem)}">
+    <p>{explain(editor.story, analysis.reach, at, problem)}</p>
+    if problem is :too_early(fact) and can_happen(analysis.reach, :arrives_with(yes(fact)), at) {
+      <button class="link" on.click={rewrite(row.id, content => set_mark(edit content.needs, fact, true))}>
+        "Require that fact"
+      </button>
+    }
+  </div>
+}
