@@ -1,3 +1,4 @@
+import widgets/toasts
 import widgets/tooltips
 import ./views/top_bar { TopBar }
 import ./views/workspace { Workspace }
@@ -6,6 +7,7 @@ view Page() {
   <div class="app">
     <TopBar/>
     <main><Workspace/></main>
+    <toasts.ToastList/>
     <tooltips.Tooltips/>
   </div>
 }

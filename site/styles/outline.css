@@ -60,7 +60,7 @@
   flex: none;
   align-items: end;
   justify-content: space-between;
-  height: 4.75rem;
+  min-height: 4.75rem;
   padding: 0 2.75rem 0 1rem;
   overflow: hidden;
   border-bottom: 1px solid var(--border);
@@ -80,6 +80,9 @@
   transform-origin: bottom left;
   rotate: -52deg;
 }
+
+.toolbar { display: flex; flex-wrap: wrap; align-items: center; padding-block: 0.5rem }
+.toolbar small { margin-right: 0.4rem; font-size: 0.75rem }
 
 .legend { --thread: currentColor; display: flex; flex-wrap: wrap; gap: 0.1rem 0.6rem; margin: 0 0 0.4rem; color: var(--muted-foreground); font-size: 0.75rem }
 .legend > span { display: flex; align-items: center }

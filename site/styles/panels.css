@@ -29,6 +29,7 @@
 .details > [role="tabpanel"] { flex: 1; min-height: 0; margin: 0; padding: 0 }
 
 .row-panel > header { display: flex; gap: 0.45rem; align-items: center }
+.row-buttons { display: flex; margin-left: auto }
 .row-panel textarea { min-height: 0; resize: none }
 .row-panel h3 { padding-top: 0.85rem; border-top: 1px solid var(--border); font-size: 0.875rem }
 .row-panel .alert { display: block }

@@ -1,10 +1,66 @@
 // What a writer can do to the outline's rows.
-import ../rules/rows { Content }
+import extra/tree_view/movable
+import extra/viewers/trees
+import widgets/toasts
+import ../rules/placing { first_content, place_for_new, place_in }
+import ../rules/rows { Content, Kind, Row, branch_end, parent_of, previous_sibling }
+import ../rules/story { Place }
 import ./editor
+import ./navigation
+
+pub live tree = tree_of(editor.story.rows)
+
+// A row has the same position in the tree as in the story.
+fn tree_of(rows: [Row]) -> trees.Tree {
+  trees.from_records(
+    List.filled_by(rows.size, at => at),
+    at => trees.Item { id: "{rows[at].id}", label: rows[at].words(), starts_open: true },
+    at => parent_of(rows, at).map(parent => "{rows[parent].id}"),
+  )
+}
 
 pub fn rewrite(id: Int, make_change: fn(edit Content), typed_in: Str? = none) {
   at = editor.story.position_of(id) else return
   var content = copy editor.story.rows[at].content
   make_change(edit content)
   editor.change(story => story.rewrite(at, content), typed_in: typed_in)
+}
+
+pub fn can_add(kind: Kind) -> Bool { kind == :scene or not editor.story.rows.is_empty() }
+
+pub fn add(kind: Kind) {
+  place = place_for_new(editor.story.rows, editor.selected_at, kind)
+  content = first_content(editor.story.rows, place, kind)
+  var added: Int? = none
+  editor.change(story => added = story.insert(place, kind, content))
+  navigation.edit_row(added)
+  Window.focus("row-text")
+}
+
+pub fn remove_selected() {
+  at = editor.selected_at else return
+  rows = copy editor.story.rows
+  neighbor = previous_sibling(rows, at) else parent_of(rows, at)
+  editor.change(story => story.remove(at))
+  navigation.edit_row(neighbor.map(above => rows[above].id))
+  count = branch_end(rows, at) - at
+  if count > 1 { toasts.show("Deleted {count} rows. Undo brings them back.") }
+}
+
+pub fn move(move: movable.Move) {
+  id = move.id.to_int() else return
+  move_to(id, place_in(editor.story, move.parent?.to_int(), move.before?.to_int()) else return)
+}
+
+pub fn move_to(id: Int, place: Place) {
+  from = editor.story.position_of(id) else return
+  var was_moved = false
+  editor.change(story => was_moved = story.move(from, place))
+  if was_moved {
+    navigation.edit_row(id)
+  } else if editor.story.rows[from].kind == :scene {
+    toasts.show("A scene can't go inside anything else.")
+  } else {
+    toasts.show("A row has to be inside a scene, a line or a reply.")
+  }
 }

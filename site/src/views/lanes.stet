@@ -20,14 +20,17 @@ pub view Lanes(at: Size) {
   </span>
 }
 
-pub view LaneHeadings() {
+pub view LaneHeadings(children: view()) {
   <div class="lane-headings">
-    <p class="legend">
-      <span>"True on arrival:"</span>
-      for truth in Truth.all {
-        <span><span class="lane" data-truth={truth.label}></span>{truth.label}</span>
-      }
-    </p>
+    <div>
+      children()
+      <p class="legend">
+        <span>"True on arrival:"</span>
+        for truth in Truth.all {
+          <span><span class="lane" data-truth={truth.label}></span>{truth.label}</span>
+        }
+      </p>
+    </div>
     <span class="lanes">
       for fact in editor.story.facts {
         <span class="lane-name fact-{fact.id}"><span>{fact.label()}</span></span>

@@ -1,44 +1,33 @@
 import extra/tree_view
-import extra/viewers/trees
-import ../rules/rows { Row, code_of, parent_of }
+import extra/tree_view/movable
+import ../rules/rows { code_of }
 import ../rules/script { speaker_of }
 import ../state/analysis
 import ../state/editor
 import ../state/navigation
 import ../state/player
+import ../state/writing
 import ../wording { caption }
 import ./lanes { LaneHeadings, Lanes }
 import ./parts { KindIcon, Needs, ProblemBadge, Sets }
+import ./toolbar { AddButtons }
 
 pub view Outline() {
-  live items = tree_of(editor.story.rows)
   live selected = editor.selected_id.map(id => "{id}")
   live tree = tree_view.tree(
-    @items,
+    writing.tree,
     selected: @selected,
     selects_branches: true,
     on.select: navigation.edit_row(value.to_int()),
   )
 
   <section class="outline" aria-label="Conversation">
-    <LaneHeadings/>
-    <tree_view.Rows tree={@tree} label="Outline">
-      view row(item) {
-        <tree_view.TreeRow tree={@tree} row={item}>
-          <OutlineRow at={item.position}/>
-        </tree_view.TreeRow>
-      }
-    </tree_view.Rows>
+    <LaneHeadings><AddButtons/></LaneHeadings>
+    if editor.story.rows.is_empty() { <p class="empty">"The outline is empty. Add a scene to begin."</p> }
+    <movable.Movable tree={@tree} label="Outline" into_leaves on.move={writing.move(value)}>
+      view text(item) { <OutlineRow at={item.position}/> }
+    </movable.Movable>
   </section>
-}
-
-// A row has the same position in the tree as in the story.
-fn tree_of(rows: [Row]) -> trees.Tree {
-  trees.from_records(
-    List.filled_by(rows.size, at => at),
-    at => trees.Item { id: "{rows[at].id}", label: rows[at].words(), starts_open: true },
-    at => parent_of(rows, at).map(parent => "{rows[parent].id}"),
-  )
 }
 
 view OutlineRow(at: Size) {

@@ -15,6 +15,7 @@ import ../state/writing { rewrite }
 import ../wording { explain, tone_of }
 import ./parts { KindIcon }
 import ./row_facts { FactFields, OnArrival }
+import ./toolbar { RowButtons }
 
 pub view RowPanel() {
   <section class="panel row-panel" aria-label="Selected row">
@@ -33,6 +34,7 @@ view RowForm(at: Size) {
     <KindIcon kind={row.kind}/>
     <h2>{row.kind.label}</h2>
     if row.kind.is_spoken { <span class="code">{code_of(row.id)}</span> }
+    <RowButtons row={row}/>
   </header>
   match row.kind {
     :line | :reply => <SpokenFields row={row}/>
@@ -47,7 +49,8 @@ view RowForm(at: Size) {
 view TextField(row: Row, label: Str) {
   <label>
     {label}
-    <textarea id="row-text" class="words" rows="1" value={row.content.text}
+    <textarea id="row-text"
+      on.keydown.enter.prevent={if row.kind.holds_rows { writing.add(:line) }} class="words" rows="1" value={row.content.text}
       on.input={rewrite(row.id, content => content.text = copy value, typed_in: "text")}></textarea>
   </label>
 }

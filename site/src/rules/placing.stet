@@ -1,0 +1,40 @@
+// Where a new row goes, and where a dropped one lands.
+import ./rows { Content, Kind, Row, branch_end, scene_of }
+import ./story { Place, Story }
+
+// A new row goes below the selected one, or inside it if that's a scene or a reply. Inside, words
+// go first and a way out goes last. A reply that's added to a reply joins its menu.
+pub fn place_for_new(rows: [Row], selected: Size?, kind: Kind) -> Place {
+  at = selected else return Place { at: rows.size, depth: if kind == :scene { 0 } else { 1 } }
+  row = rows[at]
+  if kind == :scene {
+    return Place { at: branch_end(rows, scene_of(rows, at)), depth: 0 }
+  }
+
+  is_inside = row.kind == :scene or (row.kind == :reply and kind != :reply)
+  if not is_inside { return Place { at: branch_end(rows, at), depth: row.depth } }
+  Place { at: if kind.is_spoken { at + 1 } else { branch_end(rows, at) }, depth: row.depth + 1 }
+}
+
+// A new line is given to whoever spoke last, and a new jump leads to the next scene.
+pub fn first_content(rows: [Row], place: Place, kind: Kind) -> Content {
+  match kind {
+    :line => Content {
+      speaker: rows[..place.at].last_where(row => row.kind == :line)?.content.speaker else "",
+    }
+    :jump => Content { target: rows[place.at..].first_where(row => row.kind == :scene)?.id }
+    :scene | :reply | :ending => Content {}
+  }
+}
+
+// The place in the row `parent_id`, or at the top level, that's just above `before_id`, or last.
+pub fn place_in(story: Story, parent_id: Int?, before_id: Int?) -> Place? {
+  var place = Place { at: story.rows.size, depth: 0 }
+  if parent_id is some(id) {
+    parent = try story.position_of(id)
+    place = Place { at: branch_end(story.rows, parent), depth: story.rows[parent].depth + 1 }
+  }
+
+  if before_id is some(id) { place.at = try story.position_of(id) }
+  place
+}
