@@ -43,3 +43,21 @@
 .arrival p { flex: 1; font-size: 0.82rem; overflow-wrap: anywhere }
 .arrival b { color: var(--ink) }
 .arrival button { gap: 0.2rem; padding-inline: 0.35rem }
+
+.hint { color: var(--muted-foreground); font-size: 0.78rem; line-height: 1.4 }
+
+.fact {
+  display: grid;
+  grid-template-columns: minmax(0, 1fr) auto;
+  gap: 0.3rem;
+  align-items: center;
+  margin: 0;
+  padding: 0.4rem 0.6rem 0.6rem 0.9rem;
+  border: 1px solid var(--border);
+  border-radius: 0.6rem;
+  background: linear-gradient(var(--thread) 0 0) 0 / 4px 100% no-repeat var(--paper);
+}
+.fact > input { margin-left: -0.4rem; padding-inline: 0.4rem; border-color: transparent; background: none; box-shadow: none; color: var(--ink); font-weight: 700 }
+.fact > input:hover { border-color: var(--border) }
+.fact > :is(label, p) { grid-column: 1 / -1 }
+.fact > label { grid-template-columns: auto minmax(0, 1fr); gap: 0.6rem; align-items: center }

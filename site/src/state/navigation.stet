@@ -5,6 +5,7 @@ import ./player { Source }
 pub table Panel | label: Str {
   row | "Edit"
   play | "Play"
+  facts | "Facts"
 }
 
 pub var panel = Panel.play

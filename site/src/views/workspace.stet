@@ -2,6 +2,7 @@
 import extra/panes { Pane, Panes }
 import widgets/tabs
 import ../state/navigation { Panel }
+import ./facts_panel { FactsPanel }
 import ./outline { Outline }
 import ./play_panel { PlayPanel }
 import ./problem_list { ProblemList }
@@ -34,6 +35,7 @@ view Details() {
       match navigation.panel {
         :row => <RowPanel/>
         :play => <PlayPanel/>
+        :facts => <FactsPanel/>
       }
     </tabs.Panel>
   </div>

@@ -1,0 +1,53 @@
+import icons { Icon }
+import widgets/toasts
+import ../rules/facts { Fact, FactId, marked, max_facts }
+import ../state/analysis
+import ../state/editor
+
+pub view FactsPanel() {
+  live is_full = editor.story.facts.size >= max_facts
+
+  <section class="panel" aria-label="Story facts">
+    <p class="hint">
+      "Every fact starts out false. A line that has one of a fact's cue words mentions it. "
+      "Put commas between cues, and end one with * to take any ending, as in pierście*."
+    </p>
+    <ul tabindex="-1">for fact in editor.story.facts { <FactCard fact={fact}/> }</ul>
+    <p><button disabled={@is_full} on.click={add_fact()}><Icon name={icons.plus}/>"Add fact"</button></p>
+    if @is_full { <p class="hint">"A story can have up to {max_facts} facts."</p> }
+  </section>
+}
+
+fn add_fact() {
+  var added: FactId? = none
+  editor.change(story => added = story.add_fact(""))
+  if added is some(id) { Window.focus("fact-name-{id}") }
+}
+
+view FactCard(fact: Fact) {
+  live setters = editor.story.rows.count(row => marked(row.content.sets, fact.id) is not none)
+  live needers = editor.story.rows.count(row => marked(row.content.needs, fact.id) is not none)
+  live mentions = analysis.mentions.count(facts => facts.has(fact.id))
+
+  fn rewrite(changed: Fact, field: Str) {
+    editor.change(story => story.rewrite_fact(changed), typed_in: "{field} of fact {fact.id}")
+  }
+
+  fn remove() {
+    toasts.show("Deleted “{fact.label()}” from every row. Undo brings it back.")
+    editor.change(story => story.remove_fact(fact.id))
+  }
+
+  <li class="fact fact-{fact.id}">
+    <input id="fact-name-{fact.id}" aria-label="Name of fact {fact.id + 1}" placeholder="Fact {fact.id + 1}"
+      value={fact.name} on.input={rewrite(Fact { ..fact, name: value }, "name")}/>
+    <button class="ghost icon small" aria-label="Delete {fact.label()}" data-tip="Delete this fact" on.click={remove()}>
+      <Icon name={icons.trash_2}/>
+    </button>
+    <label>
+      "Cue words"
+      <input aria-label="Cue words for {fact.label()}" value={fact.cues} on.input={rewrite(Fact { ..fact, cues: value }, "cues")}/>
+    </label>
+    <p class="hint">"Changed by {@setters.with_noun("row", "rows")}, required by {@needers}, mentioned by {@mentions}"</p>
+  </li>
+}
