@@ -3,6 +3,7 @@
 @import "./styles/outline.css";
 @import "./styles/panels.css";
 @import "./styles/play.css";
+@import "./styles/recording.css";
 
 @palette { color: #1f5f7a; gray: warm }
 

@@ -1,12 +1,22 @@
+import widgets/tabs
 import widgets/toasts
 import widgets/tooltips
+import ./state/navigation
+import ./views/recording { Recording }
 import ./views/top_bar { TopBar }
 import ./views/workspace { Workspace }
 
 view Page() {
   <div class="app">
     <TopBar/>
-    <main><Workspace/></main>
+    <main>
+      <tabs.Panel id="screens">
+        match navigation.screen {
+          :outline => <Workspace/>
+          :recording => <Recording/>
+        }
+      </tabs.Panel>
+    </main>
     <toasts.ToastList/>
     <tooltips.Tooltips/>
   </div>

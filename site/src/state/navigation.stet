@@ -1,6 +1,11 @@
-// Which panel is showing.
+// Which screen and which panel are showing.
 import ./editor
 import ./player { Source }
+
+pub table Screen | label: Str {
+  outline | "Outline"
+  recording | "Recording scripts"
+}
 
 pub table Panel | label: Str {
   row | "Edit"
@@ -8,11 +13,18 @@ pub table Panel | label: Str {
   facts | "Facts"
 }
 
+pub var screen = Screen.outline
 pub var panel = Panel.play
+
+pub fn go_to(screen: Screen) {
+  player.stop_replay()
+  @screen = screen
+}
 
 // A replay moves the selection, so it mustn't go on while someone edits the selected row.
 pub fn show(panel: Panel) {
   if panel != :play { player.stop_replay() }
+  @screen = :outline
   @panel = panel
 }
 

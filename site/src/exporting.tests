@@ -1,0 +1,57 @@
+import csv
+import test_tabs { BrowserTab, css, role }
+import ./driving { open_sample, row }
+
+with test_tabs
+
+fn open_script(tab: BrowserTab, name: Str) {
+  tab.click("Recording scripts")
+  tab.click(role(:tab, name))
+}
+
+test "the cast is listed in order of appearance, with their lines" {
+  tab = open_sample()
+  open_script(tab, "Staszek 1 line")
+  expect tab.texts(css(".cast [role=tab]"))
+    == ["Halina 6 lines", "Player 12 lines", "Wrona 5 lines", "Błażej 6 lines", "Staszek 1 line"]
+  expect tab.texts(css("hgroup p")) == ["1 line, 6 words"]
+    and tab.texts(css(".direction")) == ["(from the far bank)"]
+}
+
+test "a line in a shared scene is in the script once, with each way into it" {
+  tab = open_sample()
+  open_script(tab, "Błażej 6 lines")
+  expect tab.texts(css(".take-code")) == ["L0025", "L0026", "L0027", "L0029", "L0032", "L0038"]
+  expect tab.texts(css(".lead-ins"))[0].words().list().join(" ")
+    == [
+      "Halina: Tell the ferryman that the heron flies at night.",
+      "Halina: Take my ring. I've no more use for it.",
+      "Wrona: Odd. The doctor lives the other way.",
+      "Wrona: Śliwowica? I never saw you.",
+    ].join(" ")
+}
+
+test "a download has the character's lines, under the identifiers that they had before a move" {
+  tab = open_sample()
+  tab.click(row(38))
+  tab.click("Move to a scene")
+  tab.click(role(:menuitem, "The landing"))
+  open_script(tab, "Błażej 6 lines")
+  for button in ["Download script", "Download CSV", "Whole cast as CSV"] { tab.click(button) }
+  files = tab.downloads()
+  expect files.map(file => file.name)
+    == ["the-last-ferry-błażej.txt", "the-last-ferry-błażej.csv", "the-last-ferry-cast.csv"]
+
+  codes = "L0038 L0025 L0026 L0027 L0029 L0032"
+  expect files[0].text().lines().filter(line => line.starts_with("L0")).join(" ") == codes
+  expect csv.rows(files[1].text(), ',').map(cells => cells[0]).join(" ") == "ID {codes}"
+  expect csv.rows(files[2].text(), ',').size == 1 + 30
+}
+
+test "a line that can never be heard is flagged, and leads back to the outline" {
+  tab = open_sample()
+  open_script(tab, "Halina 6 lines")
+  expect tab.texts(css("tr:has(.badge) .take-code")) == ["L0012"]
+  tab.click("L0012")
+  expect tab.value("Words") == "My secret and my ring. That's all I own."
+}

@@ -1,0 +1,135 @@
+// The recording scripts, one character at a time.
+import browser
+import fields
+import icons { Icon }
+import extra/data_table { DataTable }
+import widgets/tabs
+import ../rules/exports { as_csv, as_text, file_name, quoted, unheard_note }
+import ../rules/rows { code_of }
+import ../rules/script { Script, Take, scripts_of }
+import ../state/analysis
+import ../state/editor
+import ../state/navigation
+
+var chosen_character = ""
+
+pub view Recording() {
+  live scripts = scripts_of(editor.story, analysis.reach)
+  live chosen: Script? =
+    @scripts.first_where(script => script.character == @chosen_character) else @scripts.first()
+
+  if @chosen is some(script) {
+    <div class="recording">
+      <section class="panel cast">
+        <h2>"Cast"</h2>
+        <tabs.Tabs
+          id="cast"
+          aria-label="Cast"
+          is_vertical
+          items={@scripts}
+          selected={script}
+          on.select={@chosen_character = value.character}
+        >
+          view label(other) {
+            <span>{other.name}</span> <small>
+              " {other.takes.size.with_noun("line", "lines")}"
+            </small>
+          }
+        </tabs.Tabs>
+        <button on.click={download(as_csv(@scripts), "cast", "csv")}>
+          <Icon name={icons.download}/>"Whole cast as CSV"
+        </button>
+      </section>
+      <tabs.Panel id="cast"><ScriptSheet key={script.character} script={script}/></tabs.Panel>
+    </div>
+  } else {
+    <p class="empty">
+      "Nobody speaks yet. Add a line to the outline, and its speaker gets a script."
+    </p>
+  }
+}
+
+fn download(contents: Str, name: Str, extension: Str) {
+  Files.download(File([contents], file_name("{editor.story.title} {name}", extension)))
+}
+
+data Entry {
+  id: Int,
+  code: Text,
+  text: Text,
+  direction: Text,
+  lead_ins: Text,
+  scene: Text,
+  can_be_heard: Bool,
+}
+
+Entry is fields.Fields
+
+fn entry_of(line: Take) -> Entry {
+  Entry {
+    id: line.row.id,
+    code: code_of(line.row.id),
+    text: line.row.words(),
+    direction: line.row.content.direction,
+    lead_ins: line.lead_ins.map(quoted).join("\n"),
+    scene: line.scene.words(),
+    can_be_heard: line.can_be_heard,
+  }
+}
+
+view ScriptSheet(script: Script) {
+  live columns = [
+    data_table.column("code", "ID"),
+    data_table.column("text", "Line", cell_class: "wrap", also_shows: ["direction"]),
+    data_table.column(
+      "lead_ins",
+      "Comes after",
+      sortable: false,
+      cell_class: "wrap",
+      searchable: false,
+    ),
+    data_table.column("scene", "Scene", filter: true),
+  ]
+  live entries = script.takes.map(entry_of)
+  live table = data_table.table(@entries, entry => entry.code, @columns)
+
+  <article class="script">
+    <header>
+      <hgroup>
+        <h2>{script.name}</h2>
+        <p>
+          "{script.takes.size.with_noun("line", "lines")}, {script.word_count().with_noun("word", "words")}"
+        </p>
+      </hgroup>
+      <button on.click={download(as_csv([script]), script.name, "csv")}>"Download CSV"</button>
+      <button
+        class="primary"
+        on.click={download(as_text(editor.story.title, script), script.name, "txt")}
+      >
+        <Icon name={icons.download}/>"Download script"
+      </button>
+    </header>
+    <DataTable table={@table} label="Lines">
+      view cell(entry, field) { <Cell entry={entry} field={field}/> }
+    </DataTable>
+  </article>
+}
+
+view Cell(entry: Entry, field: Str) {
+  match field {
+    "code" => <button
+      class="link take-code"
+      data-tip="Show in the outline"
+      on.click={navigation.edit_row(entry.id)}
+    >
+      {entry.code}
+    </button>
+    "text" => <div>
+      if not entry.direction.is_blank() { <div class="direction">"({entry.direction})"</div> }
+      <div class="words">{entry.text}</div>
+      if not entry.can_be_heard { <span class="badge lost">{unheard_note}</span> }
+    </div>
+    "lead_ins" => <div class="lead-ins hint">{entry.lead_ins}</div>
+    else => "{entry.scene}"
+  }
+}
