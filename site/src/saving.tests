@@ -1,5 +1,5 @@
-import test_tabs { open_tab, role }
-import ./driving { open_sample }
+import test_tabs { BrowserTab, css, open_tab, role }
+import ./driving { open_sample, problems, row }
 
 with test_tabs
 
@@ -32,4 +32,38 @@ test "the page says so if the saved story is damaged" {
   tab.store(:unsent, "story", "\{")
   tab.reload()
   expect tab.has_text(role(:alert), "couldn't be read")
+}
+
+fn from_menu(tab: BrowserTab, item: Str) {
+  tab.click("Story")
+  tab.click(item)
+}
+
+fn drop_file(tab: BrowserTab, contents: [u8]) {
+  from_menu(tab, "Open a file…")
+  tab.add_file("story.json", "application/json", contents)
+  tab.drop_files(css(".drop-zone"), ["story.json"])
+}
+
+test "a story that's saved to a file opens again as it was" {
+  tab = open_sample()
+  tab.click(row(27))
+  tab.click("Move up")
+  before = tab.texts(css(".outline-row"))
+  from_menu(tab, "Save to a file")
+  from_menu(tab, "New story")
+  tab.click("Replace")
+  expect tab.count(css(".outline-row")) == 3 and problems(tab).is_empty()
+  drop_file(tab, tab.downloads()[0].body)
+  tab.click("Replace")
+  expect tab.texts(css(".outline-row")) == before
+}
+
+test "a wrong file, or a change of mind, leaves the story alone" {
+  tab = open_sample()
+  drop_file(tab, `{"title": "Shopping"}`)
+  expect tab.is_visible("story.json isn't a story that this page can open. Nothing was changed.")
+  from_menu(tab, "New story")
+  tab.click("Cancel")
+  expect tab.value("Story title") == "The Last Ferry" and tab.is_disabled("Undo")
 }

@@ -1,7 +1,12 @@
 import icons { Icon }
+import uploads
+import widgets/dialog
+import widgets/menus
 import widgets/tabs
+import ../sample { sample_story }
 import ../state/editor
 import ../state/navigation { Screen }
+import ../state/story_files { blank_story }
 
 pub view TopBar() {
   <header class="top-bar">
@@ -18,8 +23,36 @@ pub view TopBar() {
     <button class="ghost icon" aria-label="Redo" data-tip="Redo" disabled={not editor.can_redo} on.click={editor.redo_change()}>
       <Icon name={icons.redo_2}/>
     </button>
+    <StoryMenu/>
     if editor.is_unreadable {
       <p class="alert warning" role="alert">"The story saved in this browser couldn't be read, so this is the sample."</p>
     }
   </header>
+}
+
+view StoryMenu() {
+  var is_opening = false
+
+  fn open(files: List<File>) {
+    @is_opening = false
+    if files.first() is some(file) { story_files.open_file(file) }
+  }
+
+  <menus.Menu class="ghost" aria-label="Story">
+    view label() { <Icon name={icons.folder}/><span class="wide-only">"Story"</span> }
+    <menus.MenuItem on.click={story_files.replace_story(blank_story())}>"New story"</menus.MenuItem>
+    <menus.MenuItem on.click={@is_opening = true}>"Open a file…"</menus.MenuItem>
+    <menus.MenuItem on.click={story_files.save_file()}>"Save to a file"</menus.MenuItem>
+    <menus.MenuItem on.click={story_files.replace_story(sample_story())}>"Load the sample"</menus.MenuItem>
+  </menus.Menu>
+  if @is_opening {
+    <dialog.Dialog aria-label="Open a story" on.close={@is_opening = false}>
+      <h2>"Open a story"</h2>
+      <uploads.DropZone class="empty" on.files={open(value)}>
+        <p>"Drop a story's .json file here."</p>
+        <uploads.FileButton accept=".json" multiple={false} on.files={open(value)}>"Choose a file"</uploads.FileButton>
+      </uploads.DropZone>
+      <footer><button on.click={@is_opening = false}>"Cancel"</button></footer>
+    </dialog.Dialog>
+  }
 }

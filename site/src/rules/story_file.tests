@@ -1,0 +1,15 @@
+import ./draft { line, scene }
+import ./examples { coin, story_of }
+import ./facts { yes }
+
+test "a file whose facts don't add up is refused" {
+  story = story_of([scene("Gate", [line("Ola", "Masz.", sets: [yes(coin)])])])
+  expect read_story(json.encode(story)) == story
+  (good, bad) = each(
+    (`"fact":1`, `"fact":5`),
+    (`"id":11`, `"id":1`),
+    (`"id":11`, `"id":12`),
+    (`"line"`, `"jump"`),
+  )
+  expect read_story(json.encode(story).replace(good, bad)) is none
+}
