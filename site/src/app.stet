@@ -1,14 +1,19 @@
 import widgets/dialog
+import widgets/shortcuts
 import widgets/tabs
 import widgets/toasts
 import widgets/tooltips
+import ./state/commands
 import ./state/navigation
+import ./views/help { Help }
 import ./views/recording { Recording }
 import ./views/top_bar { TopBar }
 import ./views/workspace { Workspace }
 
 view Page() {
-  <div class="app">
+  var listener = shortcuts.Listener()
+
+  <div class="app" on.keydown={if @listener.press(event, commands.available) is some(chosen) { commands.run(chosen) }}>
     <TopBar/>
     <main>
       <tabs.Panel id="screens">
@@ -18,6 +23,10 @@ view Page() {
         }
       </tabs.Panel>
     </main>
+    if commands.overlay == :help { <Help/> }
+    if commands.overlay == :search {
+      <shortcuts.Palette commands={commands.searchable} on.run={commands.run(value)} on.close={commands.close_overlay()}/>
+    }
     <dialog.ConfirmDialog/>
     <toasts.ToastList/>
     <tooltips.Tooltips/>

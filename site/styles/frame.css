@@ -17,3 +17,8 @@ main > [role="tabpanel"] { height: 100%; margin: 0; padding: 0 }
   color: var(--primary-foreground);
   rotate: 180deg;
 }
+
+.help { width: 38rem; max-width: calc(100vw - 2rem) }
+.help h2 { outline: 0 }
+.help .kinds { display: grid; grid-template-columns: auto 1fr; gap: 0.4rem 0.75rem }
+.help .kinds > * { margin: 0 }

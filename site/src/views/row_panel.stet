@@ -50,7 +50,12 @@ view TextField(row: Row, label: Str) {
   <label>
     {label}
     <textarea id="row-text"
-      on.keydown.enter.prevent={if row.kind.holds_rows { writing.add(:line) }} class="words" rows="1" value={row.content.text}
+      on.keydown.enter={
+        // With Ctrl or ⌘, it's the shortcut that adds a reply.
+        if event.ctrl or event.meta { return }
+        event.prevent_default()
+        if row.kind.holds_rows { writing.add(:line) }
+      } class="words" rows="1" value={row.content.text}
       on.input={rewrite(row.id, content => content.text = copy value, typed_in: "text")}></textarea>
   </label>
 }

@@ -4,6 +4,7 @@ import widgets/dialog
 import widgets/menus
 import widgets/tabs
 import ../sample { sample_story }
+import ../state/commands
 import ../state/editor
 import ../state/navigation { Screen }
 import ../state/story_files { blank_story }
@@ -23,6 +24,8 @@ pub view TopBar() {
     <button class="ghost icon" aria-label="Redo" data-tip="Redo" disabled={not editor.can_redo} on.click={editor.redo_change()}>
       <Icon name={icons.redo_2}/>
     </button>
+    <button class="ghost icon" aria-label="Find a line" data-tip="Find a line" on.click={commands.run(:open(:search))}><Icon name={icons.search}/></button>
+    <button class="ghost icon" aria-label="How it works" data-tip="How it works" on.click={commands.run(:open(:help))}><Icon name={icons.circle_question_mark}/></button>
     <StoryMenu/>
     if editor.is_unreadable {
       <p class="alert warning" role="alert">"The story saved in this browser couldn't be read, so this is the sample."</p>

@@ -1,0 +1,41 @@
+import test_tabs { css }
+import ./driving { open_sample, row }
+
+with test_tabs
+
+test "an exchange can be written without leaving the keyboard" {
+  tab = open_sample()
+  tab.click(row(38))
+  tab.press_in("Words", "ctrl+enter")
+  tab.type("Words", "Tak.")
+  tab.press("enter")
+  tab.type("Words", "Cicho!")
+  expect tab.texts(css(".outline .says"))[38..40] == ["Player Tak.", "Błażej Cicho!"]
+}
+
+test "the keys move a row, and undo and redo that" {
+  tab = open_sample()
+  tab.click(row(2))
+  tab.press("alt+shift+down")
+  expect tab.texts(css(".outline .code"))[0] == "L0003"
+  tab.press("ctrl+z")
+  expect tab.texts(css(".outline .code"))[0] == "L0002"
+  tab.press("ctrl+shift+z")
+  expect tab.texts(css(".outline .code"))[0] == "L0003"
+}
+
+test "a line is found by its identifier, or by its words without their accents" {
+  tab = open_sample()
+  tab.press("ctrl+k")
+  tab.type(css("dialog input"), each("L0022", "sliwowica"))
+  tab.press("enter")
+  expect tab.value("Words") == "Śliwowica? I never saw you."
+}
+
+test "the help opens and closes" {
+  tab = open_sample()
+  tab.click("How it works")
+  expect tab.is_visible("How a conversation plays")
+  tab.press("escape")
+  expect not tab.is_visible("How a conversation plays")
+}
