@@ -4,6 +4,7 @@
 @import "./styles/panels.css";
 @import "./styles/play.css";
 @import "./styles/recording.css";
+@import "./styles/narrow.css";
 
 @palette { color: #1f5f7a; gray: warm }
 

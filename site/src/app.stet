@@ -13,7 +13,12 @@ import ./views/workspace { Workspace }
 view Page() {
   var listener = shortcuts.Listener()
 
-  <div class="app" on.keydown={if @listener.press(event, commands.available) is some(chosen) { commands.run(chosen) }}>
+  <div
+    class="app"
+    on.keydown={
+      if @listener.press(event, commands.available) is some(chosen) { commands.run(chosen) }
+    }
+  >
     <TopBar/>
     <main>
       <tabs.Panel id="screens">
@@ -25,7 +30,11 @@ view Page() {
     </main>
     if commands.overlay == :help { <Help/> }
     if commands.overlay == :search {
-      <shortcuts.Palette commands={commands.searchable} on.run={commands.run(value)} on.close={commands.close_overlay()}/>
+      <shortcuts.Palette
+        commands={commands.searchable}
+        on.run={commands.run(value)}
+        on.close={commands.close_overlay()}
+      />
     }
     <dialog.ConfirmDialog/>
     <toasts.ToastList/>

@@ -43,3 +43,14 @@ test "a problem leads to its row" {
   tab.click(css(".problem:nth-child(3) .words"))
   expect tab.texts(css("[aria-selected=true] .code")) == ["L0028"]
 }
+
+test "on a phone, the problems are in a tab and nothing runs off the side" {
+  tab = open_sample()
+  tab.resize(390, 800)
+  tab.click("Problems (3)")
+  expect tab.count(css(".problem")) == 3
+  expect not tab.overflows_horizontally(css("html"))
+    and not tab.overflows_horizontally(css(".tree"))
+  tab.resize(1440, 900)
+  expect tab.count(css(".problem")) == 3 and not tab.is_visible("Problems (3)")
+}

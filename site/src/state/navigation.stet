@@ -2,6 +2,8 @@
 import ./editor
 import ./player { Source }
 
+const three_pane_width = 1000
+
 pub table Screen | label: Str {
   outline | "Outline"
   recording | "Recording scripts"
@@ -11,10 +13,23 @@ pub table Panel | label: Str {
   row | "Edit"
   play | "Play"
   facts | "Facts"
+  problems | "Problems"
 }
 
 pub var screen = Screen.outline
-pub var panel = Panel.play
+pub var is_narrow = Window.size().0 < three_pane_width
+var chosen_panel = Panel.play
+
+// The problems only need a tab when they don't have a pane of their own.
+pub live panels = Panel.all.filter(panel => panel != :problems or @is_narrow)
+pub live panel = if @panels.has(@chosen_panel) { @chosen_panel } else { Panel.row }
+
+task follow_width {
+  loop {
+    await Window.wait_for(["resize"])
+    @is_narrow = Window.size().0 < three_pane_width
+  }
+}
 
 pub fn go_to(screen: Screen) {
   player.stop_replay()
@@ -25,7 +40,7 @@ pub fn go_to(screen: Screen) {
 pub fn show(panel: Panel) {
   if panel != :play { player.stop_replay() }
   @screen = :outline
-  @panel = panel
+  @chosen_panel = panel
 }
 
 pub fn edit_row(id: Int?) {

@@ -1,5 +1,4 @@
 // The form for the selected row.
-import icons { Icon }
 import text_search
 import widgets/combobox
 import ../rules/evidence { can_happen }
@@ -42,21 +41,28 @@ view RowForm(at: Size) {
     :scene | :ending => <TextField row={row} label="Title"/>
   }
   if row.kind != :scene { <FactFields row={row} at={at}/> }
-  for i, problem in analysis.problems[at] key i { <ProblemNote row={row} at={at} problem={problem}/> }
+  for i, problem in analysis.problems[at] key i {
+    <ProblemNote row={row} at={at} problem={problem}/>
+  }
   <OnArrival row={row} at={at}/>
 }
 
 view TextField(row: Row, label: Str) {
   <label>
     {label}
-    <textarea id="row-text"
+    <textarea
+      id="row-text"
       on.keydown.enter={
         // With Ctrl or ⌘, it's the shortcut that adds a reply.
         if event.ctrl or event.meta { return }
         event.prevent_default()
         if row.kind.holds_rows { writing.add(:line) }
-      } class="words" rows="1" value={row.content.text}
-      on.input={rewrite(row.id, content => content.text = copy value, typed_in: "text")}></textarea>
+      }
+      class="words"
+      rows="1"
+      value={row.content.text}
+      on.input={rewrite(row.id, content => content.text = copy value, typed_in: "text")}
+    ></textarea>
   </label>
 }
 
@@ -66,8 +72,11 @@ view SpokenFields(row: Row) {
     if row.kind == :line { <SpeakerField row={row}/> }
     <label>
       "Direction"
-      <input placeholder="A note for the actor" value={row.content.direction}
-        on.input={rewrite(row.id, content => content.direction = copy value, typed_in: "direction")}/>
+      <input
+        placeholder="A note for the actor"
+        value={row.content.direction}
+        on.input={rewrite(row.id, content => content.direction = copy value, typed_in: "direction")}
+      />
     </label>
   </div>
 }
@@ -75,13 +84,20 @@ view SpokenFields(row: Row) {
 view SpeakerField(row: Row) {
   live others = cast_of(editor.story).filter(name => name != row.content.speaker.trim())
 
-  fn set_speaker(name: Text) { rewrite(row.id, content => content.speaker = name, typed_in: "speaker") }
+  fn set_speaker(name: Text) {
+    rewrite(row.id, content => content.speaker = name, typed_in: "speaker")
+  }
 
   <div class="field">
     <label for="speaker">"Speaker"</label>
-    <combobox.Combobox id="speaker" text={row.content.speaker} no_options=""
+    <combobox.Combobox
+      id="speaker"
+      text={row.content.speaker}
+      no_options=""
       options={@others.filter(name => text_search.contains(name, row.content.speaker))}
-      on.input={set_speaker(value)} on.pick={set_speaker(value)}>
+      on.input={set_speaker(value)}
+      on.pick={set_speaker(value)}
+    >
       view row(name) { {name} }
     </combobox.Combobox>
   </div>
@@ -93,8 +109,11 @@ view JumpField(row: Row, at: Size) {
 
   <label>
     "Leads to"
-    <select id="row-text" value={target.map(id => "{id}") else ""}
-      on.change={rewrite(row.id, content => content.target = value.to_int())}>
+    <select
+      id="row-text"
+      value={target.map(id => "{id}") else ""}
+      on.change={rewrite(row.id, content => content.target = value.to_int())}
+    >
       <option value="">"Choose a scene further down"</option>
       for scene in rows[at..].filter(below => below.kind == :scene) {
         <option value="{scene.id}">{scene.words()}</option>
@@ -110,7 +129,10 @@ view ProblemNote(row: Row, at: Size, problem: Problem) {
   <div class="alert {tone_of(problem)}">
     <p>{explain(editor.story, analysis.reach, at, problem)}</p>
     if problem is :too_early(fact) and can_happen(analysis.reach, :arrives_with(yes(fact)), at) {
-      <button class="link" on.click={rewrite(row.id, content => set_mark(edit content.needs, fact, true))}>
+      <button
+        class="link"
+        on.click={rewrite(row.id, content => set_mark(edit content.needs, fact, true))}
+      >
         "Require that fact"
       </button>
     }

@@ -1,0 +1,18 @@
+@container (width < 34rem) {
+  .outline > * { --lane-width: 1rem; --indent: 0.8rem }
+  .outline-row { gap: 0.3rem }
+  .outline-row .code { display: none }
+  .toolbar svg { display: none }
+  .toolbar button { padding-inline: 0.3rem }
+  .legend { gap: 0 0.2rem; font-size: 0.68rem }
+}
+
+@media (width < 45rem) {
+  .top-bar { gap: 0; padding: 0.25rem 0.5rem 0 }
+  .top-bar .logo { display: none }
+  .top-bar [role="tablist"] { order: 1; width: 100%; margin: 0 0.5rem }
+
+  .recording { display: block; overflow: auto }
+  .recording > [role="tabpanel"] { padding: 1rem; border-left: 0 }
+  .cast { height: auto }
+}
