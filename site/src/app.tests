@@ -54,3 +54,11 @@ test "on a phone, the problems are in a tab and nothing runs off the side" {
   tab.resize(1440, 900)
   expect tab.count(css(".problem")) == 3 and not tab.is_visible("Problems (3)")
 }
+
+test "the lanes of nested rows line up, even where there's little room" {
+  tab = open_sample()
+  tab.click("Facts")
+  for _ in 0..6 { tab.click("Add fact") }
+  tab.resize(390, 2400)
+  expect (tab.bounding_box(row(6, ".lanes")).x - tab.bounding_box(row(1, ".lanes")).x).abs() < 0.5
+}

@@ -1,5 +1,4 @@
 @container (width < 34rem) {
-  .outline > * { --lane-width: 1rem; --indent: 0.8rem }
   .outline-row { gap: 0.3rem }
   .outline-row .code { display: none }
   .toolbar svg { display: none }

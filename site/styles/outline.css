@@ -1,11 +1,15 @@
 .outline {
-  --lane-width: 1.5rem;
-  --indent: 1.25rem;
   container-type: inline-size;
   display: flex;
   flex-direction: column;
   height: 100%;
   background: var(--paper);
+}
+
+/* Lanes and indents get narrower when there are many, so that the words keep their room. */
+.outline > * {
+  --lane-width: min(1.5rem, 20cqw / max(var(--lane-count), 1) + 0.2rem);
+  --indent: min(1.25rem, 20cqw / max(var(--deepest), 1));
 }
 
 /* The headings keep room for a scrollbar too, so that they stay above their lanes. */
@@ -27,12 +31,12 @@
 .outline .tree-row:has(.scene) { box-shadow: inset 0 1px var(--border) }
 .outline .tree-row:has(.scene):not([aria-selected="true"]) { background-color: var(--desk) }
 .outline .tree-row:has(.on-route) { box-shadow: inset 4px 0 var(--ring) }
-.outline .tree-arrow { width: var(--indent); height: 2.15rem; margin: 0; padding: 0 }
+.outline .tree-arrow { width: 1.25rem; height: 2.15rem; margin: 0; padding: 0 }
 .outline .tree-row:has(.scene) .tree-arrow { height: 2.7rem }
 .outline .tree-text { display: block; flex: 1; min-width: 0; overflow: visible; white-space: normal }
 
 .outline-row { display: flex; min-height: 2.1875rem; gap: 0.6rem; padding-right: 2.75rem }
-.outline-row .says { flex: 1; min-width: 9rem; padding: 0.35rem 0 0.35rem 0.15rem }
+.outline-row .says { flex: 1; min-width: 0; padding: 0.35rem 0 0.35rem 0.15rem }
 .outline-row .says > svg { margin-right: 0.4rem; vertical-align: -0.15em }
 .outline-row .speaker { margin-right: 0.3rem }
 .outline-row .code { padding-top: 0.7rem }

@@ -60,4 +60,5 @@
 .fact > input { margin-left: -0.4rem; padding-inline: 0.4rem; border-color: transparent; background: none; box-shadow: none; color: var(--ink); font-weight: 700 }
 .fact > input:hover { border-color: var(--border) }
 .fact > :is(label, p) { grid-column: 1 / -1 }
-.fact > label { grid-template-columns: auto minmax(0, 1fr); gap: 0.6rem; align-items: center }
+.fact > label { display: flex; gap: 0.6rem; align-items: center; white-space: nowrap }
+.fact > label input { flex: 1; min-width: 0 }

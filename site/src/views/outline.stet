@@ -13,6 +13,7 @@ import ./parts { KindIcon, Needs, ProblemBadge, Sets }
 import ./toolbar { AddButtons }
 
 pub view Outline() {
+  live deepest = editor.story.rows.map(row => row.depth).max() else 0
   live selected = editor.selected_id.map(id => "{id}")
   live tree = tree_view.tree(
     writing.tree,
@@ -21,7 +22,7 @@ pub view Outline() {
     on.select: navigation.edit_row(value.to_int()),
   )
 
-  <section class="outline" aria-label="Conversation">
+  <section class="outline" aria-label="Conversation" style.--deepest="{@deepest}" style.--lane-count="{editor.story.facts.size}">
     <LaneHeadings><AddButtons/></LaneHeadings>
     if editor.story.rows.is_empty() { <p class="empty">"The outline is empty. Add a scene to begin."</p> }
     <movable.Movable tree={@tree} label="Outline" into_leaves on.move={writing.move(value)}>
