@@ -43,6 +43,6 @@ test "deleting a fact takes it off every row" {
 test "the page says when there's no room for another fact" {
   tab = open_sample()
   tab.click("Facts")
-  for _ in 4..12 { tab.click("Add fact") }
-  expect tab.is_disabled("Add fact") and tab.is_visible("A story can have up to 12 facts.")
+  for _ in 4..10 { tab.click("Add fact") }
+  expect tab.is_disabled("Add fact") and tab.is_visible("A story can have up to 10 facts.")
 }

@@ -6,7 +6,7 @@ import ./story { Story }
 
 pub const letter = 0
 pub const coin = 1
-pub const lamp = 11
+pub const lamp = 9
 
 fn some_facts() -> List<Fact> {
   [

@@ -2,7 +2,7 @@
 import json { Json }
 
 // Every combination of facts is followed separately, so each new fact can double the work.
-pub const max_facts = 12
+pub const max_facts = 10
 
 pub type FactId = Int where 0 <= it < max_facts
 

@@ -1,7 +1,7 @@
 test "a fact can be set and cleared without touching the others" {
-  both = with_marks(nothing_true, [yes(0), yes(11)])
-  expect meets(both, [yes(0), no(1), yes(11)])
-  expect meets(with_marks(both, [no(0)]), [no(0), yes(11)])
+  both = with_marks(nothing_true, [yes(0), yes(9)])
+  expect meets(both, [yes(0), no(1), yes(9)])
+  expect meets(with_marks(both, [no(0)]), [no(0), yes(9)])
 }
 
 test "every requirement has to be met" {

@@ -46,9 +46,9 @@ test "a new fact doesn't inherit the marks of a deleted one" {
   expect story.rows[1].content.sets == [yes(letter)] and story.rows[3].content.needs.is_empty()
 }
 
-test "a story has up to twelve facts" {
+test "a story has up to ten facts" {
   var story = gate()
-  for _ in 3..12 { expect story.add_fact("More") is not none }
+  for _ in 3..10 { expect story.add_fact("More") is not none }
   expect story.add_fact("Too many") is none
 }
 

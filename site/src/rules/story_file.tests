@@ -7,8 +7,8 @@ test "a file whose facts don't add up is refused" {
   expect read_story(json.encode(story)) == story
   (good, bad) = each(
     (`"fact":1`, `"fact":5`),
-    (`"id":11`, `"id":1`),
-    (`"id":11`, `"id":12`),
+    (`"id":9`, `"id":1`),
+    (`"id":9`, `"id":10`),
     (`"line"`, `"jump"`),
   )
   expect read_story(json.encode(story).replace(good, bad)) is none

@@ -22,12 +22,21 @@ const everywhere: List<Command<Action>> = [
   Command { id: :open(:search), label: "Find a line", keys: "mod+k" },
 ]
 
-pub live available = if navigation.screen == :outline and writing.can_add(:line) { on_outline + everywhere } else { everywhere }
+pub live available = if navigation.screen == :outline and writing.can_add(:line) {
+  on_outline + everywhere
+} else {
+  everywhere
+}
 
 pub live searchable = editor.story.rows.filter(row => row.kind.holds_rows).map(command_for)
 
 fn command_for(row: Row) -> Command<Action> {
-  label = if row.kind == :scene { "Scene: {row.words()}" } else { "{code_of(row.id)} {quoted(row)}" }
+  label = if row.kind == :scene {
+    "Scene: {row.words()}"
+  } else {
+    "{code_of(row.id)} {quoted(row)}"
+  }
+
   Command { id: :go_to(row.id), label }
 }
 

@@ -1,6 +1,6 @@
 // The story that's open, the row that's selected, and the history for Undo.
-import extra/undo
 import storage
+import extra/undo
 import ../rules/story { Story }
 import ../rules/story_file { read_story }
 import ../sample { sample_story }
@@ -13,7 +13,13 @@ var history = undo.History<Version>.new(max_steps: 200)
 var typing_in: Text? = none
 
 // Undo would erase another tab's work, so the history goes when that tab saves.
-live saved = storage.slot("story", sample_story(), from_text: read_story, area: :unsent, on.outside_change: forget_history())
+live saved = storage.slot(
+  "story",
+  sample_story(),
+  from_text: read_story,
+  area: :unsent,
+  on.outside_change: forget_history(),
+)
 
 pub live story = @saved.value
 pub live is_unreadable = @saved.is_unreadable

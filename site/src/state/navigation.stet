@@ -5,15 +5,15 @@ import ./player { Source }
 const three_pane_width = 1000
 
 pub table Screen | label: Str {
-  outline | "Outline"
-  recording | "Recording scripts"
+  outline        | "Outline"
+  recording      | "Recording scripts"
 }
 
 pub table Panel | label: Str {
-  row | "Edit"
-  play | "Play"
-  facts | "Facts"
-  problems | "Problems"
+  row           | "Edit"
+  play          | "Play"
+  facts         | "Facts"
+  problems      | "Problems"
 }
 
 pub var screen = Screen.outline

@@ -12,7 +12,8 @@ import ./navigation
 import ./player
 
 pub fn blank_story() -> Story {
-  Story.of("", [], rows_of([scene("Opening", [line("", ""), ending()])])) else panic("it's well nested")
+  Story.of("", [], rows_of([scene("Opening", [line("", ""), ending()])]))
+    else panic("it's well nested")
 }
 
 // It's indented, so that a studio's version control can show what changed.
@@ -28,15 +29,22 @@ pub action open_file(file: File) {
   if read_story(text else "") is some(story) {
     replace_story(story)
   } else {
-    toasts.show("{Files.name(file)} isn't a story that this page can open. Nothing was changed.", kind: :error)
+    toasts.show(
+      "{Files.name(file)} isn't a story that this page can open. Nothing was changed.",
+      kind: :error,
+    )
   }
 }
 
 pub action replace_story(other: Story) {
   skip if running
 
-  detail = "This browser keeps one story at a time. To keep the one that's open, save it to a file first."
-  if not await dialog.confirm("Replace the open story?", detail: detail, accept: "Replace") { return }
+  detail =
+    "This browser keeps one story at a time. To keep the one that's open, save it to a file first."
+  if not await dialog.confirm("Replace the open story?", detail: detail, accept: "Replace") {
+    return
+  }
+
   editor.change(story => story = copy other)
   player.start_over()
   navigation.edit_row(other.rows.first_where(row => row.kind.is_spoken)?.id)

@@ -12,9 +12,15 @@ pub view FactsPanel() {
       "Every fact starts out false. A line that has one of a fact's cue words mentions it. "
       "Put commas between cues, and end one with * to take any ending, as in pierście*."
     </p>
-    <ul tabindex="-1">for fact in editor.story.facts { <FactCard fact={fact}/> }</ul>
-    <p><button disabled={@is_full} on.click={add_fact()}><Icon name={icons.plus}/>"Add fact"</button></p>
-    if @is_full { <p class="hint">"A story can have up to {max_facts} facts."</p> }
+    <ul tabindex="-1">
+      for fact in editor.story.facts { <FactCard fact={fact}/> }
+    </ul>
+    <p>
+      <button disabled={@is_full} on.click={add_fact()}><Icon name={icons.plus}/>"Add fact"</button>
+    </p>
+    if @is_full {
+      <p class="hint">"A story can have up to {max_facts} facts."</p>
+    }
   </section>
 }
 
@@ -39,15 +45,31 @@ view FactCard(fact: Fact) {
   }
 
   <li class="fact fact-{fact.id}">
-    <input id="fact-name-{fact.id}" aria-label="Name of fact {fact.id + 1}" placeholder="Fact {fact.id + 1}"
-      value={fact.name} on.input={rewrite(Fact { ..fact, name: value }, "name")}/>
-    <button class="ghost icon small" aria-label="Delete {fact.label()}" data-tip="Delete this fact" on.click={remove()}>
+    <input
+      id="fact-name-{fact.id}"
+      aria-label="Name of fact {fact.id + 1}"
+      placeholder="Fact {fact.id + 1}"
+      value={fact.name}
+      on.input={rewrite(Fact { ..fact, name: value }, "name")}
+    />
+    <button
+      class="ghost icon small"
+      aria-label="Delete {fact.label()}"
+      data-tip="Delete this fact"
+      on.click={remove()}
+    >
       <Icon name={icons.trash_2}/>
     </button>
     <label>
       "Cue words"
-      <input aria-label="Cue words for {fact.label()}" value={fact.cues} on.input={rewrite(Fact { ..fact, cues: value }, "cues")}/>
+      <input
+        aria-label="Cue words for {fact.label()}"
+        value={fact.cues}
+        on.input={rewrite(Fact { ..fact, cues: value }, "cues")}
+      />
     </label>
-    <p class="hint">"Changed by {@setters.with_noun("row", "rows")}, required by {@needers}, mentioned by {@mentions}"</p>
+    <p class="hint">
+      "Changed by {@setters.with_noun("row", "rows")}, required by {@needers}, mentioned by {@mentions}"
+    </p>
   </li>
 }

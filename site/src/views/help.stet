@@ -9,7 +9,9 @@ pub view Help() {
     <ul>
       <li>"It starts in the first scene with every fact false, and reads downward."</li>
       <li>"A row whose requirements aren't met is skipped, with all that's nested under it."</li>
-      <li>"Replies that are next to each other form a menu. After the chosen reply's branch, the conversation goes on below the menu."</li>
+      <li>
+        "Replies that are next to each other form a menu. After the chosen reply's branch, the conversation goes on below the menu."
+      </li>
       <li>"A scene is left by an ending, or by a jump to a scene further down."</li>
     </ul>
     <h2>"What the page looks for"</h2>
@@ -17,12 +19,16 @@ pub view Help() {
       <dt><ProblemBadge problem={:unreachable}/></dt>
       <dd>"No route arrives with facts that permit the row."</dd>
       <dt><ProblemBadge problem={:too_early(0)}/></dt>
-      <dd>"A line mentions a fact, and can be heard while it's false. The line that sets a fact may mention it."</dd>
+      <dd>
+        "A line mentions a fact, and can be heard while it's false. The line that sets a fact may mention it."
+      </dd>
       <dt><ProblemBadge problem={:dead_end(:runs_out)}/></dt>
       <dd>"A scene runs out, a jump leads nowhere, or a menu has no reply to offer."</dd>
     </dl>
     <h2>"Keys"</h2>
-    <p>"Enter, in a row's words, starts the next line. To move a row, drag it, or press Alt, Shift and an arrow in the outline."</p>
+    <p>
+      "Enter, in a row's words, starts the next line. To move a row, drag it, or press Alt, Shift and an arrow in the outline."
+    </p>
     <shortcuts.Sheet commands={commands.available}/>
     <footer><button class="primary" on.click={commands.close_overlay()}>"Close"</button></footer>
   </dialog.Dialog>

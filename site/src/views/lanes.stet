@@ -1,13 +1,17 @@
 // Each fact has a lane down the side of the outline, which is solid where the fact is always true
 // on arrival, broken where it's sometimes true, and a hairline where it never is.
 import ../rules/evidence { Truth, truth_on_arrival }
+import ../rules/facts { max_facts }
 import ../state/analysis
 import ../state/editor
 
 pub view Lanes(at: Size) {
+  // This doesn't read the story's words, so typing doesn't work it out again.
+  live truths = List.filled_by(max_facts, fact => truth_on_arrival(analysis.reach, at, fact))
+
   <span class="lanes">
     for fact in editor.story.facts {
-      truth = truth_on_arrival(analysis.reach, at, fact.id)
+      truth = @truths[fact.id]
       words = "{fact.label()}: {truth?.label else "no route arrives"}"
       <span
         class="lane fact-{fact.id}"

@@ -22,9 +22,16 @@ pub view Outline() {
     on.select: navigation.edit_row(value.to_int()),
   )
 
-  <section class="outline" aria-label="Conversation" style.--deepest="{@deepest}" style.--lane-count="{editor.story.facts.size}">
+  <section
+    class="outline"
+    aria-label="Conversation"
+    style.--deepest="{@deepest}"
+    style.--lane-count="{editor.story.facts.size}"
+  >
     <LaneHeadings><AddButtons/></LaneHeadings>
-    if editor.story.rows.is_empty() { <p class="empty">"The outline is empty. Add a scene to begin."</p> }
+    if editor.story.rows.is_empty() {
+      <p class="empty">"The outline is empty. Add a scene to begin."</p>
+    }
     <movable.Movable tree={@tree} label="Outline" into_leaves on.move={writing.move(value)}>
       view text(item) { <OutlineRow at={item.position}/> }
     </movable.Movable>

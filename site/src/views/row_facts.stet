@@ -19,13 +19,28 @@ pub view FactFields(row: Row, at: Size) {
     rewrite(row.id, content => set_mentioned(edit content, facts, marks.map(mark => mark.fact)))
   }
 
-  <MarkField id="needs" label="Requires" marks={row.content.needs} offered={@both_ways}
-    on.change={rewrite(row.id, content => content.needs = copy value)}/>
+  <MarkField
+    id="needs"
+    label="Requires"
+    marks={row.content.needs}
+    offered={@both_ways}
+    on.change={rewrite(row.id, content => content.needs = copy value)}
+  />
   if row.kind.is_spoken {
-    <MarkField id="sets" label="Sets" marks={row.content.sets} offered={@both_ways}
-      on.change={rewrite(row.id, content => content.sets = copy value)}/>
-    <MarkField id="mentions" label="Mentions" marks={analysis.mentions[at].map(yes)}
-      offered={@both_ways.filter(mark => mark.value)} on.change={mention(value)}/>
+    <MarkField
+      id="sets"
+      label="Sets"
+      marks={row.content.sets}
+      offered={@both_ways}
+      on.change={rewrite(row.id, content => content.sets = copy value)}
+    />
+    <MarkField
+      id="mentions"
+      label="Mentions"
+      marks={analysis.mentions[at].map(yes)}
+      offered={@both_ways.filter(mark => mark.value)}
+      on.change={mention(value)}
+    />
   }
 }
 
@@ -45,10 +60,17 @@ view MarkField(id: HtmlName, label: Str, marks: [Mark], offered: [Mark], on.chan
 
   <div class="field {id}-field">
     <label for={id}>{label}</label>
-    <combobox.MultiSelect id={id} placeholder="Pick a fact" chosen={marks.map(mark => option_of(mark))}
-      options={offered.map(mark => option_of(mark)).filter(option => text_search.contains(option.label, @search))}
+    <combobox.MultiSelect
+      id={id}
+      placeholder="Pick a fact"
+      chosen={marks.map(mark => option_of(mark))}
+      options={offered
+        .map(mark => option_of(mark))
+        .filter(option => text_search.contains(option.label, @search))}
       no_options="To add a fact, open the Facts tab."
-      on.search={@search = value} on.change={choose(value)}/>
+      on.search={@search = value}
+      on.change={choose(value)}
+    />
   </div>
 }
 
@@ -64,7 +86,9 @@ pub view OnArrival(row: Row, at: Size) {
   } else if editor.story.facts.is_empty() {
     <p class="muted">"The story has no facts yet."</p>
   } else {
-    <ul class="arrival">for fact in editor.story.facts { <Arrival row={row} at={at} fact={fact}/> }</ul>
+    <ul class="arrival">
+      for fact in editor.story.facts { <Arrival row={row} at={at} fact={fact}/> }
+    </ul>
   }
 }
 
@@ -84,7 +108,12 @@ view Arrival(row: Row, at: Size, fact: Fact) {
 view RouteButton(row: Row, mark: Mark) {
   words = "Play a route where {editor.story.fact_label(mark.fact)} is {mark.value}"
 
-  <button class="ghost small" aria-label={words} data-tip={words} on.click={navigation.play_route(:arrival(row.id, mark))}>
+  <button
+    class="ghost small"
+    aria-label={words}
+    data-tip={words}
+    on.click={navigation.play_route(:arrival(row.id, mark))}
+  >
     <Icon name={icons.play}/>"{mark.value}"
   </button>
 }

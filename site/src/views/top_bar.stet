@@ -13,22 +13,61 @@ pub view TopBar() {
   <header class="top-bar">
     <span class="logo"><Icon name={icons.git_fork}/></span>
     <h1 class="sr-only">"Branching Dialogue Outline"</h1>
-    <input class="title" aria-label="Story title" placeholder="Untitled story" value={editor.story.title}
-      on.input={editor.change(story => story.title = copy value, typed_in: "title")}/>
-    <tabs.Tabs id="screens" aria-label="Screens" items={Screen.all} selected={navigation.screen} on.select={navigation.go_to(value)}>
+    <input
+      class="title"
+      aria-label="Story title"
+      placeholder="Untitled story"
+      value={editor.story.title}
+      on.input={editor.change(story => story.title = copy value, typed_in: "title")}
+    />
+    <tabs.Tabs
+      id="screens"
+      aria-label="Screens"
+      items={Screen.all}
+      selected={navigation.screen}
+      on.select={navigation.go_to(value)}
+    >
       view label(screen) { {screen.label} }
     </tabs.Tabs>
-    <button class="ghost icon" aria-label="Undo" data-tip="Undo" disabled={not editor.can_undo} on.click={editor.undo_change()}>
+    <button
+      class="ghost icon"
+      aria-label="Undo"
+      data-tip="Undo"
+      disabled={not editor.can_undo}
+      on.click={editor.undo_change()}
+    >
       <Icon name={icons.undo_2}/>
     </button>
-    <button class="ghost icon" aria-label="Redo" data-tip="Redo" disabled={not editor.can_redo} on.click={editor.redo_change()}>
+    <button
+      class="ghost icon"
+      aria-label="Redo"
+      data-tip="Redo"
+      disabled={not editor.can_redo}
+      on.click={editor.redo_change()}
+    >
       <Icon name={icons.redo_2}/>
     </button>
-    <button class="ghost icon" aria-label="Find a line" data-tip="Find a line" on.click={commands.run(:open(:search))}><Icon name={icons.search}/></button>
-    <button class="ghost icon" aria-label="How it works" data-tip="How it works" on.click={commands.run(:open(:help))}><Icon name={icons.circle_question_mark}/></button>
+    <button
+      class="ghost icon"
+      aria-label="Find a line"
+      data-tip="Find a line"
+      on.click={commands.run(:open(:search))}
+    >
+      <Icon name={icons.search}/>
+    </button>
+    <button
+      class="ghost icon"
+      aria-label="How it works"
+      data-tip="How it works"
+      on.click={commands.run(:open(:help))}
+    >
+      <Icon name={icons.circle_question_mark}/>
+    </button>
     <StoryMenu/>
     if editor.is_unreadable {
-      <p class="alert warning" role="alert">"The story saved in this browser couldn't be read, so this is the sample."</p>
+      <p class="alert warning" role="alert">
+        "The story saved in this browser couldn't be read, so this is the sample."
+      </p>
     }
   </header>
 }
@@ -42,18 +81,24 @@ view StoryMenu() {
   }
 
   <menus.Menu class="ghost" aria-label="Story">
-    view label() { <Icon name={icons.folder}/><span class="wide-only">"Story"</span> }
+    view label() {
+      <Icon name={icons.folder}/><span class="wide-only">"Story"</span>
+    }
     <menus.MenuItem on.click={story_files.replace_story(blank_story())}>"New story"</menus.MenuItem>
     <menus.MenuItem on.click={@is_opening = true}>"Open a file…"</menus.MenuItem>
     <menus.MenuItem on.click={story_files.save_file()}>"Save to a file"</menus.MenuItem>
-    <menus.MenuItem on.click={story_files.replace_story(sample_story())}>"Load the sample"</menus.MenuItem>
+    <menus.MenuItem on.click={story_files.replace_story(sample_story())}>
+      "Load the sample"
+    </menus.MenuItem>
   </menus.Menu>
   if @is_opening {
     <dialog.Dialog aria-label="Open a story" on.close={@is_opening = false}>
       <h2>"Open a story"</h2>
       <uploads.DropZone class="empty" on.files={open(value)}>
         <p>"Drop a story's .json file here."</p>
-        <uploads.FileButton accept=".json" multiple={false} on.files={open(value)}>"Choose a file"</uploads.FileButton>
+        <uploads.FileButton accept=".json" multiple={false} on.files={open(value)}>
+          "Choose a file"
+        </uploads.FileButton>
       </uploads.DropZone>
       <footer><button on.click={@is_opening = false}>"Cancel"</button></footer>
     </dialog.Dialog>

@@ -20,7 +20,9 @@ const stacked = [Pane { label: "Conversation", least: 120 }, Pane { label: "Deta
 pub view Workspace() {
   if navigation.is_narrow {
     <Panes panes={stacked} is_stacked>
-      view pane(index) { if index == 0 { <Outline/> } else { <Details/> } }
+      view pane(index) {
+        if index == 0 { <Outline/> } else { <Details/> }
+      }
     </Panes>
   } else {
     <Panes panes={side_by_side}>
@@ -37,7 +39,13 @@ pub view Workspace() {
 
 view Details() {
   <div class="details">
-    <tabs.Tabs id="details" aria-label="Details" items={navigation.panels} selected={navigation.panel} on.select={navigation.show(value)}>
+    <tabs.Tabs
+      id="details"
+      aria-label="Details"
+      items={navigation.panels}
+      selected={navigation.panel}
+      on.select={navigation.show(value)}
+    >
       view label(panel) {
         {panel.label}
         if panel == :problems { " ({analysis.findings.size})" }
