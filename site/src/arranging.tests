@@ -83,3 +83,10 @@ test "an outline can be emptied, and begun again" {
   tab.click("Add scene")
   expect tab.is_focused("Title") and problems(tab) == ["Dead end"]
 }
+
+test "a line that's added at an ending, or with nothing selected, goes where it can be heard" {
+  tab = open_sample()
+  if each(true, false) { tab.click(row(42)) }
+  tab.click("Add line")
+  expect tab.texts(css(".outline .says"))[41..] == ["Staszek (no words yet)", "The far bank"]
+}

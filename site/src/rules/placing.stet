@@ -5,10 +5,16 @@ import ./story { Place, Story }
 // A new row goes below the selected one, or inside it if that's a scene or a reply. Inside, words
 // go first and a way out goes last. A reply that's added to a reply joins its menu.
 pub fn place_for_new(rows: [Row], selected: Size?, kind: Kind) -> Place {
-  at = selected else return Place { at: rows.size, depth: if kind == :scene { 0 } else { 1 } }
+  if rows.is_empty() { return Place { at: 0, depth: 0 } }
+  at = selected else (rows.size - 1)
   row = rows[at]
   if kind == :scene {
     return Place { at: branch_end(rows, scene_of(rows, at)), depth: 0 }
+  }
+
+  // Nothing could be heard below a jump or an ending that's always taken.
+  if not row.kind.holds_rows and row.content.needs.is_empty() {
+    return Place { at, depth: row.depth }
   }
 
   is_inside = row.kind == :scene or (row.kind == :reply and kind != :reply)
