@@ -62,3 +62,21 @@ test "the lanes of nested rows line up, even where there's little room" {
   tab.resize(390, 2400)
   expect (tab.bounding_box(row(6, ".lanes")).x - tab.bounding_box(row(1, ".lanes")).x).abs() < 0.5
 }
+
+test "a shared scene lists the jumps that lead to it" {
+  tab = open_sample()
+  expect tab.texts(row(24, ".shared")) == ["shared by 2 jumps"]
+    and tab.count(row(14, ".shared")) == 0
+  tab.click(row(24))
+  expect tab.texts(css(".ways-in li")) == ["Jump from The inn", "Jump from The market"]
+  tab.click("Jump from The market")
+  expect tab.attribute(css("[aria-selected=true] .outline-row"), "data-row") == "23"
+  tab.click("Go to that scene")
+  expect tab.value("Title") == "The landing"
+}
+
+test "clicking and typing at random doesn't break the page" {
+  set_time_limit(120s)
+
+  open_sample().run_random_steps(80)
+}

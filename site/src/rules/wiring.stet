@@ -56,6 +56,10 @@ pub fn jump_target(rows: [Row], at: Size) -> Size? {
   if scene > at { scene } else { none }
 }
 
+pub fn jumps_to(rows: [Row], scene: Size) -> List<Size> {
+  List.filled_by(scene, at => Size(at)).filter(at => rows[at].kind == :jump and rows[at].content.target == rows[scene].id)
+}
+
 fn enter(rows: [Row], at: Size) -> Exit {
   require at < rows.size
   claim leads_on(rows, result, at - 1)

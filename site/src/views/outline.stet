@@ -2,6 +2,7 @@ import extra/tree_view
 import extra/tree_view/movable
 import ../rules/rows { code_of }
 import ../rules/script { speaker_of }
+import ../rules/wiring { jumps_to }
 import ../state/analysis
 import ../state/editor
 import ../state/navigation
@@ -54,6 +55,10 @@ view OutlineRow(at: Size) {
         <KindIcon kind={row.kind}/>
       }
       <span class="words">{caption(editor.story.rows, row)}</span>
+      if row.kind == :scene {
+        ways_in = jumps_to(editor.story.rows, at).size
+        if ways_in > 1 { <small class="shared hint">" shared by {ways_in} jumps"</small> }
+      }
       <Needs row={row}/>
       <Sets row={row}/>
       for i, problem in analysis.problems[at] key i { <ProblemBadge problem={problem}/> }

@@ -11,7 +11,8 @@ import ./parts { ProblemBadge }
 pub view ProblemList() {
   <section class="panel problems" aria-label="Problems">
     <h2>{analysis.findings.size.with_noun("problem", "problems")}</h2>
-    if analysis.findings.is_empty() {
+    <p class="hint">"Every route is checked as you write. Click any row to change it."</p>
+    if analysis.findings.is_empty() and not editor.story.rows.is_empty() {
       <p class="all-clear">
         <Icon name={icons.circle_check}/>
         "Every line can be heard, nothing is mentioned too early, and every route has an ending."

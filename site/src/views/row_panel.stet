@@ -4,9 +4,9 @@ import widgets/combobox
 import ../rules/evidence { can_happen }
 import ../rules/facts { set_mark, yes }
 import ../rules/problems { Problem }
-import ../rules/rows { Row, code_of }
+import ../rules/rows { Row, code_of, scene_of }
 import ../rules/script { cast_of }
-import ../rules/wiring { jump_target }
+import ../rules/wiring { jump_target, jumps_to }
 import ../state/analysis
 import ../state/editor
 import ../state/navigation
@@ -40,7 +40,7 @@ view RowForm(at: Size) {
     :jump => <JumpField row={row} at={at}/>
     :scene | :ending => <TextField row={row} label="Title"/>
   }
-  if row.kind != :scene { <FactFields row={row} at={at}/> }
+  if row.kind == :scene { <WaysIn at={at}/> } else { <FactFields row={row} at={at}/> }
   for i, problem in analysis.problems[at] key i {
     <ProblemNote row={row} at={at} problem={problem}/>
   }
@@ -123,6 +123,17 @@ view JumpField(row: Row, at: Size) {
   if target is not none {
     <p><button class="link" on.click={navigation.edit_row(target)}>"Go to that scene"</button></p>
   }
+}
+
+view WaysIn(at: Size) {
+  rows = editor.story.rows
+
+  if at == 0 { <p class="muted">"The conversation starts here."</p> }
+  <ul class="ways-in">
+    for jump in jumps_to(rows, at) {
+      <li><button class="link" on.click={navigation.edit_row(rows[jump].id)}>"Jump from {rows[scene_of(rows, jump)].words()}"</button></li>
+    }
+  </ul>
 }
 
 view ProblemNote(row: Row, at: Size, problem: Problem) {
