@@ -9,6 +9,9 @@ import ./rows { Row, branch_end, next_sibling, parent_of, previous_sibling }
 
 pub fn flow_of(rows: [Row]) -> Flow {
   claim result.nodes.size == rows.size
+  claim every at, row in rows {
+    result.nodes[at].needs == row.content.needs and result.nodes[at].sets == row.content.sets
+  }
 
   Flow(List.filled_by(rows.size, at => node_of(rows, at)))
 }
@@ -57,7 +60,9 @@ pub fn jump_target(rows: [Row], at: Size) -> Size? {
 }
 
 pub fn jumps_to(rows: [Row], scene: Size) -> List<Size> {
-  List.filled_by(scene, at => Size(at)).filter(at => rows[at].kind == :jump and rows[at].content.target == rows[scene].id)
+  List
+    .filled_by(scene, at => Size(at))
+    .filter(at => rows[at].kind == :jump and rows[at].content.target == rows[scene].id)
 }
 
 fn enter(rows: [Row], at: Size) -> Exit {

@@ -57,7 +57,9 @@ view OutlineRow(at: Size) {
       <span class="words">{caption(editor.story.rows, row)}</span>
       if row.kind == :scene {
         ways_in = jumps_to(editor.story.rows, at).size
-        if ways_in > 1 { <small class="shared hint">" shared by {ways_in} jumps"</small> }
+        if ways_in > 1 {
+          <small class="shared hint">" shared by {ways_in} jumps"</small>
+        }
       }
       <Needs row={row}/>
       <Sets row={row}/>

@@ -131,7 +131,11 @@ view WaysIn(at: Size) {
   if at == 0 { <p class="muted">"The conversation starts here."</p> }
   <ul class="ways-in">
     for jump in jumps_to(rows, at) {
-      <li><button class="link" on.click={navigation.edit_row(rows[jump].id)}>"Jump from {rows[scene_of(rows, jump)].words()}"</button></li>
+      <li>
+        <button class="link" on.click={navigation.edit_row(rows[jump].id)}>
+          "Jump from {rows[scene_of(rows, jump)].words()}"
+        </button>
+      </li>
     }
   </ul>
 }
