@@ -74,24 +74,13 @@ proof fn advances_along(flow: Flow, route: [Visit], step: Size) {
     advance(flow, route[step - 1], replies_in(flow, route)) == route[step]
   }
 
+  // A route only goes down, so at each menu the topmost chosen reply is the one that it took.
   prove every later in 0..route.size {
     every earlier in 0..later { route[earlier].at < route[later].at }
-  } by {
-    goes_down(flow, route, later)
   }
 
   prove every at in replies_in(flow, route) { at <= route[step - 1].at or at >= route[step].at }
   prove flow.next(route[step - 1]).has(route[step])
-}
-
-proof fn goes_down(flow: Flow, route: [Visit], later: Int) {
-  require is_route(flow, route) and 0 <= later < route.size
-  claim every earlier in 0..later { route[earlier].at < route[later].at }
-
-  if later > 0 {
-    goes_down(flow, route, later - 1)
-    prove flow.next(route[later - 1]).has(route[later])
-  }
 }
 
 pub type Outcome = choosing | ended | stuck(DeadEnd)

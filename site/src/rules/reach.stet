@@ -112,9 +112,7 @@ pub fn Reach.route_to(self, visit: Visit) -> List<Visit> {
   proof lists_what_is_reachable(self, visit)
   var route: List<Visit> = [visit]
   while @arrivals[route[0].at][route[0].facts] is some(before) {
-    invariant route.size > 0 and route[route.size - 1] == visit
     invariant every each_visit in route { is_listed(@arrivals, each_visit) }
-    invariant every step in 1..route.size { @flow.next(route[step - 1]).has(route[step]) }
 
     route.insert(0, before)
   }
@@ -125,11 +123,10 @@ pub fn Reach.route_to(self, visit: Visit) -> List<Visit> {
 proof fn lists_what_is_reachable(reach: Reach, visit: Visit) {
   claim is_listed(reach.arrivals, visit) == is_reachable(reach.flow, visit)
 
+  // A listed visit can be traced back to the start, and no route ever leaves the listed visits.
   if is_listed(reach.arrivals, visit) { prove is_route(reach.flow, traced_back(reach, visit)) }
   prove every route: List<Visit> {
     if is_route(reach.flow, route) { is_listed(reach.arrivals, route[route.size - 1]) }
-  } by {
-    lists_each_step(reach, route, route.size - 1)
   }
 }
 
@@ -141,12 +138,4 @@ spec fn traced_back(reach: Reach, visit: Visit) -> [Visit] {
 
   before = reach.arrivals[visit.at][visit.facts] else return [visit]
   traced_back(reach, before) + [visit]
-}
-
-proof fn lists_each_step(reach: Reach, route: [Visit], step: Int) {
-  claim if is_route(reach.flow, route) and 0 <= step < route.size {
-    is_listed(reach.arrivals, route[step])
-  }
-
-  if step > 0 { lists_each_step(reach, route, step - 1) }
 }

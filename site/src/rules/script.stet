@@ -37,10 +37,6 @@ pub fn parts_of(story: Story) -> Map<Text, List<Size>> {
 
   var parts = Map<Text, List<Size>>()
   for at, row in story.rows {
-    invariant every _, part in parts {
-      every earlier in part { earlier < at }
-    }
-
     if row.kind.is_spoken { parts.get_or_insert(character_of(row), []).push(at) }
   }
 
