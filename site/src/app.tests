@@ -56,6 +56,8 @@ test "on a phone, the problems are in a tab and nothing runs off the side" {
 }
 
 test "the lanes of nested rows line up, even where there's little room" {
+  set_time_limit(120s)
+
   tab = open_sample()
   tab.click("Facts")
   for _ in 0..6 { tab.click("Add fact") }

@@ -77,3 +77,11 @@ test "a sample route can be played on" {
   tab.click("Play on from here")
   expect tab.texts(css(".replies :enabled")) == ["Push off, before he takes us both!"]
 }
+
+test "a fact shows as true as soon as the line that sets it is heard" {
+  tab = open_sample()
+  play_route(tab, 1)
+  wait(1700ms)
+  expect tab.texts(css("[aria-selected=true] .code")) == ["L0004"]
+  expect tab.texts(css(".facts-now .mark")) == ["Seen letter"]
+}

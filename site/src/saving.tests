@@ -67,3 +67,12 @@ test "a wrong file, or a change of mind, leaves the story alone" {
   tab.click("Cancel")
   expect tab.value("Story title") == "The Last Ferry" and tab.is_disabled("Undo")
 }
+
+test "a story that's loaded is played from its start" {
+  tab = open_sample()
+  tab.click(css(".replies button", text: "Did he leave anything for me?"))
+  from_menu(tab, "Load the sample")
+  tab.click("Replace")
+  tab.click("Play")
+  expect tab.count(css(".step")) == 2
+}
