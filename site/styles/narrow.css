@@ -14,4 +14,7 @@
   .recording { display: block; overflow: auto }
   .recording > [role="tabpanel"] { padding: 1rem; border-left: 0 }
   .cast { height: auto }
+  .script hgroup { flex-basis: 100% }
+  .script td { padding-block: 0.15rem }
+  .script td.wrap { flex: 1 0 100% }
 }
