@@ -4,11 +4,15 @@ import widgets/tabs
 import widgets/toasts
 import widgets/tooltips
 import ./state/commands
+import ./state/editor
 import ./state/navigation
 import ./views/help { Help }
 import ./views/recording { Recording }
 import ./views/top_bar { TopBar }
 import ./views/workspace { Workspace }
+
+// No handler goes around the function that keeps identifiers used.
+claim never uses Storage.set except [editor.save]
 
 view Page() {
   var listener = shortcuts.Listener()

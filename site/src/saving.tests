@@ -76,3 +76,46 @@ test "a story that's loaded is played from its start" {
   tab.click("Play")
   expect tab.count(css(".step")) == 2
 }
+
+// Returns the new line's identifier.
+fn add_line(tab: BrowserTab) -> Text {
+  tab.click("Add line")
+  tab.texts(css(".row-panel .code")).join(" ")
+}
+
+test "opening an older file doesn't free the identifiers given out since" {
+  set_time_limit(120s)
+
+  tab = open_sample()
+  from_menu(tab, "Save to a file")
+  expect add_line(tab) == "L0043"
+  if each(none, some("New story"), some("Load the sample")) is some(detour) {
+    from_menu(tab, detour)
+    tab.click("Replace")
+  }
+
+  drop_file(tab, tab.downloads()[0].body)
+  tab.click("Replace")
+  tab.reload()
+  expect tab.count(css(".outline-row")) == 42
+  expect add_line(tab) == "L0044"
+}
+
+test "an identifier that another tab gives out while a story is being replaced stays used" {
+  (first, second) = (open_sample(), open_sample())
+  expect add_line(first) == "L0043"
+  from_menu(first, "Load the sample")
+  expect add_line(second) == "L0044"
+  first.click("Replace")
+  expect add_line(first) == "L0045"
+  expect add_line(second) == "L0046"
+}
+
+test "a damaged file can't use up the identifiers" {
+  tab = open_sample()
+  from_menu(tab, "Save to a file")
+  saved = tab.downloads()[0].text()
+  drop_file(tab, saved.replace(`"next_id": 43`, `"next_id": 9223372036854775807`))
+  expect tab.is_visible("story.json isn't a story that this page can open. Nothing was changed.")
+  expect add_line(tab) == "L0043"
+}

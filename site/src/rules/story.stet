@@ -13,6 +13,8 @@ pub type Story {
   claim has_unique_ids(@rows)
   claim every row in @rows { row.id < @next_id }
   claim is_well_nested(@rows)
+  // A new row takes `next_id`, so an identifier is never given out twice.
+  claim every method { @next_id >= old @next_id }
 
 pub Story is Json
 
@@ -121,10 +123,11 @@ fn swap_runs(rows: [Row], start: Size, middle: Size, end: Size) -> List<Row> {
   rows[..start] + rows[middle..end] + rows[start..middle] + rows[end..]
 }
 
-// Goes to another version, as Undo does. A line that's been undone may already be in a script, so
-// its identifier stays used.
+// Goes to another version, as Undo or opening a file does. A line that the version lacks may
+// already have been recorded, so its identifier stays used.
 pub fn Story.restore(edit self, take version: Story) {
-  claim @rows == version.rows and @next_id >= old @next_id
+  claim @title == version.title and @facts == version.facts and @rows == version.rows
+  claim @next_id == max(old @next_id, version.next_id)
 
   next_id = max(@next_id, version.next_id)
   self = Story { ..version, next_id }

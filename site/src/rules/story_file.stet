@@ -16,6 +16,12 @@ pub fn read_story(text: Str) -> Story? {
   }
 }
 
+// The count of identifiers never goes back, so a damaged file that had used them all up would stop
+// this browser from ever adding a row again.
+pub fn leaves_ids_to_spare(opened: Story, replaced: Story) -> Bool {
+  opened.next_id <= max(replaced.next_id, Int.max_value() / 2)
+}
+
 fn makes_sense(row: Row, facts: [Fact]) -> Bool {
   content = row.content
   if row.kind == :scene and not content.needs.is_empty() { return false }

@@ -44,7 +44,14 @@ pub fn change(make_change: fn(edit Story), typed_in: Str? = none) {
   }
 
   @typing_in = typed_in
-  @saved.set(changed)
+  save(changed)
+}
+
+// Every change is saved here, so that even one that replaces the whole story frees no identifier.
+fn save(take version: Story) {
+  var restored = copy @story
+  restored.restore(version)
+  @saved.set(restored)
 }
 
 pub fn undo_change() {
@@ -58,9 +65,7 @@ pub fn redo_change() {
 }
 
 fn go_to(version: Version) {
-  var restored = copy @story
-  restored.restore(version.story)
-  @saved.set(restored)
+  save(version.story)
   select(version.selected_id)
 }
 

@@ -6,7 +6,7 @@ import widgets/toasts
 import ../rules/draft { ending, line, rows_of, scene }
 import ../rules/exports { file_name }
 import ../rules/story { Story }
-import ../rules/story_file { read_story }
+import ../rules/story_file { leaves_ids_to_spare, read_story }
 import ./editor
 import ./navigation
 import ./player
@@ -26,7 +26,7 @@ pub action open_file(file: File) {
   queue if running
 
   text = await Files.read_text(file)
-  if read_story(text else "") is some(story) {
+  if read_story(text else "") is some(story) and leaves_ids_to_spare(story, editor.story) {
     replace_story(story)
   } else {
     toasts.show(
