@@ -22,11 +22,18 @@ pub fn yes(fact: FactId) -> Mark { Mark { fact, value: true } }
 pub fn no(fact: FactId) -> Mark { Mark { fact, value: false } }
 
 pub fn marked(marks: [Mark], fact: FactId) -> Bool? {
+  claim (result is none) == (every mark in marks { mark.fact != fact })
+  claim if result is some(value) { marks.has(Mark { fact, value }) }
+
   marks.last_where(mark => mark.fact == fact)?.value
 }
 
 // Replaces the fact's mark, or removes it if `value` is none.
 pub fn set_mark(edit marks: List<Mark>, fact: FactId, value: Bool?) {
+  claim every mark: Mark {
+    marks.has(mark) == (if mark.fact == fact { value == mark.value } else { (old marks).has(mark) })
+  }
+
   marks.retain(mark => mark.fact != fact)
   if value is some(chosen) { marks.push(Mark { fact, value: chosen }) }
   marks.sort_by(mark => mark.fact)
@@ -39,7 +46,14 @@ pub const nothing_true: FactSet = 0
 
 pub fn is_true(facts: FactSet, fact: FactId) -> Bool { facts & (u16(1) << fact) != 0 }
 
+pub proof fn every_fact_starts_false(fact: FactId) { claim not is_true(nothing_true, fact) }
+
 pub fn meets(facts: FactSet, needs: [Mark]) -> Bool {
+  // No fact is false that's required to be true, or true that's required to be false.
+  claim result == (every fact: FactId {
+    not needs.has(Mark { fact, value: not is_true(facts, fact) })
+  })
+
   needs.all(need => is_true(facts, need.fact) == need.value)
 }
 
@@ -54,6 +68,11 @@ pub fn with_mark(facts: FactSet, mark: Mark) -> FactSet {
 }
 
 pub fn with_marks(facts: FactSet, marks: [Mark]) -> FactSet {
+  // A fact that has a mark takes its value, and the others stay as they were.
+  claim every fact: FactId {
+    is_true(result, fact) == (marked(marks, fact) else is_true(facts, fact))
+  }
+
   var changed = facts
   for mark in marks { changed = with_mark(changed, mark) }
   changed
