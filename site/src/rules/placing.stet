@@ -1,10 +1,13 @@
 // Where a new row goes, and where a dropped one lands.
-import ./rows { Content, Kind, Row, branch_end, scene_of }
-import ./story { Place, Story }
+import ./rows { Content, Kind, Row, branch_end, is_well_nested, parent_of, scene_of }
+import ./story { Place, Story, can_move, is_opening }
 
 // A new row goes below the selected one, or inside it if that's a scene or a reply. Inside, words
 // go first and a way out goes last. A reply that's added to a reply joins its menu.
 pub fn place_for_new(rows: [Row], selected: Size?, kind: Kind) -> Place {
+  proved require is_well_nested(rows)
+  claim if kind == :scene or not rows.is_empty() { is_opening(rows, result.at, result.depth, kind) }
+
   if rows.is_empty() { return Place { at: 0, depth: 0 } }
   at = selected else (rows.size - 1)
   row = rows[at]
@@ -43,4 +46,28 @@ pub fn place_in(story: Story, parent_id: Int?, before_id: Int?) -> Place? {
 
   if before_id is some(id) { place.at = try story.position_of(id) }
   place
+}
+
+// A scene can be dropped at the top level. Any other row can be dropped in one that holds rows,
+// unless that's in its own branch. Either can go last there, or above any row that's there already.
+pub proof fn a_fair_drop_is_accepted(story: Story, from: Size, parent: Size?, before: Size?) {
+  spec rows = story.rows
+
+  require from < rows.size and (rows[from].kind == :scene) == (parent is none)
+  require if parent is some(at) {
+    at < rows.size and rows[at].kind.holds_rows and not from <= at < branch_end(rows, from)
+  }
+
+  require if before is some(at) { at < rows.size and parent_of(rows, at) == parent }
+
+  claim if place_in(
+    story,
+    parent.map(at => rows[at].id),
+    before.map(at => rows[at].id),
+  ) returns found {
+    found is some(place)
+      and can_move(rows, from, place)
+      and place.at == (before else parent.map(at => branch_end(rows, at)) else rows.size)
+      and place.depth == (if parent is some(at) { rows[at].depth + 1 } else { 0 })
+  }
 }

@@ -21,6 +21,20 @@ pub Story is Json
 // A gap between two rows, and how deeply a row that goes there is nested.
 pub data Place { at: Size, depth: Size }
 
+// A row of this kind belongs in the gap `at`, at this depth, and the row below won't end up inside
+// it.
+pub spec fn is_opening(rows: [Row], at: Int, depth: Int, kind: Kind) -> Bool {
+  if not 0 <= at <= rows.size or (at < rows.size and rows[at].depth > depth) { return false }
+  if kind == :scene { return depth == 0 }
+  at > 0 and 0 < depth <= rows[at - 1].depth + (if rows[at - 1].kind.holds_rows { 1 } else { 0 })
+}
+
+pub spec fn without_branch(rows: [Row], at: Size) -> [Row] {
+  require at < rows.size
+
+  rows[..at] + rows[branch_end(rows, at)..]
+}
+
 fn has_unique_ids(rows: [Row]) -> Bool {
   claim result == (every later in 0..rows.size {
     every earlier in 0..later { rows[earlier].id != rows[later].id }
@@ -39,7 +53,11 @@ pub fn Story.of(title: Str, take facts: List<Fact>, take rows: List<Row>) -> Sto
   Story { title, facts, rows, next_id }
 }
 
-pub fn Story.position_of(self, id: Int) -> Size? { @rows.find_where(row => row.id == id) }
+pub fn Story.position_of(self, id: Int) -> Size? {
+  claim every at: Size { (result == at) == (at < @rows.size and @rows[at].id == id) }
+
+  @rows.find_where(row => row.id == id)
+}
 
 // Returns the new row's id, or none if such a row can't go there.
 pub fn Story.insert(edit self, place: Place, kind: Kind, take content: Content) -> Int? {
@@ -49,6 +67,15 @@ pub fn Story.insert(edit self, place: Place, kind: Kind, take content: Content) 
   } else {
     identical(self, old self)
   }
+
+  // It goes just where it was meant to, and all else stays as it was.
+  claim if is_opening(old @rows, place.at, place.depth, kind) { result is not none }
+  claim if result is some(id) {
+    @rows.get(place.at) == Row { id, depth: place.depth, kind, content }
+      and @rows.without(place.at) == old @rows
+  }
+
+  claim @title == old @title and @facts == old @facts
 
   var rows = @rows
   rows.insert(place.at, Row { id: @next_id, depth: place.depth, kind, content })
@@ -61,6 +88,7 @@ pub fn Story.insert(edit self, place: Place, kind: Kind, take content: Content) 
 pub fn Story.rewrite(edit self, at: Size, take content: Content) {
   require at < @rows.size
   claim @rows == (old @rows).with_item_at(at, Row { ..old @rows[at], content })
+  claim self == Story { ..old self, rows: @rows }
 
   @rows[at].content = content
 }
@@ -68,7 +96,8 @@ pub fn Story.rewrite(edit self, at: Size, take content: Content) {
 // Removes a whole branch. Its identifiers aren't given out again.
 pub fn Story.remove(edit self, at: Size) {
   require at < @rows.size
-  claim @next_id == old @next_id
+  claim @rows == without_branch(old @rows, at)
+  claim self == Story { ..old self, rows: @rows }
 
   @rows.remove_range(at, branch_end(@rows, at))
 }
@@ -84,7 +113,10 @@ pub fn Story.move(edit self, from: Size, to: Place) -> Bool {
     any after in @rows { is_same_row(before, after) }
   }
 
-  claim if not result { identical(self, old self) }
+  // The branch lands in one piece where it was meant to, and all else stays as it was.
+  claim if can_move(old @rows, from, to) { result }
+  claim if result { is_moved(old @rows, @rows, from, to) } else { identical(self, old self) }
+  claim self == Story { ..old self, rows: @rows }
 
   end = branch_end(@rows, from)
   if from < to.at < end { return false }
@@ -98,6 +130,33 @@ pub fn Story.move(edit self, from: Size, to: Place) -> Bool {
   if not is_well_nested(rows) { return false }
   @rows = rows
   true
+}
+
+// The gap that a move aims at, counted with the branch taken out.
+pub spec fn landing(rows: [Row], from: Size, to: Place) -> Int {
+  require from < rows.size
+
+  if to.at <= from { to.at } else { to.at - (branch_end(rows, from) - from) }
+}
+
+pub spec fn can_move(rows: [Row], from: Size, to: Place) -> Bool {
+  require from < rows.size
+
+  not from < to.at < branch_end(rows, from)
+    and is_opening(without_branch(rows, from), landing(rows, from, to), to.depth, rows[from].kind)
+}
+
+spec fn is_moved(before: [Row], after: [Row], from: Size, to: Place) -> Bool {
+  require from < before.size
+
+  top = landing(before, from, to)
+  count = branch_end(before, from) - from
+  0 <= top <= after.size - count
+    and after[..top] + after[top + count..] == without_branch(before, from)
+    and every offset in 0..count {
+      is_same_row(before[from + offset], after[top + offset])
+        and after[top + offset].depth - to.depth == before[from + offset].depth - before[from].depth
+    }
 }
 
 spec fn is_same_row(a: Row, b: Row) -> Bool {
