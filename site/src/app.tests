@@ -77,8 +77,11 @@ test "a shared scene lists the jumps that lead to it" {
   expect tab.value("Title") == "The landing"
 }
 
-test "clicking and typing at random doesn't break the page" {
+test "clicking and typing at random doesn't break the page, or the saved story" {
   set_time_limit(120s)
 
-  open_sample().run_random_steps(80)
+  tab = open_sample()
+  tab.run_random_steps(80)
+  tab.reload()
+  expect not tab.screen().contains("couldn't be read")
 }

@@ -1,5 +1,5 @@
 import test_tabs { BrowserTab, css, open_tab, role }
-import ./driving { open_sample, problems, row }
+import ./driving { open_sample, pick, problems, row }
 
 with test_tabs
 
@@ -8,6 +8,22 @@ test "a change outlasts a reload" {
   tab.type("Story title", "Ostatni prom")
   tab.reload()
   expect tab.value("Story title") == "Ostatni prom"
+}
+
+test "marks that were picked, replaced and deleted with their fact outlast a reload" {
+  set_time_limit(120s)
+
+  tab = open_sample()
+  tab.click(row(2))
+  for field in ["Requires", "Sets", "Mentions"] { pick(tab, field, "Password") }
+  pick(tab, "Sets", "Followed")
+  pick(tab, "Sets", "not Followed")
+  tab.click("Facts")
+  tab.click("Delete Password")
+  before = tab.texts(css(".outline-row"))
+  tab.reload()
+  expect tab.texts(row(2, ".mark")) == ["clears Followed"]
+  expect tab.texts(css(".outline-row")) == before
 }
 
 test "a burst of typing is one step to undo and redo" {

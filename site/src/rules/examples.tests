@@ -33,7 +33,7 @@ pub fn grown_from(seeds: [Seed]) -> Story {
     kind = likely_kinds[seed.kind % 8]
     deepest = above.depth + (if above.kind.holds_rows { 1 } else { 0 })
     depth = if kind == :scene { 0 } else { max(1, deepest - seed.depth % 3) }
-    content = if kind == :scene { Content {} } else { content_from(seed) }
+    content = if kind == :scene { Content {} } else { content_from(seed, kind) }
     rows.push(Row { id: rows.size + 1, depth, kind, content })
   }
 
@@ -45,11 +45,11 @@ pub fn grown_from(seeds: [Seed]) -> Story {
   Story.of("Grown", some_facts(), rows) else panic("each row fits under the one above")
 }
 
-fn content_from(seed: Seed) -> Content {
+fn content_from(seed: Seed, kind: Kind) -> Content {
   Content {
     speaker: ["Żaneta", "żaneta ", "Olek", "", "Player"][seed.target % 5],
     needs: marks_from(seed.needs),
-    sets: marks_from(seed.sets),
+    sets: if kind.is_spoken { marks_from(seed.sets) } else { [] },
     mentions: marks_from(seed.mentions),
   }
 }

@@ -1,7 +1,8 @@
 // A story is an outline and its facts. All changes go through the methods here, so no handler can
-// give two rows the same identifier, or leave a row outside a scene.
+// give two rows the same identifier, or leave a row outside a scene. A saved story is tested
+// against the same claims as it's read, so no handler can make one that wouldn't load.
 import json { Json }
-import ./facts { Fact, FactId, max_facts, set_mark }
+import ./facts { Fact, FactId, Mark, max_facts, set_mark }
 import ./rows { Content, Kind, Row, branch_end, is_well_nested }
 
 pub type Story {
@@ -13,6 +14,8 @@ pub type Story {
   claim has_unique_ids(@rows)
   claim every row in @rows { row.id < @next_id }
   claim is_well_nested(@rows)
+  claim are_distinct(@facts)
+  claim every row in @rows { makes_sense(row.kind, row.content, @facts) }
   // A new row takes `next_id`, so an identifier is never given out twice.
   claim every method { @next_id >= old @next_id }
 
@@ -47,8 +50,45 @@ fn has_unique_ids(rows: [Row]) -> Bool {
   true
 }
 
+fn are_distinct(facts: [Fact]) -> Bool {
+  claim result == (every later in 0..facts.size {
+    every earlier in 0..later { facts[earlier].id != facts[later].id }
+  })
+
+  for later, fact in facts {
+    if facts[..later].any(other => other.id == fact.id) { return false }
+  }
+
+  true
+}
+
+// A scene requires nothing, and only spoken rows set facts.
+fn makes_sense(kind: Kind, content: Content, facts: [Fact]) -> Bool {
+  if kind == :scene and not content.needs.is_empty() { return false }
+  if not kind.is_spoken and not content.sets.is_empty() { return false }
+  are_known(content.needs, facts)
+    and are_known(content.sets, facts)
+    and are_known(content.mentions, facts)
+}
+
+// Each mark is about a different one of the story's facts.
+fn are_known(marks: [Mark], facts: [Fact]) -> Bool {
+  claim result == (every later, mark in marks {
+    (any fact in facts { fact.id == mark.fact })
+      and every earlier in 0..later { marks[earlier].fact != mark.fact }
+  })
+
+  for later, mark in marks {
+    if not facts.any(fact => fact.id == mark.fact) { return false }
+    if marks[..later].any(other => other.fact == mark.fact) { return false }
+  }
+
+  true
+}
+
 pub fn Story.of(title: Str, take facts: List<Fact>, take rows: List<Row>) -> Story? {
-  if not has_unique_ids(rows) or not is_well_nested(rows) { return none }
+  if not has_unique_ids(rows) or not is_well_nested(rows) or not are_distinct(facts) { return none }
+  if not rows.all(row => makes_sense(row.kind, row.content, facts)) { return none }
   next_id = (rows.map(row => row.id).max() else 0) + 1
   Story { title, facts, rows, next_id }
 }
@@ -61,7 +101,7 @@ pub fn Story.position_of(self, id: Int) -> Size? {
 
 // Returns the new row's id, or none if such a row can't go there.
 pub fn Story.insert(edit self, place: Place, kind: Kind, take content: Content) -> Int? {
-  require place.at <= @rows.size
+  require place.at <= @rows.size and makes_sense(kind, content, @facts)
   claim if result is some(id) {
     id == old @next_id and @next_id > id
   } else {
@@ -86,7 +126,7 @@ pub fn Story.insert(edit self, place: Place, kind: Kind, take content: Content) 
 }
 
 pub fn Story.rewrite(edit self, at: Size, take content: Content) {
-  require at < @rows.size
+  require at < @rows.size and makes_sense(@rows[at].kind, content, @facts)
   claim @rows == (old @rows).with_item_at(at, Row { ..old @rows[at], content })
   claim self == Story { ..old self, rows: @rows }
 
@@ -198,6 +238,14 @@ pub fn Story.fact_label(self, id: FactId) -> Text {
 
 // Returns none if the story has as many facts as it can.
 pub fn Story.add_fact(edit self, name: Str) -> FactId? {
+  claim if result is some(id) {
+    @facts == old @facts + [Fact { id, name }]
+  } else {
+    @facts == old @facts
+  }
+
+  claim self == Story { ..old self, facts: @facts }
+
   for id in 0..max_facts {
     if @facts.any(fact => fact.id == id) { continue }
     @facts.push(Fact { id, name })
@@ -208,16 +256,37 @@ pub fn Story.add_fact(edit self, name: Str) -> FactId? {
 }
 
 pub fn Story.rewrite_fact(edit self, take fact: Fact) {
+  claim @facts == (old @facts).map(other => if other.id == fact.id { fact } else { other })
+  claim self == Story { ..old self, facts: @facts }
+
   at = @facts.find_where(other => other.id == fact.id) else return
   @facts[at] = fact
 }
 
 // Its marks go too, since the next new fact will take its id.
 pub fn Story.remove_fact(edit self, id: FactId) {
+  claim @facts == (old @facts).filter(fact => fact.id != id) and @rows.size == old @rows.size
+  claim every at, before in old @rows { lost_only_fact(before, @rows[at], id) }
+
   @facts.retain(fact => fact.id != id)
   for edit row in @rows {
     set_mark(edit row.content.needs, id, none)
     set_mark(edit row.content.sets, id, none)
     set_mark(edit row.content.mentions, id, none)
   }
+}
+
+spec fn lost_only_fact(before: Row, after: Row, id: FactId) -> Bool {
+  (was, now) = (before.content, after.content)
+  after == Row {
+    ..before,
+    content: Content { ..was, needs: now.needs, sets: now.sets, mentions: now.mentions },
+  }
+    and lost_only_mark(was.needs, now.needs, id)
+    and lost_only_mark(was.sets, now.sets, id)
+    and lost_only_mark(was.mentions, now.mentions, id)
+}
+
+spec fn lost_only_mark(before: [Mark], after: [Mark], id: FactId) -> Bool {
+  every mark: Mark { after.has(mark) == (before.has(mark) and mark.fact != id) }
 }

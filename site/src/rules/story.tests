@@ -1,6 +1,6 @@
 import ./draft { ending, line, reply, scene }
 import ./examples { Seed, coin, grown_from, letter, story_of }
-import ./facts { yes }
+import ./facts { no, yes }
 
 fn gate() -> Story {
   story_of([
@@ -46,6 +46,17 @@ test "a new fact doesn't inherit the marks of a deleted one" {
   expect story.rows[1].content.sets == [yes(letter)] and story.rows[3].content.needs.is_empty()
 }
 
+test "marks don't make sense on the wrong kind of row, twice, or about no fact" {
+  story = gate()
+  (at, content) = each(
+    (0, Content { needs: [yes(coin)] }),
+    (3, Content { sets: [yes(coin)] }),
+    (1, Content { sets: [yes(coin), no(coin)] }),
+    (1, Content { mentions: [yes(5)] }),
+  )
+  expect not makes_sense(story.rows[at].kind, content, story.facts)
+}
+
 test "a story has up to ten facts" {
   var story = gate()
   for _ in 3..10 { expect story.add_fact("More") is not none }
@@ -61,4 +72,15 @@ test "JSON that breaks a story's rules is refused" {
   (good, bad) =
     each((`"id":3`, `"id":2`), (`"next_id":6`, `"next_id":5`), (`"depth":2`, `"depth":3`))
   expect json.try_decode<Story>(json.encode(gate()).replace(good, bad)) is none
+}
+
+test "marks are known if there's one for each fact that they're about" {
+  facts = gate().facts
+  for code in 0..1000 {
+    marks = [yes(code % 10), no(code / 10 % 10), yes(code / 100)]
+    for count in 0..=3 {
+      covered = facts.count(fact => marks[..count].any(mark => mark.fact == fact.id))
+      expect are_known(marks[..count], facts) == (covered == count)
+    }
+  }
 }

@@ -10,6 +10,9 @@ test "a file whose facts don't add up is refused" {
     (`"id":9`, `"id":1`),
     (`"id":9`, `"id":10`),
     (`"line"`, `"jump"`),
+    (`"sets":[{`, `"sets":[{"fact":1,"value":false},{`),
+    (`"needs":[]`, `"needs":[{"fact":1,"value":true}]`),
+    (`"mentions":[]`, `"mentions":[{"fact":5,"value":true}]`),
   )
   expect read_story(json.encode(story).replace(good, bad)) is none
 }

@@ -2,7 +2,7 @@
 import storage
 import extra/undo
 import ../rules/story { Story }
-import ../rules/story_file { read_story }
+import ../rules/story_file { for_storage, read_story }
 import ../sample { sample_story }
 
 data Version { story: Story, selected_id: Int? }
@@ -17,6 +17,7 @@ live saved = storage.slot(
   "story",
   sample_story(),
   from_text: read_story,
+  to_text: for_storage,
   area: :unsent,
   on.outside_change: forget_history(),
 )

@@ -1,12 +1,11 @@
 // Starting, opening and saving whole stories.
 import browser
-import json
 import widgets/dialog
 import widgets/toasts
 import ../rules/draft { ending, line, rows_of, scene }
 import ../rules/exports { file_name }
 import ../rules/story { Story }
-import ../rules/story_file { leaves_ids_to_spare, read_story }
+import ../rules/story_file { for_file, leaves_ids_to_spare, read_story }
 import ./editor
 import ./navigation
 import ./player
@@ -16,10 +15,8 @@ pub fn blank_story() -> Story {
     else panic("it's well nested")
 }
 
-// It's indented, so that a studio's version control can show what changed.
 pub fn save_file() {
-  text = json.pretty(json.encode(editor.story))
-  Files.download(File([text], file_name(editor.story.title, "json")))
+  Files.download(File([for_file(editor.story)], file_name(editor.story.title, "json")))
 }
 
 pub action open_file(file: File) {
