@@ -38,6 +38,13 @@ pub fn Row.words(self) -> Text {
 // The identifier that writers and actors see, and that a recording is filed under.
 pub fn code_of(id: Int) -> Text { "L{id.zero_pad(4)}" }
 
+pub proof fn ids_print_differently(a: Int, b: Int) {
+  claim (code_of(a) == code_of(b)) == (a == b)
+
+  int_reads_back(a, 4)
+  int_reads_back(b, 4)
+}
+
 // Scenes, and only scenes, are at the top level. Any other row is inside one that can hold it.
 pub fn is_well_nested(rows: [Row]) -> Bool {
   claim result == (every at in 0..rows.size { fits(rows, at) })
@@ -98,7 +105,8 @@ pub fn previous_sibling(rows: [Row], at: Size) -> Size? {
 
 pub fn scene_of(rows: [Row], at: Size) -> Size {
   require at < rows.size
-  claim result <= at
+  claim result <= at and rows[result].kind == :scene
+  claim every between in result + 1..=at { rows[between].kind != :scene }
 
   rows[..at + 1].find_last_where(row => row.kind == :scene)
     else panic("an outline starts with a scene")

@@ -1,10 +1,10 @@
 // The recording script. It's made from the outline's rows and not from its routes, so a line in a
 // shared scene is there once, however many ways lead to it.
 import unicode
-import ./evidence { can_happen }
+import ./evidence { can_happen, is_possible }
 import ./flow { Flow, Visit }
 import ./reach { Reach }
-import ./rows { Row, scene_of }
+import ./rows { Row, code_of, scene_of }
 import ./story { Story }
 
 pub fn speaker_of(row: Row) -> Text {
@@ -58,6 +58,38 @@ pub data Take { row: Row, scene: Row, lead_ins: List<Row>, can_be_heard: Bool }
 pub data Script { key character: Text, name: Text, takes: List<Take> }
 
 pub fn scripts_of(story: Story, reach: Reach) -> List<Script> {
+  require reach.flow.nodes.size == story.rows.size
+
+  // Every spoken row is in its character's script as it's written, with a warning if, and only if,
+  // it can't be heard.
+  claim every at, row in story.rows {
+    if row.kind.is_spoken {
+      any script in result {
+        script.character == character_of(row) and any line in script.takes {
+          line.row == row and line.can_be_heard == is_possible(reach.flow, :heard, at)
+        }
+      }
+    }
+  }
+
+  // A script has nothing else, and is headed with its character's name.
+  claim every script in result {
+    unicode.name_key(script.name) == script.character and every line in script.takes {
+      story.rows.has(line.row) and is_said_by(line.row, script.character)
+    }
+  }
+
+  // No identifier is printed twice, in one script or in two.
+  claim every a in 0..result.size {
+    every b in 0..result.size {
+      every i, one in result[a].takes {
+        every j, other in result[b].takes {
+          if code_of(one.row.id) == code_of(other.row.id) { a == b and i == j }
+        }
+      }
+    }
+  }
+
   rows = story.rows
   lead_ins = lead_ins_of(rows, reach)
   parts_of(story).map((character, part) => Script {
