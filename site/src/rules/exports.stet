@@ -11,17 +11,25 @@ pub fn quoted(row: Row) -> Text { "{speaker_of(row)}: {row.words()}" }
 pub fn as_text(title: Str, script: Script) -> Text {
   var text = "{title}\nRecording script for {script.name}\n", scene_id: Int? = none
   for line in script.takes {
-    if scene_id != line.scene.id { text.add("\n== {line.scene.words()} ==\n") }
+    if scene_id != line.scene.id { text.add(heading(line.scene)) }
     scene_id = line.scene.id
     text.add("\n{code_of(line.row.id)}\n")
-    if not line.can_be_heard { text.add("  [{unheard_note}]\n") }
-    for lead_in in line.lead_ins { text.add("  [After {quoted(lead_in)}]\n") }
-    if not line.row.content.direction.is_blank() { text.add("  ({line.row.content.direction})\n") }
-    text.add("  {line.row.words()}\n")
+    if not line.can_be_heard { text.add(indented("[{unheard_note}]")) }
+    for lead_in in line.lead_ins { text.add(indented("[After {quoted(lead_in)}]")) }
+    if not line.row.content.direction.is_blank() {
+      text.add(indented("({line.row.content.direction})"))
+    }
+
+    text.add(indented(line.row.words()))
   }
 
   text
 }
+
+fn heading(scene: Row) -> Text { "\n== {scene.words().lines().join(" ")} ==\n" }
+
+// Words after a pasted line break stay out of the margin, where they could pass for an identifier.
+fn indented(words: Str) -> Text { "  " + words.replace("\n", "\n  ") + "\n" }
 
 // Without the byte-order mark at the start, Excel garbles Polish letters.
 pub fn as_csv(scripts: [Script]) -> Text {

@@ -1,0 +1,36 @@
+import ./examples { Seed, grown_from }
+import ./reach { Reach }
+import ./rows { Content }
+import ./script { scripts_of }
+import ./story { Story }
+import ./wiring { flow_of }
+
+// Words that a writer could paste, and that could pass for a file's own layout.
+const pasted: List<Text> = ["Tak.", "", `"Nie", rzekł.`, "As in\nL0002\nbut sadder", "a,b\r\nL0003"]
+
+fn story_with_pasted_words(seeds: [Seed]) -> Story {
+  var story = grown_from(seeds)
+  for at, seed in seeds {
+    story.rewrite(at, Content { ..story.rows[at].content, text: pasted[seed.target % pasted.size] })
+  }
+
+  story
+}
+
+fn scripts(story: Story) -> List<Script> { scripts_of(story, Reach(flow_of(story.rows))) }
+
+test "the text files together have one entry for each spoken row" (seeds: [Seed; 20]) {
+  story = story_with_pasted_words(seeds)
+  files = scripts(story).map(script => as_text(story.title, script)).join("")
+  expect files.lines().filter(line => line.starts_with("L0")).sorted().join(" ")
+    == story.rows.filter(row => row.kind.is_spoken).map(row => code_of(row.id)).join(" ")
+}
+
+test "the sheet has each spoken row's words once, beside its identifier" (seeds: [Seed; 20]) {
+  story = story_with_pasted_words(seeds)
+  sheet = csv.rows(as_csv(scripts(story)), ',')
+  expect sheet[1..].map(cells => "{cells[0]} {cells[3]}").sorted()
+    == story.rows
+      .filter(row => row.kind.is_spoken)
+      .map(row => "{code_of(row.id)} {row.content.text}")
+}
