@@ -38,6 +38,9 @@ pub spec fn without_branch(rows: [Row], at: Size) -> [Row] {
   rows[..at] + rows[branch_end(rows, at)..]
 }
 
+// This is true of every story's rows.
+pub spec fn is_outline(rows: [Row]) -> Bool { has_unique_ids(rows) and is_well_nested(rows) }
+
 fn has_unique_ids(rows: [Row]) -> Bool {
   claim result == (every later in 0..rows.size {
     every earlier in 0..later { rows[earlier].id != rows[later].id }

@@ -5,15 +5,68 @@
 //   conversation goes on below the menu.
 // - A scene is only left by a jump or an ending. It never runs on into the next one.
 import ./flow { Exit, Flow, Node, leads_between }
-import ./rows { Row, branch_end, next_sibling, parent_of, previous_sibling }
+import ./reading { is_jump_to, is_later_reply, is_scene_over, read_on, row_below, share_menu }
+import ./story { is_outline }
+import ./rows { Row, branch_end, is_well_nested, next_sibling, parent_of, previous_sibling }
 
 pub fn flow_of(rows: [Row]) -> Flow {
+  claim if is_outline(rows) { is_flow_of(result, rows) }
   claim result.nodes.size == rows.size
   claim every at, row in rows {
     result.nodes[at].needs == row.content.needs and result.nodes[at].sets == row.content.sets
   }
 
   Flow(List.filled_by(rows.size, at => node_of(rows, at)))
+}
+
+// Each row leads just where reading.stet says that it does.
+pub spec fn is_flow_of(flow: Flow, rows: [Row]) -> Bool {
+  flow.nodes.size == rows.size and every at in 0..rows.size { is_node_of(flow.nodes[at], rows, at) }
+}
+
+spec fn is_node_of(node: Node, rows: [Row], at: Size) -> Bool {
+  require at < rows.size
+
+  node.needs == rows[at].content.needs
+    and node.sets == rows[at].content.sets
+    and is_exit_if_played(node.then, rows, at)
+    and is_exit_if_skipped(node.otherwise, rows, at)
+}
+
+spec fn is_exit_if_played(exit: Exit, rows: [Row], at: Size) -> Bool {
+  require at < rows.size
+
+  match rows[at].kind {
+    :ending => exit is :ending
+    :jump => match exit {
+      :to(targets) => targets.size == 1
+        and every scene: Size { targets.has(scene) == is_jump_to(rows, at, scene) }
+      :broken_jump => every scene: Size { not is_jump_to(rows, at, scene) }
+      else => false
+    }
+    :scene | :line | :reply => is_exit_to(exit, rows, row_below(rows, at, true))
+  }
+}
+
+spec fn is_exit_if_skipped(exit: Exit, rows: [Row], at: Size) -> Bool {
+  require at < rows.size
+
+  if rows[at].kind != :reply { return is_exit_to(exit, rows, row_below(rows, at, false)) }
+  exit is :not_offered(menu) and is_whole_menu(menu, rows) and menu.has(at)
+}
+
+spec fn is_exit_to(exit: Exit, rows: [Row], at: Size) -> Bool {
+  if is_scene_over(rows, at) { return exit is :runs_out }
+  :to(targets) = exit else return false
+  if rows[at].kind == :reply { is_menu_from(targets, rows, at) } else { targets == [at] }
+}
+
+spec fn is_menu_from(menu: [Size], rows: [Row], first: Size) -> Bool {
+  menu.first() == first and every at: Size { menu.has(at) == share_menu(rows, first, at) }
+}
+
+spec fn is_whole_menu(menu: [Size], rows: [Row]) -> Bool {
+  menu.size > 0 and not is_later_reply(rows, menu[0]) and is_menu_from(menu, rows, menu[0])
 }
 
 // The exit leads further down than `after`, either to one row or to replies.
@@ -28,6 +81,7 @@ fn node_of(rows: [Row], at: Size) -> Node {
   claim leads_on(rows, result.then, at) and leads_on(rows, result.otherwise, at)
   claim (result.otherwise is :not_offered(_)) == (rows[at].kind == :reply)
   claim result.needs == rows[at].content.needs and result.sets == rows[at].content.sets
+  claim if is_outline(rows) { is_node_of(result, rows, at) }
 
   row = rows[at]
   then: Exit = match row.kind {
@@ -53,6 +107,9 @@ fn node_of(rows: [Row], at: Size) -> Node {
 pub fn jump_target(rows: [Row], at: Size) -> Size? {
   require at < rows.size
   claim if result is some(scene) { at < scene < rows.size }
+  claim if is_outline(rows) {
+    every scene: Size { (result == scene) == is_jump_to(rows, at, scene) }
+  }
 
   target = try rows[at].content.target
   scene = try rows.find_where(row => row.id == target and row.kind == :scene)
@@ -68,6 +125,7 @@ pub fn jumps_to(rows: [Row], scene: Size) -> List<Size> {
 fn enter(rows: [Row], at: Size) -> Exit {
   require at < rows.size
   claim leads_on(rows, result, at - 1)
+  claim if rows[at].kind != :scene { is_exit_to(result, rows, at) }
 
   if rows[at].kind == :reply { :to(replies_from(rows, at)) } else { :to([at]) }
 }
@@ -76,6 +134,9 @@ fn enter(rows: [Row], at: Size) -> Exit {
 fn leave(rows: [Row], at: Size) -> Exit {
   require at < rows.size
   claim leads_on(rows, result, branch_end(rows, at) - 1) and result is not :not_offered(_)
+  claim if is_well_nested(rows) {
+    is_exit_to(result, rows, read_on(rows, branch_end(rows, at)))
+  }
 
   if rows[at].kind == :scene { return :runs_out }
   if next_sibling(rows, at) is some(next) {
@@ -89,9 +150,12 @@ fn leave(rows: [Row], at: Size) -> Exit {
 // Returns all the replies that are offered together with the one at `at`.
 pub fn menu_of(rows: [Row], at: Size) -> List<Size> {
   require at < rows.size
+  claim if rows[at].kind == :reply { is_whole_menu(result, rows) and result.has(at) }
 
   var first = at
   while previous_sibling(rows, first) is some(above) and rows[above].kind == :reply {
+    invariant if rows[at].kind == :reply { share_menu(rows, first, at) }
+
     first = above
   }
 
@@ -101,9 +165,15 @@ pub fn menu_of(rows: [Row], at: Size) -> List<Size> {
 fn replies_from(rows: [Row], first: Size) -> List<Size> {
   require first < rows.size and rows[first].kind == :reply
   claim every at in result { first <= at < rows.size and rows[at].kind == :reply }
+  claim is_menu_from(result, rows, first)
 
   var replies: List<Size> = [first], last = first
   while next_sibling(rows, last) is some(below) and rows[below].kind == :reply {
+    invariant replies.first() == first and share_menu(rows, first, last)
+    invariant every at: Size {
+      replies.has(at) == (at <= last and share_menu(rows, first, at))
+    }
+
     replies.push(below)
     last = below
   }
