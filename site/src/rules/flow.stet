@@ -15,10 +15,10 @@ pub data Node { needs: List<Mark>, sets: List<Mark>, then: Exit, otherwise: Exit
 
 // There's a node for each row of the outline, at the same position.
 pub type Flow { pub readonly nodes: List<Node> }
-  claim leads_forward(@nodes) and only_menus_branch(@nodes)
+  claim leads_forward(@nodes) and only_menus_branch(@nodes) and menus_are_in_range(@nodes)
 
 pub fn Flow.new(take nodes: List<Node>) -> Flow {
-  proved require leads_forward(nodes) and only_menus_branch(nodes)
+  proved require leads_forward(nodes) and only_menus_branch(nodes) and menus_are_in_range(nodes)
 
   Flow { nodes }
 }
@@ -49,6 +49,17 @@ pub spec fn is_row_or_menu(nodes: [Node], exit: Exit) -> Bool {
   :to(targets) = exit else return true
   targets.size == 1
     or every at in targets { at < nodes.size and nodes[at].otherwise is :not_offered(_) }
+}
+
+pub spec fn menus_are_in_range(nodes: [Node]) -> Bool {
+  every node in nodes {
+    is_menu_within(node.then, nodes.size) and is_menu_within(node.otherwise, nodes.size)
+  }
+}
+
+pub spec fn is_menu_within(exit: Exit, size: Int) -> Bool {
+  :not_offered(menu) = exit else return true
+  every at in menu { at < size }
 }
 
 // A row comes up, with these facts true on arrival.
@@ -86,6 +97,10 @@ pub fn Flow.exit(self, visit: Visit) -> read Exit {
 pub fn Flow.next(self, visit: Visit) -> List<Visit> {
   require visit.at < @nodes.size
   claim every next in result { visit.at < next.at < @nodes.size }
+  claim every next: Visit {
+    result.has(next)
+      == (@exit(visit) is :to(rows) and rows.has(next.at) and next.facts == @facts_after(visit))
+  }
 
   :to(targets) = @exit(visit) else return []
   facts = @facts_after(visit)
@@ -95,6 +110,7 @@ pub fn Flow.next(self, visit: Visit) -> List<Visit> {
 // A menu that offers nothing counts once, at its first reply.
 pub fn Flow.dead_end(self, visit: Visit) -> DeadEnd? {
   require visit.at < @nodes.size
+  claim never panics
 
   match @exit(visit) {
     :to(_) | :ending => none

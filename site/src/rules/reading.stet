@@ -1,5 +1,8 @@
 // How an outline reads, as README.md's "How a conversation plays" says. Only claims use this file.
-// It speaks of rows alone, and mustn't call the code that it's there to check.
+// It speaks of rows alone, and mustn't call the code that it's there to check. The few helpers that
+// it does call have claims of their own.
+import ./facts { FactId, is_true, marked, meets, nothing_true, with_marks }
+import ./flow { DeadEnd, Visit }
 import ./rows { Row, branch_end }
 
 // Two replies are in one menu if only more replies, and their branches, come between them.
@@ -27,10 +30,10 @@ pub spec fn read_on(rows: [Row], at: Size) -> Size {
 }
 
 // The conversation goes into the branch of a row that plays, and around that of one that's skipped.
-pub spec fn row_below(rows: [Row], at: Size, plays: Bool) -> Size {
+pub spec fn row_below(rows: [Row], at: Size, is_played: Bool) -> Size {
   require at < rows.size
 
-  read_on(rows, if plays { at + 1 } else { branch_end(rows, at) })
+  read_on(rows, if is_played { at + 1 } else { branch_end(rows, at) })
 }
 
 pub spec fn is_scene_over(rows: [Row], at: Size) -> Bool {
@@ -41,4 +44,70 @@ pub spec fn is_jump_to(rows: [Row], jump: Size, scene: Size) -> Bool {
   jump < scene < rows.size
     and rows[scene].kind == :scene
     and rows[jump].content.target == rows[scene].id
+}
+
+pub spec fn plays(rows: [Row], visit: Visit) -> Bool {
+  visit.at < rows.size and meets(visit.facts, rows[visit.at].content.needs)
+}
+
+pub spec fn is_locked_reply(rows: [Row], visit: Visit) -> Bool {
+  visit.at < rows.size and rows[visit.at].kind == :reply and not plays(rows, visit)
+}
+
+pub spec fn is_the_end(rows: [Row], visit: Visit) -> Bool {
+  plays(rows, visit) and rows[visit.at].kind == :ending
+}
+
+spec fn is_jumping(rows: [Row], visit: Visit) -> Bool {
+  plays(rows, visit) and rows[visit.at].kind == :jump
+}
+
+spec fn goes_on_below(rows: [Row], visit: Visit) -> Bool {
+  not is_locked_reply(rows, visit) and not is_the_end(rows, visit) and not is_jumping(rows, visit)
+}
+
+pub spec fn can_follow(rows: [Row], visit: Visit, next: Visit) -> Bool {
+  row = rows.get(visit.at) else return false
+  facts = if plays(rows, visit) { with_marks(visit.facts, row.content.sets) } else { visit.facts }
+  if next.facts != facts { return false }
+  if is_jumping(rows, visit) { return is_jump_to(rows, visit.at, next.at) }
+  below = row_below(rows, visit.at, plays(rows, visit))
+  goes_on_below(rows, visit)
+    and not is_scene_over(rows, below)
+    and (next.at == below or share_menu(rows, below, next.at))
+}
+
+pub spec fn is_playthrough(rows: [Row], route: [Visit]) -> Bool {
+  rows.size > 0
+    and route.first() == Visit { at: 0, facts: nothing_true }
+    and every step in 1..route.size { can_follow(rows, route[step - 1], route[step]) }
+}
+
+pub spec fn can_arrive(rows: [Row], visit: Visit) -> Bool {
+  any route: List<Visit> {
+    is_playthrough(rows, route) and route[route.size - 1] == visit
+  }
+}
+
+pub spec fn is_stuck(rows: [Row], visit: Visit, cause: DeadEnd) -> Bool {
+  require visit.at < rows.size
+
+  match cause {
+    :runs_out => goes_on_below(rows, visit)
+      and is_scene_over(rows, row_below(rows, visit.at, plays(rows, visit)))
+    :broken_jump => is_jumping(rows, visit)
+      and every scene: Size { not is_jump_to(rows, visit.at, scene) }
+    :no_reply => rows[visit.at].kind == :reply
+      and not is_later_reply(rows, visit.at)
+      and every at: Size {
+        if share_menu(rows, visit.at, at) { not plays(rows, Visit { at, facts: visit.facts }) }
+      }
+  }
+}
+
+// The row is heard while the fact is false, and isn't the one that makes it true.
+pub spec fn is_heard_without(rows: [Row], visit: Visit, fact: FactId) -> Bool {
+  plays(rows, visit)
+    and not is_true(visit.facts, fact)
+    and marked(rows[visit.at].content.sets, fact) != true
 }

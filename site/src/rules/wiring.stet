@@ -4,7 +4,7 @@
 // - Replies that are next to each other form a menu. After the chosen reply's branch, the
 //   conversation goes on below the menu.
 // - A scene is only left by a jump or an ending. It never runs on into the next one.
-import ./flow { Exit, Flow, Node, leads_between }
+import ./flow { Exit, Flow, Node, is_menu_within, leads_between }
 import ./reading { is_jump_to, is_later_reply, is_scene_over, read_on, row_below, share_menu }
 import ./story { is_outline }
 import ./rows { Row, branch_end, is_well_nested, next_sibling, parent_of, previous_sibling }
@@ -79,6 +79,7 @@ spec fn leads_on(rows: [Row], exit: Exit, after: Int) -> Bool {
 fn node_of(rows: [Row], at: Size) -> Node {
   require at < rows.size
   claim leads_on(rows, result.then, at) and leads_on(rows, result.otherwise, at)
+  claim is_menu_within(result.then, rows.size) and is_menu_within(result.otherwise, rows.size)
   claim (result.otherwise is :not_offered(_)) == (rows[at].kind == :reply)
   claim result.needs == rows[at].content.needs and result.sets == rows[at].content.sets
   claim if is_outline(rows) { is_node_of(result, rows, at) }

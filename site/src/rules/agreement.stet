@@ -1,0 +1,76 @@
+// The search and the player go by a flow. These lemmas carry what's proved of that back to the
+// outline that the writer sees, as reading.stet reads it.
+import ./evidence { happens }
+import ./facts { FactId, with_marks }
+import ./flow { DeadEnd, Flow, Visit, is_route }
+import ./reach { is_reachable }
+import ./reading {
+  can_arrive, can_follow, is_heard_without, is_later_reply, is_playthrough, is_stuck, plays,
+}
+import ./rows { Row }
+import ./wiring { is_flow_of }
+
+pub proof fn steps_agree(flow: Flow, rows: [Row], visit: Visit, next: Visit) {
+  require is_flow_of(flow, rows) and visit.at < rows.size
+  claim flow.next(visit).has(next) == can_follow(rows, visit, next)
+
+  prove flow.permits(visit) == plays(rows, visit)
+  prove if plays(rows, visit) {
+    flow.facts_after(visit) == with_marks(visit.facts, rows[visit.at].content.sets)
+  }
+
+  prove if can_follow(rows, visit, next) { next.facts == flow.facts_after(visit) }
+  prove if can_follow(rows, visit, next) {
+    flow.exit(visit) is :to(targets) and targets.has(next.at)
+  } by {
+    cases rows[visit.at].kind
+  }
+}
+
+pub proof fn routes_agree(flow: Flow, rows: [Row], route: [Visit]) {
+  require is_flow_of(flow, rows)
+  claim is_route(flow, route) == is_playthrough(rows, route)
+
+  prove every step in 1..route.size {
+    if route[step - 1].at < rows.size {
+      flow.next(route[step - 1]).has(route[step]) == can_follow(rows, route[step - 1], route[step])
+    }
+  } by {
+    steps_agree(flow, rows, route[step - 1], route[step])
+  }
+}
+
+pub proof fn arrivals_agree(flow: Flow, rows: [Row], visit: Visit) {
+  require is_flow_of(flow, rows)
+  claim is_reachable(flow, visit) == can_arrive(rows, visit)
+
+  prove every route: List<Visit> { is_route(flow, route) == is_playthrough(rows, route) } by {
+    routes_agree(flow, rows, route)
+  }
+}
+
+pub proof fn events_agree(flow: Flow, rows: [Row], visit: Visit) {
+  require is_flow_of(flow, rows) and visit.at < rows.size
+  claim flow.is_reply(visit) == (rows[visit.at].kind == :reply)
+  claim happens(flow, :heard, visit) == plays(rows, visit)
+  claim every fact: FactId {
+    happens(flow, :too_early(fact), visit) == is_heard_without(rows, visit, fact)
+  }
+}
+
+pub proof fn dead_ends_agree(flow: Flow, rows: [Row], visit: Visit, cause: DeadEnd) {
+  require is_flow_of(flow, rows) and visit.at < rows.size
+  claim (flow.dead_end(visit) == cause) == is_stuck(rows, visit, cause) by { cases cause }
+
+  prove every at in 0..rows.size {
+    flow.permits(Visit { at, facts: visit.facts }) == plays(rows, Visit { at, facts: visit.facts })
+  }
+
+  prove flow.permits(visit) == plays(rows, visit)
+  prove is_stuck(rows, visit, :runs_out) == (flow.dead_end(visit) == :runs_out)
+  prove is_stuck(rows, visit, :broken_jump) == (flow.dead_end(visit) == :broken_jump)
+  prove if flow.exit(visit) is :not_offered(menu) {
+    rows[visit.at].kind == :reply
+      and (menu.first() == visit.at) == not is_later_reply(rows, visit.at)
+  }
+}
