@@ -1,11 +1,11 @@
 // The search and the player go by a flow. These lemmas carry what's proved of that back to the
 // outline that the writer sees, as reading.stet reads it.
-import ./evidence { happens }
-import ./facts { FactId, with_marks }
+import ./evidence { Event, happens, is_possible }
+import ./facts { with_marks }
 import ./flow { DeadEnd, Flow, Visit, is_route }
 import ./reach { is_reachable }
 import ./reading {
-  can_arrive, can_follow, is_heard_without, is_later_reply, is_playthrough, is_stuck, plays,
+  can_arrive, can_follow, can_occur, occurs, is_later_reply, is_playthrough, is_stuck, plays,
 }
 import ./rows { Row }
 import ./wiring { is_flow_of }
@@ -40,7 +40,7 @@ pub proof fn routes_agree(flow: Flow, rows: [Row], route: [Visit]) {
   }
 }
 
-pub proof fn arrivals_agree(flow: Flow, rows: [Row], visit: Visit) {
+proof fn arrivals_agree(flow: Flow, rows: [Row], visit: Visit) {
   require is_flow_of(flow, rows)
   claim is_reachable(flow, visit) == can_arrive(rows, visit)
 
@@ -49,16 +49,7 @@ pub proof fn arrivals_agree(flow: Flow, rows: [Row], visit: Visit) {
   }
 }
 
-pub proof fn events_agree(flow: Flow, rows: [Row], visit: Visit) {
-  require is_flow_of(flow, rows) and visit.at < rows.size
-  claim flow.is_reply(visit) == (rows[visit.at].kind == :reply)
-  claim happens(flow, :heard, visit) == plays(rows, visit)
-  claim every fact: FactId {
-    happens(flow, :too_early(fact), visit) == is_heard_without(rows, visit, fact)
-  }
-}
-
-pub proof fn dead_ends_agree(flow: Flow, rows: [Row], visit: Visit, cause: DeadEnd) {
+proof fn dead_ends_agree(flow: Flow, rows: [Row], visit: Visit, cause: DeadEnd) {
   require is_flow_of(flow, rows) and visit.at < rows.size
   claim (flow.dead_end(visit) == cause) == is_stuck(rows, visit, cause) by { cases cause }
 
@@ -72,5 +63,28 @@ pub proof fn dead_ends_agree(flow: Flow, rows: [Row], visit: Visit, cause: DeadE
   prove if flow.exit(visit) is :not_offered(menu) {
     rows[visit.at].kind == :reply
       and (menu.first() == visit.at) == not is_later_reply(rows, visit.at)
+  }
+}
+
+pub proof fn events_agree(flow: Flow, rows: [Row], event: Event, visit: Visit) {
+  require is_flow_of(flow, rows) and visit.at < rows.size
+  claim flow.is_reply(visit) == (rows[visit.at].kind == :reply)
+  claim happens(flow, event, visit) == occurs(rows, event, visit)
+
+  if event is :dead_end(cause) { dead_ends_agree(flow, rows, visit, cause) }
+}
+
+pub proof fn possibilities_agree(flow: Flow, rows: [Row], event: Event, at: Size) {
+  require is_flow_of(flow, rows) and at < rows.size
+  claim is_possible(flow, event, at) == can_occur(rows, event, at)
+
+  prove every visit: Visit { is_reachable(flow, visit) == can_arrive(rows, visit) } by {
+    arrivals_agree(flow, rows, visit)
+  }
+
+  prove every visit: Visit {
+    if visit.at == at { happens(flow, event, visit) == occurs(rows, event, visit) }
+  } by {
+    events_agree(flow, rows, event, visit)
   }
 }

@@ -7,6 +7,8 @@ pub fn play(flow: Flow, chosen: [Size]) -> List<Visit> {
   require flow.nodes.size > 0
   claim is_route(flow, result)
   claim every step in 0..result.size { advance(flow, result[step], chosen) == result.get(step + 1) }
+  claim every visit in result[1..] { not flow.is_reply(visit) or flow.permits(visit) }
+  claim every next in flow.next(result[result.size - 1]) { flow.is_reply(next) }
 
   var route: List<Visit> = [start]
   while advance(flow, route[route.size - 1], chosen) is some(next) {

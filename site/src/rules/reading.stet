@@ -1,7 +1,8 @@
 // How an outline reads, as README.md's "How a conversation plays" says. Only claims use this file.
 // It speaks of rows alone, and mustn't call the code that it's there to check. The few helpers that
 // it does call have claims of their own.
-import ./facts { FactId, is_true, marked, meets, nothing_true, with_marks }
+import ./evidence { Event }
+import ./facts { FactId, FactSet, is_true, marked, meets, nothing_true, with_marks }
 import ./flow { DeadEnd, Visit }
 import ./rows { Row, branch_end }
 
@@ -50,6 +51,14 @@ pub spec fn plays(rows: [Row], visit: Visit) -> Bool {
   visit.at < rows.size and meets(visit.facts, rows[visit.at].content.needs)
 }
 
+pub spec fn facts_after(rows: [Row], visit: Visit) -> FactSet {
+  if plays(rows, visit) {
+    with_marks(visit.facts, rows[visit.at].content.sets)
+  } else {
+    visit.facts
+  }
+}
+
 pub spec fn is_locked_reply(rows: [Row], visit: Visit) -> Bool {
   visit.at < rows.size and rows[visit.at].kind == :reply and not plays(rows, visit)
 }
@@ -58,18 +67,16 @@ pub spec fn is_the_end(rows: [Row], visit: Visit) -> Bool {
   plays(rows, visit) and rows[visit.at].kind == :ending
 }
 
-spec fn is_jumping(rows: [Row], visit: Visit) -> Bool {
+pub spec fn is_jumping(rows: [Row], visit: Visit) -> Bool {
   plays(rows, visit) and rows[visit.at].kind == :jump
 }
 
-spec fn goes_on_below(rows: [Row], visit: Visit) -> Bool {
+pub spec fn goes_on_below(rows: [Row], visit: Visit) -> Bool {
   not is_locked_reply(rows, visit) and not is_the_end(rows, visit) and not is_jumping(rows, visit)
 }
 
 pub spec fn can_follow(rows: [Row], visit: Visit, next: Visit) -> Bool {
-  row = rows.get(visit.at) else return false
-  facts = if plays(rows, visit) { with_marks(visit.facts, row.content.sets) } else { visit.facts }
-  if next.facts != facts { return false }
+  if visit.at >= rows.size or next.facts != facts_after(rows, visit) { return false }
   if is_jumping(rows, visit) { return is_jump_to(rows, visit.at, next.at) }
   below = row_below(rows, visit.at, plays(rows, visit))
   goes_on_below(rows, visit)
@@ -84,6 +91,8 @@ pub spec fn is_playthrough(rows: [Row], route: [Visit]) -> Bool {
 }
 
 pub spec fn can_arrive(rows: [Row], visit: Visit) -> Bool {
+  opaque
+
   any route: List<Visit> {
     is_playthrough(rows, route) and route[route.size - 1] == visit
   }
@@ -110,4 +119,22 @@ pub spec fn is_heard_without(rows: [Row], visit: Visit, fact: FactId) -> Bool {
   plays(rows, visit)
     and not is_true(visit.facts, fact)
     and marked(rows[visit.at].content.sets, fact) != true
+}
+
+pub spec fn occurs(rows: [Row], event: Event, visit: Visit) -> Bool {
+  visit.at < rows.size and match event {
+    :arrives => true
+    :arrives_with(mark) => is_true(visit.facts, mark.fact) == mark.value
+    :heard => plays(rows, visit)
+    :dead_end(cause) => is_stuck(rows, visit, cause)
+    :too_early(fact) => is_heard_without(rows, visit, fact)
+  }
+}
+
+pub spec fn can_occur(rows: [Row], event: Event, at: Size) -> Bool {
+  opaque
+
+  any visit: Visit {
+    visit.at == at and can_arrive(rows, visit) and occurs(rows, event, visit)
+  }
 }

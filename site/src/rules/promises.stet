@@ -1,0 +1,146 @@
+// What the page tells a writer, claimed in terms of the outline alone, as reading.stet reads it.
+import ./agreement { events_agree, possibilities_agree, routes_agree, steps_agree }
+import ./evidence { Event, sample_route, truth_on_arrival }
+import ./facts { FactId, Mark }
+import ./flow { DeadEnd, Flow, Visit }
+import ./playing { outcome, play }
+import ./problems { Problem, problems_at }
+import ./reach { Reach }
+import ./reading {
+  can_arrive, can_follow, can_occur, facts_after, goes_on_below, is_jump_to, is_jumping,
+  is_locked_reply, is_playthrough, is_stuck, is_the_end, occurs, plays, row_below, share_menu,
+}
+import ./rows { Row }
+import ./story { Story }
+import ./wiring { flow_of, is_flow_of }
+
+// So the rest of this file applies to every story.
+pub proof fn every_story_has_its_flow(story: Story) {
+  claim if flow_of(story.rows) returns flow { is_flow_of(flow, story.rows) }
+}
+
+pub proof fn problems_are_exact(
+  rows: [Row],
+  reach: Reach,
+  at: Size,
+  mentioned: [FactId],
+  problem: Problem,
+) {
+  require is_flow_of(reach.flow, rows) and at < rows.size
+  claim if problems_at(reach, at, mentioned) returns found {
+    found.has(problem) == match problem {
+      :unreachable => not can_occur(rows, :heard, at)
+      :dead_end(cause) => can_occur(rows, :dead_end(cause), at)
+      :too_early(fact) => mentioned.has(fact) and can_occur(rows, :too_early(fact), at)
+    }
+  }
+
+  possibilities_agree(reach.flow, rows, :heard, at)
+  possibilities_agree(reach.flow, rows, problem.event(), at)
+}
+
+pub proof fn evidence_is_real(rows: [Row], reach: Reach, event: Event, at: Size) {
+  require is_flow_of(reach.flow, rows) and at < rows.size
+  claim if sample_route(reach, event, at) returns found {
+    match found {
+      some(route) => is_playthrough(rows, route)
+        and route.last() is some(last)
+        and last.at == at
+        and occurs(rows, event, last)
+      none => not can_occur(rows, event, at)
+    }
+  }
+
+  possibilities_agree(reach.flow, rows, event, at)
+  if sample_route(reach, event, at) is some(route) {
+    routes_agree(reach.flow, rows, route)
+    events_agree(reach.flow, rows, event, route[route.size - 1])
+  }
+}
+
+pub proof fn lanes_are_exact(rows: [Row], reach: Reach, at: Size, mark: Mark) {
+  require is_flow_of(reach.flow, rows) and at < rows.size
+  claim if truth_on_arrival(reach, at, mark.fact) returns truth {
+    can_occur(rows, :arrives_with(mark), at) == match truth {
+      some(:always_true) => mark.value
+      some(:sometimes_true) => true
+      some(:never_true) => not mark.value
+      none => false
+    }
+  }
+
+  possibilities_agree(reach.flow, rows, :arrives_with(mark), at)
+}
+
+// The three kinds of dead end are all that there are: in a story that has none, a player always has
+// a way on, until an ending.
+pub proof fn nobody_is_stranded(story: Story, visit: Visit) {
+  spec rows = story.rows
+
+  require can_arrive(rows, visit) and not is_locked_reply(rows, visit)
+  require every at: Size {
+    every cause: DeadEnd { not can_occur(rows, :dead_end(cause), at) }
+  }
+
+  claim is_the_end(rows, visit) or has_way_on(rows, visit)
+
+  prove visit.at < rows.size
+  prove not can_occur(rows, :dead_end(:runs_out), visit.at)
+    and not can_occur(rows, :dead_end(:broken_jump), visit.at)
+  prove not occurs(rows, :dead_end(:runs_out), visit)
+    and not occurs(rows, :dead_end(:broken_jump), visit)
+  facts = facts_after(rows, visit)
+  if goes_on_below(rows, visit) {
+    below = Visit { at: row_below(rows, visit.at, plays(rows, visit)), facts }
+    arrives_next(story, visit, below)
+    prove not can_occur(rows, :dead_end(:no_reply), below.at)
+    prove not occurs(rows, :dead_end(:no_reply), below)
+    prove every at: Size {
+      if share_menu(rows, below.at, at) { can_follow(rows, visit, Visit { at, facts }) }
+    }
+  } else if is_jumping(rows, visit) {
+    prove every at: Size {
+      if is_jump_to(rows, visit.at, at) { can_follow(rows, visit, Visit { at, facts }) }
+    }
+  }
+}
+
+proof fn arrives_next(story: Story, visit: Visit, next: Visit) {
+  spec rows = story.rows
+
+  require can_arrive(rows, visit) and can_follow(rows, visit, next)
+
+  claim can_arrive(rows, next)
+
+  prove every route: List<Visit> {
+    if is_playthrough(rows, route) and route[route.size - 1] == visit { can_arrive(rows, next) }
+  } by {
+    prove every step in 1..route.size { route[step - 1].at < route[step].at }
+    prove every step in 0..route.size { step <= route[step].at }
+    prove route.size < rows.size
+    prove is_playthrough(rows, route + [next])
+  }
+}
+
+spec fn has_way_on(rows: [Row], visit: Visit) -> Bool {
+  any next: Visit {
+    can_follow(rows, visit, next) and not is_locked_reply(rows, next)
+  }
+}
+
+// Someone who plays by hand is told that it's over only at an ending, and that they're stuck only
+// if there's no way on.
+pub proof fn outcomes_are_exact(rows: [Row], flow: Flow, chosen: [Size], last: Visit) {
+  require is_flow_of(flow, rows) and rows.size > 0 and rows[0].kind == :scene
+  require play(flow, chosen) returns _ and play(flow, chosen).last() == last
+  claim if outcome(flow, last) returns told {
+    (told == :ended) == is_the_end(rows, last) and (told == :choosing) == has_way_on(rows, last)
+  }
+
+  prove last.at < rows.size and not is_locked_reply(rows, last)
+  prove every next in flow.next(last) { flow.is_reply(next) }
+  prove every next in flow.next(last) { flow.permits(next) == not is_locked_reply(rows, next) }
+  prove every next: Visit { flow.next(last).has(next) == can_follow(rows, last, next) } by {
+    steps_agree(flow, rows, last, next)
+  }
+}
