@@ -54,9 +54,24 @@ pub data Finding { at: Size, problem: Problem, more_rows: Size = 0 }
 
 // Lists each row's problems in order, with one entry for a run of rows that one mistake cuts off.
 pub fn findings_of(rows: [Row], reach: Reach, problems: [List<Problem>]) -> List<Finding> {
+  // Nothing is made up, and nothing is left out.
+  claim every finding in result {
+    finding.at < problems.size and problems[finding.at].has(finding.problem)
+  }
+
+  claim every at, found in problems { are_listed(result, at, found) }
+  claim every finding in result { finding.problem == :unreachable or finding.more_rows == 0 }
+
   var findings = List<Finding>(), covered_until = 0
   for at, found in problems {
-    for problem in found {
+    invariant every above in 0..at { are_listed(findings, above, problems[above]) }
+    invariant every below in at..covered_until { is_listed(findings, below, :unreachable) }
+
+    for done, problem in found {
+      invariant every above in 0..at { are_listed(findings, above, problems[above]) }
+      invariant every below in at..covered_until { is_listed(findings, below, :unreachable) }
+      invariant are_listed(findings, at, found[..done])
+
       if problem != :unreachable {
         findings.push(Finding { at, problem })
       } else if at >= covered_until {
@@ -69,9 +84,21 @@ pub fn findings_of(rows: [Row], reach: Reach, problems: [List<Problem>]) -> List
   findings
 }
 
+spec fn are_listed(findings: [Finding], at: Int, problems: [Problem]) -> Bool {
+  every problem in problems { is_listed(findings, at, problem) }
+}
+
+spec fn is_listed(findings: [Finding], at: Int, problem: Problem) -> Bool {
+  any finding in findings {
+    finding.problem == problem and finding.at <= at <= finding.at + finding.more_rows
+  }
+}
+
 // A row that's always passed over takes its branch with it. If nothing even arrives at it, then
 // nothing arrives at its later siblings either.
 fn end_of_loss(rows: [Row], reach: Reach, at: Size) -> Size {
+  claim at < result
+
   if can_happen(reach, :arrives, at) { return branch_end(rows, at) }
   branch_end(rows, parent_of(rows, at) else at)
 }
