@@ -10,6 +10,8 @@ type Cues { fact: FactId, phrases: List<Text> }
 // A cue that ends in * takes any ending, since Polish inflects its nouns: "pierście*" finds both
 // "pierścień" and "pierścienia".
 fn cues_of(fact: Fact) -> Cues {
+  claim result.fact == fact.id
+
   var phrases = List<Text>()
   for cue in fact.cues.split(',') {
     phrase = spaced_words(cue)
@@ -36,6 +38,13 @@ fn has_cue(text: Str, fact: Fact) -> Bool { cues_of(fact).are_in(spaced_words(te
 fn Cues.are_in(self, words: Str) -> Bool { @phrases.any(phrase => words.contains(phrase)) }
 
 fn mentioned_by(row: Row, all_cues: [Cues]) -> List<FactId> {
+  claim row.kind.is_spoken or result.is_empty()
+  claim every cues in all_cues {
+    if row.kind.is_spoken and marked(row.content.mentions, cues.fact) is some(is_meant) {
+      result.has(cues.fact) == is_meant
+    }
+  }
+
   if not row.kind.is_spoken { return [] }
   words = spaced_words(row.content.text)
   all_cues
@@ -45,6 +54,21 @@ fn mentioned_by(row: Row, all_cues: [Cues]) -> List<FactId> {
 
 // Returns the facts that each row mentions.
 pub fn mentions_in(rows: [Row], facts: [Fact]) -> List<List<FactId>> {
+  claim result.size == rows.size
+
+  // Only spoken rows mention anything, and the writer's word beats the cues.
+  claim every at, row in rows {
+    if not row.kind.is_spoken {
+      result[at].is_empty()
+    } else {
+      every fact in facts {
+        if marked(row.content.mentions, fact.id) is some(is_meant) {
+          result[at].has(fact.id) == is_meant
+        }
+      }
+    }
+  }
+
   all_cues = facts.map(cues_of)
   rows.map(row => mentioned_by(row, all_cues))
 }

@@ -28,3 +28,14 @@ test "the writer overrules the cues, and a scene's title mentions nothing" {
   rows[2].content.mentions = [no(letter), yes(coin)]
   expect mentions_in(rows, story.facts) == [[], [letter], [coin]]
 }
+
+test "a row mentions just the facts that the writer picks, whatever it says" {
+  story = story_of([scene("Gate", [line("Ola", each("A letter!", "Hello."))])])
+  var rows = copy story.rows
+  choices: List<List<FactId>> = [[], [letter], [coin], [letter, coin]]
+  for _ in 0..2 {
+    wanted = choices[each(0..4)]
+    set_mentioned(edit rows[1].content, story.facts, wanted)
+    expect mentions_in(rows, story.facts)[1] == wanted
+  }
+}
