@@ -1,11 +1,10 @@
 // The search and the player go by a flow. These lemmas carry what's proved of that back to the
 // outline that the writer sees, as reading.stet reads it.
 import ./evidence { Event, happens, is_possible }
-import ./facts { with_marks }
 import ./flow { DeadEnd, Flow, Visit, is_route }
 import ./reach { is_reachable }
 import ./reading {
-  can_arrive, can_follow, can_occur, occurs, is_later_reply, is_playthrough, is_stuck, plays,
+  can_arrive, can_follow, can_occur, is_later_reply, is_playthrough, is_stuck, occurs, plays,
 }
 import ./rows { Row }
 import ./wiring { is_flow_of }
@@ -14,16 +13,8 @@ pub proof fn steps_agree(flow: Flow, rows: [Row], visit: Visit, next: Visit) {
   require is_flow_of(flow, rows) and visit.at < rows.size
   claim flow.next(visit).has(next) == can_follow(rows, visit, next)
 
-  prove flow.permits(visit) == plays(rows, visit)
-  prove if plays(rows, visit) {
-    flow.facts_after(visit) == with_marks(visit.facts, rows[visit.at].content.sets)
-  }
-
-  prove if can_follow(rows, visit, next) { next.facts == flow.facts_after(visit) }
   prove if can_follow(rows, visit, next) {
     flow.exit(visit) is :to(targets) and targets.has(next.at)
-  } by {
-    cases rows[visit.at].kind
   }
 }
 
@@ -51,7 +42,7 @@ proof fn arrivals_agree(flow: Flow, rows: [Row], visit: Visit) {
 
 proof fn dead_ends_agree(flow: Flow, rows: [Row], visit: Visit, cause: DeadEnd) {
   require is_flow_of(flow, rows) and visit.at < rows.size
-  claim (flow.dead_end(visit) == cause) == is_stuck(rows, visit, cause) by { cases cause }
+  claim (flow.dead_end(visit) == cause) == is_stuck(rows, visit, cause)
 
   prove every at in 0..rows.size {
     flow.permits(Visit { at, facts: visit.facts }) == plays(rows, Visit { at, facts: visit.facts })

@@ -80,9 +80,6 @@ proof fn advances_along(flow: Flow, route: [Visit], step: Size) {
   prove every later in 0..route.size {
     every earlier in 0..later { route[earlier].at < route[later].at }
   }
-
-  prove every at in replies_in(flow, route) { at <= route[step - 1].at or at >= route[step].at }
-  prove flow.next(route[step - 1]).has(route[step])
 }
 
 pub type Outcome = choosing | ended | stuck(DeadEnd)

@@ -67,10 +67,8 @@ pub fn findings_of(rows: [Row], reach: Reach, problems: [List<Problem>]) -> List
     invariant every above in 0..at { are_listed(findings, above, problems[above]) }
     invariant every below in at..covered_until { is_listed(findings, below, :unreachable) }
 
-    for done, problem in found {
+    for problem in found {
       invariant every above in 0..at { are_listed(findings, above, problems[above]) }
-      invariant every below in at..covered_until { is_listed(findings, below, :unreachable) }
-      invariant are_listed(findings, at, found[..done])
 
       if problem != :unreachable {
         findings.push(Finding { at, problem })

@@ -85,8 +85,6 @@ pub proof fn nobody_is_stranded(story: Story, visit: Visit) {
   claim is_the_end(rows, visit) or has_way_on(rows, visit)
 
   prove visit.at < rows.size
-  prove not can_occur(rows, :dead_end(:runs_out), visit.at)
-    and not can_occur(rows, :dead_end(:broken_jump), visit.at)
   prove not occurs(rows, :dead_end(:runs_out), visit)
     and not occurs(rows, :dead_end(:broken_jump), visit)
   facts = facts_after(rows, visit)
@@ -95,6 +93,8 @@ pub proof fn nobody_is_stranded(story: Story, visit: Visit) {
     arrives_next(story, visit, below)
     prove not can_occur(rows, :dead_end(:no_reply), below.at)
     prove not occurs(rows, :dead_end(:no_reply), below)
+
+    // So if that's a menu, one of its replies is on offer, and any of them can come next.
     prove every at: Size {
       if share_menu(rows, below.at, at) { can_follow(rows, visit, Visit { at, facts }) }
     }
@@ -115,9 +115,9 @@ proof fn arrives_next(story: Story, visit: Visit, next: Visit) {
   prove every route: List<Visit> {
     if is_playthrough(rows, route) and route[route.size - 1] == visit { can_arrive(rows, next) }
   } by {
+    // A route only goes down, so it still fits in a List with one more visit.
     prove every step in 1..route.size { route[step - 1].at < route[step].at }
     prove every step in 0..route.size { step <= route[step].at }
-    prove route.size < rows.size
     prove is_playthrough(rows, route + [next])
   }
 }

@@ -38,12 +38,7 @@ pub fn Row.words(self) -> Text {
 // The identifier that writers and actors see, and that a recording is filed under.
 pub fn code_of(id: Int) -> Text { "L{id.zero_pad(4)}" }
 
-pub proof fn ids_print_differently(a: Int, b: Int) {
-  claim (code_of(a) == code_of(b)) == (a == b)
-
-  int_reads_back(a, 4)
-  int_reads_back(b, 4)
-}
+pub proof fn ids_print_differently(a: Int, b: Int) { claim (code_of(a) == code_of(b)) == (a == b) }
 
 // Scenes, and only scenes, are at the top level. Any other row is inside one that can hold it.
 pub fn is_well_nested(rows: [Row]) -> Bool {

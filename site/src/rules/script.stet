@@ -37,6 +37,12 @@ pub fn parts_of(story: Story) -> Map<Text, List<Size>> {
 
   var parts = Map<Text, List<Size>>()
   for at, row in story.rows {
+    invariant every _, part in parts {
+      every later, position in part {
+        position < at and every earlier in 0..later { part[earlier] < position }
+      }
+    }
+
     if row.kind.is_spoken { parts.get_or_insert(character_of(row), []).push(at) }
   }
 
