@@ -45,6 +45,15 @@ pub fn grown_from(seeds: [Seed]) -> Story {
   Story.of("Grown", some_facts(), rows) else panic("each row fits under the one above")
 }
 
+// It opens with three replies that each set another fact, so the rows below are reached with facts
+// that are only sometimes true.
+pub fn grown_below_a_menu(seeds: [Seed]) -> Story {
+  line = Seed { kind: 0, depth: 1, target: 0, needs: 0, sets: 0, mentions: 0 }
+  var opening = [u8(1), 3, 5].map(sets => Seed { ..line, kind: 1, sets })
+  opening.push(line)
+  grown_from(opening + seeds)
+}
+
 fn content_from(seed: Seed, kind: Kind) -> Content {
   Content {
     speaker: ["Żaneta", "żaneta ", "Olek", "", "Player"][seed.target % 5],

@@ -1,7 +1,7 @@
 // A plain reading of an outline, which plays every route one at a time. It calls none of the code
 // that it's compared with.
 import ./evidence { sample_route, truth_on_arrival }
-import ./examples { Seed, grown_from }
+import ./examples { Seed, grown_below_a_menu, grown_from }
 import ./facts { FactId }
 import ./flow { Visit }
 import ./mentions { mentions_in }
@@ -112,7 +112,7 @@ fn end_of(route: [Visit]) -> Visit { route[route.size - 1] }
 test "the search and the lanes agree with reading every route down the outline" (
   seeds: [Seed; 20],
 ) {
-  story = grown_from(seeds)
+  story = each(grown_from(seeds), grown_below_a_menu(seeds))
   (reading, reach) = (read_all(story.rows), Reach(flow_of(story.rows)))
   seen = Set.of(reading.routes.map(route => end_of(route)))
   for at in 0..story.rows.size {
@@ -136,7 +136,7 @@ table how_often(times_true: Int, times_false: Int) -> Str {
 test "the problems are those that a player runs into, on the routes that are shown" (
   seeds: [Seed; 20],
 ) {
-  story = grown_from(seeds)
+  story = each(grown_from(seeds), grown_below_a_menu(seeds))
   (reading, reach) = (read_all(story.rows), Reach(flow_of(story.rows)))
   for at, mentioned in mentions_in(story.rows, story.facts) {
     met = reading.problems.filter(((_, route)) => end_of(route).at == at)
@@ -157,7 +157,7 @@ test "the problems are those that a player runs into, on the routes that are sho
 }
 
 test "a script's lead-ins are the lines that a player can hear just before" (seeds: [Seed; 20]) {
-  story = grown_from(seeds)
+  story = each(grown_from(seeds), grown_below_a_menu(seeds))
   takes = scripts_of(story, Reach(flow_of(story.rows))).flat_map(script => script.takes)
   listed = takes.flat_map(line => line.lead_ins.map(before => (before.id, line.row.id)))
   expect listed.sorted() == read_all(story.rows).heard_in_turn.keys().sorted()

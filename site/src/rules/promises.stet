@@ -7,8 +7,9 @@ import ./playing { outcome, play }
 import ./problems { Problem, problems_at }
 import ./reach { Reach }
 import ./reading {
-  can_arrive, can_follow, can_occur, facts_after, goes_on_below, is_jump_to, is_jumping,
-  is_locked_reply, is_playthrough, is_stuck, is_the_end, occurs, plays, row_below, share_menu,
+  can_arrive, can_follow, can_occur, facts_after, goes_on_below, is_heard_without, is_jump_to,
+  is_jumping, is_locked_reply, is_playthrough, is_stuck, is_the_end, occurs, plays, row_below,
+  share_menu,
 }
 import ./rows { Row }
 import ./story { Story }
@@ -55,6 +56,16 @@ pub proof fn evidence_is_real(rows: [Row], reach: Reach, event: Event, at: Size)
   if sample_route(reach, event, at) is some(route) {
     routes_agree(reach.flow, rows, route)
     events_agree(reach.flow, rows, event, route[route.size - 1])
+  }
+}
+
+// The route that's offered for a problem ends by showing that problem.
+pub proof fn evidence_fits_its_problem(rows: [Row], problem: Problem, last: Visit) {
+  require last.at < rows.size
+  claim occurs(rows, problem.event(), last) == match problem {
+    :dead_end(cause) => is_stuck(rows, last, cause)
+    :too_early(fact) => is_heard_without(rows, last, fact)
+    :unreachable => true  // Whichever route arrives, the row is passed over.
   }
 }
 
