@@ -29,31 +29,55 @@ The brief leaves these open, so they're this page's decisions.
 - Replies are recorded by "Player". Names that differ only in case or outer spaces are one character.
 - A story has up to ten facts. With all 1,024 combinations in play across 1,000 rows, adding a row takes about a second. Typing doesn't repeat the search.
 
+## Identifiers
+
+A browser has one count for all its stories, which never goes back. So a row that you add never takes an earlier one's identifier, even after Delete, Undo, New story or opening an older file. A new story's first line is always L0002, and those that you add go on from the count. A damaged file whose count is near the largest number is refused.
+
+A saved file carries the count as it was then, and nothing else shares it. **Two browsers that start from the same file can give one identifier to different lines.** So can a browser whose storage was cleared or damaged, or two tabs that save within a few milliseconds. It's an open question whether writers who share a story each need a prefix.
+
 ## The rules that it keeps
 
-These are **proved** for every story, on calls that return. A route is as `is_route` in site/src/rules/flow.stet defines it.
+site/src/rules/reading.stet restates "How a conversation plays" for the prover, without the code that searches or plays. It defines a route, a dead end and "too early" for the rules below, so it's the file to review.
+
+These are **proved** for every story, on calls that return.
 
 | Rule | Where, in site/src/rules |
 |-|-|
-| A sample route starts at the top, takes only legal steps, and ends with what it's meant to show. There's one whenever that can happen. | `sample_route` in evidence.stet |
+| Each jump, menu, line and skipped row leads just where that reading says. | `flow_of` in wiring.stet |
+| A row plays only if all its requirements are met, and changes only the facts that it sets. | facts.stet, agreement.stet |
+| A sample route starts at the top, takes only legal steps, and ends with what it's meant to show. There's one whenever that can happen. | `evidence_is_real` and `evidence_fits_its_problem` in promises.stet |
 | Someone who picks a route's replies gets the same rows, with the same facts. Only its last row can be a locked reply. | `plays_as_shown` in playing.stet |
-| A row is called unreachable if, and only if, no reachable set of facts permits it. | `problems_at` in problems.stet |
-| A dead end, or a mention that's too early, is reported for a row if, and only if, some route runs into it. | `problems_at` |
-| "Always", "sometimes" and "never" are exact, over all routes. | `truth_on_arrival` in evidence.stet |
-| Each line is in its character's part once, and in no other. | `parts_of` in script.stet |
-| No two rows share an identifier. A move loses and adds no row, and changes no row's identifier or content. Deleting or undoing doesn't free an identifier. | story.stet |
+| A row is marked unreachable if, and only if, no reachable set of facts permits it. | `problems_are_exact` in promises.stet |
+| A row is marked as a dead end, or as too early for a fact that it's found to mention, if, and only if, some route runs into that. | `problems_are_exact` |
+| The list of problems covers every one that's marked, and each entry starts at one. | `findings_of` in problems.stet |
+| In a story with no dead end, a player always has a way on until an ending. | `nobody_is_stranded` in promises.stet |
+| Playing by hand is called over only at an ending, and stuck only where there's no way on. | `outcomes_are_exact` in promises.stet |
+| "Always", "sometimes" and "never" are exact, over all routes. | `lanes_are_exact` in promises.stet |
+| Only lines and replies mention facts, and the writer's word beats the cues. | `mentions_in` in mentions.stet |
+| Each line is in its character's script once, as it's written, and in no other. It has a warning if, and only if, it can't be heard. | `scripts_of` in script.stet |
+| No two rows share an identifier, even as it's printed. A new row takes the next in the count, which no edit lowers, and nor does going to another version. | story.stet, and `ids_print_differently` in rows.stet |
+| Adding, rewriting, deleting or moving leaves every other row's identifier, words and order alone. A moved branch keeps its own too, and lands in one piece where it was meant to. Deleting a fact takes only its marks off the rows. | story.stet |
+| Once there's a scene, a row can be added wherever the selection is. A scene can be dropped at the top level, and any other row in one that holds rows, outside its own branch. | placing.stet, story.stet |
+| Every story reads back as it was, from the text that's written for the browser or for a file. | story_file.stet |
+
+These are **checked**:
+
+- By the compiler: only `save` in site/src/state/editor.stet writes to the browser's storage.
+- At run time, whenever a row is added or rewritten: its marks suit its kind, and each is about a different one of the story's facts. An edit that broke this would be stopped before it was saved.
 
 These are **only tested**:
 
-- That the nesting is read as described above (wiring.stet), which the proofs about routes build on. It's compared with a separate, plain reading of generated outlines. It is proved to lead only downward, and to keep what each row requires and sets.
-- What counts as a dead end or as too early, since the claims use the code's own definitions.
-- Finding cue words, telling characters apart, and grouping problems into the list.
-- That a move is accepted, and lands where it was meant to.
-- Turning a part into a script, with its lead-ins and counts, and writing the files.
+- That the page hands the proved functions the open story, the right row and the place of a drop, and that `save` carries the count of identifiers over.
+- Finding cue words, and telling characters apart.
+- How many more rows an unreachable one is said to cut off, and which dead end is named to someone who plays by hand.
+- A script's order, scenes, lead-ins and counts, and writing it as text or CSV. The files of generated stories are read back, to see that each line is there once.
+- Which damaged files are refused.
 - All that the page draws and does, including saving and Undo. Page tests read back the lanes, problems, routes and downloads, and play each of the sample's routes by hand.
+
+In case reading.stet itself is wrong, plain_reading.tests plays every route of generated outlines by code of its own, and compares the lanes, problems, routes and lead-ins.
 
 ## The code
 
-site/src/rules has plain functions and their claims, site/src/state has the vars, and site/src/views draws them. The page tests are in site/src.
+site/src/rules has plain functions and their claims, site/src/state has the vars, and site/src/views draws them. reading.stet, agreement.stet and promises.stet are only for the prover, and nothing in them runs. The page tests are in site/src.
 
 It uses Stet's look, tree_view, data_table, panes, undo, uploads and icons, and the widgets dialog, toasts, tabs, menus, tooltips, shortcuts and combobox. Dragging is tree_view's `movable`, since rows nest. No part that fits was passed over for code written by hand.
