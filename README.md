@@ -58,7 +58,7 @@ These are **proved** for every story, on calls that return.
 | No two rows share an identifier, even as it's printed. A new row takes the next in the count, which no edit lowers, and nor does going to another version. | story.stet, and `ids_print_differently` in rows.stet |
 | Adding, rewriting, deleting or moving leaves every other row's identifier, words and order alone. A moved branch keeps its own too, and lands in one piece where it was meant to. Deleting a fact takes only its marks off the rows. | story.stet |
 | Once there's a scene, a row can be added wherever the selection is. A scene can be dropped at the top level, and any other row in one that holds rows, outside its own branch. | placing.stet, story.stet |
-| Every story reads back as it was, from the text that's written for the browser or for a file. | story_file.stet |
+| Every story reads back as it was, from the text that's written for the browser or for a file. That trusts the browser's JSON parser. | story_file.stet |
 
 These are **checked**:
 

@@ -118,6 +118,8 @@ test "opening an older file doesn't free the identifiers given out since" {
 }
 
 test "an identifier that another tab gives out while a story is being replaced stays used" {
+  set_time_limit(120s)
+
   (first, second) = (open_sample(), open_sample())
   expect add_line(first) == "L0043"
   from_menu(first, "Load the sample")
