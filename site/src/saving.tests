@@ -137,3 +137,19 @@ test "a damaged file can't use up the identifiers" {
   expect tab.is_visible("story.json isn't a story that this page can open. Nothing was changed.")
   expect add_line(tab) == "L0043"
 }
+
+// A tab that's frozen, or waiting behind the Back button, isn't told of another tab's save.
+fn save_unheard(tab: BrowserTab) -> Text {
+  theirs = (tab.stored(:unsent, "story") else panic("it's been saved")).replace("Halina", "Zofia")
+  tab.store(:unsent, "story", theirs, is_heard: false)
+  theirs
+}
+
+test "a tab that missed another's save doesn't write over it" {
+  tab = open_sample()
+  tab.type("Story title", "Prom")
+  _ = save_unheard(tab)
+  tab.click("Add line")
+  tab.reload()
+  expect tab.texts(row(2, ".speaker")) == ["Zofia"]
+}
