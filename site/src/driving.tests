@@ -29,3 +29,49 @@ pub fn pick(tab: BrowserTab, field: Str, option: Str) {
 }
 
 pub fn problems(tab: BrowserTab) -> List<Text> { tab.texts(css(".problem .badge")) }
+
+pub fn from_menu(tab: BrowserTab, item: Str) {
+  tab.click("Story")
+  tab.click(item)
+}
+
+// The ways in which a writer can change the story.
+pub type Edit =
+  | retitle
+  | rewrite
+  | add_row
+  | move_row
+  | delete_row
+  | add_fact
+  | delete_fact
+  | undo
+  | redo
+  | new_story
+  | load_sample
+
+// A branch is selected, and there's a step to undo and one to redo.
+pub fn open_for_any_edit() -> BrowserTab {
+  tab = open_sample()
+  tab.click(row(3))
+  for button in ["Move down", "Move up", "Undo"] { tab.click(button) }
+  tab
+}
+
+pub fn make_edit(tab: BrowserTab, kind: Edit) {
+  if kind is :add_fact | :delete_fact { tab.click("Facts") }
+  match kind {
+    :retitle => tab.type("Story title", "P")
+    :rewrite => tab.type("Direction", "p")
+    :add_row => tab.click("Add line")
+    :move_row => tab.click("Move up")
+    :delete_row => tab.click("Delete row")
+    :add_fact => tab.click("Add fact")
+    :delete_fact => tab.click("Delete Password")
+    :undo => tab.click("Undo")
+    :redo => tab.click("Redo")
+    :new_story => from_menu(tab, "New story")
+    :load_sample => from_menu(tab, "Load the sample")
+  }
+
+  if kind is :new_story | :load_sample { tab.click("Replace") }
+}

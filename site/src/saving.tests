@@ -1,5 +1,5 @@
 import test_tabs { BrowserTab, css, open_tab, role }
-import ./driving { open_sample, pick, problems, row }
+import ./driving { Edit, from_menu, make_edit, open_for_any_edit, open_sample, pick, problems, row }
 
 with test_tabs
 
@@ -48,11 +48,6 @@ test "the page says so if the saved story is damaged" {
   tab.store(:unsent, "story", "\{")
   tab.reload()
   expect tab.has_text(role(:alert), "couldn't be read")
-}
-
-fn from_menu(tab: BrowserTab, item: Str) {
-  tab.click("Story")
-  tab.click(item)
 }
 
 fn drop_file(tab: BrowserTab, contents: [u8]) {
@@ -152,4 +147,18 @@ test "a tab that missed another's save doesn't write over it" {
   tab.click("Add line")
   tab.reload()
   expect tab.texts(row(2, ".speaker")) == ["Zofia"]
+}
+
+test "any edit of a story that's out of date is refused, and the tab catches up" {
+  set_time_limit(120s)
+
+  tab = open_for_any_edit()
+  theirs = save_unheard(tab)
+  make_edit(tab, each(Edit.all))
+  expect tab.stored(:unsent, "story") == theirs
+  expect tab.texts(row(2, ".speaker")) == ["Zofia"]
+  expect tab.texts(css("[aria-selected=true] .code")) == ["L0003"]
+  expect tab.is_disabled("Undo") and tab.is_disabled("Redo")
+  expect tab.is_visible("Another tab has changed the story, so that edit wasn't made.")
+  expect tab.count(css(".toast")) == 1
 }
