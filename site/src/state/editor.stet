@@ -1,6 +1,7 @@
 // The story that's open, the row that's selected, and the history for Undo.
 import storage
 import extra/undo
+import widgets/toasts
 import ../rules/story { Story }
 import ../rules/story_file { for_storage, read_story }
 import ../sample { sample_story }
@@ -35,24 +36,32 @@ pub fn select(id: Int?) {
   @typing_in = none
 }
 
-// Makes a change that can be undone, and saves it.
-pub fn change(make_change: fn(edit Story), typed_in: Str? = none) {
+// Makes a change that can be undone, and saves it. Returns false if another tab got there first.
+pub fn change(make_change: fn(edit Story), typed_in: Str? = none) -> ignorable Bool {
   var changed = copy @story
   make_change(edit changed)
-  if changed == @story { return }
-  if typed_in is none or typed_in != @typing_in {
-    @history.record(Version { story: @story, selected_id: @selected_id })
-  }
-
+  if changed == @story { return true }
+  before = Version { story: @story, selected_id: @selected_id }
+  if not save(changed) { return false }
+  if typed_in is none or typed_in != @typing_in { @history.record(before) }
   @typing_in = typed_in
-  save(changed)
+  true
 }
 
 // Every change is saved here, so that even one that replaces the whole story frees no identifier.
-fn save(take version: Story) {
-  var restored = copy @story
-  restored.restore(version)
-  @saved.set(restored)
+fn save(take version: Story) -> Bool {
+  var shown = copy @story
+
+  // A tab that was frozen hasn't heard of other tabs' saves, and mustn't write over them.
+  @saved.read_again()
+  if @story != shown {
+    toasts.show("Another tab has changed the story, so that edit wasn't made.", kind: :error)
+    return false
+  }
+
+  shown.restore(version)
+  @saved.set(shown)
+  true
 }
 
 pub fn undo_change() {
@@ -66,8 +75,7 @@ pub fn redo_change() {
 }
 
 fn go_to(version: Version) {
-  save(version.story)
-  select(version.selected_id)
+  if save(version.story) { select(version.selected_id) }
 }
 
 fn forget_history() {

@@ -42,7 +42,7 @@ pub action replace_story(other: Story) {
     return
   }
 
-  editor.change(story => story = copy other)
+  if not editor.change(story => story = copy other) { return }
   player.start_over()
   navigation.edit_row(other.rows.first_where(row => row.kind.is_spoken)?.id)
 }

@@ -32,7 +32,7 @@ pub fn add(kind: Kind) {
   place = place_for_new(editor.story.rows, editor.selected_at, kind)
   content = first_content(editor.story.rows, place, kind)
   var added: Int? = none
-  editor.change(story => added = story.insert(place, kind, content))
+  if not editor.change(story => added = story.insert(place, kind, content)) { return }
   navigation.edit_row(added)
   Window.focus("row-text")
 }
@@ -41,7 +41,7 @@ pub fn remove_selected() {
   at = editor.selected_at else return
   rows = copy editor.story.rows
   neighbor = previous_sibling(rows, at) else parent_of(rows, at)
-  editor.change(story => story.remove(at))
+  if not editor.change(story => story.remove(at)) { return }
   navigation.edit_row(neighbor.map(above => rows[above].id))
   count = branch_end(rows, at) - at
   if count > 1 { toasts.show("Deleted {count} rows. Undo brings them back.") }
@@ -55,7 +55,7 @@ pub fn move(move: movable.Move) {
 pub fn move_to(id: Int, place: Place) {
   from = editor.story.position_of(id) else return
   var was_moved = false
-  editor.change(story => was_moved = story.move(from, place))
+  if not editor.change(story => was_moved = story.move(from, place)) { return }
   if was_moved {
     navigation.edit_row(id)
   } else if editor.story.rows[from].kind == :scene {

@@ -26,7 +26,7 @@ pub view FactsPanel() {
 
 fn add_fact() {
   var added: FactId? = none
-  editor.change(story => added = story.add_fact(""))
+  if not editor.change(story => added = story.add_fact("")) { return }
   if added is some(id) { Window.focus("fact-name-{id}") }
 }
 
@@ -40,8 +40,8 @@ view FactCard(fact: Fact) {
   }
 
   fn remove() {
+    if not editor.change(story => story.remove_fact(fact.id)) { return }
     toasts.show("Deleted “{fact.label()}” from every row. Undo brings it back.")
-    editor.change(story => story.remove_fact(fact.id))
   }
 
   <li class="fact fact-{fact.id}">
