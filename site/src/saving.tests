@@ -162,3 +162,12 @@ test "any edit of a story that's out of date is refused, and the tab catches up"
   expect tab.is_visible("Another tab has changed the story, so that edit wasn't made.")
   expect tab.count(css(".toast")) == 1
 }
+
+test "a writer who dismisses the notice of a failed save is still told of the next" {
+  tab = open_sample()
+  tab.set_storage_full(true)
+  tab.click("Add line")
+  if tab.is_visible("Dismiss") { tab.click("Dismiss") }
+  tab.type("Words", "Tak.")
+  expect tab.count(role(:alert)) == 1
+}
