@@ -171,3 +171,24 @@ test "a writer who dismisses the notice of a failed save is still told of the ne
   tab.type("Words", "Tak.")
   expect tab.count(role(:alert)) == 1
 }
+
+test "the page warns, and asks before it's left, for just as long as anything is unsaved" {
+  set_time_limit(120s)
+
+  tab = open_for_any_edit()
+  tab.set_storage_full(true)
+  for kind in Edit.all {
+    make_edit(tab, kind)
+    if tab.is_visible("Dismiss") { tab.click("Dismiss") }
+    expect tab.texts(role(:alert))
+      == ["This browser couldn't save your changes. To keep them, use Story, Save to a file."]
+  }
+
+  has_room = each(true, false)
+  tab.set_storage_full(not has_room)
+  tab.type("Story title", "Prom")
+  expect tab.count(role(:alert)) == (if has_room { 0 } else { 1 })
+  tab.reload()
+  expect (tab.value("Story title") == "Prom") == has_room
+  expect tab.browser_messages().has("Leave site?") == not has_room
+}
