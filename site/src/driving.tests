@@ -63,7 +63,7 @@ pub fn make_edit(tab: BrowserTab, kind: Edit) {
     :retitle => tab.type("Story title", "P")
     :rewrite => tab.type("Direction", "p")
     :add_row => tab.click("Add line")
-    :move_row => tab.click("Move up")
+    :move_row => tab.click("Move down")
     :delete_row => tab.click("Delete row")
     :add_fact => tab.click("Add fact")
     :delete_fact => tab.click("Delete Password")

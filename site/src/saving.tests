@@ -163,13 +163,14 @@ test "any edit of a story that's out of date is refused, and the tab catches up"
   expect tab.count(css(".toast")) == 1
 }
 
-test "a writer who dismisses the notice of a failed save is still told of the next" {
+test "a writer whose saves fail is warned, and can still write and save to a file" {
   tab = open_sample()
   tab.set_storage_full(true)
   tab.click("Add line")
-  if tab.is_visible("Dismiss") { tab.click("Dismiss") }
   tab.type("Words", "Tak.")
-  expect tab.count(role(:alert)) == 1
+  expect tab.count(role(:alert)) == 1 and not tab.is_visible("Dismiss")
+  from_menu(tab, "Save to a file")
+  expect tab.downloads()[0].text().contains(`"Tak."`)
 }
 
 test "the page warns, and asks before it's left, for just as long as anything is unsaved" {
@@ -179,7 +180,6 @@ test "the page warns, and asks before it's left, for just as long as anything is
   tab.set_storage_full(true)
   for kind in Edit.all {
     make_edit(tab, kind)
-    if tab.is_visible("Dismiss") { tab.click("Dismiss") }
     expect tab.texts(role(:alert))
       == ["This browser couldn't save your changes. To keep them, use Story, Save to a file."]
   }

@@ -1,4 +1,5 @@
 // The story that's open, the row that's selected, and the history for Undo.
+import router
 import storage
 import extra/undo
 import widgets/toasts
@@ -20,16 +21,24 @@ live saved = storage.slot(
   from_text: read_story,
   to_text: for_storage,
   area: :unsent,
+  shows_notice: false,
   on.outside_change: forget_history(),
 )
 
 pub live story = @saved.value
 pub live is_unreadable = @saved.is_unreadable
+pub live is_unsaved = @saved.has_failed
 pub live can_undo = @history.can_undo()
 pub live can_redo = @history.can_redo()
 
 pub var selected_id: Int? = none
 pub live selected_at: Size? = if @selected_id is some(id) { @story.position_of(id) } else { none }
+
+task guard_unsaved_work {
+  run while @is_unsaved
+
+  await router.ask_before_leaving("Leave without saving the story?")
+}
 
 pub fn select(id: Int?) {
   @selected_id = id

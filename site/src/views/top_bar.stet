@@ -64,6 +64,11 @@ pub view TopBar() {
       <Icon name={icons.circle_question_mark}/>
     </button>
     <StoryMenu/>
+    if editor.is_unsaved {
+      <p class="alert danger" role="alert">
+        "This browser couldn't save your changes. To keep them, use Story, Save to a file."
+      </p>
+    }
     if editor.is_unreadable {
       <p class="alert warning" role="alert">
         "The story saved in this browser couldn't be read, so this is the sample."
