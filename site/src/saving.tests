@@ -192,3 +192,11 @@ test "the page warns, and asks before it's left, for just as long as anything is
   expect (tab.value("Story title") == "Prom") == has_room
   expect tab.browser_messages().has("Leave site?") == not has_room
 }
+
+test "a saved story that can't be read can be downloaded" {
+  tab = open_sample()
+  tab.store(:unsent, "story", `{"title": "Ostatni prom", "rows": [`)
+  tab.reload()
+  from_menu(tab, "Download the unreadable story")
+  expect tab.downloads().map(file => file.text()) == [`{"title": "Ostatni prom", "rows": [`]
+}
