@@ -200,3 +200,28 @@ test "a saved story that can't be read can be downloaded" {
   from_menu(tab, "Download the unreadable story")
   expect tab.downloads().map(file => file.text()) == [`{"title": "Ostatni prom", "rows": [`]
 }
+
+test "the latest unreadable story is on offer, whatever has been saved over it" {
+  set_time_limit(120s)
+
+  tab = open_sample()
+  tab.click("Story")
+  expect not tab.is_visible("Download the unreadable story")
+  tab.press("escape")
+  tab.type("Story title", "P")
+  good = tab.stored(:unsent, "story") else panic("it's been saved")
+  for damaged in [
+    "Żaneta",
+    good.first_bytes(900),
+    good.replace(`"id":3,"depth"`, `"id":2,"depth"`),
+  ] {
+    tab.store(:unsent, "story", damaged)
+    tab.reload()
+    for step in 0..3 {
+      if step == 1 { tab.click("Add line") }
+      if step == 2 { tab.reload() }
+      from_menu(tab, "Download the unreadable story")
+      expect tab.downloads().last()?.text() == damaged
+    }
+  }
+}
