@@ -25,8 +25,15 @@ live saved = storage.slot(
   on.outside_change: forget_history(),
 )
 
+// Before a slot saves over text that it couldn't read, it copies that to "story.unread", or if
+// that's taken to "story.unread.2", and so on.
+live set_aside = storage.slot("story.unread", "", from_text: as_written, area: :unsent)
+
+fn as_written(text: Str) -> Text? { text }
+
 pub live story = @saved.value
 pub live is_unreadable = @saved.is_unreadable
+pub live has_unreadable_text = @is_unreadable or @set_aside.found is not none
 pub live is_unsaved = @saved.has_failed
 pub live can_undo = @history.can_undo()
 pub live can_redo = @history.can_redo()
@@ -38,6 +45,13 @@ task guard_unsaved_work {
   run while @is_unsaved
 
   await router.ask_before_leaving("Leave without saving the story?")
+}
+
+// Returns the latest, if there have been several.
+pub fn unreadable_text() -> Text? {
+  if @is_unreadable { return Storage.get(:unsent, "story") }
+  copies = Storage.keys(:unsent).filter(key => key.starts_with("story.unread"))
+  Storage.get(:unsent, try copies.max_by(key => (key.size, key[..])))
 }
 
 pub fn select(id: Int?) {

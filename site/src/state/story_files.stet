@@ -19,6 +19,12 @@ pub fn save_file() {
   Files.download(File([for_file(editor.story)], file_name(editor.story.title, "json")))
 }
 
+// Someone may be able to mend it by hand, and open it again.
+pub fn save_unreadable_file() {
+  text = editor.unreadable_text() else return
+  Files.download(File([text], "unreadable-story.json"))
+}
+
 pub action open_file(file: File) {
   queue if running
 

@@ -71,7 +71,8 @@ pub view TopBar() {
     }
     if editor.is_unreadable {
       <p class="alert warning" role="alert">
-        "The story saved in this browser couldn't be read, so this is the sample."
+        "The story saved in this browser couldn't be read, so this is the sample. "
+        "The Story menu can download what was saved."
       </p>
     }
   </header>
@@ -95,6 +96,11 @@ view StoryMenu() {
     <menus.MenuItem on.click={story_files.replace_story(sample_story())}>
       "Load the sample"
     </menus.MenuItem>
+    if editor.has_unreadable_text {
+      <menus.MenuItem on.click={story_files.save_unreadable_file()}>
+        "Download the unreadable story"
+      </menus.MenuItem>
+    }
   </menus.Menu>
   if @is_opening {
     <dialog.Dialog aria-label="Open a story" on.close={@is_opening = false}>
