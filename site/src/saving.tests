@@ -225,3 +225,14 @@ test "the latest unreadable story is on offer, whatever has been saved over it" 
     }
   }
 }
+
+test "Undo brings back a line that was typed, left and then wiped" {
+  tab = open_sample()
+  tab.click(row(2))
+  tab.type("Words", "Tak.")
+  tab.click("Play")
+  tab.click("Edit")
+  tab.type("Words", "")
+  tab.click("Undo")
+  expect tab.value("Words") == "Tak."
+}
