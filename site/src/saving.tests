@@ -236,3 +236,26 @@ test "Undo brings back a line that was typed, left and then wiped" {
   tab.click("Undo")
   expect tab.value("Words") == "Tak."
 }
+
+test "each visit to a field is a step of its own" {
+  set_time_limit(120s)
+
+  tab = open_sample()
+  tab.click(row(2))
+  for field in ["Story title", "Words", "Speaker", "Direction"] { undo_two_visits(tab, field) }
+  tab.click("Facts")
+  for field in ["Name of fact 1", "Cue words for Password"] { undo_two_visits(tab, field) }
+}
+
+fn undo_two_visits(tab: BrowserTab, field: Str) {
+  before = tab.value(field)
+  for typed in ["ab", "cd"] {
+    tab.type(field, typed)
+    tab.focus(role(:tab, "Outline"))
+  }
+
+  for expected in ["ab", before[..]] {
+    tab.click("Undo")
+    expect tab.value(field) == expected
+  }
+}
