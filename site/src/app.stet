@@ -19,6 +19,7 @@ view Page() {
 
   <div
     class="app"
+    on.focusin={editor.end_step()}
     on.keydown={
       if @listener.press(event, commands.available) is some(chosen) { commands.run(chosen) }
     }

@@ -11,7 +11,8 @@ data Version { story: Story, selected_id: Int? }
 
 var history = undo.History<Version>.new(max_steps: 200)
 
-// The field that the last change was typed in. More typing there is part of the same step.
+// The field that the last change was typed in. More typing there is part of the same step, until
+// the focus moves.
 var typing_in: Text? = none
 
 // Undo would erase another tab's work, so the history goes when that tab saves.
@@ -56,8 +57,10 @@ pub fn unreadable_text() -> Text? {
 
 pub fn select(id: Int?) {
   @selected_id = id
-  @typing_in = none
+  end_step()
 }
+
+pub fn end_step() { @typing_in = none }
 
 // Makes a change that can be undone, and saves it. Returns false if another tab got there first.
 pub fn change(make_change: fn(edit Story), typed_in: Str? = none) -> ignorable Bool {
@@ -103,5 +106,5 @@ fn go_to(version: Version) {
 
 fn forget_history() {
   @history.clear()
-  @typing_in = none
+  end_step()
 }
