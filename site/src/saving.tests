@@ -259,3 +259,14 @@ fn undo_two_visits(tab: BrowserTab, field: Str) {
     expect tab.value(field) == expected
   }
 }
+
+test "the first lines of two new stories have different identifiers" {
+  tab = open_sample()
+  var codes = List<Text>()
+  for _ in 0..2 {
+    make_edit(tab, :new_story)
+    codes.append(tab.texts(css(".outline .code")))
+  }
+
+  expect codes == ["L0044", "L0047"]
+}
