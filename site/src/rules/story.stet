@@ -2,6 +2,7 @@
 // give two rows the same identifier, or leave a row outside a scene. A saved story is tested
 // against the same claims as it's read, so no handler can make one that wouldn't load.
 import json { Json }
+import ./draft { ending, line, rows_of, scene }
 import ./facts { Fact, FactId, Mark, max_facts, set_mark }
 import ./rows { Content, Kind, Row, branch_end, is_well_nested }
 
@@ -233,6 +234,15 @@ pub fn Story.restore(edit self, take version: Story) {
 
   next_id = max(@next_id, version.next_id)
   self = Story { ..version, next_id }
+}
+
+// Leaves a scene with a blank line and an ending.
+pub fn Story.start_over(edit self) {
+  // None of them has an identifier that's been given out before.
+  claim every row in @rows { row.id >= old @next_id }
+
+  blank = Story.of("", [], rows_of([scene("Opening", [line("", ""), ending()])]))
+  @restore(blank else panic("it's well nested"))
 }
 
 pub fn Story.fact_label(self, id: FactId) -> Text {

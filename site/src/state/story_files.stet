@@ -2,18 +2,12 @@
 import browser
 import widgets/dialog
 import widgets/toasts
-import ../rules/draft { ending, line, rows_of, scene }
 import ../rules/exports { file_name }
 import ../rules/story { Story }
 import ../rules/story_file { for_file, leaves_ids_to_spare, read_story }
 import ./editor
 import ./navigation
 import ./player
-
-pub fn blank_story() -> Story {
-  Story.of("", [], rows_of([scene("Opening", [line("", ""), ending()])]))
-    else panic("it's well nested")
-}
 
 pub fn save_file() {
   Files.download(File([for_file(editor.story)], file_name(editor.story.title, "json")))
@@ -42,13 +36,23 @@ pub action open_file(file: File) {
 pub action replace_story(other: Story) {
   skip if running
 
+  if await may_replace() { begin(story => story = copy other) }
+}
+
+pub action start_new_story() {
+  skip if running
+
+  if await may_replace() { begin(story => story.start_over()) }
+}
+
+fn may_replace() -> Bool {
   detail =
     "This browser keeps one story at a time. To keep the one that's open, save it to a file first."
-  if not await dialog.confirm("Replace the open story?", detail: detail, accept: "Replace") {
-    return
-  }
+  await dialog.confirm("Replace the open story?", detail: detail, accept: "Replace")
+}
 
-  if not editor.change(story => story = copy other) { return }
+fn begin(make_story: fn(edit Story)) {
+  if not editor.change(make_story) { return }
   player.start_over()
-  navigation.edit_row(other.rows.first_where(row => row.kind.is_spoken)?.id)
+  navigation.edit_row(editor.story.rows.first_where(row => row.kind.is_spoken)?.id)
 }

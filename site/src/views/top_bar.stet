@@ -7,7 +7,7 @@ import ../sample { sample_story }
 import ../state/commands
 import ../state/editor
 import ../state/navigation { Screen }
-import ../state/story_files { blank_story }
+import ../state/story_files
 
 pub view TopBar() {
   <header class="top-bar">
@@ -90,7 +90,7 @@ view StoryMenu() {
     view label() {
       <Icon name={icons.folder}/><span class="wide-only">"Story"</span>
     }
-    <menus.MenuItem on.click={story_files.replace_story(blank_story())}>"New story"</menus.MenuItem>
+    <menus.MenuItem on.click={story_files.start_new_story()}>"New story"</menus.MenuItem>
     <menus.MenuItem on.click={@is_opening = true}>"Open a file…"</menus.MenuItem>
     <menus.MenuItem on.click={story_files.save_file()}>"Save to a file"</menus.MenuItem>
     <menus.MenuItem on.click={story_files.replace_story(sample_story())}>
