@@ -100,16 +100,14 @@ test "opening an older file doesn't free the identifiers given out since" {
   tab = open_sample()
   from_menu(tab, "Save to a file")
   expect add_line(tab) == "L0043"
-  if each(none, some("New story"), some("Load the sample")) is some(detour) {
-    from_menu(tab, detour)
-    tab.click("Replace")
-  }
+  detour = each(none, some(Edit.new_story), some(Edit.load_sample))
+  if detour is some(kind) { make_edit(tab, kind) }
 
   drop_file(tab, tab.downloads()[0].body)
   tab.click("Replace")
   tab.reload()
   expect tab.count(css(".outline-row")) == 42
-  expect add_line(tab) == "L0044"
+  expect add_line(tab) == (if detour == :new_story { "L0047" } else { "L0044" })
 }
 
 test "an identifier that another tab gives out while a story is being replaced stays used" {

@@ -2,7 +2,6 @@
 // give two rows the same identifier, or leave a row outside a scene. A saved story is tested
 // against the same claims as it's read, so no handler can make one that wouldn't load.
 import json { Json }
-import ./draft { ending, line, rows_of, scene }
 import ./facts { Fact, FactId, Mark, max_facts, set_mark }
 import ./rows { Content, Kind, Row, branch_end, is_well_nested }
 
@@ -241,8 +240,12 @@ pub fn Story.start_over(edit self) {
   // None of them has an identifier that's been given out before.
   claim every row in @rows { row.id >= old @next_id }
 
-  blank = Story.of("", [], rows_of([scene("Opening", [line("", ""), ending()])]))
-  @restore(blank else panic("it's well nested"))
+  rows: List<Row> = [
+    Row { id: @next_id, depth: 0, kind: :scene, content: Content { text: "Opening" } },
+    Row { id: @next_id + 1, depth: 1, kind: :line, content: Content {} },
+    Row { id: @next_id + 2, depth: 1, kind: :ending, content: Content {} },
+  ]
+  self = Story { title: "", facts: [], rows, next_id: @next_id + 3 }
 }
 
 pub fn Story.fact_label(self, id: FactId) -> Text {
