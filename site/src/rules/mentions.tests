@@ -16,6 +16,11 @@ test "a star allows any ending" {
   expect not finds("pierście*", "pierwszy")
 }
 
+test "a star counts after any word of a phrase, and before any kind of space" {
+  expect finds("star* młyn*", "Przy starym młynie.")
+  expect finds("pierście*\u{a0}, list", "Nie mam pierścienia.")
+}
+
 test "Polish letters are parts of words, and aren't the same as plain ones" {
   expect not finds("sad", "sąd") and not finds("ka", "łąka")
 }
