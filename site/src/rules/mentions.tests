@@ -44,3 +44,24 @@ test "a row mentions just the facts that the writer picks, whatever it says" {
     expect mentions_in(rows, story.facts)[1] == wanted
   }
 }
+
+// One word of a cue, and the word that a line has in its place.
+data Pairing { stem: u8, has_star: Bool, has_ending: Bool, gap: u8 }
+
+const stems: List<Text> = ["star", "młyn", "żółw"]
+const gaps: List<Text> = [" ", "\u{a0}", " — ", "\n"]
+
+test "a phrase is found if each word that has an ending has a star" (
+  pairings: [Pairing; 3],
+  last: u8,
+) {
+  used = pairings[..last % 3 + 1]
+  var cue = "", text = "Przy "
+  for pairing in used {
+    (stem, gap) = (stems[pairing.stem % 3], gaps[pairing.gap % 4])
+    cue.add(stem + (if pairing.has_star { "*" } else { "" }) + gap)
+    text.add(unicode.upper(stem) + (if pairing.has_ending { "ami" } else { "" }) + gap)
+  }
+
+  expect finds("list, {cue}", text) == used.all(it => it.has_star or not it.has_ending)
+}
