@@ -4,38 +4,64 @@ import unicode
 import ./facts { Fact, FactId, marked, set_mark }
 import ./rows { Content, Row }
 
-// A fact's cues, each in the form that `spaced_words` gives.
-type Cues { fact: FactId, phrases: List<Text> }
+data CueWord { letters: Text, takes_any_ending: Bool = false }
 
-// A cue that ends in * takes any ending, since Polish inflects its nouns: "pierście*" finds both
-// "pierścień" and "pierścienia".
+type Cues { fact: FactId, phrases: List<List<CueWord>> }
+
 fn cues_of(fact: Fact) -> Cues {
   claim result.fact == fact.id
 
-  var phrases = List<Text>()
-  for cue in fact.cues.split(',') {
-    phrase = spaced_words(cue)
-    if phrase.is_blank() { continue }
-    phrases.push(if cue.trim().ends_with("*") { " {phrase.trim()}" } else { phrase })
-  }
-
+  phrases = fact.cues.split(',').list().map(phrase_of).filter(phrase => not phrase.is_empty())
   Cues { fact: fact.id, phrases }
 }
 
-// Returns the words in lower case, with one space before, between and after them.
-fn spaced_words(text: Str) -> Text {
-  var words = " ", is_in_word = false
-  for char in unicode.lower(unicode.nfc(text)).chars {
-    was_in_word = replace(edit is_in_word, unicode.is_word_char(char))
-    if is_in_word { words.push_char(char) } else if was_in_word { words.push(' ') }
+// A word that's followed by * takes any ending, since Polish inflects its nouns and adjectives:
+// "star* młyn*" finds both "stary młyn" and "starym młynie".
+fn phrase_of(cue: Str) -> List<CueWord> {
+  var phrase = List<CueWord>()
+  for piece in cue.split('*') {
+    if not phrase.is_empty() { phrase[phrase.size - 1].takes_any_ending = true }
+    for letters in words_of(piece) { phrase.push(CueWord { letters }) }
   }
 
-  if is_in_word { words + " " } else { words }
+  phrase
 }
 
-fn has_cue(text: Str, fact: Fact) -> Bool { cues_of(fact).are_in(spaced_words(text)) }
+// Returns the words in lower case.
+fn words_of(text: Str) -> List<Text> {
+  var words = List<Text>(), word = ""
+  for char in unicode.lower(unicode.nfc(text)).chars {
+    if unicode.is_word_char(char) {
+      word.push_char(char)
+    } else if not word.is_empty() {
+      words.push(replace(edit word, ""))
+    }
+  }
 
-fn Cues.are_in(self, words: Str) -> Bool { @phrases.any(phrase => words.contains(phrase)) }
+  if not word.is_empty() { words.push(word) }
+  words
+}
+
+fn has_cue(text: Str, fact: Fact) -> Bool { cues_of(fact).are_in(words_of(text)) }
+
+fn Cues.are_in(self, words: [Text]) -> Bool {
+  for phrase in @phrases {
+    for start in 0..=words.size - phrase.size {
+      if begins_with(words[start..], phrase) { return true }
+    }
+  }
+
+  false
+}
+
+fn begins_with(words: [Text], phrase: [CueWord]) -> Bool {
+  for at, cue in phrase {
+    if not words[at].starts_with(cue.letters) { return false }
+    if words[at] != cue.letters and not cue.takes_any_ending { return false }
+  }
+
+  true
+}
 
 fn mentioned_by(row: Row, all_cues: [Cues]) -> List<FactId> {
   claim row.kind.is_spoken or result.is_empty()
@@ -46,7 +72,7 @@ fn mentioned_by(row: Row, all_cues: [Cues]) -> List<FactId> {
   }
 
   if not row.kind.is_spoken { return [] }
-  words = spaced_words(row.content.text)
+  words = words_of(row.content.text)
   all_cues
     .filter(cues => marked(row.content.mentions, cues.fact) else cues.are_in(words))
     .map(cues => cues.fact)

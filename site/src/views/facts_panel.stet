@@ -10,7 +10,7 @@ pub view FactsPanel() {
   <section class="panel" aria-label="Story facts">
     <p class="hint">
       "Every fact starts out false. A line that has one of a fact's cue words mentions it. "
-      "Put commas between cues, and end one with * to take any ending, as in pierście*."
+      "Put commas between cues, and end a word with * to take any ending, as in star* młyn*."
     </p>
     <ul tabindex="-1">
       for fact in editor.story.facts { <FactCard fact={fact}/> }
