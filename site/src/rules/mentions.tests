@@ -21,6 +21,12 @@ test "a star counts after any word of a phrase, and before any kind of space" {
   expect finds("pierście*\u{a0}, list", "Nie mam pierścienia.")
 }
 
+test "a character that can't be seen doesn't split a word" {
+  unseen = each("\u{ad}", "\u{200b}", "\u{2060}")
+  expect finds("pierście*", "Mój pier{unseen}ścień.") and finds("pier{unseen}ścień", "pierścień")
+  expect not finds("list", "W list{unseen}opadzie.")
+}
+
 test "Polish letters are parts of words, and aren't the same as plain ones" {
   expect not finds("sad", "sąd") and not finds("ka", "łąka")
 }
