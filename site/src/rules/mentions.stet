@@ -27,10 +27,11 @@ fn phrase_of(cue: Str) -> List<CueWord> {
   phrase
 }
 
-// Returns the words in lower case.
+// Returns the words in lower case, without what can't be seen, such as a pasted soft hyphen.
 fn words_of(text: Str) -> List<Text> {
   var words = List<Text>(), word = ""
   for char in unicode.lower(unicode.nfc(text)).chars {
+    if unicode.is_default_ignorable(char) { continue }
     if unicode.is_word_char(char) {
       word.push_char(char)
     } else if not word.is_empty() {
