@@ -21,6 +21,11 @@ test "a character has one script, however the name is typed" {
   expect sizes == ["Player 2 2", "Żaneta 2 4"]
 }
 
+test "words that a no-break space joins are counted apart" {
+  story = story_of([scene("Gate", [line("Ola", "Jest w\u{a0}domu i\u{202f}śpi.")])])
+  expect scripts(story)[0].word_count() == 5
+}
+
 test "a shared line is there once, with every line that can lead to it" {
   expect as_text("Visit", two_ways_in()[1]) == """
     Visit
