@@ -114,7 +114,7 @@ pub fn scripts_of(story: Story, reach: Reach) -> List<Script> {
 pub fn Script.word_count(self) -> Int {
   var count = 0
   for line in @takes {
-    for word in line.row.content.text.words() {
+    for word in unicode.words(line.row.content.text) {
       if word.chars.any(unicode.is_word_char) { count += 1 }
     }
   }
