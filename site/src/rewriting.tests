@@ -16,6 +16,15 @@ test "typing a cue word flags the line at once, and the writer can overrule it" 
     == ["It mentions “Followed”, and can be heard while that's false."]
 }
 
+test "a mention that was dismissed doesn't hide one in the words that replace it" {
+  tab = open_sample()
+  tab.click(row(2))
+  tab.type("Words", "Did you ring the bell?")
+  tab.click(css(".mentions-field .chip-remove"))
+  tab.type("Words", "Is that my ring?")
+  expect tab.texts(row(2, ".badge")) == ["Too early"]
+}
+
 test "mending the sample's mistakes clears the list" {
   tab = open_sample()
   tab.click(row(27))
