@@ -100,6 +100,8 @@ pub fn mentions_in(rows: [Row], facts: [Fact]) -> List<List<FactId>> {
   rows.map(row => mentioned_by(row, all_cues))
 }
 
+pub fn set_words(edit content: Content, facts: [Fact], text: Str) { content.text = text }
+
 // Makes a row mention just the `wanted` facts, and overrules the cues only where it has to.
 pub fn set_mentioned(edit content: Content, facts: [Fact], wanted: [FactId]) {
   for fact in facts {

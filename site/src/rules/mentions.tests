@@ -71,3 +71,32 @@ test "a phrase is found if each word that has an ending has a star" (
 
   expect finds("list, {cue}", text) == used.all(it => it.has_star or not it.has_ending)
 }
+
+type Move = write_cue | write_cue_again | write_no_cue | pick | dismiss
+
+test "a pick lasts until it's dismissed, and a dismissal while the cue is in the words" (
+  moves: List<Move>,
+) {
+  story = story_of([scene("Gate", [line("Ola", "Hello.")])])
+  var rows = copy story.rows, is_cued = false, is_picked = false, is_dismissed = false
+  for move in moves {
+    edit content = rows[1].content
+    match move {
+      :write_cue => set_words(edit content, story.facts, "A letter!")
+      :write_cue_again => set_words(edit content, story.facts, "My letter?")
+      :write_no_cue => set_words(edit content, story.facts, "Hello.")
+      :pick => set_mentioned(edit content, story.facts, [letter])
+      :dismiss => set_mentioned(edit content, story.facts, [])
+    }
+
+    match move {
+      :write_cue | :write_cue_again => is_cued = true
+      :write_no_cue => (is_cued, is_dismissed) = (false, false)
+      :pick => (is_picked, is_dismissed) = (is_picked or not is_cued, false)
+      :dismiss => (is_picked, is_dismissed) = (false, is_cued)
+    }
+
+    expect mentions_in(rows, story.facts)[1].has(letter)
+      == (is_picked or (is_cued and not is_dismissed))
+  }
+}

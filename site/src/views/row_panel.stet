@@ -3,6 +3,7 @@ import text_search
 import widgets/combobox
 import ../rules/evidence { can_happen }
 import ../rules/facts { set_mark, yes }
+import ../rules/mentions { set_words }
 import ../rules/problems { Problem }
 import ../rules/rows { Row, code_of, scene_of }
 import ../rules/script { cast_of }
@@ -48,6 +49,11 @@ view RowForm(at: Size) {
 }
 
 view TextField(row: Row, label: Str) {
+  fn type_in(text: Str) {
+    facts = editor.story.facts
+    rewrite(row.id, content => set_words(edit content, facts, text), typed_in: "text")
+  }
+
   <label>
     {label}
     <textarea
@@ -61,7 +67,7 @@ view TextField(row: Row, label: Str) {
       class="words"
       rows="1"
       value={row.content.text}
-      on.input={rewrite(row.id, content => content.text = copy value, typed_in: "text")}
+      on.input={type_in(value)}
     ></textarea>
   </label>
 }
