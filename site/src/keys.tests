@@ -1,5 +1,8 @@
-import test_tabs { css }
+import test_tabs { BrowserTab, becomes_true, css, role }
 import ./driving { open_sample, row }
+import ./rules/draft { line, scene }
+import ./rules/examples { story_of }
+import ./rules/story_file { for_storage }
 
 with test_tabs
 
@@ -38,4 +41,22 @@ test "the help opens and closes" {
   expect tab.is_visible("How a conversation plays")
   tab.press("escape")
   expect not tab.is_visible("How a conversation plays")
+}
+
+// It has no replies, and is too long for the window.
+fn open_monologue() -> BrowserTab {
+  lines = List.filled_by(20, n => line("Ola", "Letter {n}."))
+  tab = open_sample()
+  tab.store(:unsent, "story", for_storage(story_of([scene("Gate", lines)])))
+  tab.resize(1440, 500)
+  tab
+}
+
+test "the keys can scroll back to the start of a playthrough that has no replies" {
+  tab = open_monologue()
+  tab.click("Start over")
+  expect tab.bounding_box(css(".step.scene")).y < 0.0
+  tab.press("tab")
+  tab.press("home")
+  expect becomes_true(2s, () => tab.bounding_box(css(".step.scene")).y > 0.0)
 }
