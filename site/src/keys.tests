@@ -60,3 +60,21 @@ test "the keys can scroll back to the start of a playthrough that has no replies
   tab.press("home")
   expect becomes_true(2s, () => tab.bounding_box(css(".step.scene")).y > 0.0)
 }
+
+test "Tab gets into every panel, so the keys can scroll it" {
+  set_time_limit(120s)
+
+  tab = open_monologue()
+  tab.click(row(2))
+  tab.resize(800, 700)
+  for name in tab.texts(css(".details [role=tab]")) {
+    tab.click(role(:tab, name))
+    var is_inside = false
+    for _ in 0..4 {
+      tab.press("tab")
+      if tab.count(css(".details .panel:focus-within")) == 1 { is_inside = true }
+    }
+
+    expect (name, is_inside) == (name, true)
+  }
+}
