@@ -1,7 +1,7 @@
 .play { display: flex; flex-direction: column; height: 100% }
 .play > header { display: flex; flex-wrap: wrap; gap: 0.25rem; align-items: center; padding: 0.6rem 0.5rem 0.25rem 1rem }
 .play h2 { flex: 1; margin: 0; font-size: 1rem; white-space: nowrap }
-.play .panel { flex: 1; min-height: 0; padding-top: 0.25rem; outline: 0 }
+.play .panel { flex: 1; min-height: 0; padding-top: 0.25rem; outline-offset: -2px }
 
 .step { position: relative; margin: 0 }
 .step:is(.line, .reply) { max-width: 88%; padding: 0.45rem 0.7rem; border-radius: 0.75rem }

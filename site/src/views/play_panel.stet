@@ -24,7 +24,7 @@ pub view PlayPanel() {
         <Icon name={icons.rotate_ccw}/>"Start over"
       </button>
     </header>
-    <div class="panel" follow={player.route.size} tabindex="-1">
+    <div class="panel" follow={player.route.size} tabindex="0" role="group" aria-label="Transcript">
       <ol class="transcript">
         for visit in player.transcript key visit.at { <Step visit={visit}/> }
       </ol>
