@@ -27,6 +27,13 @@ test "the keys move a row, and undo and redo that" {
   expect tab.texts(css(".outline .code"))[0] == "L0003"
 }
 
+test "a jump that's moved is called what the outline calls it" {
+  tab = open_sample()
+  tab.click(row(11))
+  tab.press("alt+shift+up")
+  expect becomes_true(2s, () => tab.has_text(role(:status), "Moved Jump to The market"))
+}
+
 test "a line is found by its identifier, or by its words without their accents" {
   tab = open_sample()
   tab.press("ctrl+k")
