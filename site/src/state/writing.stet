@@ -5,6 +5,7 @@ import widgets/toasts
 import ../rules/placing { first_content, place_for_new, place_in }
 import ../rules/rows { Content, Kind, Row, branch_end, parent_of, previous_sibling }
 import ../rules/story { Place }
+import ../wording { caption }
 import ./editor
 import ./navigation
 
@@ -14,7 +15,7 @@ pub live tree = tree_of(editor.story.rows)
 fn tree_of(rows: [Row]) -> trees.Tree {
   trees.from_records(
     List.filled_by(rows.size, at => at),
-    at => trees.Item { id: "{rows[at].id}", label: rows[at].words(), starts_open: true },
+    at => trees.Item { id: "{rows[at].id}", label: caption(rows, rows[at]), starts_open: true },
     at => parent_of(rows, at).map(parent => "{rows[parent].id}"),
   )
 }
