@@ -112,7 +112,7 @@ pub fn Story.insert(edit self, place: Place, kind: Kind, take content: Content) 
   }
 
   // It goes just where it was meant to, and all else stays as it was.
-  claim if is_opening(old @rows, place.at, place.depth, kind) { result is not none }
+  claim (result is not none) == is_opening(old @rows, place.at, place.depth, kind)
   claim if result is some(id) {
     @rows.get(place.at) == Row { id, depth: place.depth, kind, content }
       and @rows.without(place.at) == old @rows
@@ -122,7 +122,7 @@ pub fn Story.insert(edit self, place: Place, kind: Kind, take content: Content) 
 
   var rows = @rows
   rows.insert(place.at, Row { id: @next_id, depth: place.depth, kind, content })
-  if not is_well_nested(rows) { return none }
+  if not is_well_nested(rows) or would_adopt(rows, place.at + 1, place.depth) { return none }
   @rows = rows
   @next_id += 1
   @next_id - 1
@@ -157,7 +157,7 @@ pub fn Story.move(edit self, from: Size, to: Place) -> Bool {
   }
 
   // The branch lands in one piece where it was meant to, and all else stays as it was.
-  claim if can_move(old @rows, from, to) { result }
+  claim result == can_move(old @rows, from, to)
   claim if result { is_moved(old @rows, @rows, from, to) } else { identical(self, old self) }
   claim self == Story { ..old self, rows: @rows }
 
@@ -170,9 +170,15 @@ pub fn Story.move(edit self, from: Size, to: Place) -> Bool {
     swap_runs(nested, from, end, to.at)
   }
 
-  if not is_well_nested(rows) { return false }
+  below = if to.at <= from { to.at + (end - from) } else { to.at }
+  if not is_well_nested(rows) or would_adopt(rows, below, to.depth) { return false }
   @rows = rows
   true
+}
+
+// A branch at this depth that ended just above `below` would take that row from its own parent.
+fn would_adopt(rows: [Row], below: Int, depth: Size) -> Bool {
+  rows.get(below) is some(row) and row.depth > depth
 }
 
 // The gap that a move aims at, counted with the branch taken out.

@@ -30,6 +30,12 @@ test "a branch can't go inside itself, under an ending or outside every scene" {
   expect not story.move(1, Place { at, depth }) and story == gate()
 }
 
+test "a row can't come between a reply and its line, and take that line for its own" {
+  var story = gate()
+  expect story.insert(Place { at: 2, depth: 1 }, :line, Content {}) is none
+  expect not story.move(4, Place { at: 3, depth: 0 }) and story == gate()
+}
+
 test "the identifier of a deleted or an undone row isn't used again" {
   var story = gate()
   story.remove(4)
