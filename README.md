@@ -9,13 +9,22 @@ It's written in Stet, whose pages are experimental, and has only been tried in C
     stet prove          # proves the claims
     stet release        # writes the site to site/dist
 
+## Open questions
+
+- **Do writers who share a story each need a prefix?** Two browsers that open the same file both give their next line L0043. Identifiers are only kept apart within one browser, as "Identifiers" says.
+- **Should a file with a field that the page doesn't know be refused?** It opens, so a hand edit that misspells `needs` drops that requirement without a word. Refusing would also shut out files from a later version of the page.
+- **Should an opened file be able to raise the count without a question?** A mistyped count makes this browser's identifiers longer for good. One of 2^62 or more is refused, so files that are saved after opening one just below that won't open in another browser.
+- **Which spreadsheet does the studio use?** The CSV has commas, where a Polish Excel is likely to expect semicolons. A line that starts with a hyphen gets a ' in front, so that it can't run as a formula.
+- **Is a mention too early once its fact has been cleared?** It's marked, so talk of a ring that's been given away has to be dismissed. The alternative is to ask whether the fact was ever true.
+
 ## Using it
 
 - **Write.** Click a row to edit it. Add lines, replies, jumps, endings and scenes from the bar above the outline, and drag a row to move its branch. Enter starts the next line, and Ctrl+Enter a reply.
 - **Read the lanes.** Each fact has one beside the outline. It's solid where the fact is always true on arrival, broken where it's sometimes true, a hairline where it never is, and missing where no route arrives.
 - **Play.** Watch a sample route to a problem, or choose the replies yourself. A fact that's sometimes true has a route for each side.
 - **Record.** Each character has a script to download as text or CSV. It gives each line's identifier and direction, and all the lines that can come just before it.
-- **Keep it.** The browser keeps one story, saved at each change. The Story menu saves and opens files.
+- **Keep it.** The browser keeps one story, saved at each change. The Story menu saves and opens files. If the browser can't save, a warning stays up, and it asks before the tab is closed. If what it saved can't be read, the menu offers that text as a download.
+- **Undo.** It has the last 200 steps, until a reload or another tab's save. Each visit to a field is a step. A tab that has missed another's save refuses its next edit, and shows the newer story.
 
 ## How a conversation plays
 
@@ -24,16 +33,16 @@ The brief leaves these open, so they're this page's decisions.
 - It starts in the first scene with every fact false, and reads downward. A row whose requirements aren't met is skipped, with all that's under it.
 - Replies that are next to each other form a menu. After the chosen reply's branch, it goes on below the menu.
 - A scene is left by an ending, or by a jump to a scene further down. It's a **dead end** if a scene runs out, a menu offers nothing, or a jump's scene has been deleted or moved above it.
-- A line or a reply mentions a fact if it has one of the fact's cue words, where `pierście*` takes any ending. The writer can add or dismiss a mention on any of them. A mention is **too early** if it can be heard while the fact is false, unless that row sets the fact. A fact that has been cleared again counts as false.
+- A line or a reply mentions a fact if it has one of the fact's cue words, where a starred word takes any ending, as in `pierście*` or `star* młyn*`. The writer can add or dismiss a mention on any of them. A dismissal ends when the row is rewritten without a cue. A mention is **too early** if it can be heard while the fact is false, unless that row sets the fact. A fact that has been cleared again counts as false.
 - An **unreachable** row has no route to play, so the page plays one that passes it over, if any gets that far. Rows that it cuts off are listed with it. Such lines stay in the script, with a warning.
 - Replies are recorded by "Player". Names that differ only in case or outer spaces are one character.
 - A story has up to ten facts. With all 1,024 combinations in play across 1,000 rows, adding a row takes about a second. Typing doesn't repeat the search.
 
 ## Identifiers
 
-A browser has one count for all its stories, which never goes back. So a row that you add never takes an earlier one's identifier, even after Delete, Undo, New story or opening an older file. A new story's first line is always L0002, and those that you add go on from the count. A damaged file whose count is near the largest number is refused.
+A browser has one count for all its stories, which never goes back. So a row that you add never takes an earlier one's identifier, even after Delete, Undo, New story or opening an older file. A new story's rows go on from the count too. The sample and an opened file keep their own identifiers, so two stories that were both made by rewriting the sample share some.
 
-A saved file carries the count as it was then, and nothing else shares it. **Two browsers that start from the same file can give one identifier to different lines.** So can a browser whose storage was cleared or damaged, or two tabs that save within a few milliseconds. It's an open question whether writers who share a story each need a prefix.
+A saved file carries the count as it was then, and nothing else shares it. **Two browsers that start from the same file can give one identifier to different lines.** So can a browser whose storage was cleared or damaged, or couldn't be written. If two tabs save within a few milliseconds, one's edit can be lost, and its identifier used again.
 
 ## The rules that it keeps
 
@@ -49,14 +58,14 @@ These are **proved** for every story, on calls that return.
 | Someone who picks a route's replies gets the same rows, with the same facts. Only its last row can be a locked reply. | `plays_as_shown` in playing.stet |
 | A row is marked unreachable if, and only if, no reachable set of facts permits it. | `problems_are_exact` in promises.stet |
 | A row is marked as a dead end, or as too early for a fact that it's found to mention, if, and only if, some route runs into that. | `problems_are_exact` |
-| The list of problems covers every one that's marked, and each entry starts at one. | `findings_of` in problems.stet |
+| Every dead end and early mention that's marked is in the list of problems, and each entry starts at a marked problem. Each unreachable row has an entry, or is among those that one is said to cut off. | `findings_of` in problems.stet |
 | In a story with no dead end, a player always has a way on until an ending. | `nobody_is_stranded` in promises.stet |
 | Playing by hand is called over only at an ending, and stuck only where there's no way on. | `outcomes_are_exact` in promises.stet |
 | "Always", "sometimes" and "never" are exact, over all routes. | `lanes_are_exact` in promises.stet |
 | Only lines and replies mention facts, and the writer's word beats the cues. | `mentions_in` in mentions.stet |
 | Each line is in its character's script once, as it's written, and in no other. It has a warning if, and only if, it can't be heard. | `scripts_of` in script.stet |
-| No two rows share an identifier, even as it's printed. A new row takes the next in the count, which no edit lowers, and nor does going to another version. | story.stet, and `ids_print_differently` in rows.stet |
-| Adding, rewriting, deleting or moving leaves every other row's identifier, words and order alone. A moved branch keeps its own too, and lands in one piece where it was meant to. Deleting a fact takes only its marks off the rows. | story.stet |
+| No two rows share an identifier, even as it's printed. A row that's added takes the next in the count, and a new story's rows are numbered from it. No edit lowers the count, and nor does going to another version. | story.stet, and `ids_print_differently` in rows.stet |
+| Adding, rewriting, deleting or moving leaves every other row's identifier, words and order alone. A moved branch keeps its own too, and lands in one piece where it was meant to. Neither it nor a new row takes in the rows below it. Deleting a fact takes only its marks off the rows. | story.stet |
 | Once there's a scene, a row can be added wherever the selection is. A scene can be dropped at the top level, and any other row in one that holds rows, outside its own branch. | placing.stet, story.stet |
 | Every story reads back as it was, from the text that's written for the browser or for a file. That trusts the browser's JSON parser. | story_file.stet |
 
@@ -67,8 +76,8 @@ These are **checked**:
 
 These are **only tested**:
 
-- That the page hands the proved functions the open story, the right row and the place of a drop, and that `save` carries the count of identifiers over.
-- Finding cue words, and telling characters apart.
+- That the page hands the proved functions the open story, the right row and the place of a drop, and that `save` carries the count of identifiers over and doesn't write over another tab's work.
+- Finding cue words, when a dismissal ends, and telling characters apart.
 - How many more rows an unreachable one is said to cut off, and which dead end is named to someone who plays by hand.
 - A script's order, scenes, lead-ins and counts, and writing it as text or CSV. The files of generated stories are read back, to see that each line is there once.
 - Which damaged files are refused.

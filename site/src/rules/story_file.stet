@@ -2,8 +2,8 @@
 import json
 import ./story { Story }
 
-// Returns none unless the text is a story that this page could have written. Files get merged and
-// edited by hand, so it may be valid JSON and still break one of Story's claims.
+// Files get merged and edited by hand, so the text may be valid JSON and still break one of Story's
+// claims. That gives none too. A field that the page doesn't know is passed over.
 pub fn read_story(text: Str) -> Story? { json.try_decode<Story>(text) }
 
 pub fn for_storage(story: Story) -> Text {
