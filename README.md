@@ -15,7 +15,6 @@ It's written in Stet, whose pages are experimental, and has only been tried in C
 - **Should a file with a field that the page doesn't know be refused?** It opens, so a hand edit that misspells `needs` drops that requirement without a word. Refusing would also shut out files from a later version of the page.
 - **Should an opened file be able to raise the count without a question?** A mistyped count makes this browser's identifiers longer for good. One of 2^62 or more is refused, so files that are saved after opening one just below that won't open in another browser.
 - **Which spreadsheet does the studio use?** The CSV has commas, where a Polish Excel is likely to expect semicolons. A line that starts with a hyphen gets a ' in front, so that it can't run as a formula.
-- **Is a mention too early once its fact has been cleared?** It's marked, so talk of a ring that's been given away has to be dismissed. The alternative is to ask whether the fact was ever true.
 
 ## Using it
 
@@ -33,16 +32,21 @@ The brief leaves these open, so they're this page's decisions.
 - It starts in the first scene with every fact false, and reads downward. A row whose requirements aren't met is skipped, with all that's under it.
 - Replies that are next to each other form a menu. After the chosen reply's branch, it goes on below the menu.
 - A scene is left by an ending, or by a jump to a scene further down. It's a **dead end** if a scene runs out, a menu offers nothing, or a jump's scene has been deleted or moved above it.
-- A line or a reply mentions a fact if it has one of the fact's cue words, where a starred word takes any ending, as in `pierście*` or `star* młyn*`. The writer can add or dismiss a mention on any of them. A dismissal ends when the row is rewritten without a cue. A mention is **too early** if it can be heard while the fact is false, unless that row sets the fact. A fact that has been cleared again counts as false.
+- A line or a reply mentions a fact if it has one of the fact's cue words, where a starred word takes any ending, as in `pierście*` or `star* młyn*`. The writer can add or dismiss a mention on any of them. A dismissal ends when the row is rewritten without a cue. A mention is **too early** if it can be heard while the fact is false, unless that row sets the fact. That's so even if the fact was true and has been cleared, or the row requires it to be false. The writer can dismiss it.
 - An **unreachable** row has no route to play, so the page plays one that passes it over, if any gets that far. Rows that it cuts off are listed with it. Such lines stay in the script, with a warning.
 - Replies are recorded by "Player". Names that differ only in case or outer spaces are one character.
-- A story has up to ten facts. With all 1,024 combinations in play across 1,000 rows, adding a row takes about a second. Typing doesn't repeat the search.
 
 ## Identifiers
 
 A browser has one count for all its stories, which never goes back. So a row that you add never takes an earlier one's identifier, even after Delete, Undo, New story or opening an older file. A new story's rows go on from the count too. The sample and an opened file keep their own identifiers, so two stories that were both made by rewriting the sample share some.
 
 A saved file carries the count as it was then, and nothing else shares it. **Two browsers that start from the same file can give one identifier to different lines.** So can a browser whose storage was cleared or damaged, or couldn't be written. If two tabs save within a few milliseconds, one's edit can be lost, and its identifier used again.
+
+## Limits
+
+- A story has up to ten facts. With all 1,024 combinations in play across 1,000 rows, adding a row takes about a second. Typing doesn't repeat the search.
+- The interface is in English.
+- Two tabs that save within a few milliseconds of each other can lose an edit.
 
 ## The rules that it keeps
 
