@@ -55,3 +55,20 @@ test "a line that can never be heard is flagged, and leads back to the outline" 
   tab.click("L0012")
   expect tab.value("Words") == "My secret and my ring. That's all I own."
 }
+
+test "Excel with Polish settings reads each sheet as seven columns" {
+  words = `Idź; nie wracaj, "proszę".`
+  tab = open_sample()
+  tab.click(row(2))
+  tab.click("Add line")
+  tab.type("Words", words)
+  open_script(tab, "Halina 7 lines")
+  tab.click(each("Download CSV", "Whole cast as CSV"))
+  file = tab.downloads()[0]
+  expect file.body.starts_with("\u{feff}")
+
+  sheet = csv.rows(file.text(), ';')
+  expect sheet.all(cells => cells.size == 7)
+  expect sheet[0].join("|") == "ID|Character|Scene|Line|Direction|Comes after|Note"
+  expect sheet.filter(cells => cells[3] == words).map(cells => cells[0]) == ["L0043"]
+}
