@@ -14,14 +14,13 @@ It's written in Stet, whose pages are experimental, and has only been tried in C
 - **Do writers who share a story each need a prefix?** Two browsers that open the same file both give their next line L0043. Identifiers are only kept apart within one browser, as "Identifiers" says.
 - **Should a file with a field that the page doesn't know be refused?** It opens, so a hand edit that misspells `needs` drops that requirement without a word. Refusing would also shut out files from a later version of the page.
 - **Should an opened file be able to raise the count without a question?** A mistyped count makes this browser's identifiers longer for good. One of 2^62 or more is refused, so files that are saved after opening one just below that won't open in another browser.
-- **Which spreadsheet does the studio use?** The CSV has commas, where a Polish Excel is likely to expect semicolons. A line that starts with a hyphen gets a ' in front, so that it can't run as a formula.
 
 ## Using it
 
 - **Write.** Click a row to edit it. Add lines, replies, jumps, endings and scenes from the bar above the outline, and drag a row to move its branch. Enter starts the next line, and Ctrl+Enter a reply.
 - **Read the lanes.** Each fact has one beside the outline. It's solid where the fact is always true on arrival, broken where it's sometimes true, a hairline where it never is, and missing where no route arrives.
 - **Play.** Watch a sample route to a problem, or choose the replies yourself. A fact that's sometimes true has a route for each side.
-- **Record.** Each character has a script to download as text or CSV. It gives each line's identifier and direction, and all the lines that can come just before it.
+- **Record.** Each character has a script to download as text or CSV. It gives each line's identifier and direction, and all the lines that can come just before it. The CSV is for Excel with Polish settings, so it has semicolons between its cells. A cell that could run as a formula, such as a line that starts with a hyphen, gets a ' in front.
 - **Keep it.** The browser keeps one story, saved at each change. The Story menu saves and opens files. If the browser can't save, a warning stays up, and it asks before the tab is closed. If what it saved can't be read, the menu offers that text as a download.
 - **Undo.** It has the last 200 steps, until a reload or another tab's save. Each visit to a field is a step. A tab that has missed another's save refuses its next edit, and shows the newer story.
 

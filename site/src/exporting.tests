@@ -44,8 +44,8 @@ test "a download has the character's lines, under the identifiers that they had 
 
   codes = "L0038 L0025 L0026 L0027 L0029 L0032"
   expect files[0].text().lines().filter(line => line.starts_with("L0")).join(" ") == codes
-  expect csv.rows(files[1].text(), ',').map(cells => cells[0]).join(" ") == "ID {codes}"
-  expect csv.rows(files[2].text(), ',').size == 1 + 30
+  expect csv.rows(files[1].text(), ';').map(cells => cells[0]).join(" ") == "ID {codes}"
+  expect csv.rows(files[2].text(), ';').size == 1 + 30
 }
 
 test "a line that can never be heard is flagged, and leads back to the outline" {

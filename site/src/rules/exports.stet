@@ -31,9 +31,10 @@ fn heading(scene: Row) -> Text { "\n== {scene.words().lines().join(" ")} ==\n" }
 // Words after a pasted line break stay out of the margin, where they could pass for an identifier.
 fn indented(words: Str) -> Text { "  " + words.replace("\n", "\n  ") + "\n" }
 
-// Without the byte-order mark at the start, Excel garbles Polish letters.
+// It's for Excel with Polish settings, which splits cells at semicolons. Without the byte-order
+// mark at the start, that garbles Polish letters.
 pub fn as_csv(scripts: [Script]) -> Text {
-  var sheet = csv.Writer.for_people(',')
+  var sheet = csv.Writer.for_people(';')
   sheet.write_row(["ID", "Character", "Scene", "Line", "Direction", "Comes after", "Note"])
   for script in scripts {
     for line in script.takes {

@@ -1,4 +1,5 @@
-import ./examples { Seed, grown_from }
+import ./draft { line, scene }
+import ./examples { Seed, grown_from, story_of }
 import ./reach { Reach }
 import ./rows { Content }
 import ./script { scripts_of }
@@ -6,7 +7,14 @@ import ./story { Story }
 import ./wiring { flow_of }
 
 // Words that a writer could paste, and that could pass for a file's own layout.
-const pasted: List<Text> = ["Tak.", "", `"Nie", rzekł.`, "As in\nL0002\nbut sadder", "a,b\r\nL0003"]
+const pasted: List<Text> = [
+  "Tak.",
+  "",
+  "Idź; już",
+  `"Nie", rzekł.`,
+  "As in\nL0002\nbut sadder",
+  "a,b\r\nL0003",
+]
 
 fn story_with_pasted_words(seeds: [Seed]) -> Story {
   var story = grown_from(seeds)
@@ -28,9 +36,15 @@ test "the text files together have one entry for each spoken row" (seeds: [Seed;
 
 test "the sheet has each spoken row's words once, beside its identifier" (seeds: [Seed; 20]) {
   story = story_with_pasted_words(seeds)
-  sheet = csv.rows(as_csv(scripts(story)), ',')
+  sheet = csv.rows(as_csv(scripts(story)), ';')
   expect sheet[1..].map(cells => "{cells[0]} {cells[3]}").sorted()
     == story.rows
       .filter(row => row.kind.is_spoken)
       .map(row => "{code_of(row.id)} {row.content.text}")
+}
+
+test "a cell that could run as a formula has a ' before it" {
+  words = each("=1+1", "- Nie.", "+tak", "@Ola")
+  story = story_of([scene("Gate", [line("Ola", words)])])
+  expect csv.rows(as_csv(scripts(story)), ';')[1][3] == "'{words}"
 }
