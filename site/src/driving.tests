@@ -35,6 +35,23 @@ pub fn from_menu(tab: BrowserTab, item: Str) {
   tab.click(item)
 }
 
+// Returns the new line's identifier.
+pub fn add_line(tab: BrowserTab) -> Text {
+  tab.click("Add line")
+  tab.texts(css(".row-panel .code")).join(" ")
+}
+
+pub fn drop_file(tab: BrowserTab, contents: [u8]) {
+  from_menu(tab, "Open a file…")
+  tab.add_file("story.json", "application/json", contents)
+  tab.drop_files(css(".drop-zone"), ["story.json"])
+}
+
+pub fn saved_file(tab: BrowserTab) -> Text {
+  from_menu(tab, "Save to a file")
+  tab.downloads().last()?.text() else panic("it's just been saved")
+}
+
 // The ways in which a writer can change the story.
 pub type Edit =
   | retitle

@@ -1,5 +1,5 @@
 import test_tabs { BrowserTab, css, open_tab, role }
-import ./driving { Edit, from_menu, make_edit, open_for_any_edit, open_sample, pick, problems, row }
+import ./driving { Edit, add_line, drop_file, from_menu, make_edit, open_for_any_edit, open_sample, pick, problems, row }
 
 with test_tabs
 
@@ -50,12 +50,6 @@ test "the page says so if the saved story is damaged" {
   expect tab.has_text(role(:alert), "couldn't be read")
 }
 
-fn drop_file(tab: BrowserTab, contents: [u8]) {
-  from_menu(tab, "Open a file…")
-  tab.add_file("story.json", "application/json", contents)
-  tab.drop_files(css(".drop-zone"), ["story.json"])
-}
-
 test "a story that's saved to a file opens again as it was" {
   tab = open_sample()
   tab.click(row(27))
@@ -86,12 +80,6 @@ test "a story that's loaded is played from its start" {
   tab.click("Replace")
   tab.click("Play")
   expect tab.count(css(".step")) == 2
-}
-
-// Returns the new line's identifier.
-fn add_line(tab: BrowserTab) -> Text {
-  tab.click("Add line")
-  tab.texts(css(".row-panel .code")).join(" ")
 }
 
 test "opening an older file doesn't free the identifiers given out since" {

@@ -1,0 +1,40 @@
+// Opening files that have been edited by hand.
+import test_tabs { BrowserTab, css }
+import ./driving { add_line, drop_file, open_sample, problems, saved_file }
+
+with test_tabs
+
+fn edited(file: Str, old_text: Str, new_text: Str) -> Text {
+  (before, after) = file.cut_text(old_text)
+  before + new_text + (after else panic("the file doesn't have that text"))
+}
+
+// The story, Undo and the count are all a fresh browser's.
+fn expect_no_change(tab: BrowserTab) {
+  expect tab.stored(:unsent, "story") is none and tab.is_disabled("Undo")
+  expect problems(tab) == ["Unreachable", "Too early", "Dead end"]
+  expect add_line(tab) == "L0043"
+}
+
+test "a file with a field that the page doesn't know is refused by that name" {
+  set_time_limit(120s)
+
+  (good, bad, name) = each(
+    (`"needs"`, `"neds"`, "neds"),
+    (`"cues"`, `"cuse"`, "cuse"),
+    (`"title"`, `"autor": "Ola", "title"`, "autor"),
+  )
+  tab = open_sample()
+  drop_file(tab, edited(saved_file(tab), good, bad))
+  expect tab.has_text(css(".toast"), name) and not tab.is_visible("Replace")
+  expect_no_change(tab)
+}
+
+test "a file that leaves out an empty direction opens" {
+  tab = open_sample()
+  file = saved_file(tab)
+  tab.type("Story title", "Prom")
+  drop_file(tab, edited(file, `"direction": "",`, ""))
+  tab.click("Replace")
+  expect saved_file(tab) == file
+}
