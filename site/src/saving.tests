@@ -1,5 +1,8 @@
 import test_tabs { BrowserTab, css, open_tab, role }
-import ./driving { Edit, add_line, drop_file, from_menu, make_edit, open_for_any_edit, open_sample, pick, problems, row }
+import ./driving {
+  Edit, add_line, drop_file, from_menu, make_edit, open_for_any_edit, open_sample, pick, problems,
+  row,
+}
 
 with test_tabs
 

@@ -1,4 +1,4 @@
-// How the page puts a row or a problem into words.
+// How the page puts a row, a problem or a refusal into words.
 import ./rules/evidence { can_happen }
 import ./rules/facts { Mark }
 import ./rules/flow { DeadEnd }
@@ -6,6 +6,7 @@ import ./rules/problems { Problem }
 import ./rules/reach { Reach }
 import ./rules/rows { Row }
 import ./rules/story { Story }
+import ./rules/story_file { Refusal }
 
 pub fn caption(rows: [Row], row: Row) -> Text {
   if row.kind != :jump { return row.words() }
@@ -53,3 +54,11 @@ fn explain_unreachable(story: Story, reach: Reach, at: Size) -> Text {
 }
 
 pub fn describe(story: Story, mark: Mark) -> Text { "“{story.fact_label(mark.fact)}” {mark.value}" }
+
+// It follows the file's name.
+pub fn explain_refusal(refusal: Refusal) -> Text {
+  match refusal {
+    :not_a_story => "isn't a story that this page can open."
+    :unknown_field(path) => "has a field that this page doesn't know: “{path}”."
+  }
+}

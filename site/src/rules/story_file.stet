@@ -19,8 +19,16 @@ pub fn for_file(story: Story) -> Text {
   json.pretty(json.encode(story))
 }
 
+// A `path` says where the field is, as in rows[11].content.neds.
+pub type Refusal = not_a_story | unknown_field(path: Text)
+
 // The count of identifiers never goes back, so a damaged file that had used them all up would stop
 // this browser from ever adding a row again.
-pub fn leaves_ids_to_spare(opened: Story, replaced: Story) -> Bool {
-  opened.next_id <= max(replaced.next_id, Int.max_value() / 2)
+const max_count = Int.max_value() / 2
+
+// Reads a file that someone has chosen, in a browser whose count has got to `count`.
+pub fn story_in_file(text: Str, count: Int) -> Story {
+  story = read_story(text) else fail Refusal.not_a_story
+  if story.next_id > max(count, max_count) { fail Refusal.not_a_story }
+  story
 }

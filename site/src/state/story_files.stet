@@ -4,7 +4,8 @@ import widgets/dialog
 import widgets/toasts
 import ../rules/exports { file_name }
 import ../rules/story { Story }
-import ../rules/story_file { for_file, leaves_ids_to_spare, read_story }
+import ../rules/story_file { for_file, story_in_file }
+import ../wording { explain_refusal }
 import ./editor
 import ./navigation
 import ./player
@@ -23,14 +24,12 @@ pub action open_file(file: File) {
   queue if running
 
   text = await Files.read_text(file)
-  if read_story(text else "") is some(story) and leaves_ids_to_spare(story, editor.story) {
-    replace_story(story)
-  } else {
-    toasts.show(
-      "{Files.name(file)} isn't a story that this page can open. Nothing was changed.",
-      kind: :error,
-    )
+  story = story_in_file(text else "", editor.story.next_id) catch refusal {
+    toasts.show("{Files.name(file)} {explain_refusal(refusal)} Nothing was changed.", kind: :error)
+    return
   }
+
+  replace_story(story)
 }
 
 pub action replace_story(other: Story) {
