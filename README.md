@@ -12,7 +12,6 @@ It's written in Stet, whose pages are experimental, and has only been tried in C
 ## Open questions
 
 - **Do writers who share a story each need a prefix?** Two browsers that open the same file both give their next line L0043. Identifiers are only kept apart within one browser, as "Identifiers" says.
-- **Should a file with a field that the page doesn't know be refused?** It opens, so a hand edit that misspells `needs` drops that requirement without a word. Refusing would also shut out files from a later version of the page.
 - **Should an opened file be able to raise the count without a question?** A mistyped count makes this browser's identifiers longer for good. One of 2^62 or more is refused, so files that are saved after opening one just below that won't open in another browser.
 
 ## Using it
@@ -40,6 +39,12 @@ The brief leaves these open, so they're this page's decisions.
 A browser has one count for all its stories, which never goes back. So a row that you add never takes an earlier one's identifier, even after Delete, Undo, New story or opening an older file. A new story's rows go on from the count too. The sample and an opened file keep their own identifiers, so two stories that were both made by rewriting the sample share some.
 
 A saved file carries the count as it was then, and nothing else shares it. **Two browsers that start from the same file can give one identifier to different lines.** So can a browser whose storage was cleared or damaged, or couldn't be written. If two tabs save within a few milliseconds, one's edit can be lost, and its identifier used again.
+
+## Files
+
+A story's file is JSON, and can be edited by hand. One that's refused or cancelled changes nothing: not the story, the count or Undo.
+
+- A file with a field that the page doesn't know, at any depth, is refused, and the message names the field. One that has a field twice is refused too. A row's `content` may leave out any of its fields, and a fact its `cues`.
 
 ## Limits
 

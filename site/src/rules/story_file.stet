@@ -2,8 +2,7 @@
 import json
 import ./story { Story }
 
-// Files get merged and edited by hand, so the text may be valid JSON and still break one of Story's
-// claims. That gives none too. A field that the page doesn't know is passed over.
+// Text that's valid JSON, but breaks one of Story's claims, gives none too.
 pub fn read_story(text: Str) -> Story? { json.try_decode<Story>(text) }
 
 pub fn for_storage(story: Story) -> Text {
@@ -26,9 +25,41 @@ pub type Refusal = not_a_story | unknown_field(path: Text)
 // this browser from ever adding a row again.
 const max_count = Int.max_value() / 2
 
-// Reads a file that someone has chosen, in a browser whose count has got to `count`.
+// Reads a file that someone has chosen, in a browser whose count has got to `count`. Files get
+// merged and edited by hand, so it asks more of them than of what's in storage.
 pub fn story_in_file(text: Str, count: Int) -> Story {
+  parsed = json.parse(text) catch _ { fail Refusal.not_a_story }
+  if unknown_field(parsed.root(), "", "") is some(path) { fail Refusal.unknown_field(path) }
   story = read_story(text) else fail Refusal.not_a_story
   if story.next_id > max(count, max_count) { fail Refusal.not_a_story }
   story
+}
+
+// Returns the path of the first one in `node`, which is in the field `holder`. json.decode_strict
+// would find it too, but it refuses a null for an empty field, which a file may have.
+fn unknown_field(node: json.Node, holder: Str, path: Str) -> Text? {
+  match node.value() {
+    :list(items) => for at, item in items.list() {
+      if unknown_field(item, holder, "{path}[{at}]") is some(found) { return found }
+    }
+    :object(members) => for member in members {
+      inner = if path.is_empty() { Text(member.name) } else { "{path}.{member.name}" }
+      if not is_known(holder, member.name) { return inner }
+      if unknown_field(member.value, member.name, inner) is some(found) { return found }
+    }
+    else => {}
+  }
+
+  none
+}
+
+// The story itself has no holder.
+table is_known(holder: Str, field: Str) -> Bool {
+  ""                              | "title" or "facts" or "rows" or "next_id" => true
+  "facts"                         | "id" or "name" or "cues"                  => true
+  "rows"                          | "id" or "depth" or "kind" or "content"    => true
+  "content"                       | "speaker" or "text" or "direction" or "target" => true
+  "content"                       | "needs" or "sets" or "mentions"           => true
+  "needs" or "sets" or "mentions" | "fact" or "value"                         => true
+  _                               | _                                         => false
 }

@@ -2,8 +2,12 @@ import ./draft { line, scene }
 import ./examples { Seed, coin, grown_from, story_of }
 import ./facts { yes }
 
+fn gate() -> Story {
+  story_of([scene("Gate", [line("Ola", "Masz.", sets: [yes(coin)])])])
+}
+
 test "a file whose facts don't add up is refused" {
-  story = story_of([scene("Gate", [line("Ola", "Masz.", sets: [yes(coin)])])])
+  story = gate()
   expect read_story(json.encode(story)) == story
   (good, bad) = each(
     (`"fact":1`, `"fact":5`),
@@ -45,4 +49,35 @@ test "any field that's misspelled, or added beside any other, is refused by its 
   }
 
   panic("the file opened without its field")
+}
+
+test "a field that belongs somewhere else is refused too" {
+  (good, bad, path) = each(
+    (`"title"`, `"needs":[],"title"`, "needs"),
+    (`"cues"`, `"text"`, "facts[0].text"),
+    (`"depth":1`, `"depth":1,"needs":[]`, "rows[1].needs"),
+    (`"speaker":"Ola"`, `"name":"Ola"`, "rows[1].content.name"),
+    (`"fact"`, `"id"`, "rows[1].content.sets[0].id"),
+  )
+  expect story_in_file(json.encode(gate()).replace(good, bad), 43) fails Refusal.unknown_field(path)
+}
+
+test "a field that's there twice is refused, since one would be dropped" {
+  twice = json.encode(gate()).replace(`"mentions"`, `"sets":[],"mentions"`)
+  expect story_in_file(twice, 43) fails Refusal.not_a_story
+}
+
+test "a field that's empty may be left out, or null" {
+  (name, empty) = each(
+    ("cues", `""`),
+    ("speaker", `""`),
+    ("direction", `""`),
+    ("needs", "[]"),
+    ("sets", "[]"),
+    ("mentions", "[]"),
+  )
+  (file, field) = (json.encode(gate()), "\"{name}\":{empty}")
+  left_out = file.replace(",{field}", "").replace("{field},", "")
+  expect left_out != file and story_in_file(left_out, 43) == gate()
+  expect story_in_file(file.replace(field, "\"{name}\":null"), 43) == gate()
 }
