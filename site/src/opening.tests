@@ -38,3 +38,16 @@ test "a file that leaves out an empty direction opens" {
   tab.click("Replace")
   expect saved_file(tab) == file
 }
+
+test "a file with a row whose number is below 1 is refused" {
+  set_time_limit(120s)
+
+  (number, code) = each((-2, "L-002"), (0, "L0000"))
+  tab = open_sample()
+  drop_file(tab, edited(saved_file(tab), "\"id\": 2,\n      \"depth", "\"id\": {number}, \"depth"))
+  expect not tab.is_visible("Replace")
+  expect tab.is_visible(
+    "story.json has a row whose number is below 1: {code}. Nothing was changed."
+  )
+  expect_no_change(tab)
+}
