@@ -28,6 +28,11 @@ const max_count = Int.max_value() / 2
 // Reads a file that someone has chosen, in a browser whose count has got to `count`. Files get
 // merged and edited by hand, so it asks more of them than of what's in storage.
 pub fn story_in_file(text: Str, count: Int) -> Story {
+  // Each row has a number that a count could have given out.
+  claim if succeeds {
+    every row in result.rows { 1 <= row.id < max(count, max_count) }
+  }
+
   parsed = json.parse(text) catch _ { fail Refusal.not_a_story }
   if unknown_field(parsed.root(), "", "") is some(path) { fail Refusal.unknown_field(path) }
   story = read_story(text) else fail Refusal.not_a_story
