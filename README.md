@@ -45,6 +45,7 @@ A saved file carries the count as it was then, and nothing else shares it. **Two
 A story's file is JSON, and can be edited by hand. One that's refused or cancelled changes nothing: not the story, the count or Undo.
 
 - A file with a field that the page doesn't know, at any depth, is refused, and the message names the field. One that has a field twice is refused too. A row's `content` may leave out any of its fields, and a fact its `cues`.
+- A file with a row whose number is below 1 is refused. A story that an earlier version of the page let into storage with such a row still opens from there, but its file doesn't until the row has been renumbered.
 
 ## Limits
 

@@ -4,7 +4,7 @@ import ./rules/facts { Mark }
 import ./rules/flow { DeadEnd }
 import ./rules/problems { Problem }
 import ./rules/reach { Reach }
-import ./rules/rows { Row }
+import ./rules/rows { Row, code_of }
 import ./rules/story { Story }
 import ./rules/story_file { Refusal }
 
@@ -60,5 +60,6 @@ pub fn explain_refusal(refusal: Refusal) -> Text {
   match refusal {
     :not_a_story => "isn't a story that this page can open."
     :unknown_field(path) => "has a field that this page doesn't know: “{path}”."
+    :number_below_one(id) => "has a row whose number is below 1: {code_of(id)}."
   }
 }

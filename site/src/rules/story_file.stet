@@ -19,7 +19,7 @@ pub fn for_file(story: Story) -> Text {
 }
 
 // A `path` says where the field is, as in rows[11].content.neds.
-pub type Refusal = not_a_story | unknown_field(path: Text)
+pub type Refusal = not_a_story | unknown_field(path: Text) | number_below_one(id: Int)
 
 // The count of identifiers never goes back, so a damaged file that had used them all up would stop
 // this browser from ever adding a row again.
@@ -37,6 +37,10 @@ pub fn story_in_file(text: Str, count: Int) -> Story {
   if unknown_field(parsed.root(), "", "") is some(path) { fail Refusal.unknown_field(path) }
   story = read_story(text) else fail Refusal.not_a_story
   if story.next_id > max(count, max_count) { fail Refusal.not_a_story }
+  for row in story.rows {
+    if row.id < 1 { fail Refusal.number_below_one(row.id) }
+  }
+
   story
 }
 
