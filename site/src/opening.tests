@@ -64,3 +64,22 @@ test "a story that got into storage with such a row still opens" {
   tab.click(row(-2))
   expect tab.value("Direction") == "without looking up"
 }
+
+fn with_count(file: Str, count: Int) -> Text {
+  edited(file, `"next_id": 43`, "\"next_id\": {count}")
+}
+
+test "a file that would raise the count a long way is only opened after a warning" {
+  set_time_limit(120s)
+
+  tab = open_sample()
+  drop_file(tab, with_count(saved_file(tab), 430000))
+  expect tab.has_text(css("dialog"), "can't be undone") and tab.has_text(css("dialog"), "L430000")
+  if each(true, false) {
+    tab.click("Replace")
+    expect add_line(tab) == "L430000"
+  } else {
+    tab.click("Cancel")
+    expect_no_change(tab)
+  }
+}
