@@ -83,3 +83,47 @@ test "a file that would raise the count a long way is only opened after a warnin
     expect_no_change(tab)
   }
 }
+
+const usual_question =
+  "This browser keeps one story at a time. To keep the one that's open, save it to a file first."
+
+const max_count = 4_611_686_018_427_387_903
+
+// Each file's count is tried against the one that the files before it have left.
+test "the question warns just when the count would rise by more than 10,000" {
+  set_time_limit(120s)
+
+  tab = open_sample()
+  file = saved_file(tab)
+  var count = 43
+  for (in_file, answer) in [
+    (10_044, "Cancel"),
+    (10_043, "Replace"),
+    (20_043, "Replace"),
+    (43, "Replace"),
+    (30_044, "Replace"),
+    (30_044, "Replace"),
+    (max_count, "Cancel"),
+    (40_045, "Cancel"),
+  ] {
+    drop_file(tab, with_count(file, in_file))
+    question = tab.texts(css("dialog p")).join(" ")
+    if in_file - count > 10_000 {
+      expect question.contains("can't be undone") and question.contains(" L{in_file}.")
+    } else {
+      expect question == usual_question
+    }
+
+    tab.click(answer)
+    if answer == "Replace" { count = max(count, in_file) }
+  }
+
+  expect add_line(tab) == "L{count}"
+}
+
+test "a count that's past the limit is refused" {
+  tab = open_sample()
+  drop_file(tab, with_count(saved_file(tab), max_count + 1))
+  expect tab.is_visible("story.json isn't a story that this page can open. Nothing was changed.")
+  expect_no_change(tab)
+}
