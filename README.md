@@ -12,7 +12,6 @@ It's written in Stet, whose pages are experimental, and has only been tried in C
 ## Open questions
 
 - **Do writers who share a story each need a prefix?** Two browsers that open the same file both give their next line L0043. Identifiers are only kept apart within one browser, as "Identifiers" says.
-- **Should an opened file be able to raise the count without a question?** A mistyped count makes this browser's identifiers longer for good. One of 2^62 or more is refused, so files that are saved after opening one just below that won't open in another browser.
 
 ## Using it
 
@@ -46,6 +45,8 @@ A story's file is JSON, and can be edited by hand. One that's refused or cancell
 
 - A file with a field that the page doesn't know, at any depth, is refused, and the message names the field. One that has a field twice is refused too. A row's `content` may leave out any of its fields, and a fact its `cues`.
 - A file with a row whose number is below 1 is refused. A story that an earlier version of the page let into storage with such a row still opens from there, but its file doesn't until the row has been renumbered.
+- Opening a file raises this browser's count to the file's `next_id`, and Undo doesn't lower it. If it would rise by more than 10,000, the question warns of that, and names the next identifier.
+- A file's count can be at most 4,611,686,018,427,387,903, which is 2^62 − 1. One with more is refused, unless this browser's own count has got that far.
 
 ## Limits
 

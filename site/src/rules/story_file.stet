@@ -44,6 +44,9 @@ pub fn story_in_file(text: Str, count: Int) -> Story {
   story
 }
 
+// A rise this large is likelier to be a slip than other writers' work.
+pub fn raises_count_far(opened: Story, count: Int) -> Bool { i128(opened.next_id) - count > 10_000 }
+
 // Returns the path of the first one in `node`, which is in the field `holder`. json.decode_strict
 // would find it too, but it refuses a null for an empty field, which a file may have.
 fn unknown_field(node: json.Node, holder: Str, path: Str) -> Text? {

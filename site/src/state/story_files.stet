@@ -3,8 +3,9 @@ import browser
 import widgets/dialog
 import widgets/toasts
 import ../rules/exports { file_name }
+import ../rules/rows { code_of }
 import ../rules/story { Story }
-import ../rules/story_file { for_file, story_in_file }
+import ../rules/story_file { for_file, raises_count_far, story_in_file }
 import ../wording { explain_refusal }
 import ./editor
 import ./navigation
@@ -35,7 +36,8 @@ pub action open_file(file: File) {
 pub action replace_story(other: Story) {
   skip if running
 
-  if await may_replace() { begin(story => story = copy other) }
+  warning = if raises_count_far(other, editor.story.next_id) { count_warning(other) } else { "" }
+  if await may_replace(warning) { begin(story => story = copy other) }
 }
 
 pub action start_new_story() {
@@ -44,10 +46,20 @@ pub action start_new_story() {
   if await may_replace() { begin(story => story.start_over()) }
 }
 
-fn may_replace() -> Bool {
-  detail =
+fn count_warning(other: Story) -> Text {
+  "This file would raise this browser's count of identifiers a long way, and that can't be undone. "
+    + "The next identifier would be {code_of(other.next_id)}. "
+}
+
+fn may_replace(warning: Str = "") -> Bool {
+  advice =
     "This browser keeps one story at a time. To keep the one that's open, save it to a file first."
-  await dialog.confirm("Replace the open story?", detail: detail, accept: "Replace")
+  await dialog.confirm(
+    "Replace the open story?",
+    detail: warning + advice,
+    accept: "Replace",
+    is_destructive: not warning.is_empty(),
+  )
 }
 
 fn begin(make_story: fn(edit Story)) {
