@@ -51,7 +51,7 @@ test "a shared line is there once, with every line that can lead to it" {
 test "the sheet has a row for each line, and nothing that would run as a formula" {
   sheet = as_csv(two_ways_in())
   expect sheet.starts_with("\u{feff}")
-  expect csv.rows(sheet, ',') == [
+  expect csv.rows(sheet, ';') == [
     ["ID", "Character", "Scene", "Line", "Direction", "Comes after", "Note"],
     ["L0002", "Player", "Gate", "Knock", "", "", ""],
     ["L0004", "Player", "Gate", "'=Climb", "", "", ""],
