@@ -2,8 +2,8 @@
 import test_tabs { BrowserTab, css, open_blank_tab }
 
 // The window is tall, since the outline only draws the rows that are near the screen.
-pub fn open_sample() -> BrowserTab {
-  tab = open_blank_tab()
+pub fn open_sample(browser: Str = "tab") -> BrowserTab {
+  tab = open_blank_tab(browser: browser)
   tab.resize(1440, 2400)
   tab.visit("/")
   tab
