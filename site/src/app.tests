@@ -72,7 +72,7 @@ test "a shared scene lists the jumps that lead to it" {
   tab.click(row(24))
   expect tab.texts(css(".ways-in li")) == ["Jump from The inn", "Jump from The market"]
   tab.click("Jump from The market")
-  expect tab.attribute(css("[aria-selected=true] .outline-row"), "data-row") == "23"
+  expect tab.attribute(css("[aria-selected=true] .outline-row"), "data-row") == "L0023"
   tab.click("Go to that scene")
   expect tab.value("Title") == "The landing"
 }

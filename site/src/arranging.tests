@@ -4,7 +4,7 @@ import ./driving { lanes, open_sample, problems, row }
 with test_tabs
 
 fn level(tab: BrowserTab, id: Int) -> Text? {
-  tab.attribute(css("[role=treeitem]:has([data-row='{id}'])"), "aria-level")
+  tab.attribute(css("[role=treeitem]:has([data-row='L{id.zero_pad(4)}'])"), "aria-level")
 }
 
 test "a new reply with a line and an ending mends the dead end" {

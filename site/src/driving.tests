@@ -9,7 +9,9 @@ pub fn open_sample(browser: Str = "tab") -> BrowserTab {
   tab
 }
 
-pub fn row(id: Int, part: Str = ".words") -> Text { css("[data-row='{id}'] {part}") }
+pub fn row(number: Int, part: Str = ".words", prefix: Str = "L") -> Text {
+  css("[data-row='{prefix}{number.zero_pad(4)}'] {part}")
+}
 
 // Reads back how a row's lanes are drawn, as in "always never".
 pub fn lanes(tab: BrowserTab, id: Int) -> Text {

@@ -36,7 +36,7 @@ test "a story from before prefixes has the same identifiers, problems and script
     tab.reload()
   }
 
-  expect json.equals(saved_file(tab), saved_before)
+  expect json.equals(saved_file(tab).replace(`"stet_version": 2,`, ""), saved_before)
   expect tab.texts(css(".outline .code"))[..3] == ["L0002", "L0003", "L0004"]
   expect problems(tab) == ["Unreachable", "Too early", "Dead end"]
   expect download_cast(tab) == cast

@@ -2,9 +2,10 @@
 import ./rules/evidence { can_happen }
 import ./rules/facts { Mark }
 import ./rules/flow { DeadEnd }
+import ./rules/ids { code_of }
 import ./rules/problems { Problem }
 import ./rules/reach { Reach }
-import ./rules/rows { Row, code_of }
+import ./rules/rows { Row }
 import ./rules/story { Story }
 import ./rules/story_file { Refusal }
 

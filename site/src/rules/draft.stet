@@ -1,5 +1,6 @@
 // A short way to write an outline in code, for the sample and the tests.
 import ./facts { Mark }
+import ./ids { RowId }
 import ./rows { Content, Kind, Row }
 
 // A jump's text is the title of the scene that it leads to.
@@ -53,7 +54,13 @@ pub fn rows_of(scenes: [Draft]) -> List<Row> {
 
 fn add_rows(edit rows: List<Row>, drafts: [Draft], depth: Size) {
   for draft in drafts {
-    rows.push(Row { id: rows.size + 1, depth, kind: draft.kind, content: draft.content })
+    rows.push(Row {
+      id: RowId { number: rows.size + 1 },
+      depth,
+      kind: draft.kind,
+      content: draft.content,
+    })
+
     add_rows(edit rows, draft.inside, depth + 1)
   }
 }

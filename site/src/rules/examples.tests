@@ -1,6 +1,7 @@
 // Stories for the other tests to use.
 import ./draft { Draft, rows_of }
 import ./facts { Fact, Mark }
+import ./ids { Prefix, RowId }
 import ./rows { Content, Kind, Row }
 import ./story { Story }
 
@@ -23,18 +24,22 @@ pub fn story_of(scenes: [Draft]) -> Story {
 // What a generated row is made from.
 pub data Seed { kind: u8, depth: u8, target: u8, needs: u8, sets: u8, mentions: u8 }
 
+const writers: List<Prefix> = ["AK", "L", "MB"]
 const likely_kinds: List<Kind> = [:line, :reply, :line, :reply, :reply, :jump, :scene, :ending]
+
+// Three writers take turns, so each number belongs to three rows.
+pub fn grown_id(at: Size) -> RowId { RowId { prefix: writers[at % 3], number: at / 3 + 1 } }
 
 // Any seeds make a story, whose jumps may lead forward, backward or nowhere.
 pub fn grown_from(seeds: [Seed]) -> Story {
-  var rows: List<Row> = [Row { id: 1, depth: 0, kind: :scene, content: Content {} }]
+  var rows: List<Row> = [Row { id: grown_id(0), depth: 0, kind: :scene, content: Content {} }]
   for seed in seeds {
     above = rows[rows.size - 1]
     kind = likely_kinds[seed.kind % 8]
     deepest = above.depth + (if above.kind.holds_rows { 1 } else { 0 })
     depth = if kind == :scene { 0 } else { max(1, deepest - seed.depth % 3) }
     content = if kind == :scene { Content {} } else { content_from(seed, kind) }
-    rows.push(Row { id: rows.size + 1, depth, kind, content })
+    rows.push(Row { id: grown_id(rows.size), depth, kind, content })
   }
 
   scenes = rows.filter(row => row.kind == :scene).map(row => row.id)

@@ -1,7 +1,8 @@
 // Recording scripts as files: plain text for the booth, and CSV for a spreadsheet.
 import csv
 import unicode
-import ./rows { Row, code_of }
+import ./ids { RowId, code_of }
+import ./rows { Row }
 import ./script { Script, speaker_of }
 
 pub const unheard_note = "Can never be heard"
@@ -9,7 +10,7 @@ pub const unheard_note = "Can never be heard"
 pub fn quoted(row: Row) -> Text { "{speaker_of(row)}: {row.words()}" }
 
 pub fn as_text(title: Str, script: Script) -> Text {
-  var text = "{title}\nRecording script for {script.name}\n", scene_id: Int? = none
+  var text = "{title}\nRecording script for {script.name}\n", scene_id: RowId? = none
   for line in script.takes {
     if scene_id != line.scene.id { text.add(heading(line.scene)) }
     scene_id = line.scene.id

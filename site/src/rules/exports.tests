@@ -30,8 +30,11 @@ fn scripts(story: Story) -> List<Script> { scripts_of(story, Reach(flow_of(story
 test "the text files together have one entry for each spoken row" (seeds: [Seed; 20]) {
   story = story_with_pasted_words(seeds)
   files = scripts(story).map(script => as_text(story.title, script)).join("")
-  expect files.lines().filter(line => line.starts_with("L0")).sorted().join(" ")
-    == story.rows.filter(row => row.kind.is_spoken).map(row => code_of(row.id)).join(" ")
+  expect files.lines()
+      .filter(line => ["AK0", "L0", "MB0"].any(start => line.starts_with(start)))
+      .sorted()
+      .join(" ")
+    == story.rows.filter(row => row.kind.is_spoken).map(row => code_of(row.id)).sorted().join(" ")
 }
 
 test "the sheet has each spoken row's words once, beside its identifier" (seeds: [Seed; 20]) {
@@ -41,6 +44,7 @@ test "the sheet has each spoken row's words once, beside its identifier" (seeds:
     == story.rows
       .filter(row => row.kind.is_spoken)
       .map(row => "{code_of(row.id)} {row.content.text}")
+      .sorted()
 }
 
 test "a cell that could run as a formula has a ' before it" {

@@ -1,4 +1,5 @@
 // Where a new row goes, and where a dropped one lands.
+import ./ids { RowId }
 import ./rows { Content, Kind, Row, branch_end, is_well_nested, parent_of, scene_of }
 import ./story { Place, Story, can_move, is_opening }
 
@@ -37,7 +38,7 @@ pub fn first_content(rows: [Row], place: Place, kind: Kind) -> Content {
 }
 
 // The place in the row `parent_id`, or at the top level, that's just above `before_id`, or last.
-pub fn place_in(story: Story, parent_id: Int?, before_id: Int?) -> Place? {
+pub fn place_in(story: Story, parent_id: RowId?, before_id: RowId?) -> Place? {
   var place = Place { at: story.rows.size, depth: 0 }
   if parent_id is some(id) {
     parent = try story.position_of(id)

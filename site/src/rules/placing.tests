@@ -1,4 +1,4 @@
-import ./examples { Seed, grown_from }
+import ./examples { Seed, grown_from, grown_id }
 import ./rows { parent_of }
 
 test "any kind of row can be added wherever the selection is, and adopts no others" (
@@ -8,8 +8,8 @@ test "any kind of row can be added wherever the selection is, and adopts no othe
 ) {
   before = grown_from(seeds)
   var story = copy before
-  selected = story.position_of(pick % 14)
-  expect story.insert(place_for_new(story.rows, selected, kind), kind, Content {}) is not none
+  selected = story.position_of(grown_id(pick % 14))
+  expect story.insert(place_for_new(story.rows, selected, kind), kind, Content {}, "AK") is not none
   for row in before.rows { expect parent_id(story, row.id) == parent_id(before, row.id) }
 }
 
@@ -35,6 +35,6 @@ test "a branch can be moved into any other that holds rows" (
   }
 }
 
-fn parent_id(story: Story, id: Int) -> Int? {
+fn parent_id(story: Story, id: RowId) -> RowId? {
   story.rows[try parent_of(story.rows, try story.position_of(id))].id
 }

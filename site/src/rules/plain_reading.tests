@@ -4,6 +4,7 @@ import ./evidence { sample_route, truth_on_arrival }
 import ./examples { Seed, grown_below_a_menu, grown_from }
 import ./facts { FactId }
 import ./flow { Visit }
+import ./ids { RowId }
 import ./mentions { mentions_in }
 import ./problems { Problem, problems_at }
 import ./reach { Reach }
@@ -11,14 +12,14 @@ import ./rows { Row }
 import ./script { scripts_of }
 import ./wiring { flow_of }
 
-data Player { knows: List<FactId> = [], route: List<Visit> = [], last_heard_id: Int? = none }
+data Player { knows: List<FactId> = [], route: List<Visit> = [], last_heard_id: RowId? = none }
 
 // All that any player has met. A route is listed with each problem that it ends in.
 data Reading {
   routes: List<List<Visit>> = [],
   played: Set<Size> = Set(),
   problems: List<(Problem, List<Visit>)> = [],
-  heard_in_turn: Set<(Int, Int)> = Set(),
+  heard_in_turn: Set<(RowId, RowId)> = Set(),
 }
 
 fn read_all(rows: [Row]) -> Reading {

@@ -2,6 +2,7 @@
 // it's nested. A row's *branch* is the row and all that's nested under it.
 import json { Json }
 import ./facts { Mark }
+import ./ids { RowId }
 
 pub table Kind | label: Str | is_spoken: Bool | holds_rows: Bool {
   scene        | "Scene"    | false           | true
@@ -15,15 +16,39 @@ pub table Kind | label: Str | is_spoken: Bool | holds_rows: Bool {
 pub data Content {
   speaker: Text = "",
   text: Text = "",
-  direction: Text = "",  // A note for the actor.
-  target: Int? = none,   // The id of the scene that a jump leads to.
+  direction: Text = "",   // A note for the actor.
+  target: RowId? = none,  // The id of the scene that a jump leads to.
   needs: List<Mark> = [],
   sets: List<Mark> = [],
   mentions: List<Mark> = [],  // The writer's own word on a mention, which overrules the cue words.
 }
 
-pub data Row { key id: Int, depth: Size, kind: Kind, content: Content }
-pub Row is Json
+pub data Row { key id: RowId, depth: Size, kind: Kind, content: Content }
+
+pub Row is Json {
+  version = 2
+
+  fn upgrade(take old: RowV1) -> Row {
+    ContentV1 { speaker, text, direction, target, needs, sets, mentions } = take old.content
+    scene = target.map(number => RowId { number })
+    content = Content { speaker, text, direction, target: scene, needs, sets, mentions }
+    Row { id: RowId { number: old.id }, depth: old.depth, kind: old.kind, content }
+  }
+}
+
+// A row as it was saved before there were prefixes.
+data RowV1 { id: Int, depth: Size, kind: Kind, content: ContentV1 }
+pub RowV1 is Json
+
+data ContentV1 {
+  speaker: Text = "",
+  text: Text = "",
+  direction: Text = "",
+  target: Int? = none,
+  needs: List<Mark> = [],
+  sets: List<Mark> = [],
+  mentions: List<Mark> = [],
+}
 
 // The row's text, or something to show in its place while it's blank.
 pub fn Row.words(self) -> Text {
@@ -34,11 +59,6 @@ pub fn Row.words(self) -> Text {
     :line | :reply | :jump => "(no words yet)"
   }
 }
-
-// The identifier that writers and actors see, and that a recording is filed under.
-pub fn code_of(id: Int) -> Text { "L{id.zero_pad(4)}" }
-
-pub proof fn ids_print_differently(a: Int, b: Int) { claim (code_of(a) == code_of(b)) == (a == b) }
 
 // Scenes, and only scenes, are at the top level. Any other row is inside one that can hold it.
 pub fn is_well_nested(rows: [Row]) -> Bool {

@@ -17,7 +17,7 @@ test "a row's relatives are found from the depths" {
   expect List.filled_by(7, at => next_sibling(rows, at)) == [5, 4, 3, none, none, none, none]
   expect List.filled_by(7, at => previous_sibling(rows, at)) == [none, none, none, 2, 1, 0, none]
   expect List.filled_by(7, at => scene_of(rows, at)) == [0, 0, 0, 0, 0, 5, 5]
-  expect rows[3].content.target == 6
+  expect rows[3].content.target == RowId { number: 6 }
 }
 
 expect is_well_nested([]) and is_well_nested(outline())
@@ -28,5 +28,3 @@ test "a nested scene, a loose line, a skipped level and a row under a jump don't
   rows[at].depth = depth
   expect not is_well_nested(rows)
 }
-
-expect code_of(7) == "L0007" and code_of(12345) == "L12345"

@@ -3,8 +3,9 @@
 import unicode
 import ./evidence { can_happen, is_possible }
 import ./flow { Flow, Visit }
+import ./ids { RowId, code_of, ids_print_differently }
 import ./reach { Reach }
-import ./rows { Row, code_of, scene_of }
+import ./rows { Row, scene_of }
 import ./story { Story }
 
 pub fn speaker_of(row: Row) -> Text {
@@ -98,7 +99,7 @@ pub fn scripts_of(story: Story, reach: Reach) -> List<Script> {
 
   rows = story.rows
   lead_ins = lead_ins_of(rows, reach)
-  parts_of(story).map((character, part) => Script {
+  scripts = parts_of(story).map((character, part) => Script {
     character,
     name: speaker_of(rows[part[0]]),
     takes: part.map(at => Take {
@@ -108,6 +109,24 @@ pub fn scripts_of(story: Story, reach: Reach) -> List<Script> {
       can_be_heard: can_happen(reach, :heard, at),
     }),
   })
+
+  prove every a in 0..scripts.size {
+    every b in 0..scripts.size {
+      every i, one in scripts[a].takes {
+        every j, other in scripts[b].takes {
+          if one.row.id == other.row.id { a == b and i == j }
+        }
+      }
+    }
+  }
+
+  prove every one: RowId {
+    every other: RowId { (code_of(one) == code_of(other)) == (one == other) }
+  } by {
+    ids_print_differently(one, other)
+  }
+
+  scripts
 }
 
 // A dash on its own isn't a word.

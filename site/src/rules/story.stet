@@ -3,6 +3,7 @@
 // against the same claims as it's read, so no handler can make one that wouldn't load.
 import json { Json }
 import ./facts { Fact, FactId, Mark, max_facts, set_mark }
+import ./ids { Prefix, RowId }
 import ./rows { Content, Kind, Row, branch_end, is_well_nested }
 
 pub type Story {
@@ -12,14 +13,14 @@ pub type Story {
   pub readonly next_id: Int,
 }
   claim has_unique_ids(@rows)
-  claim every row in @rows { row.id < @next_id }
+  claim every row in @rows { row.id.number < @next_id }
   claim is_well_nested(@rows)
   claim are_distinct(@facts)
   claim every row in @rows { makes_sense(row.kind, row.content, @facts) }
-  // A new row takes `next_id`, so an identifier is never given out twice.
+  // A new row takes `next_id` as its number, so an identifier is never given out twice.
   claim every method { @next_id >= old @next_id }
 
-pub Story is Json
+pub Story is Json { is_saved = true }
 
 // A gap between two rows, and how deeply a row that goes there is nested.
 pub data Place { at: Size, depth: Size }
@@ -92,21 +93,27 @@ fn are_known(marks: [Mark], facts: [Fact]) -> Bool {
 pub fn Story.of(title: Str, take facts: List<Fact>, take rows: List<Row>) -> Story? {
   if not has_unique_ids(rows) or not is_well_nested(rows) or not are_distinct(facts) { return none }
   if not rows.all(row => makes_sense(row.kind, row.content, facts)) { return none }
-  next_id = (rows.map(row => row.id).max() else 0) + 1
+  next_id = (rows.map(row => row.id.number).max() else 0) + 1
   Story { title, facts, rows, next_id }
 }
 
-pub fn Story.position_of(self, id: Int) -> Size? {
+pub fn Story.position_of(self, id: RowId) -> Size? {
   claim every at: Size { (result == at) == (at < @rows.size and @rows[at].id == id) }
 
   @rows.find_where(row => row.id == id)
 }
 
 // Returns the new row's id, or none if such a row can't go there.
-pub fn Story.insert(edit self, place: Place, kind: Kind, take content: Content) -> Int? {
+pub fn Story.insert(
+  edit self,
+  place: Place,
+  kind: Kind,
+  take content: Content,
+  prefix: Prefix,
+) -> RowId? {
   require place.at <= @rows.size and makes_sense(kind, content, @facts)
   claim if result is some(id) {
-    id == old @next_id and @next_id > id
+    id == RowId { prefix, number: old @next_id } and @next_id > id.number
   } else {
     identical(self, old self)
   }
@@ -120,12 +127,13 @@ pub fn Story.insert(edit self, place: Place, kind: Kind, take content: Content) 
 
   claim @title == old @title and @facts == old @facts
 
+  new_id = RowId { prefix, number: @next_id }
   var rows = @rows
-  rows.insert(place.at, Row { id: @next_id, depth: place.depth, kind, content })
+  rows.insert(place.at, Row { id: new_id, depth: place.depth, kind, content })
   if not is_well_nested(rows) or would_adopt(rows, place.at + 1, place.depth) { return none }
   @rows = rows
   @next_id += 1
-  @next_id - 1
+  new_id
 }
 
 pub fn Story.rewrite(edit self, at: Size, take content: Content) {
@@ -242,14 +250,15 @@ pub fn Story.restore(edit self, take version: Story) {
 }
 
 // Leaves a scene with a blank line and an ending.
-pub fn Story.start_over(edit self) {
-  // None of them has an identifier that's been given out before.
-  claim every row in @rows { row.id >= old @next_id }
+pub fn Story.start_over(edit self, prefix: Prefix) {
+  // They're all this writer's, and none has a number that's been given out before.
+  claim every row in @rows { row.id.prefix == prefix and row.id.number >= old @next_id }
 
+  ids = List.filled_by(3, offset => RowId { prefix, number: @next_id + offset })
   rows: List<Row> = [
-    Row { id: @next_id, depth: 0, kind: :scene, content: Content { text: "Opening" } },
-    Row { id: @next_id + 1, depth: 1, kind: :line, content: Content {} },
-    Row { id: @next_id + 2, depth: 1, kind: :ending, content: Content {} },
+    Row { id: ids[0], depth: 0, kind: :scene, content: Content { text: "Opening" } },
+    Row { id: ids[1], depth: 1, kind: :line, content: Content {} },
+    Row { id: ids[2], depth: 1, kind: :ending, content: Content {} },
   ]
   self = Story { title: "", facts: [], rows, next_id: @next_id + 3 }
 }

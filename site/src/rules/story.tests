@@ -1,6 +1,7 @@
 import ./draft { ending, line, reply, scene }
 import ./examples { Seed, coin, grown_from, letter, story_of }
 import ./facts { no, yes }
+import ./ids { code_of, id_of }
 
 fn gate() -> Story {
   story_of([
@@ -13,7 +14,7 @@ fn gate() -> Story {
 }
 
 fn ids_and_depths(story: Story) -> List<(Int, Int)> {
-  story.rows.map(row => (row.id, Int(row.depth)))
+  story.rows.map(row => (row.id.number, Int(row.depth)))
 }
 
 test "a branch moves as a whole, and keeps its identifiers" {
@@ -32,7 +33,7 @@ test "a branch can't go inside itself, under an ending or outside every scene" {
 
 test "a row can't come between a reply and its line, and take that line for its own" {
   var story = gate()
-  expect story.insert(Place { at: 2, depth: 1 }, :line, Content {}) is none
+  expect story.insert(Place { at: 2, depth: 1 }, :line, Content {}, "L") is none
   expect not story.move(4, Place { at: 3, depth: 0 }) and story == gate()
 }
 
@@ -40,9 +41,9 @@ test "the identifier of a deleted or an undone row isn't used again" {
   var story = gate()
   story.remove(4)
   earlier = story
-  expect story.insert(Place { at: 1, depth: 1 }, :line, Content {}) == 6
+  expect story.insert(Place { at: 1, depth: 1 }, :line, Content {}, "AK") == id_of("AK0006")
   story.restore(earlier)
-  expect story.insert(Place { at: 1, depth: 1 }, :line, Content {}) == 7
+  expect story.insert(Place { at: 1, depth: 1 }, :line, Content {}, "MB") == id_of("MB0007")
 }
 
 test "a new fact doesn't inherit the marks of a deleted one" {
@@ -89,4 +90,10 @@ test "marks are known if there's one for each fact that they're about" {
       expect are_known(marks[..count], facts) == (covered == count)
     }
   }
+}
+
+test "a new story's rows have the writer's prefix" {
+  var story = gate()
+  story.start_over("AK")
+  expect story.rows.map(row => code_of(row.id)) == ["AK0006", "AK0007", "AK0008"]
 }

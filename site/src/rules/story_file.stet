@@ -1,5 +1,6 @@
 // A story as JSON, for the browser's storage and for files.
 import json
+import ./ids { RowId }
 import ./story { Story }
 
 // Text that's valid JSON, but breaks one of Story's claims, gives none too.
@@ -19,7 +20,7 @@ pub fn for_file(story: Story) -> Text {
 }
 
 // A `path` says where the field is, as in rows[11].content.neds.
-pub type Refusal = not_a_story | unknown_field(path: Text) | number_below_one(id: Int)
+pub type Refusal = not_a_story | unknown_field(path: Text) | number_below_one(id: RowId)
 
 // The count of identifiers never goes back, so a damaged file that had used them all up would stop
 // this browser from ever adding a row again.
@@ -30,7 +31,7 @@ const max_count = Int.max_value() / 2
 pub fn story_in_file(text: Str, count: Int) -> Story {
   // Each row has a number that a count could have given out.
   claim if succeeds {
-    every row in result.rows { 1 <= row.id < max(count, max_count) }
+    every row in result.rows { 1 <= row.id.number < max(count, max_count) }
   }
 
   parsed = json.parse(text) catch _ { fail Refusal.not_a_story }
@@ -38,7 +39,7 @@ pub fn story_in_file(text: Str, count: Int) -> Story {
   story = read_story(text) else fail Refusal.not_a_story
   if story.next_id > max(count, max_count) { fail Refusal.not_a_story }
   for row in story.rows {
-    if row.id < 1 { fail Refusal.number_below_one(row.id) }
+    if row.id.number < 1 { fail Refusal.number_below_one(row.id) }
   }
 
   story
@@ -69,7 +70,7 @@ fn unknown_field(node: json.Node, holder: Str, path: Str) -> Text? {
 table is_known(holder: Str, field: Str) -> Bool {
   ""                              | "title" or "facts" or "rows" or "next_id" => true
   "facts"                         | "id" or "name" or "cues"                  => true
-  "rows"                          | "id" or "depth" or "kind" or "content"    => true
+  "rows"                          | "stet_version" or "id" or "depth" or "kind" or "content" => true
   "content"                       | "speaker" or "text" or "direction" or "target" => true
   "content"                       | "needs" or "sets" or "mentions"           => true
   "needs" or "sets" or "mentions" | "fact" or "value"                         => true

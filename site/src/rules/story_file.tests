@@ -36,7 +36,7 @@ test "any field that's misspelled, or added beside any other, is refused by its 
   fields = List.filled_by(lines.size, at => at).filter(at => lines[at].starts_with(`"`))
   at = fields[pick % fields.size]
   name = copy lines[at][1..].cut('"').0
-  stray = each("{name}x", name[1..], name.upper_ascii(), "stet_version", "__proto__")
+  stray = each("{name}x", name[1..], name.upper_ascii(), "rest", "__proto__")
   lines[at] = if is_added {
     "\"{stray}\": null, {lines[at]}"
   } else {
@@ -54,6 +54,7 @@ test "any field that's misspelled, or added beside any other, is refused by its 
 test "a field that belongs somewhere else is refused too" {
   (good, bad, path) = each(
     (`"title"`, `"needs":[],"title"`, "needs"),
+    (`"title"`, `"stet_version":1,"title"`, "stet_version"),
     (`"cues"`, `"text"`, "facts[0].text"),
     (`"depth":1`, `"depth":1,"needs":[]`, "rows[1].needs"),
     (`"speaker":"Ola"`, `"name":"Ola"`, "rows[1].content.name"),

@@ -1,13 +1,14 @@
 // The keyboard's shortcuts, and the dialogs for search and help.
 import widgets/shortcuts { Command }
 import ../rules/exports { quoted }
-import ../rules/rows { Kind, Row, code_of }
+import ../rules/ids { RowId, code_of }
+import ../rules/rows { Kind, Row }
 import ./editor
 import ./navigation
 import ./writing
 
 pub type Overlay = search | help
-pub type Action = add(Kind) | undo | redo | open(Overlay) | go_to(id: Int)
+pub type Action = add(Kind) | undo | redo | open(Overlay) | go_to(id: RowId)
 
 pub var overlay: Overlay? = none
 

@@ -3,11 +3,12 @@ import router
 import storage
 import extra/undo
 import widgets/toasts
+import ../rules/ids { RowId }
 import ../rules/story { Story }
 import ../rules/story_file { for_storage, read_story }
 import ../sample { sample_story }
 
-data Version { story: Story, selected_id: Int? }
+data Version { story: Story, selected_id: RowId? }
 
 var history = undo.History<Version>.new(max_steps: 200)
 
@@ -39,7 +40,7 @@ pub live is_unsaved = @saved.has_failed
 pub live can_undo = @history.can_undo()
 pub live can_redo = @history.can_redo()
 
-pub var selected_id: Int? = none
+pub var selected_id: RowId? = none
 pub live selected_at: Size? = if @selected_id is some(id) { @story.position_of(id) } else { none }
 
 task guard_unsaved_work {
@@ -55,7 +56,7 @@ pub fn unreadable_text() -> Text? {
   Storage.get(:unsent, try copies.max_by(key => (key.size, key[..])))
 }
 
-pub fn select(id: Int?) {
+pub fn select(id: RowId?) {
   @selected_id = id
   end_step()
 }

@@ -1,4 +1,5 @@
 // Which screen and which panel are showing.
+import ../rules/ids { RowId }
 import ./editor
 import ./player { Source }
 
@@ -43,7 +44,7 @@ pub fn show(panel: Panel) {
   @chosen_panel = panel
 }
 
-pub fn edit_row(id: Int?) {
+pub fn edit_row(id: RowId?) {
   show(:row)
   editor.select(id)
 }

@@ -3,15 +3,16 @@
 import ../rules/evidence { sample_route }
 import ../rules/facts { Mark }
 import ../rules/flow { Visit }
+import ../rules/ids { RowId }
 import ../rules/playing { play, replies_in }
 import ../rules/problems { Problem }
 import ./analysis
 import ./editor
 
 pub type Source =
-  | choices(ids: List<Int>)
-  | problem(id: Int, problem: Problem)
-  | arrival(id: Int, mark: Mark)
+  | choices(ids: List<RowId>)
+  | problem(id: RowId, problem: Problem)
+  | arrival(id: RowId, mark: Mark)
 
 const longest_step = 550ms
 const longest_replay = 8s

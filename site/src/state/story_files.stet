@@ -3,7 +3,7 @@ import browser
 import widgets/dialog
 import widgets/toasts
 import ../rules/exports { file_name }
-import ../rules/rows { code_of }
+import ../rules/ids { RowId, code_of, first_prefix }
 import ../rules/story { Story }
 import ../rules/story_file { for_file, raises_count_far, story_in_file }
 import ../wording { explain_refusal }
@@ -43,12 +43,12 @@ pub action replace_story(other: Story) {
 pub action start_new_story() {
   skip if running
 
-  if await may_replace() { begin(story => story.start_over()) }
+  if await may_replace() { begin(story => story.start_over(first_prefix)) }
 }
 
 fn count_warning(other: Story) -> Text {
   "This file would raise this browser's count of identifiers a long way, and that can't be undone. "
-    + "The next identifier would be {code_of(other.next_id)}. "
+    + "The next identifier would be {code_of(RowId { number: other.next_id })}. "
 }
 
 fn may_replace(warning: Str = "") -> Bool {

@@ -2,6 +2,7 @@
 import extra/tree_view/movable
 import extra/viewers/trees
 import widgets/toasts
+import ../rules/ids { RowId, code_of, first_prefix, id_of }
 import ../rules/placing { first_content, place_for_new, place_in }
 import ../rules/rows { Content, Kind, Row, branch_end, parent_of, previous_sibling }
 import ../rules/story { Place }
@@ -15,12 +16,16 @@ pub live tree = tree_of(editor.story.rows)
 fn tree_of(rows: [Row]) -> trees.Tree {
   trees.from_records(
     List.filled_by(rows.size, at => at),
-    at => trees.Item { id: "{rows[at].id}", label: caption(rows, rows[at]), starts_open: true },
-    at => parent_of(rows, at).map(parent => "{rows[parent].id}"),
+    at => trees.Item {
+      id: code_of(rows[at].id),
+      label: caption(rows, rows[at]),
+      starts_open: true,
+    },
+    at => parent_of(rows, at).map(parent => code_of(rows[parent].id)),
   )
 }
 
-pub fn rewrite(id: Int, make_change: fn(edit Content), typed_in: Str? = none) {
+pub fn rewrite(id: RowId, make_change: fn(edit Content), typed_in: Str? = none) {
   at = editor.story.position_of(id) else return
   var content = copy editor.story.rows[at].content
   make_change(edit content)
@@ -32,8 +37,8 @@ pub fn can_add(kind: Kind) -> Bool { kind == :scene or not editor.story.rows.is_
 pub fn add(kind: Kind) {
   place = place_for_new(editor.story.rows, editor.selected_at, kind)
   content = first_content(editor.story.rows, place, kind)
-  var added: Int? = none
-  if not editor.change(story => added = story.insert(place, kind, content)) { return }
+  var added: RowId? = none
+  if not editor.change(story => added = story.insert(place, kind, content, first_prefix)) { return }
   navigation.edit_row(added)
   Window.focus("row-text")
 }
@@ -49,11 +54,12 @@ pub fn remove_selected() {
 }
 
 pub fn move(move: movable.Move) {
-  id = move.id.to_int() else return
-  move_to(id, place_in(editor.story, move.parent?.to_int(), move.before?.to_int()) else return)
+  id = id_of(move.id) else return
+  (parent, before) = (id_of(move.parent else ""), id_of(move.before else ""))
+  move_to(id, place_in(editor.story, parent, before) else return)
 }
 
-pub fn move_to(id: Int, place: Place) {
+pub fn move_to(id: RowId, place: Place) {
   from = editor.story.position_of(id) else return
   var was_moved = false
   if not editor.change(story => was_moved = story.move(from, place)) { return }

@@ -1,6 +1,6 @@
 import extra/tree_view
 import extra/tree_view/movable
-import ../rules/rows { code_of }
+import ../rules/ids { code_of, id_of }
 import ../rules/script { speaker_of }
 import ../rules/wiring { jumps_to }
 import ../state/analysis
@@ -15,12 +15,12 @@ import ./toolbar { AddButtons }
 
 pub view Outline() {
   live deepest = editor.story.rows.map(row => row.depth).max() else 0
-  live selected = editor.selected_id.map(id => "{id}")
+  live selected = editor.selected_id.map(code_of)
   live tree = tree_view.tree(
     writing.tree,
     selected: @selected,
     selects_branches: true,
-    on.select: navigation.edit_row(value.to_int()),
+    on.select: navigation.edit_row(id_of(value)),
   )
 
   <section
@@ -46,7 +46,7 @@ view OutlineRow(at: Size) {
     class="outline-row {row.kind.name}"
     class.unheard={analysis.problems[at].has(:unreachable)}
     class.on-route={navigation.panel == :play and player.heard.has(at)}
-    data-row={row.id}
+    data-row={code_of(row.id)}
   >
     <span class="says">
       if row.kind.is_spoken {

@@ -5,7 +5,7 @@ import icons { Icon }
 import extra/data_table { DataTable }
 import widgets/tabs
 import ../rules/exports { as_csv, as_text, file_name, quoted, unheard_note }
-import ../rules/rows { code_of }
+import ../rules/ids { code_of, id_of }
 import ../rules/script { Script, Take, scripts_of }
 import ../state/analysis
 import ../state/editor
@@ -54,7 +54,6 @@ fn download(contents: Str, name: Str, extension: Str) {
 }
 
 data Entry {
-  id: Int,
   code: Text,
   text: Text,
   direction: Text,
@@ -67,7 +66,6 @@ Entry is fields.Fields
 
 fn entry_of(line: Take) -> Entry {
   Entry {
-    id: line.row.id,
     code: code_of(line.row.id),
     text: line.row.words(),
     direction: line.row.content.direction,
@@ -120,7 +118,7 @@ view Cell(entry: Entry, field: Str) {
     "code" => <button
       class="link take-code"
       data-tip="Show in the outline"
-      on.click={navigation.edit_row(entry.id)}
+      on.click={navigation.edit_row(id_of(entry.code))}
     >
       {entry.code}
     </button>

@@ -3,9 +3,10 @@ import text_search
 import widgets/combobox
 import ../rules/evidence { can_happen }
 import ../rules/facts { set_mark, yes }
+import ../rules/ids { code_of, id_of }
 import ../rules/mentions { set_words }
 import ../rules/problems { Problem }
-import ../rules/rows { Row, code_of, scene_of }
+import ../rules/rows { Row, scene_of }
 import ../rules/script { cast_of }
 import ../rules/wiring { jump_target, jumps_to }
 import ../state/analysis
@@ -117,12 +118,12 @@ view JumpField(row: Row, at: Size) {
     "Leads to"
     <select
       id="row-text"
-      value={target.map(id => "{id}") else ""}
-      on.change={rewrite(row.id, content => content.target = value.to_int())}
+      value={target.map(code_of) else ""}
+      on.change={rewrite(row.id, content => content.target = id_of(value))}
     >
       <option value="">"Choose a scene further down"</option>
       for scene in rows[at..].filter(below => below.kind == :scene) {
-        <option value="{scene.id}">{scene.words()}</option>
+        <option value={code_of(scene.id)}>{scene.words()}</option>
       }
     </select>
   </label>

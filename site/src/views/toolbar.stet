@@ -2,6 +2,7 @@
 import icons { Icon }
 import extra/tree_view/movable
 import widgets/menus
+import ../rules/ids { code_of }
 import ../rules/rows { Kind, Row }
 import ../rules/story { Place }
 import ../state/editor
@@ -53,7 +54,7 @@ pub view RowButtons(row: Row) {
 }
 
 view StepButton(row: Row, step: movable.Step, label: Str, children: view()) {
-  live move = movable.move_by(writing.tree, "{row.id}", step, into_leaves: true)
+  live move = movable.move_by(writing.tree, code_of(row.id), step, into_leaves: true)
   would_leave_scene = step == :outward and row.depth == 1
 
   <button
