@@ -9,12 +9,9 @@ It's written in Stet, whose pages are experimental, and has only been tried in C
     stet prove          # proves the claims
     stet release        # writes the site to site/dist
 
-## Open questions
-
-- **Do writers who share a story each need a prefix?** Two browsers that open the same file both give their next line L0043. Identifiers are only kept apart within one browser, as "Identifiers" says.
-
 ## Using it
 
+- **Choose a prefix** in the Story menu, so that your lines' identifiers differ from other writers'.
 - **Write.** Click a row to edit it. Add lines, replies, jumps, endings and scenes from the bar above the outline, and drag a row to move its branch. Enter starts the next line, and Ctrl+Enter a reply.
 - **Read the lanes.** Each fact has one beside the outline. It's solid where the fact is always true on arrival, broken where it's sometimes true, a hairline where it never is, and missing where no route arrives.
 - **Play.** Watch a sample route to a problem, or choose the replies yourself. A fact that's sometimes true has a route for each side.
@@ -35,16 +32,26 @@ The brief leaves these open, so they're this page's decisions.
 
 ## Identifiers
 
-A browser has one count for all its stories, which never goes back. So a row that you add never takes an earlier one's identifier, even after Delete, Undo, New story or opening an older file. A new story's rows go on from the count too. The sample and an opened file keep their own identifiers, so two stories that were both made by rewriting the sample share some.
+An identifier is a writer's prefix and a number, as in AK0043. **Each writer should choose a prefix of their own** in the Story menu, before adding a row. It's one to four letters A to Z, kept in capitals, and starts as L. It belongs to the browser, so opening a file, New story and Undo don't change it. Writers with different prefixes never give out the same identifier.
 
-A saved file carries the count as it was then, and nothing else shares it. **Two browsers that start from the same file can give one identifier to different lines.** So can a browser whose storage was cleared or damaged, or couldn't be written. If two tabs save within a few milliseconds, one's edit can be lost, and its identifier used again.
+A row keeps its identifier for good, in any browser. The sample's rows, and those saved before there were prefixes, have L.
+
+A browser has one count for all its stories and prefixes, which never goes back. So a row that you add never takes an earlier one's identifier, even after Delete, Undo, New story or opening an older file. A new story's rows go on from the count too.
+
+**Identifiers can still repeat** in these cases:
+
+- Two browsers have the same prefix. That includes two that were left at L, and one writer's two computers.
+- A browser's storage was cleared or damaged, or couldn't be written. Its count goes back, and its prefix may go back to L. Set the prefix again and open your latest file, or choose a new prefix.
+- Two tabs save within a few milliseconds, and the lost edit's identifier is used again.
+- Two stories were made by rewriting the sample, or copies of one file, whose rows keep the identifiers that they had.
 
 ## Files
 
 A story's file is JSON, and can be edited by hand. One that's refused or cancelled changes nothing: not the story, the count or Undo.
 
 - A file with a field that the page doesn't know, at any depth, is refused, and the message names the field. One that has a field twice is refused too. A row's `content` may leave out any of its fields, and a fact its `cues`.
-- A file with a row whose number is below 1 is refused. A story that an earlier version of the page let into storage with such a row still opens from there, but its file doesn't until the row has been renumbered.
+- A row's `id` and a jump's `target` are written as `"AK0043"`, or for L0043 as `43`. Each row has `"stet_version": 2`, without which it's read as one from before prefixes.
+- A file is refused if it has an identifier twice, or a row whose prefix isn't one to four capitals, or whose number is below 1. A story that an earlier version of the page let into storage with such a number still opens from there, but its file doesn't until the row has been renumbered.
 - Opening a file raises this browser's count to the file's `next_id`, and Undo doesn't lower it. If it would rise by more than 10,000, the question warns of that, and names the next identifier.
 - A file's count can be at most 4,611,686,018,427,387,903, which is 2^62 − 1. One with more is refused, unless this browser's own count has got that far.
 
@@ -53,6 +60,8 @@ A story's file is JSON, and can be edited by hand. One that's refused or cancell
 - A story has up to ten facts. With all 1,024 combinations in play across 1,000 rows, adding a row takes about a second. Typing doesn't repeat the search.
 - The interface is in English.
 - Two tabs that save within a few milliseconds of each other can lose an edit.
+- The page from before prefixes can't read what this one saves, so reload any tab that still has it.
+- Excel may take an identifier for a date if its prefix is short for a month, such as MAR or LIS.
 
 ## The rules that it keeps
 
@@ -81,7 +90,7 @@ These are **proved** for every story, on calls that return.
 
 These are **checked**:
 
-- By the compiler: only `save` in site/src/state/editor.stet writes to the browser's storage.
+- By the compiler: only `save` in site/src/state/editor.stet and `set_prefix` in writer.stet write to the browser's storage.
 - At run time, whenever a row is added or rewritten: its marks suit its kind, and each is about a different one of the story's facts. An edit that broke this would be stopped before it was saved.
 
 These are **only tested**:

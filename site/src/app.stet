@@ -6,13 +6,14 @@ import widgets/tooltips
 import ./state/commands
 import ./state/editor
 import ./state/navigation
+import ./state/writer
 import ./views/help { Help }
 import ./views/recording { Recording }
 import ./views/top_bar { TopBar }
 import ./views/workspace { Workspace }
 
-// No handler goes around the function that keeps identifiers used.
-claim never uses Storage.set except [editor.save]
+// No handler goes around the function that keeps identifiers used, or the one that sets a prefix.
+claim never uses Storage.set except [editor.save, writer.set_prefix]
 
 view Page() {
   var listener = shortcuts.Listener()

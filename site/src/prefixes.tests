@@ -1,7 +1,10 @@
 // Each writer's prefix, and the identifiers that have it.
+import csv
 import json
 import test_tabs { BrowserTab, css, role }
-import ./driving { add_line, drop_file, open_sample, problems, row, saved_file }
+import ./driving {
+  Edit, add_line, drop_file, from_menu, make_edit, open_sample, problems, row, saved_file,
+}
 
 with test_tabs
 
@@ -10,9 +13,26 @@ const saved_before: Str = embed "saved_before_prefixes.json"
 
 fn set_prefix(tab: BrowserTab, typed: Str) {
   tab.click("Story")
-  tab.click(css("[role=menuitem]", text: "Identifier prefix"))
+  tab.click(css("[role=menuitem]", showing: "Identifier prefix"))
   tab.type("Prefix", typed)
   tab.click("Set prefix")
+}
+
+fn expect_prefix(tab: BrowserTab, prefix: Str) {
+  tab.click("Story")
+  expect tab.is_visible("Identifier prefix: {prefix}")
+  tab.press("escape")
+}
+
+fn open_as(prefix: Str) -> BrowserTab {
+  tab = open_sample(browser: prefix)
+  set_prefix(tab, prefix)
+  tab
+}
+
+fn open_file(tab: BrowserTab, file: Str) {
+  drop_file(tab, file)
+  tab.click("Replace")
 }
 
 fn download_cast(tab: BrowserTab) -> Text {
@@ -25,12 +45,11 @@ fn download_cast(tab: BrowserTab) -> Text {
 test "a story from before prefixes has the same identifiers, problems and scripts" {
   set_time_limit(120s)
 
-  tab = open_sample()
+  tab = open_as("AK")
   cast = download_cast(tab)
   tab.type("Story title", "Prom")
   if each(true, false) {
-    drop_file(tab, saved_before)
-    tab.click("Replace")
+    open_file(tab, saved_before)
   } else {
     tab.store(:unsent, "story", saved_before)
     tab.reload()
@@ -40,16 +59,138 @@ test "a story from before prefixes has the same identifiers, problems and script
   expect tab.texts(css(".outline .code"))[..3] == ["L0002", "L0003", "L0004"]
   expect problems(tab) == ["Unreachable", "Too early", "Dead end"]
   expect download_cast(tab) == cast
-  expect add_line(tab) == "L0043"
+  expect add_line(tab) == "AK0043"
 }
 
 test "two writers who start from one story give out different identifiers" {
   codes = ["AK", "MB"].map(prefix => {
-    tab = open_sample(browser: prefix)
-    set_prefix(tab, prefix)
+    tab = open_as(prefix)
     tab.click(row(2))
     add_line(tab)
   })
 
   expect codes == ["AK0043", "MB0043"]
+}
+
+test "a line keeps its prefix through a reload, another prefix and a move" {
+  set_time_limit(120s)
+
+  tab = open_sample()
+  expect_prefix(tab, "L")
+  set_prefix(tab, "ak")
+  tab.click(row(2))
+  expect add_line(tab) == "AK0043"
+  expect tab.texts(css(".outline .code"))[..2] == ["L0002", "AK0043"]
+
+  tab.reload()
+  expect_prefix(tab, "AK")
+  set_prefix(tab, "MB")
+  tab.click(row(43, prefix: "AK"))
+  tab.click("Move to a scene")
+  tab.click(role(:menuitem, "The market"))
+  expect tab.texts(css(".row-panel .code")) == ["AK0043"]
+
+  tab.click("Recording scripts")
+  tab.click(role(:tab, "Halina 7 lines"))
+  expect tab.texts(css(".take-code")).last() == "AK0043"
+  for button in ["Download script", "Download CSV"] { tab.click(button) }
+  [script, sheet] = tab.downloads() else panic("there are two")
+  expect script.text().lines().filter(line => line.contains("0043")).join(" ") == "AK0043"
+  takes = csv.rows(sheet.text(), ';').filter(cells => cells[0].contains("0043"))
+  expect takes.map(cells => cells[..3].join("|")) == ["AK0043|Halina|The market"]
+
+  tab.click("AK0043")
+  expect add_line(tab) == "MB0044"
+}
+
+test "anything but one to four letters is refused, with the reason" {
+  set_time_limit(120s)
+
+  tab = open_as("AK")
+  for typed in ["", "A1", "ŁK", "ABCDE"] {
+    set_prefix(tab, typed)
+    expect tab.texts(role(:alert))
+      == ["A prefix has to be one to four letters, A to Z. Yours is still AK."]
+    tab.click("Cancel")
+    expect_prefix(tab, "AK")
+  }
+}
+
+test "New story, Undo and another writer's file leave the prefix alone" {
+  set_time_limit(120s)
+
+  other = open_as("MB")
+  expect add_line(other) == "MB0043"
+
+  tab = open_as("AK")
+  make_edit(tab, Edit.new_story)
+  expect [43, 44, 45].map(number => tab.texts(row(number, prefix: "AK")).join(""))
+    == ["Opening", "(no words yet)", "The end"]
+  tab.click("Undo")
+  open_file(tab, saved_file(other))
+  expect tab.texts(row(43, ".code", prefix: "MB")) == ["MB0043"]
+  expect add_line(tab) == "AK0046"
+}
+
+test "tabs share the prefix and the count, even if one hasn't heard of a change" {
+  set_time_limit(120s)
+
+  (first, second) = (open_sample(), open_sample())
+  set_prefix(first, "AK")
+  expect add_line(second) == "AK0043" and add_line(first) == "AK0044"
+  first.store(:unsent, "prefix", `"MB"`, is_heard: false)
+  if each(true, false) {
+    expect add_line(first) == "MB0045"
+  } else {
+    make_edit(first, Edit.new_story)
+    expect first.texts(css(".outline .code")) == ["MB0046"]
+  }
+}
+
+test "a prefix that can't be saved is used, with a warning" {
+  tab = open_sample()
+  tab.set_storage_full(true)
+  set_prefix(tab, "AK")
+  expect tab.is_visible("This browser couldn't save your prefix, so a reload will lose it.")
+  expect add_line(tab) == "AK0043"
+}
+
+test "the warning about a file's count names the writer's own next identifier" {
+  tab = open_as("AK")
+  drop_file(tab, saved_before.replace(`"next_id":43`, `"next_id":430000`))
+  expect tab.has_text(css("dialog"), "AK430000")
+}
+
+test "a file with a prefix that a writer couldn't choose is refused" {
+  set_time_limit(120s)
+
+  tab = open_as("AK")
+  expect add_line(tab) == "AK0043"
+  file = saved_file(tab)
+  for code in ["ak0043", "ŁK0043", "ABCDE0043", "A-K0043", "0043", "AK0000", "AK-002"] {
+    drop_file(tab, file.replace("AK0043", code))
+    expect not tab.is_visible("Replace")
+  }
+
+  expect saved_file(tab) == file
+  drop_file(tab, file.replace("AK0043", "ABCD0043"))
+  expect tab.is_visible("Replace")
+}
+
+test "the help tells each writer to choose a prefix" {
+  tab = open_sample()
+  tab.click("How it works")
+  expect tab.has_text(css("dialog"), "Choose a prefix of your own")
+}
+
+test "keys that are pressed in the prefix's field don't edit the story behind it" {
+  tab = open_sample()
+  tab.type("Story title", "Prom")
+  before = tab.stored(:unsent, "story")
+  from_menu(tab, "Identifier prefix: L")
+  tab.type("Prefix", "AK")
+  for keys in ["ctrl+z", "ctrl+enter"] {
+    tab.press(keys)
+    expect tab.stored(:unsent, "story") == before
+  }
 }

@@ -6,6 +6,13 @@ pub type Prefix = Text where 1 <= it.size <= 4 and it.bytes.all(letter => letter
 // A browser starts with this one, and every row had it before writers could choose.
 pub const first_prefix: Prefix = "L"
 
+pub fn typed_prefix(typed: Str) -> Prefix? {
+  claim (result is not none)
+    == (1 <= typed.size <= 4 and every letter in typed.bytes { letter is 'a'..='z' | 'A'..='Z' })
+
+  Prefix.of(typed.upper_ascii())
+}
+
 pub data RowId { number: Int, prefix: Prefix = first_prefix }
 pub RowId is Ordered
 

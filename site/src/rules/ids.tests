@@ -10,3 +10,9 @@ test "an L is written as its number, and any other identifier as its code" {
   ids = [RowId { number: 43 }, RowId { prefix: "AK", number: 43 }]
   expect ids.map(id => json.encode(id.stand_in())) == ["43", `"AK0043"`]
 }
+
+expect typed_prefix("aK") == "AK" and typed_prefix("zzzz") == "ZZZZ"
+
+test "a prefix has no digits, spaces or accents" {
+  expect typed_prefix(each("", "A1", "ŁK", "ABCDE", " AK", "A-", "ß", "ı")) is none
+}

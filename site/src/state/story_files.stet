@@ -3,13 +3,14 @@ import browser
 import widgets/dialog
 import widgets/toasts
 import ../rules/exports { file_name }
-import ../rules/ids { RowId, code_of, first_prefix }
+import ../rules/ids { RowId, code_of }
 import ../rules/story { Story }
 import ../rules/story_file { for_file, raises_count_far, story_in_file }
 import ../wording { explain_refusal }
 import ./editor
 import ./navigation
 import ./player
+import ./writer
 
 pub fn save_file() {
   Files.download(File([for_file(editor.story)], file_name(editor.story.title, "json")))
@@ -43,12 +44,15 @@ pub action replace_story(other: Story) {
 pub action start_new_story() {
   skip if running
 
-  if await may_replace() { begin(story => story.start_over(first_prefix)) }
+  if not await may_replace() { return }
+  prefix = writer.latest_prefix()
+  begin(story => story.start_over(prefix))
 }
 
 fn count_warning(other: Story) -> Text {
+  next = RowId { prefix: writer.latest_prefix(), number: other.next_id }
   "This file would raise this browser's count of identifiers a long way, and that can't be undone. "
-    + "The next identifier would be {code_of(RowId { number: other.next_id })}. "
+    + "The next identifier would be {code_of(next)}. "
 }
 
 fn may_replace(warning: Str = "") -> Bool {

@@ -2,13 +2,14 @@
 import extra/tree_view/movable
 import extra/viewers/trees
 import widgets/toasts
-import ../rules/ids { RowId, code_of, first_prefix, id_of }
+import ../rules/ids { RowId, code_of, id_of }
 import ../rules/placing { first_content, place_for_new, place_in }
 import ../rules/rows { Content, Kind, Row, branch_end, parent_of, previous_sibling }
 import ../rules/story { Place }
 import ../wording { caption }
 import ./editor
 import ./navigation
+import ./writer
 
 pub live tree = tree_of(editor.story.rows)
 
@@ -37,8 +38,9 @@ pub fn can_add(kind: Kind) -> Bool { kind == :scene or not editor.story.rows.is_
 pub fn add(kind: Kind) {
   place = place_for_new(editor.story.rows, editor.selected_at, kind)
   content = first_content(editor.story.rows, place, kind)
+  prefix = writer.latest_prefix()
   var added: RowId? = none
-  if not editor.change(story => added = story.insert(place, kind, content, first_prefix)) { return }
+  if not editor.change(story => added = story.insert(place, kind, content, prefix)) { return }
   navigation.edit_row(added)
   Window.focus("row-text")
 }

@@ -25,6 +25,10 @@ pub view Help() {
       <dt><ProblemBadge problem={:dead_end(:runs_out)}/></dt>
       <dd>"A scene runs out, a jump leads nowhere, or a menu has no reply to offer."</dd>
     </dl>
+    <h2>"Writing with others"</h2>
+    <p>
+      "Choose a prefix of your own in the Story menu before you add a row. Your lines then get identifiers such as AK0043, which a writer with another prefix can't give out."
+    </p>
     <h2>"Keys"</h2>
     <p>
       "Enter, in a row's words, starts the next line. To move a row, drag it, or press Alt, Shift and an arrow in the outline."

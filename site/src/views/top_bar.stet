@@ -8,6 +8,8 @@ import ../state/commands
 import ../state/editor
 import ../state/navigation { Screen }
 import ../state/story_files
+import ../state/writer
+import ./prefix_dialog { PrefixDialog }
 
 pub view TopBar() {
   <header class="top-bar">
@@ -80,6 +82,7 @@ pub view TopBar() {
 
 view StoryMenu() {
   var is_opening = false
+  var is_setting_prefix = false
 
   fn open(files: List<File>) {
     @is_opening = false
@@ -96,12 +99,16 @@ view StoryMenu() {
     <menus.MenuItem on.click={story_files.replace_story(sample_story())}>
       "Load the sample"
     </menus.MenuItem>
+    <menus.MenuItem on.click={@is_setting_prefix = true}>
+      "Identifier prefix: {writer.prefix}"
+    </menus.MenuItem>
     if editor.has_unreadable_text {
       <menus.MenuItem on.click={story_files.save_unreadable_file()}>
         "Download the unreadable story"
       </menus.MenuItem>
     }
   </menus.Menu>
+  if @is_setting_prefix { <PrefixDialog on.close={@is_setting_prefix = false}/> }
   if @is_opening {
     <dialog.Dialog aria-label="Open a story" on.close={@is_opening = false}>
       <h2>"Open a story"</h2>
