@@ -52,6 +52,7 @@ A story's file is JSON, and can be edited by hand. One that's refused or cancell
 - A file with a field that the page doesn't know, at any depth, is refused, and the message names the field. One that has a field twice is refused too. A row's `content` may leave out any of its fields, and a fact its `cues`.
 - A row's `id` and a jump's `target` are written as `"AK0043"`, or for L0043 as `43`. Each row has `"stet_version": 2`, without which it's read as one from before prefixes.
 - A file is refused if it has an identifier twice, or a row whose prefix isn't one to four capitals, or whose number is below 1. A story that an earlier version of the page let into storage with such a number still opens from there, but its file doesn't until the row has been renumbered.
+- The page merges nothing, but a file that's been merged by hand opens. AK0043 and MB0043 are different rows, and each jump leads to its own scene. If a file has several prefixes and a row's number has reached its `next_id`, the count goes on from its highest row. With one prefix, such a file is refused.
 - Opening a file raises this browser's count to the file's `next_id`, and Undo doesn't lower it. If it would rise by more than 10,000, the question warns of that, and names the next identifier.
 - A file's count can be at most 4,611,686,018,427,387,903, which is 2^62 − 1. One with more is refused, unless this browser's own count has got that far.
 

@@ -194,3 +194,43 @@ test "keys that are pressed in the prefix's field don't edit the story behind it
     expect tab.stored(:unsent, "story") == before
   }
 }
+
+// Adds a scene at the end, an ending in it, and a jump to it above the row `from`.
+fn add_scene_with_jump(tab: BrowserTab, title: Str, from: Int) {
+  tab.click(row(42))
+  tab.click("Add scene")
+  tab.type("Title", title)
+  tab.click("Add ending")
+  tab.click(row(from))
+  tab.click("Add jump")
+  tab.type("Leads to", title)
+}
+
+fn rows_in(file: Str) -> List<Text> { json.parse(file).at("rows").items().map(item => item.json()) }
+
+test "a file that's merged by hand opens, and each jump leads to its own scene" {
+  set_time_limit(120s)
+
+  (first, second) = (open_as("AK"), open_as("MB"))
+  add_scene_with_jump(first, "The attic", 13)
+  add_scene_with_jump(second, "The mill", 23)
+  (ours, theirs) = (rows_in(saved_file(first)), rows_in(saved_file(second)))
+  file = json.parse(saved_file(first)).root().json()
+  merged =
+    file.replace(ours.join(","), (ours[..23] + [theirs[22]] + ours[23..] + theirs[43..]).join(","))
+
+  drop_file(first, merged.replace("MB0044", "AK0043"))
+  expect first.is_visible("story.json isn't a story that this page can open. Nothing was changed.")
+
+  // In the second, MB had added more rows than the file's count allows for.
+  (ending, next) = each(("MB0044", "AK0046"), ("MB0050", "AK0051"))
+  open_file(first, merged.replace("MB0044", ending))
+  for (prefix, title) in [("AK", "The attic"), ("MB", "The mill")] {
+    first.click(row(45, prefix: prefix))
+    expect first.texts(row(45, prefix: prefix)) == ["Jump to {title}"]
+    first.click("Go to that scene")
+    expect first.attribute(css("[aria-selected=true] .outline-row"), "data-row") == "{prefix}0043"
+  }
+
+  expect add_line(first) == next
+}

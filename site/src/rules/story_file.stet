@@ -1,6 +1,8 @@
 // A story as JSON, for the browser's storage and for files.
-import json
+import json { Json }
+import ./facts { Fact }
 import ./ids { RowId }
+import ./rows { Row }
 import ./story { Story }
 
 // Text that's valid JSON, but breaks one of Story's claims, gives none too.
@@ -29,6 +31,9 @@ const max_count = Int.max_value() / 2
 // Reads a file that someone has chosen, in a browser whose count has got to `count`. Files get
 // merged and edited by hand, so it asks more of them than of what's in storage.
 pub fn story_in_file(text: Str, count: Int) -> Story {
+  // What reads as a story isn't changed on the way in.
+  claim if succeeds and read_story(text) is some(written) { result == written }
+
   // Each row has a number that a count could have given out.
   claim if succeeds {
     every row in result.rows { 1 <= row.id.number < max(count, max_count) }
@@ -36,13 +41,26 @@ pub fn story_in_file(text: Str, count: Int) -> Story {
 
   parsed = json.parse(text) catch _ { fail Refusal.not_a_story }
   if unknown_field(parsed.root(), "", "") is some(path) { fail Refusal.unknown_field(path) }
-  story = read_story(text) else fail Refusal.not_a_story
+  story = read_story(text) else read_merged(text) else fail Refusal.not_a_story
   if story.next_id > max(count, max_count) { fail Refusal.not_a_story }
   for row in story.rows {
     if row.id.number < 1 { fail Refusal.number_below_one(row.id) }
   }
 
   story
+}
+
+// A story's fields, before they've been tested against its claims.
+data Merged { title: Text, facts: List<Fact>, rows: List<Row>, next_id: Int }
+Merged is Json { is_saved = true }
+
+// A file that's merged by hand has one writer's count, and the other's rows may go past it. With
+// only one prefix there's been no such merge, so a count that's too low is damage.
+fn read_merged(text: Str) -> Story? {
+  file = try json.try_decode<Merged>(text)
+  if Set.of(file.rows.map(row => row.id.prefix)).size < 2 { return none }
+  if file.rows.any(row => row.id.number >= max_count) { return none }
+  Story.of(file.title, file.facts, file.rows)
 }
 
 // A rise this large is likelier to be a slip than other writers' work.

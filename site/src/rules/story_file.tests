@@ -82,3 +82,30 @@ test "a field that's empty may be left out, or null" {
   expect left_out != file and story_in_file(left_out, 43) == gate()
   expect story_in_file(file.replace(field, "\"{name}\":null"), 43) == gate()
 }
+
+test "a merged file's count goes on from its highest row" (seeds: [Seed; 6], count: u8) {
+  story = grown_from(seeds)
+  file = json.encode(story).replace("\"next_id\":{story.next_id}", "\"next_id\":{count}")
+  opened = story_in_file(file, 43)
+  expect opened.rows == story.rows and opened.facts == story.facts and opened.title == story.title
+  expect opened.next_id == max(Int(count), 4)
+}
+
+test "a merged file is held to the other rules" {
+  merged = json.encode(gate()).replace(`"id":2,"depth"`, `"id":"MB0050","depth"`)
+  expect story_in_file(merged, 43).next_id == 51
+  expect raises_count_far(story_in_file(merged.replace("MB0050", "MB10043"), 43), 43)
+  (good, bad) = each(
+    ("MB0050", "MB4611686018427387903"),
+    ("MB0050", "MB9223372036854775807"),
+    (`"id":1,"depth"`, `"id":0,"depth"`),
+    (`"depth":1`, `"depth":2`),
+    (`,"next_id":3`, ""),
+  )
+  expect story_in_file(merged.replace(good, bad), 43) fails _
+}
+
+test "a file with one prefix is refused if its count is too low" {
+  file = json.encode(gate()).replace(`"next_id":3`, `"next_id":2`)
+  expect story_in_file(file, 43) fails Refusal.not_a_story
+}
