@@ -54,14 +54,14 @@ A story's file is JSON, and can be edited by hand. One that's refused or cancell
 - A file is refused if it has an identifier twice, or a row whose prefix isn't one to four capitals, or whose number is below 1. A story that an earlier version of the page let into storage with such a number still opens from there, but its file doesn't until the row has been renumbered.
 - The page merges nothing, but a file that's been merged by hand opens. AK0043 and MB0043 are different rows, and each jump leads to its own scene. If a file has several prefixes and a row's number has reached its `next_id`, the count goes on from its highest row. With one prefix, such a file is refused.
 - Opening a file raises this browser's count to the file's `next_id`, and Undo doesn't lower it. If it would rise by more than 10,000, the question warns of that, and names the next identifier.
-- A file's count can be at most 4,611,686,018,427,387,903, which is 2^62 − 1. One with more is refused, unless this browser's own count has got that far.
+- A file's count can be at most 4,611,686,018,427,387,903, which is 2^62 − 1. One with more is refused, unless this browser's own count has got that far. So once a browser's count has passed that, other browsers refuse its files.
 
 ## Limits
 
 - A story has up to ten facts. With all 1,024 combinations in play across 1,000 rows, adding a row takes about a second. Typing doesn't repeat the search.
 - The interface is in English.
 - Two tabs that save within a few milliseconds of each other can lose an edit.
-- The page from before prefixes can't read what this one saves, so reload any tab that still has it.
+- The page from before prefixes can't read what this one saves in the browser or in a file, so reload any tab that still has it.
 - Excel may take an identifier for a date if its prefix is short for a month, such as MAR or LIS.
 
 ## The rules that it keeps
@@ -84,10 +84,11 @@ These are **proved** for every story, on calls that return.
 | "Always", "sometimes" and "never" are exact, over all routes. | `lanes_are_exact` in promises.stet |
 | Only lines and replies mention facts, and the writer's word beats the cues. | `mentions_in` in mentions.stet |
 | Each line is in its character's script once, as it's written, and in no other. It has a warning if, and only if, it can't be heard. | `scripts_of` in script.stet |
-| No two rows share an identifier, even as it's printed. A row that's added takes the next in the count, and a new story's rows are numbered from it. No edit lowers the count, and nor does going to another version. | story.stet, and `ids_print_differently` in rows.stet |
+| No two rows share an identifier, even as it's printed. A row that's added takes the prefix that it's given and the next number in the count, and a new story's rows take that prefix and are numbered from it. No edit lowers the count, and nor does going to another version. | story.stet, and `ids_print_differently` in ids.stet |
+| Identifiers with different prefixes are never printed alike. What's typed is accepted as a prefix if, and only if, it's one to four letters A to Z. | ids.stet |
 | Adding, rewriting, deleting or moving leaves every other row's identifier, words and order alone. A moved branch keeps its own too, and lands in one piece where it was meant to. Neither it nor a new row takes in the rows below it. Deleting a fact takes only its marks off the rows. | story.stet |
 | Once there's a scene, a row can be added wherever the selection is. A scene can be dropped at the top level, and any other row in one that holds rows, outside its own branch. | placing.stet, story.stet |
-| Every story reads back as it was, from the text that's written for the browser or for a file. That trusts the browser's JSON parser. | story_file.stet |
+| Every story reads back as it was, from the text that's written for the browser or for a file. That trusts the browser's JSON parser. A file can still be refused, as "Files" says, but one that opens has no row numbered below 1. | story_file.stet |
 
 These are **checked**:
 
@@ -96,11 +97,12 @@ These are **checked**:
 
 These are **only tested**:
 
-- That the page hands the proved functions the open story, the right row and the place of a drop, and that `save` carries the count of identifiers over and doesn't write over another tab's work.
+- That the page hands the proved functions the open story, this browser's prefix, the right row and the place of a drop, and that `save` carries the count of identifiers over and doesn't write over another tab's work.
 - Finding cue words, when a dismissal ends, and telling characters apart.
 - How many more rows an unreachable one is said to cut off, and which dead end is named to someone who plays by hand.
 - A script's order, scenes, lead-ins and counts, and writing it as text or CSV. The files of generated stories are read back, to see that each line is there once.
-- Which damaged files are refused.
+- Which other files are refused, and that the page's own aren't. Generated stories are opened as they're written, and with a field misspelled or added at any depth.
+- The count of a merged file, the warning about a count, and that a story from before prefixes opens unchanged.
 - All that the page draws and does, including saving and Undo. Page tests read back the lanes, problems, routes and downloads, and play each of the sample's routes by hand.
 
 In case reading.stet itself is wrong, plain_reading.tests plays every route of generated outlines by code of its own, and compares the lanes, problems, routes and lead-ins.
