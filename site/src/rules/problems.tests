@@ -1,6 +1,6 @@
 import ./draft { Draft, ending, jump, line, reply, scene }
 import ./examples { Seed, coin, grown_from, letter, story_of }
-import ./facts { yes }
+import ./facts { no, yes }
 import ./mentions { mentions_in }
 import ./story { Story }
 import ./wiring { flow_of }
@@ -24,6 +24,16 @@ test "a mention in a shared scene is too early if any one way in is" {
   careful = scene("Yard", [line("Ola", "That letter!", needs: [yes(letter)]), ending()])
   expect check([gate, careless]) == [Finding { at: 5, problem: :too_early(letter) }]
   expect check([gate, careful]).is_empty()
+}
+
+test "a mention is too early even if its fact was cleared, or the row requires it to be false" {
+  gate = scene("Gate", [
+    line("Ola", "Masz.", sets: [yes(letter)]),
+    line("Ola", "Oddaj.", sets: [no(letter)]),
+    line("Ola", "That letter!", needs: if each(true, false) { [no(letter)] } else { [] }),
+    ending(),
+  ])
+  expect check([gate]) == [Finding { at: 3, problem: :too_early(letter) }]
 }
 
 test "an ending that's skipped leaves a dead end" {

@@ -110,6 +110,7 @@ pub fn scripts_of(story: Story, reach: Reach) -> List<Script> {
     }),
   })
 
+  // No row is there twice, and different rows print differently.
   prove every a in 0..scripts.size {
     every b in 0..scripts.size {
       every i, one in scripts[a].takes {
