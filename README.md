@@ -30,6 +30,26 @@ The brief leaves these open, so they're this page's decisions.
 - An **unreachable** row has no route to play, so the page plays one that passes it over, if any gets that far. Rows that it cuts off are listed with it. Such lines stay in the script, with a warning.
 - Replies are recorded by "Player". Names that differ only in case or outer spaces are one character.
 
+## Recordings and pickups
+
+A story keeps at most one recording for each identifier: its character, words and direction. Each line or reply is:
+
+- **New** if it has no recording.
+- **Recorded** if all three match. Characters match whatever their case, and words and directions exactly, apart from outer spaces. Its place, facts and lead-ins don't matter.
+- **Changed** otherwise. The row's panel and the Recording screen show what was recorded.
+
+A character's **pickups** are their New and Changed lines, except those that are blank or can never be heard. A line that's only "…" isn't blank. A round of recording goes like this, on the Recording screen:
+
+1. **Send pickups** makes a batch of all the character's pickups, whatever the search or filter. It can't be empty, and a character has one open batch at most. Sending changes no status.
+2. **Download the batch** as text or CSV, and give it to the actor. Each line's note is "New", or "Was" and the character, direction and words that were recorded. Go on writing: no edit alters the batch, or even the title at its head.
+3. **Confirm** lists its lines, all ticked. Untick any that weren't recorded. Each of the rest becomes its identifier's recording as it was sent, in place of any earlier one, so a line that's been rewritten since is Changed. The batch then closes. **Cancel batch** closes it and records nothing.
+
+A character with an open batch stays in the cast, even with no lines left. A line that's given to another character after it was sent can be in both their batches, and the one that's confirmed last stands.
+
+- **Keep the take** makes a Changed line that has words Recorded as it now stands, as after fixing a comma. **Retake** drops a line's recording, so it's New.
+- **Cut lines** are the recordings whose rows have been deleted, so that their audio can be taken out of the game. The list covers the whole cast, by prefix and then number, and downloads as CSV. **Forget** drops an entry.
+- Recordings and open batches belong to the story, in the browser and in its file. Each action that changes them is one step of Undo. A new story, the sample and a story from before there were recordings have none.
+
 ## Identifiers
 
 An identifier is a writer's prefix and a number, as in AK0043. **Each writer should choose a prefix of their own** in the Story menu, before adding a row. It's one to four letters A to Z, kept in capitals, and starts as L. It belongs to the browser, so opening a file, New story and Undo don't change it. Writers with different prefixes never give out the same identifier.
@@ -49,10 +69,11 @@ A browser has one count for all its stories and prefixes, which never goes back.
 
 A story's file is JSON, and can be edited by hand. One that's refused or cancelled changes nothing: not the story, the count or Undo.
 
-- A file with a field that the page doesn't know, at any depth, is refused, and the message names the field. One that has a field twice is refused too. A row's `content` may leave out any of its fields, and a fact its `cues`.
+- A file with a field that the page doesn't know, at any depth, is refused, and the message names the field. One that has a field twice is refused too. A row's `content` may leave out any of its fields, a fact its `cues`, and the story its `recordings` and `batches`. A recording or a batch's line may leave out its `direction`, and that line its `lead_ins`.
 - A row's `id` and a jump's `target` are written as `"AK0043"`, or for L0043 as `43`. Each row has `"stet_version": 2`, without which it's read as one from before prefixes.
-- A file is refused if it has an identifier twice, or a row whose prefix isn't one to four capitals, or whose number is below 1. A story that an earlier version of the page let into storage with such a number still opens from there, but its file doesn't until the row has been renumbered.
-- The page merges nothing, but a file that's been merged by hand opens. AK0043 and MB0043 are different rows, and each jump leads to its own scene. If a file has several prefixes and a row's number has reached its `next_id`, the count goes on from its highest row. With one prefix, such a file is refused.
+- A file is refused if it has an identifier twice among its rows, among its recordings or in one batch, or one whose prefix isn't one to four capitals, or whose number is below 1. The message names that identifier. A story that an earlier version of the page let into storage with such a number still opens from there, but its file doesn't until the row has been renumbered.
+- A file is refused if it has an empty batch, or two for one character.
+- The page merges nothing, but a file that's been merged by hand opens. AK0043 and MB0043 are different rows, and each jump leads to its own scene. If a file has several prefixes and a number has reached its `next_id`, the count goes on from its highest. With one prefix, such a file is refused. The identifiers of recordings and batches count here as rows' do.
 - Opening a file raises this browser's count to the file's `next_id`, and Undo doesn't lower it. If it would rise by more than 10,000, the question warns of that, and names the next identifier.
 - A file's count can be at most 4,611,686,018,427,387,903, which is 2^62 − 1. One with more is refused, unless this browser's own count has got that far. So once a browser's count has passed that, other browsers refuse its files.
 
