@@ -55,6 +55,17 @@ test "on a phone, the problems are in a tab and nothing runs off the side" {
   expect tab.count(css(".problem")) == 3 and not tab.is_visible("Problems (3)")
 }
 
+test "on a phone, the Add bar is on one line, however many facts there are" {
+  set_time_limit(120s)
+
+  tab = open_sample()
+  tab.click("Facts")
+  for _ in 0..each(0, 6) { tab.click("Add fact") }
+  tab.resize(390, 800)
+  buttons = tab.bounding_boxes(css(".toolbar button"))
+  expect buttons.size == 5 and buttons.all(box => box.y == buttons[0].y and box.x + box.width < 390)
+}
+
 test "the lanes of nested rows line up, even where there's little room" {
   set_time_limit(120s)
 

@@ -1,6 +1,10 @@
 @container (width < 34rem) {
   .outline-row { gap: 0.3rem }
   .outline-row .code { display: none }
+  /* The Add bar gets the whole width, above the lanes' names. */
+  .lane-headings { display: grid; grid-template: auto 4.25rem / minmax(0, 1fr) auto }
+  .lane-headings > div { display: contents }
+  .toolbar { grid-column: 1 / -1; padding-bottom: 0 }
   .toolbar svg { display: none }
   .toolbar button { padding-inline: 0.3rem }
   .legend { gap: 0 0.2rem; font-size: 0.68rem }
