@@ -161,7 +161,7 @@ test "the warning about a file's count names the writer's own next identifier" {
   expect tab.has_text(css("dialog"), "AK430000")
 }
 
-test "a file with a prefix that a writer couldn't choose is refused" {
+test "a file with a prefix that a writer couldn't choose is refused by that identifier" {
   set_time_limit(120s)
 
   tab = open_as("AK")
@@ -170,6 +170,7 @@ test "a file with a prefix that a writer couldn't choose is refused" {
   for code in ["ak0043", "ŁK0043", "ABCDE0043", "A-K0043", "0043", "AK0000", "AK-002"] {
     drop_file(tab, file.replace("AK0043", code))
     expect not tab.is_visible("Replace")
+    expect tab.texts(css(".toast")).any(message => message.contains(code))
   }
 
   expect saved_file(tab) == file
@@ -220,7 +221,7 @@ test "a file that's merged by hand opens, and each jump leads to its own scene" 
     file.replace(ours.join(","), (ours[..23] + [theirs[22]] + ours[23..] + theirs[43..]).join(","))
 
   drop_file(first, merged.replace("MB0044", "AK0043"))
-  expect first.is_visible("story.json isn't a story that this page can open. Nothing was changed.")
+  expect first.is_visible("story.json has an identifier twice: AK0043. Nothing was changed.")
 
   // In the second, MB had added more rows than the file's count allows for.
   (ending, next) = each(("MB0044", "AK0046"), ("MB0050", "AK0051"))

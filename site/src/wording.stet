@@ -61,6 +61,9 @@ pub fn explain_refusal(refusal: Refusal) -> Text {
   match refusal {
     :not_a_story => "isn't a story that this page can open."
     :unknown_field(path) => "has a field that this page doesn't know: “{path}”."
+    :bad_identifier(written) =>
+      "has an identifier that isn't one to four capitals and then four or more digits: “{written}”."
+    :repeated(id) => "has an identifier twice: {code_of(id)}."
     :number_below_one(id) => "has a row whose number is below 1: {code_of(id)}."
   }
 }

@@ -31,6 +31,19 @@ pub fn id_of(code: Str) -> RowId? {
   if code_of(id) == code { id } else { none }
 }
 
+pub fn first_repeat(ids: [RowId]) -> RowId? {
+  claim (result is none) == (every later in 0..ids.size {
+    every earlier in 0..later { ids[earlier] != ids[later] }
+  })
+
+  var seen = Set<RowId>()
+  for id in ids {
+    if not seen.add(id) { return id }
+  }
+
+  none
+}
+
 // In JSON, L0043 is the number 43, as it has always been, and AK0043 is "AK0043".
 pub type WrittenId = number(Int) | code(Text)
 pub WrittenId is Json { tag = :untagged }

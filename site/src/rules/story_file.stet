@@ -1,7 +1,7 @@
 // A story as JSON, for the browser's storage and for files.
 import json { Json }
 import ./facts { Fact }
-import ./ids { RowId }
+import ./ids { RowId, first_repeat, id_of }
 import ./rows { Row }
 import ./story { Story }
 
@@ -22,7 +22,12 @@ pub fn for_file(story: Story) -> Text {
 }
 
 // A `path` says where the field is, as in rows[11].content.neds.
-pub type Refusal = not_a_story | unknown_field(path: Text) | number_below_one(id: RowId)
+pub type Refusal =
+  | not_a_story
+  | unknown_field(path: Text)
+  | bad_identifier(written: Text)
+  | repeated(id: RowId)
+  | number_below_one(id: RowId)
 
 // The count of identifiers never goes back, so a damaged file that had used them all up would stop
 // this browser from ever adding a row again.
@@ -40,8 +45,8 @@ pub fn story_in_file(text: Str, count: Int) -> Story {
   }
 
   parsed = json.parse(text) catch _ { fail Refusal.not_a_story }
-  if unknown_field(parsed.root(), "", "") is some(path) { fail Refusal.unknown_field(path) }
-  story = read_story(text) else read_merged(text) else fail Refusal.not_a_story
+  check_fields(parsed.root(), "", "")
+  story = read_story(text) else read_merged(text)
   if story.next_id > max(count, max_count) { fail Refusal.not_a_story }
   for row in story.rows {
     if row.id.number < 1 { fail Refusal.number_below_one(row.id) }
@@ -56,32 +61,40 @@ Merged is Json { is_saved = true }
 
 // A file that's merged by hand has one writer's count, and the other's rows may go past it. With
 // only one prefix there's been no such merge, so a count that's too low is damage.
-fn read_merged(text: Str) -> Story? {
-  file = try json.try_decode<Merged>(text)
-  if Set.of(file.rows.map(row => row.id.prefix)).size < 2 { return none }
-  if file.rows.any(row => row.id.number >= max_count) { return none }
-  Story.of(file.title, file.facts, file.rows)
+fn read_merged(text: Str) -> Story {
+  file = json.try_decode<Merged>(text) else fail Refusal.not_a_story
+  ids = file.rows.map(row => row.id)
+  if first_repeat(ids) is some(id) { fail Refusal.repeated(id) }
+  if Set.of(ids.map(id => id.prefix)).size < 2 { fail Refusal.not_a_story }
+  if ids.any(id => id.number >= max_count) { fail Refusal.not_a_story }
+  Story.of(file.title, file.facts, file.rows) else fail Refusal.not_a_story
 }
 
 // A rise this large is likelier to be a slip than other writers' work.
 pub fn raises_count_far(opened: Story, count: Int) -> Bool { i128(opened.next_id) - count > 10_000 }
 
-// Returns the path of the first one in `node`, which is in the field `holder`. json.decode_strict
-// would find it too, but it refuses a null for an empty field, which a file may have.
-fn unknown_field(node: json.Node, holder: Str, path: Str) -> Text? {
+// Fails at the first unknown field or bad identifier in `node`, which is in the field `holder`.
+// json.decode_strict would too, but it refuses a null for an empty field, which a file may have.
+fn check_fields(node: json.Node, holder: Str, path: Str) {
   match node.value() {
-    :list(items) => for at, item in items.list() {
-      if unknown_field(item, holder, "{path}[{at}]") is some(found) { return found }
-    }
+    :list(items) => for at, item in items.list() { check_fields(item, holder, "{path}[{at}]") }
     :object(members) => for member in members {
       inner = if path.is_empty() { Text(member.name) } else { "{path}.{member.name}" }
-      if not is_known(holder, member.name) { return inner }
-      if unknown_field(member.value, member.name, inner) is some(found) { return found }
+      if not is_known(holder, member.name) { fail Refusal.unknown_field(inner) }
+      if is_identifier(holder, member.name) and member.value.as_text() is some(written) {
+        if id_of(written) is none { fail Refusal.bad_identifier(written) }
+      }
+
+      check_fields(member.value, member.name, inner)
     }
     else => {}
   }
+}
 
-  none
+table is_identifier(holder: Str, field: Str) -> Bool {
+  "rows"    | "id"     => true
+  "content" | "target" => true
+  _         | _        => false
 }
 
 // The story itself has no holder.

@@ -109,3 +109,18 @@ test "a file with one prefix is refused if its count is too low" {
   file = json.encode(gate()).replace(`"next_id":3`, `"next_id":2`)
   expect story_in_file(file, 43) fails Refusal.not_a_story
 }
+
+test "a repeated identifier is named, however it's written" {
+  file = json.encode(gate()).replace(`"id":2,"depth"`, "\"id\":{each("1", `"L0001"`)},\"depth\"")
+  expect story_in_file(file, 43) fails Refusal.repeated(RowId { number: 1, prefix: "L" })
+}
+
+test "a bad prefix is named, in a row's identifier or a jump's target" {
+  code = each("ak0002", "ŁK0002", "ABCDE0002", "0002")
+  (good, bad) = each(
+    (`"id":2,"depth"`, "\"id\":\"{code}\",\"depth\""),
+    (`"needs"`, "\"target\":\"{code}\",\"needs\""),
+  )
+  file = json.encode(gate()).replace(good, bad)
+  expect story_in_file(file, 43) fails Refusal.bad_identifier(code)
+}
