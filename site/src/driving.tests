@@ -49,6 +49,11 @@ pub fn drop_file(tab: BrowserTab, contents: [u8]) {
   tab.drop_files(css(".drop-zone"), ["story.json"])
 }
 
+pub fn open_file(tab: BrowserTab, file: Str) {
+  drop_file(tab, file)
+  tab.click("Replace")
+}
+
 pub fn saved_file(tab: BrowserTab) -> Text {
   from_menu(tab, "Save to a file")
   tab.downloads().last()?.text() else panic("it's just been saved")

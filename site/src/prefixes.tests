@@ -3,7 +3,7 @@ import csv
 import json
 import test_tabs { BrowserTab, css, role }
 import ./driving {
-  Edit, add_line, drop_file, from_menu, make_edit, open_sample, problems, row, saved_file,
+  Edit, add_line, drop_file, from_menu, make_edit, open_file, open_sample, problems, row, saved_file,
 }
 
 with test_tabs
@@ -28,11 +28,6 @@ fn open_as(prefix: Str) -> BrowserTab {
   tab = open_sample(browser: prefix)
   set_prefix(tab, prefix)
   tab
-}
-
-fn open_file(tab: BrowserTab, file: Str) {
-  drop_file(tab, file)
-  tab.click("Replace")
 }
 
 fn download_cast(tab: BrowserTab) -> Text {
