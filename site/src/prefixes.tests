@@ -3,7 +3,8 @@ import csv
 import json
 import test_tabs { BrowserTab, css, role }
 import ./driving {
-  Edit, add_line, drop_file, from_menu, make_edit, open_file, open_sample, problems, row, saved_file,
+  Edit, add_line, drop_file, from_menu, make_edit, open_file, open_sample, problems, row,
+  saved_file,
 }
 
 with test_tabs

@@ -2,8 +2,8 @@
 import csv
 import unicode
 import ./ids { RowId, code_of }
-import ./rows { Row }
-import ./script { Script, speaker_of }
+import ./rows { Row, speaker_of }
+import ./script { Script }
 
 pub const unheard_note = "Can never be heard"
 

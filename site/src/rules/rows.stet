@@ -1,6 +1,7 @@
 // The rows of an outline. They're kept in one list, from top to bottom, and each says how deeply
 // it's nested. A row's *branch* is the row and all that's nested under it.
 import json { Json }
+import unicode
 import ./facts { Mark }
 import ./ids { RowId }
 
@@ -59,6 +60,14 @@ pub fn Row.words(self) -> Text {
     :line | :reply | :jump => "(no words yet)"
   }
 }
+
+pub fn speaker_of(row: Row) -> Text {
+  name = unicode.trim(row.content.speaker)
+  if row.kind == :reply { "Player" } else if name.is_empty() { "Unassigned" } else { name }
+}
+
+// "Żaneta" and "żaneta " are the same character.
+pub fn character_of(row: Row) -> Text { unicode.name_key(speaker_of(row)) }
 
 // Scenes, and only scenes, are at the top level. Any other row is inside one that can hold it.
 pub fn is_well_nested(rows: [Row]) -> Bool {

@@ -5,16 +5,8 @@ import ./evidence { can_happen, is_possible }
 import ./flow { Flow, Visit }
 import ./ids { RowId, code_of, ids_print_differently }
 import ./reach { Reach }
-import ./rows { Row, scene_of }
+import ./rows { Row, character_of, scene_of, speaker_of }
 import ./story { Story }
-
-pub fn speaker_of(row: Row) -> Text {
-  name = unicode.trim(row.content.speaker)
-  if row.kind == :reply { "Player" } else if name.is_empty() { "Unassigned" } else { name }
-}
-
-// "Żaneta" and "żaneta " are the same character.
-pub fn character_of(row: Row) -> Text { unicode.name_key(speaker_of(row)) }
 
 // Returns each character's rows, in the order that the characters first speak.
 pub fn parts_of(story: Story) -> Map<Text, List<Size>> {

@@ -1,9 +1,13 @@
-// A story is an outline and its facts. All changes go through the methods here, so no handler can
-// give two rows the same identifier, or leave a row outside a scene. A saved story is tested
-// against the same claims as it's read, so no handler can make one that wouldn't load.
+// A story is an outline, its facts and its recordings. All changes go through the methods here, so
+// no handler can give two rows the same identifier, or leave a row outside a scene. A saved story
+// is tested against the same claims as it's read, so no handler can make one that wouldn't load.
 import json { Json }
+import unicode
 import ./facts { Fact, FactId, Mark, max_facts, set_mark }
 import ./ids { Prefix, RowId }
+import ./recordings {
+  Batch, Recording, as_recorded, has_one_each, is_replaced, put, sent_twice, status_of,
+}
 import ./rows { Content, Kind, Row, branch_end, is_well_nested }
 
 pub type Story {
@@ -11,16 +15,33 @@ pub type Story {
   pub readonly facts: List<Fact>,
   pub readonly rows: List<Row>,
   pub readonly next_id: Int,
+  pub readonly recordings: List<Recording> = [],
+  pub readonly batches: List<Batch> = [],  // Those that are open.
 }
   claim has_unique_ids(@rows)
   claim every row in @rows { row.id.number < @next_id }
   claim is_well_nested(@rows)
   claim are_distinct(@facts)
   claim every row in @rows { makes_sense(row.kind, row.content, @facts) }
+  claim has_one_each(@recordings) and sent_twice(@batches) is none
+  claim every recording in @recordings { recording.id.number < @next_id }
+  claim every batch in @batches {
+    batch.is_sound() and every line in batch.lines { line.id.number < @next_id }
+  }
   // A new row takes `next_id` as its number, so an identifier is never given out twice.
   claim every method { @next_id >= old @next_id }
+  // No edit of the outline touches a recording or a batch, even one that's added later.
+  claim every method except [restore, start_over, confirm_batch, keep_take, drop_recording] {
+    @recordings == old @recordings
+  }
+  claim every method except [restore, start_over, open_batch, confirm_batch, cancel_batch] {
+    @batches == old @batches
+  }
 
-pub Story is Json { is_saved = true }
+pub Story is Json {
+  is_saved = true
+  omits_defaults = true
+}
 
 // A gap between two rows, and how deeply a row that goes there is nested.
 pub data Place { at: Size, depth: Size }
@@ -90,11 +111,26 @@ fn are_known(marks: [Mark], facts: [Fact]) -> Bool {
   true
 }
 
-pub fn Story.of(title: Str, take facts: List<Fact>, take rows: List<Row>) -> Story? {
+// Every identifier that these parts of a story hold.
+pub fn ids_in(rows: [Row], recordings: [Recording], batches: [Batch]) -> List<RowId> {
+  rows.map(row => row.id)
+    + recordings.map(recording => recording.id)
+    + batches.flat_map(batch => batch.lines.map(line => line.id))
+}
+
+pub fn Story.of(
+  title: Str,
+  take facts: List<Fact>,
+  take rows: List<Row>,
+  take recordings: List<Recording> = [],
+  take batches: List<Batch> = [],
+) -> Story? {
   if not has_unique_ids(rows) or not is_well_nested(rows) or not are_distinct(facts) { return none }
   if not rows.all(row => makes_sense(row.kind, row.content, facts)) { return none }
-  next_id = (rows.map(row => row.id.number).max() else 0) + 1
-  Story { title, facts, rows, next_id }
+  if not has_one_each(recordings) or sent_twice(batches) is not none { return none }
+  if not batches.all(batch => batch.is_sound()) { return none }
+  next_id = (ids_in(rows, recordings, batches).map(id => id.number).max() else 0) + 1
+  Story { title, facts, rows, next_id, recordings, batches }
 }
 
 pub fn Story.position_of(self, id: RowId) -> Size? {
@@ -126,6 +162,12 @@ pub fn Story.insert(
   }
 
   claim @title == old @title and @facts == old @facts
+
+  // It can't be mistaken for a line that's been recorded or sent, even one that's since been cut.
+  claim every recording in @recordings { result != recording.id }
+  claim every batch in @batches {
+    every line in batch.lines { result != line.id }
+  }
 
   new_id = RowId { prefix, number: @next_id }
   var rows = @rows
@@ -243,6 +285,7 @@ fn swap_runs(rows: [Row], start: Size, middle: Size, end: Size) -> List<Row> {
 // already have been recorded, so its identifier stays used.
 pub fn Story.restore(edit self, take version: Story) {
   claim @title == version.title and @facts == version.facts and @rows == version.rows
+  claim @recordings == version.recordings and @batches == version.batches
   claim @next_id == max(old @next_id, version.next_id)
 
   next_id = max(@next_id, version.next_id)
@@ -253,6 +296,7 @@ pub fn Story.restore(edit self, take version: Story) {
 pub fn Story.start_over(edit self, prefix: Prefix) {
   // They're all this writer's, and none has a number that's been given out before.
   claim every row in @rows { row.id.prefix == prefix and row.id.number >= old @next_id }
+  claim @recordings.is_empty() and @batches.is_empty()
 
   ids = List.filled_by(3, offset => RowId { prefix, number: @next_id + offset })
   rows: List<Row> = [
@@ -260,7 +304,7 @@ pub fn Story.start_over(edit self, prefix: Prefix) {
     Row { id: ids[1], depth: 1, kind: :line, content: Content {} },
     Row { id: ids[2], depth: 1, kind: :ending, content: Content {} },
   ]
-  self = Story { title: "", facts: [], rows, next_id: @next_id + 3 }
+  self = Story { title: "", facts: [], rows, next_id: @next_id + 3, recordings: [], batches: [] }
 }
 
 pub fn Story.fact_label(self, id: FactId) -> Text {
@@ -320,4 +364,87 @@ spec fn lost_only_fact(before: Row, after: Row, id: FactId) -> Bool {
 
 spec fn lost_only_mark(before: [Mark], after: [Mark], id: FactId) -> Bool {
   every mark: Mark { after.has(mark) == (before.has(mark) and mark.fact != id) }
+}
+
+pub fn Story.batch_position(self, character: Str) -> Size? {
+  claim every at: Size {
+    (result == at) == (at < @batches.size and @batches[at].is_for(character))
+  }
+
+  @batches.find_where(batch => batch.is_for(character))
+}
+
+// Returns false if it's empty or has a line twice, or its character has one open already.
+pub fn Story.open_batch(edit self, take batch: Batch) -> Bool {
+  require batch.lines.all(line => line.id.number < @next_id)
+  claim result
+    == (batch.is_sound()
+      and every other in old @batches { not other.is_for(unicode.name_key(batch.character)) })
+
+  claim if result { @batches == old @batches + [batch] } else { @batches == old @batches }
+  claim self == Story { ..old self, batches: @batches }
+
+  if not batch.is_sound() { return false }
+  if @batch_position(unicode.name_key(batch.character)) is not none { return false }
+  @batches.push(batch)
+  true
+}
+
+pub fn Story.confirm_batch(edit self, at: Size, ticked: Set<RowId>) {
+  require at < @batches.size
+  spec batch = (old @batches)[at]
+
+  // Each ticked line is recorded as it was sent, and the other identifiers keep what they had.
+  claim every recording: Recording {
+    @recordings.has(recording)
+      == if is_confirmed(batch, ticked, recording.id) {
+        any line in batch.lines { recording == batch.as_recorded(line) }
+      } else {
+        (old @recordings).has(recording)
+      }
+  }
+
+  claim @batches == (old @batches).without(at)
+  claim self == Story { ..old self, recordings: @recordings, batches: @batches }
+
+  sent = @batches.remove(at)
+  for line in sent.lines {
+    if ticked.has(line.id) { put(edit @recordings, sent.as_recorded(line)) }
+  }
+}
+
+spec fn is_confirmed(batch: Batch, ticked: Set<RowId>, id: RowId) -> Bool {
+  ticked.has(id) and any line in batch.lines { line.id == id }
+}
+
+pub fn Story.cancel_batch(edit self, at: Size) {
+  require at < @batches.size
+  claim self == Story { ..old self, batches: (old @batches).without(at) }
+
+  @batches.remove(at)
+}
+
+pub fn Story.can_keep_take(self, row: Row) -> Bool {
+  row.kind.is_spoken and not row.content.text.is_blank() and status_of(@recordings, row) == :changed
+}
+
+pub fn Story.keep_take(edit self, at: Size) {
+  require at < @rows.size
+  claim if old @can_keep_take(@rows[at]) {
+    is_replaced(old @recordings, @recordings, as_recorded(@rows[at]))
+  } else {
+    @recordings == old @recordings
+  }
+
+  claim self == Story { ..old self, recordings: @recordings }
+
+  if @can_keep_take(@rows[at]) { put(edit @recordings, as_recorded(@rows[at])) }
+}
+
+// It's for a retake, or for forgetting a line that's been cut.
+pub fn Story.drop_recording(edit self, id: RowId) {
+  claim @recordings == (old @recordings).filter(recording => recording.id != id)
+  claim self == Story { ..old self, recordings: @recordings }
+
+  @recordings.retain(recording => recording.id != id)
 }

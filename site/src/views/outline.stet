@@ -1,7 +1,7 @@
 import extra/tree_view
 import extra/tree_view/movable
 import ../rules/ids { code_of, id_of }
-import ../rules/script { speaker_of }
+import ../rules/rows { speaker_of }
 import ../rules/wiring { jumps_to }
 import ../state/analysis
 import ../state/editor

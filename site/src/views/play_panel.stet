@@ -2,7 +2,7 @@ import icons { Icon }
 import ../rules/facts { is_true, nothing_true }
 import ../rules/flow { Visit }
 import ../rules/playing { outcome }
-import ../rules/script { speaker_of }
+import ../rules/rows { speaker_of }
 import ../state/analysis
 import ../state/editor
 import ../state/player

@@ -1,0 +1,121 @@
+// What the actors have recorded, and what they've been sent to record. Both are copies of what a
+// row once said, so no edit of the outline reaches them.
+import json { Json }
+import unicode
+import ./ids { RowId, first_repeat }
+import ./rows { Row, character_of, speaker_of }
+
+pub data Recording { key id: RowId, character: Text, words: Text, direction: Text = "" }
+pub Recording is Json
+
+pub table Status | label: Str {
+  new            | "New"
+  recorded       | "Recorded"
+  changed        | "Changed"
+}
+
+pub fn recording_of(recordings: [Recording], id: RowId) -> read Recording? {
+  recordings.first_where(recording => recording.id == id)
+}
+
+// The recording that would be made of the row as it now stands.
+pub fn as_recorded(row: Row) -> Recording {
+  Recording {
+    id: row.id,
+    character: speaker_of(row),
+    words: row.content.text,
+    direction: row.content.direction,
+  }
+}
+
+pub spec fn is_take_of(recording: Recording, row: Row) -> Bool {
+  recording.id == row.id
+    and unicode.name_key(recording.character) == character_of(row)
+    and unicode.trim(recording.words) == unicode.trim(row.content.text)
+    and unicode.trim(recording.direction) == unicode.trim(row.content.direction)
+}
+
+pub fn status_of(recordings: [Recording], row: Row) -> Status {
+  proved require has_one_each(recordings)
+  claim (result == :new) == (every recording in recordings { recording.id != row.id })
+  claim (result == :recorded) == (any recording in recordings { is_take_of(recording, row) })
+
+  recording = recording_of(recordings, row.id) else return :new
+  if unicode.trim(recording.words) != unicode.trim(row.content.text) { return :changed }
+  if unicode.trim(recording.direction) != unicode.trim(row.content.direction) { return :changed }
+  if unicode.name_key(recording.character) == character_of(row) { :recorded } else { :changed }
+}
+
+pub fn has_one_each(recordings: [Recording]) -> Bool {
+  claim result == (every later in 0..recordings.size {
+    every earlier in 0..later { recordings[earlier].id != recordings[later].id }
+  })
+
+  first_repeat(recordings.map(recording => recording.id)) is none
+}
+
+// An earlier recording's place is kept, so that version control shows what changed in a file.
+pub fn put(edit recordings: List<Recording>, take recording: Recording) {
+  proved require has_one_each(recordings)
+  claim has_one_each(recordings) and is_replaced(old recordings, recordings, recording)
+
+  match recordings.find_where(other => other.id == recording.id) {
+    some(at) => recordings[at] = recording
+    none => recordings.push(recording)
+  }
+}
+
+// `latest` is its identifier's recording, and the other identifiers keep what they had.
+pub spec fn is_replaced(before: [Recording], after: [Recording], latest: Recording) -> Bool {
+  every other: Recording {
+    after.has(other) == (if other.id == latest.id { other == latest } else { before.has(other) })
+  }
+}
+
+// A line as a script prints it. Two scenes in a row may have the same title, so `starts_scene` says
+// where a heading goes.
+pub data ScriptLine {
+  key id: RowId,
+  scene: Text,
+  starts_scene: Bool,
+  words: Text,
+  direction: Text = "",
+  lead_ins: List<Text> = [],
+  note: Text,
+}
+
+// All that an actor was given. `title` is the story's.
+pub data Batch { title: Text, character: Text, lines: List<ScriptLine> }
+pub Batch is Json
+
+pub fn Batch.is_for(self, character: Str) -> Bool { unicode.name_key(@character) == character }
+
+pub fn Batch.as_recorded(self, line: ScriptLine) -> Recording {
+  Recording { id: line.id, character: @character, words: line.words, direction: line.direction }
+}
+
+// It has something to record, and no identifier twice.
+pub fn Batch.is_sound(self) -> Bool {
+  claim result
+    == (@lines.size > 0 and every later in 0..@lines.size {
+      every earlier in 0..later { @lines[earlier].id != @lines[later].id }
+    })
+
+  not @lines.is_empty() and first_repeat(@lines.map(line => line.id)) is none
+}
+
+// Returns a character who has two batches, if any has.
+pub fn sent_twice(batches: [Batch]) -> Text? {
+  claim (result is none) == (every later in 0..batches.size {
+    every earlier in 0..later {
+      not batches[earlier].is_for(unicode.name_key(batches[later].character))
+    }
+  })
+
+  for later, batch in batches {
+    character = unicode.name_key(batch.character)
+    if batches[..later].any(other => other.is_for(character)) { return batch.character }
+  }
+
+  none
+}
