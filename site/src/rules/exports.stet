@@ -1,56 +1,86 @@
 // Recording scripts as files: plain text for the booth, and CSV for a spreadsheet.
 import csv
 import unicode
-import ./ids { RowId, code_of }
-import ./rows { Row, speaker_of }
-import ./script { Script }
+import ./ids { code_of }
+import ./recordings { Batch, ScriptLine }
+import ./rows { Row, speaker_of, spoken_words }
+import ./script { Script, Take }
 
 pub const unheard_note = "Can never be heard"
 
 pub fn quoted(row: Row) -> Text { "{speaker_of(row)}: {row.words()}" }
 
-pub fn as_text(title: Str, script: Script) -> Text {
-  var text = "{title}\nRecording script for {script.name}\n", scene_id: RowId? = none
-  for line in script.takes {
-    if scene_id != line.scene.id { text.add(heading(line.scene)) }
-    scene_id = line.scene.id
-    text.add("\n{code_of(line.row.id)}\n")
-    if not line.can_be_heard { text.add(indented("[{unheard_note}]")) }
-    for lead_in in line.lead_ins { text.add(indented("[After {quoted(lead_in)}]")) }
-    if not line.row.content.direction.is_blank() {
-      text.add(indented("({line.row.content.direction})"))
-    }
+pub fn printed(takes: [Take], note_for: fn(Take) -> Text) -> List<ScriptLine> {
+  List.filled_by(takes.size, at => ScriptLine {
+    id: takes[at].row.id,
+    scene: takes[at].scene.words(),
+    starts_scene: at == 0 or takes[at - 1].scene.id != takes[at].scene.id,
+    words: takes[at].row.content.text,
+    direction: takes[at].row.content.direction,
+    lead_ins: takes[at].lead_ins.map(quoted),
+    note: note_for(takes[at]),
+  })
+}
 
-    text.add(indented(line.row.words()))
+fn all_lines(script: Script) -> List<ScriptLine> {
+  printed(script.takes, line => if line.can_be_heard { "" } else { unheard_note })
+}
+
+pub fn as_text(title: Str, script: Script) -> Text {
+  text_of(title, script.name, all_lines(script))
+}
+
+pub fn batch_as_text(batch: Batch) -> Text { text_of(batch.title, batch.character, batch.lines) }
+
+fn text_of(title: Str, name: Str, lines: [ScriptLine]) -> Text {
+  var text = "{title}\nRecording script for {name}\n"
+  for line in lines {
+    if line.starts_scene { text.add(heading(line.scene)) }
+    text.add("\n{code_of(line.id)}\n")
+    if not line.note.is_empty() { text.add(indented("[{line.note}]")) }
+    for lead_in in line.lead_ins { text.add(indented("[After {lead_in}]")) }
+    if not line.direction.is_blank() { text.add(indented("({line.direction})")) }
+    text.add(indented(spoken_words(line.words)))
   }
 
   text
 }
 
-fn heading(scene: Row) -> Text { "\n== {scene.words().lines().join(" ")} ==\n" }
+fn heading(scene: Str) -> Text { "\n== {scene.lines().join(" ")} ==\n" }
 
 // Words after a pasted line break stay out of the margin, where they could pass for an identifier.
 fn indented(words: Str) -> Text { "  " + words.replace("\n", "\n  ") + "\n" }
 
+const script_columns: List<Text> = [
+  "ID", "Character", "Scene", "Line", "Direction", "Comes after", "Note",
+]
+
+pub fn as_csv(scripts: [Script]) -> Text {
+  sheet_of(script_columns, scripts.flat_map(script => cells_of(script.name, all_lines(script))))
+}
+
+pub fn batch_as_csv(batch: Batch) -> Text {
+  sheet_of(script_columns, cells_of(batch.character, batch.lines))
+}
+
+fn cells_of(name: Str, lines: [ScriptLine]) -> List<List<Text>> {
+  lines.map(line => [
+    code_of(line.id),
+    name,
+    line.scene,
+    line.words,
+    line.direction,
+    line.lead_ins.join("\n"),
+    line.note,
+  ])
+}
+
 // It's for Excel with Polish settings, which splits cells at semicolons. Without the byte-order
 // mark at the start, that garbles Polish letters.
-pub fn as_csv(scripts: [Script]) -> Text {
+fn sheet_of(columns: [Text], rows: [List<Text>]) -> Text {
   var sheet = csv.Writer.for_people(';')
-  sheet.write_row(["ID", "Character", "Scene", "Line", "Direction", "Comes after", "Note"])
-  for script in scripts {
-    for line in script.takes {
-      sheet.write_row([
-        code_of(line.row.id),
-        script.name,
-        line.scene.words(),
-        line.row.content.text,
-        line.row.content.direction,
-        line.lead_ins.map(quoted).join("\n"),
-        if line.can_be_heard { "" } else { unheard_note },
-      ])
-    }
-  }
-
+  sheet.write_row(columns)
+  for cells in rows { sheet.write_row(cells) }
   "\u{feff}{sheet.take_text()}"
 }
 

@@ -57,8 +57,12 @@ pub fn Row.words(self) -> Text {
   match @kind {
     :scene => "Untitled scene"
     :ending => "The end"
-    :line | :reply | :jump => "(no words yet)"
+    :line | :reply | :jump => spoken_words(@content.text)
   }
+}
+
+pub fn spoken_words(text: Str) -> Text {
+  if text.is_blank() { "(no words yet)" } else { text.trim() }
 }
 
 pub fn speaker_of(row: Row) -> Text {

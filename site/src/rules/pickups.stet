@@ -1,0 +1,33 @@
+// What each actor has still to record.
+import ./evidence { is_possible }
+import ./exports { printed }
+import ./reach { Reach }
+import ./recordings { Batch, Recording, is_take_of, recording_of, status_of }
+import ./rows { Row, character_of, spoken_words }
+import ./script { Script, Take, scripts_of }
+import ./story { Story }
+
+// They're in the script's order.
+pub fn pickups_of(story: Story, script: Script) -> List<Take> {
+  script.takes.filter(line => {
+    line.can_be_heard
+      and not line.row.content.text.is_blank()
+      and status_of(story.recordings, line.row) != :recorded
+  })
+}
+
+// Returns false if the character has no pickups, or has a batch open already.
+pub fn send_pickups(edit story: Story, script: Script) -> ignorable Bool {
+  lines = printed(pickups_of(story, script), line => note_for(story, line.row))
+  story.open_batch(Batch { title: story.title, character: script.name, lines })
+}
+
+fn note_for(story: Story, row: Row) -> Text {
+  was(recording_of(story.recordings, row.id) else return "New")
+}
+
+// Any of the three may be what has changed, so it has them all.
+pub fn was(recording: Recording) -> Text {
+  direction = if recording.direction.is_blank() { "" } else { " ({recording.direction.trim()})" }
+  "Was {recording.character}{direction}: {spoken_words(recording.words)}"
+}

@@ -1,0 +1,70 @@
+import csv
+import ./draft { ending, jump, line, reply, scene }
+import ./examples { coin, story_of }
+import ./exports { batch_as_csv, batch_as_text }
+import ./facts { yes }
+import ./ids { RowId }
+import ./rows { Content }
+import ./wiring { flow_of }
+
+fn scripts(story: Story) -> List<Script> { scripts_of(story, Reach(flow_of(story.rows))) }
+
+// Two scenes have the same title, and the first starts with lines that aren't pickups.
+fn gates() -> Story {
+  var story = story_of([
+    scene("Gate", [
+      line("Ola", "\u{a0}"),
+      line("Ola", "Rich!", needs: [yes(coin)]),
+      line("Ola", "Stój!", direction: "ostro"),
+      reply("Nie."),
+      jump("Yard"),
+    ]),
+    scene("Yard", [line("ola", "…"), ending()]),
+  ])
+  story.rewrite(6, Content { text: "Gate" })
+  story
+}
+
+test "a batch is written as a script is, with a note on each line" {
+  var story = gates()
+  expect send_pickups(edit story, scripts(story)[0])
+  story.confirm_batch(0, Set.of([RowId { number: 4 }]))
+  story.rewrite(3, Content { speaker: "Ola", text: "- Stój." })
+  expect send_pickups(edit story, scripts(story)[0])
+  expect batch_as_text(story.batches[0]) == """
+    Test
+    Recording script for Ola
+
+    == Gate ==
+
+    L0004
+      [Was Ola (ostro): Stój!]
+      [After Ola: (no words yet)]
+      - Stój.
+
+    == Gate ==
+
+    L0008
+      [New]
+      [After Player: Nie.]
+      …
+
+    """
+
+  sheet = batch_as_csv(story.batches[0])
+  expect sheet.starts_with("\u{feff}")
+    and csv.rows(sheet, ';') == [
+      ["ID", "Character", "Scene", "Line", "Direction", "Comes after", "Note"],
+      ["L0004", "Ola", "Gate", "'- Stój.", "", "Ola: (no words yet)", "Was Ola (ostro): Stój!"],
+      ["L0008", "Ola", "Gate", "…", "", "Player: Nie.", "New"],
+    ]
+}
+
+test "nothing is sent while a batch is open, or once it's all been recorded" {
+  var story = gates()
+  script = scripts(story)[0]
+  expect send_pickups(edit story, script) and pickups_of(story, script).size == 2
+  expect not send_pickups(edit story, script)
+  story.confirm_batch(0, Set.of(story.rows.map(row => row.id)))
+  expect story.recordings.size == 2 and not send_pickups(edit story, script)
+}
