@@ -64,6 +64,8 @@ pub fn explain_refusal(refusal: Refusal) -> Text {
     :bad_identifier(written) =>
       "has an identifier that isn't one to four capitals and then four or more digits: “{written}”."
     :repeated(id) => "has an identifier twice: {code_of(id)}."
+    :two_batches(character) => "has two open batches for {character}."
     :number_below_one(id) => "has a row whose number is below 1: {code_of(id)}."
+    :recorded_below_one(id) => "has a recorded or sent line whose number is below 1: {code_of(id)}."
   }
 }

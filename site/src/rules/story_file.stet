@@ -2,8 +2,9 @@
 import json { Json }
 import ./facts { Fact }
 import ./ids { RowId, first_repeat, id_of }
+import ./recordings { Batch, Recording, sent_twice }
 import ./rows { Row }
-import ./story { Story }
+import ./story { Story, ids_in }
 
 // Text that's valid JSON, but breaks one of Story's claims, gives none too.
 pub fn read_story(text: Str) -> Story? { json.try_decode<Story>(text) }
@@ -27,7 +28,9 @@ pub type Refusal =
   | unknown_field(path: Text)
   | bad_identifier(written: Text)
   | repeated(id: RowId)
+  | two_batches(character: Text)
   | number_below_one(id: RowId)
+  | recorded_below_one(id: RowId)
 
 // The count of identifiers never goes back, so a damaged file that had used them all up would stop
 // this browser from ever adding a row again.
@@ -44,6 +47,14 @@ pub fn story_in_file(text: Str, count: Int) -> Story {
     every row in result.rows { 1 <= row.id.number < max(count, max_count) }
   }
 
+  // So has each line that's been recorded or sent.
+  claim if succeeds {
+    (every recording in result.recordings { 1 <= recording.id.number < max(count, max_count) })
+      and every batch in result.batches {
+        every line in batch.lines { 1 <= line.id.number < max(count, max_count) }
+      }
+  }
+
   parsed = json.parse(text) catch _ { fail Refusal.not_a_story }
   check_fields(parsed.root(), "", "")
   story = read_story(text) else read_merged(text)
@@ -52,22 +63,43 @@ pub fn story_in_file(text: Str, count: Int) -> Story {
     if row.id.number < 1 { fail Refusal.number_below_one(row.id) }
   }
 
+  for id in ids_in([], story.recordings, story.batches) {
+    if id.number < 1 { fail Refusal.recorded_below_one(id) }
+  }
+
   story
 }
 
 // A story's fields, before they've been tested against its claims.
-data Merged { title: Text, facts: List<Fact>, rows: List<Row>, next_id: Int }
+data Merged {
+  title: Text,
+  facts: List<Fact>,
+  rows: List<Row>,
+  next_id: Int,
+  recordings: List<Recording> = [],
+  batches: List<Batch> = [],
+}
+
 Merged is Json { is_saved = true }
 
 // A file that's merged by hand has one writer's count, and the other's rows may go past it. With
 // only one prefix there's been no such merge, so a count that's too low is damage.
 fn read_merged(text: Str) -> Story {
   file = json.try_decode<Merged>(text) else fail Refusal.not_a_story
-  ids = file.rows.map(row => row.id)
-  if first_repeat(ids) is some(id) { fail Refusal.repeated(id) }
+  refuse_repeat(file.rows.map(row => row.id))
+  refuse_repeat(file.recordings.map(recording => recording.id))
+  for batch in file.batches { refuse_repeat(batch.lines.map(line => line.id)) }
+  if sent_twice(file.batches) is some(character) { fail Refusal.two_batches(character) }
+
+  ids = ids_in(file.rows, file.recordings, file.batches)
   if Set.of(ids.map(id => id.prefix)).size < 2 { fail Refusal.not_a_story }
   if ids.any(id => id.number >= max_count) { fail Refusal.not_a_story }
-  Story.of(file.title, file.facts, file.rows) else fail Refusal.not_a_story
+  Story.of(file.title, file.facts, file.rows, recordings: file.recordings, batches: file.batches)
+    else fail Refusal.not_a_story
+}
+
+fn refuse_repeat(ids: [RowId]) {
+  if first_repeat(ids) is some(id) { fail Refusal.repeated(id) }
 }
 
 // A rise this large is likelier to be a slip than other writers' work.
@@ -92,18 +124,23 @@ fn check_fields(node: json.Node, holder: Str, path: Str) {
 }
 
 table is_identifier(holder: Str, field: Str) -> Bool {
-  "rows"    | "id"     => true
-  "content" | "target" => true
-  _         | _        => false
+  "rows" or "recordings" or "lines" | "id"     => true
+  "content"                         | "target" => true
+  _                                 | _        => false
 }
 
 // The story itself has no holder.
 table is_known(holder: Str, field: Str) -> Bool {
   ""                              | "title" or "facts" or "rows" or "next_id" => true
+  ""                              | "recordings" or "batches"                 => true
   "facts"                         | "id" or "name" or "cues"                  => true
   "rows"                          | "stet_version" or "id" or "depth" or "kind" or "content" => true
   "content"                       | "speaker" or "text" or "direction" or "target" => true
   "content"                       | "needs" or "sets" or "mentions"           => true
   "needs" or "sets" or "mentions" | "fact" or "value"                         => true
+  "recordings"                    | "id" or "character" or "words" or "direction" => true
+  "batches"                       | "title" or "character" or "lines"         => true
+  "lines"                         | "id" or "scene" or "starts_scene" or "words" => true
+  "lines"                         | "direction" or "lead_ins" or "note"       => true
   _                               | _                                         => false
 }

@@ -1,9 +1,39 @@
 import ./draft { line, scene }
 import ./examples { Seed, coin, grown_from, story_of }
 import ./facts { yes }
+import ./recordings { ScriptLine, as_recorded }
 
 fn gate() -> Story {
   story_of([scene("Gate", [line("Ola", "Masz.", sets: [yes(coin)])])])
+}
+
+fn sent(id: RowId) -> ScriptLine {
+  ScriptLine {
+    id,
+    scene: "Gate",
+    starts_scene: true,
+    words: "Tak.",
+    lead_ins: ["Ola: No?"],
+    note: "New",
+  }
+}
+
+// Every line is recorded, and so is L0007, which has been cut. L0008 has been cut since it was
+// sent.
+fn with_recordings(story: Story) -> Story {
+  cut = Recording { id: RowId { number: 7 }, character: "Olek", words: "Nie." }
+  recordings =
+    story.rows.filter(row => row.kind.is_spoken and row.id != cut.id).map(as_recorded) + [cut]
+  batches: List<Batch> = [
+    Batch {
+      title: "Test",
+      character: "Ola",
+      lines: [sent(RowId { number: 2 }), sent(RowId { number: 8 })],
+    },
+    Batch { title: "Test", character: "Olek", lines: [sent(RowId { number: 2 })] },
+  ]
+  Story.of(story.title, story.facts, story.rows, recordings: recordings, batches: batches)
+    else panic("nothing is there twice")
 }
 
 test "a file whose facts don't add up is refused" {
@@ -22,7 +52,7 @@ test "a file whose facts don't add up is refused" {
 }
 
 test "a file that the page wrote opens as it was" (seeds: List<Seed>) {
-  story = grown_from(seeds)
+  story = each(grown_from(seeds), with_recordings(grown_from(seeds)))
   expect story_in_file(for_file(story), 43) == story
 }
 
@@ -32,8 +62,9 @@ test "any field that's misspelled, or added beside any other, is refused by its 
   pick: u16,
   is_added: Bool,
 ) {
-  var lines: List<Text> = for_file(grown_from(seeds)).lines().map(line => Text(line.trim()))
-  fields = List.filled_by(lines.size, at => at).filter(at => lines[at].starts_with(`"`))
+  file = for_file(with_recordings(grown_from(seeds)))
+  var lines: List<Text> = file.lines().map(line => Text(line.trim()))
+  fields = List.filled_by(lines.size, at => at).filter(at => lines[at].contains(`": `))
   at = fields[pick % fields.size]
   name = copy lines[at][1..].cut('"').0
   stray = each("{name}x", name[1..], name.upper_ascii(), "rest", "__proto__")
@@ -123,4 +154,54 @@ test "a bad prefix is named, in a row's identifier or a jump's target" {
   )
   file = json.encode(gate()).replace(good, bad)
   expect story_in_file(file, 43) fails Refusal.bad_identifier(code)
+}
+
+fn recorded_gate() -> Text { json.encode(with_recordings(gate())) }
+
+test "a recording or a batch's line is refused, by name, for what a row would be" {
+  start = each(`"id":7,`, `"id":8,`)
+  file = recorded_gate()
+  expect story_in_file(file.replace(start, `"id":2,`), 43) fails Refusal.repeated(RowId {
+    number: 2,
+    prefix: "L",
+  })
+
+  expect story_in_file(file.replace(start, `"id":"ak0007",`), 43) fails Refusal.bad_identifier(
+    "ak0007"
+  )
+  expect story_in_file(file.replace(start, `"id":0,`), 43) fails Refusal.recorded_below_one(RowId {
+    number: 0,
+    prefix: "L",
+  })
+
+  expect story_in_file(file.replace(start, start + `"words":"",`), 43) fails Refusal.not_a_story
+}
+
+test "a count that a recording or a batch has reached is damage, unless there's been a merge" {
+  start = each(`"id":7,`, `"id":8,`)
+  file = recorded_gate()
+  expect read_story(file.replace(start, `"id":9,`)) is none
+  expect story_in_file(file.replace(start, `"id":9,`), 43) fails Refusal.not_a_story
+
+  merged = file.replace(start, `"id":"MB0050",`)
+  expect json.encode(story_in_file(merged, 43)) == merged.replace(`"next_id":9`, `"next_id":51`)
+  expect story_in_file(
+    merged.replace("MB0050", "MB9223372036854775807"),
+    43,
+  ) fails Refusal.not_a_story
+}
+
+test "a file with an empty batch, or two for one character, is refused" {
+  file = recorded_gate()
+  expect story_in_file(
+    file.replace(`"Olek","lines"`, `"ola ","lines"`),
+    43,
+  ) fails Refusal.two_batches("ola ")
+  empty = `"batches":[{"title":"","character":"Zofia","lines":[]},`
+  expect story_in_file(file.replace(`"batches":[`, empty), 43) fails Refusal.not_a_story
+}
+
+test "a recording or a batch's line may leave out an empty direction" {
+  file = recorded_gate().replace(`,"direction":""`, each("", `,"direction":null`))
+  expect file != recorded_gate() and story_in_file(file, 43) == with_recordings(gate())
 }
