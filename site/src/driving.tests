@@ -1,5 +1,6 @@
 // Helpers for the page tests.
-import test_tabs { BrowserTab, css, open_blank_tab }
+import csv
+import test_tabs { BrowserTab, css, open_blank_tab, role }
 
 // The window is tall, since the outline only draws the rows that are near the screen.
 pub fn open_sample(browser: Str = "tab") -> BrowserTab {
@@ -57,6 +58,50 @@ pub fn open_file(tab: BrowserTab, file: Str) {
 pub fn saved_file(tab: BrowserTab) -> Text {
   from_menu(tab, "Save to a file")
   tab.downloads().last()?.text() else panic("it's just been saved")
+}
+
+pub fn edit_row(tab: BrowserTab, number: Int) {
+  tab.click(role(:tab, "Outline"))
+  tab.click(row(number))
+}
+
+pub fn open_script(tab: BrowserTab, name: Str) {
+  tab.click("Recording scripts")
+  tab.click(css(".cast [role=tab]", showing: name))
+}
+
+pub fn cast(tab: BrowserTab) -> List<Text> { tab.texts(css(".cast [role=tab]")) }
+
+// Reads back the open script, as in "L0002 New".
+pub fn statuses(tab: BrowserTab) -> List<Text> {
+  (codes, marks) = (tab.texts(css(".take-code")), tab.texts(css(".script td .status")))
+  List.filled_by(codes.size, at => "{codes[at]} {marks[at]}")
+}
+
+pub fn send(tab: BrowserTab, name: Str) {
+  open_script(tab, name)
+  tab.click("Send pickups")
+}
+
+pub fn confirm(tab: BrowserTab, unticked: Str? = none) {
+  tab.click("Confirm…")
+  if unticked is some(code) { tab.click("Select {code}") }
+  tab.click(css("dialog .primary"))
+}
+
+pub fn record(tab: BrowserTab, name: Str) {
+  send(tab, name)
+  confirm(tab)
+}
+
+pub fn download(tab: BrowserTab, button: Str) -> Text {
+  count = tab.downloads().size
+  tab.click(button)
+  tab.downloads()[count].text()
+}
+
+pub fn download_sheet(tab: BrowserTab, button: Str) -> List<List<Text>> {
+  csv.rows(download(tab, button), ';')
 }
 
 // The ways in which a writer can change the story.

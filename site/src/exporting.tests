@@ -1,26 +1,26 @@
 import csv
-import test_tabs { BrowserTab, css, role }
-import ./driving { open_sample, row }
+import test_tabs { css, role }
+import ./driving { cast, open_sample, open_script, row }
 
 with test_tabs
 
-fn open_script(tab: BrowserTab, name: Str) {
-  tab.click("Recording scripts")
-  tab.click(role(:tab, name))
-}
-
-test "the cast is listed in order of appearance, with their lines" {
+test "the cast is listed in order of appearance, with their lines and pickups" {
   tab = open_sample()
-  open_script(tab, "Staszek 1 line")
-  expect tab.texts(css(".cast [role=tab]"))
-    == ["Halina 6 lines", "Player 12 lines", "Wrona 5 lines", "Błażej 6 lines", "Staszek 1 line"]
+  open_script(tab, "Staszek")
+  expect cast(tab) == [
+    "Halina 6 lines, 5 pickups",
+    "Player 12 lines, 12 pickups",
+    "Wrona 5 lines, 5 pickups",
+    "Błażej 6 lines, 6 pickups",
+    "Staszek 1 line, 1 pickup",
+  ]
   expect tab.texts(css("hgroup p")) == ["1 line, 6 words"]
     and tab.texts(css(".direction")) == ["(from the far bank)"]
 }
 
 test "a line in a shared scene is in the script once, with each way into it" {
   tab = open_sample()
-  open_script(tab, "Błażej 6 lines")
+  open_script(tab, "Błażej")
   expect tab.texts(css(".take-code")) == ["L0025", "L0026", "L0027", "L0029", "L0032", "L0038"]
   expect tab.texts(css(".lead-ins"))[0].words().list().join(" ")
     == [
@@ -36,7 +36,7 @@ test "a download has the character's lines, under the identifiers that they had 
   tab.click(row(38))
   tab.click("Move to a scene")
   tab.click(role(:menuitem, "The landing"))
-  open_script(tab, "Błażej 6 lines")
+  open_script(tab, "Błażej")
   for button in ["Download script", "Download CSV", "Whole cast as CSV"] { tab.click(button) }
   files = tab.downloads()
   expect files.map(file => file.name)
@@ -50,7 +50,7 @@ test "a download has the character's lines, under the identifiers that they had 
 
 test "a line that can never be heard is flagged, and leads back to the outline" {
   tab = open_sample()
-  open_script(tab, "Halina 6 lines")
+  open_script(tab, "Halina")
   expect tab.texts(css("tr:has(.badge) .take-code")) == ["L0012"]
   tab.click("L0012")
   expect tab.value("Words") == "My secret and my ring. That's all I own."
@@ -62,7 +62,8 @@ test "Excel with Polish settings reads each sheet as seven columns" {
   tab.click(row(2))
   tab.click("Add line")
   tab.type("Words", words)
-  open_script(tab, "Halina 7 lines")
+  open_script(tab, "Halina")
+  expect cast(tab)[0] == "Halina 7 lines, 6 pickups"
   tab.click(each("Download CSV", "Whole cast as CSV"))
   file = tab.downloads()[0]
   expect file.body.starts_with("\u{feff}")

@@ -1,7 +1,7 @@
 // Recordings and batches in the browser and in files, and stories from before there were any.
 import json
-import test_tabs { BrowserTab, css }
-import ./driving { open_file, open_sample, problems, saved_file }
+import test_tabs { BrowserTab }
+import ./driving { open_file, open_sample, open_script, problems, saved_file }
 
 with test_tabs
 
@@ -14,8 +14,7 @@ const old_cast: [u8] = embed "before_recordings/cast.csv"
 const story_before_prefixes: Str = embed "saved_before_prefixes.json"
 
 fn expect_old_scripts(tab: BrowserTab) {
-  tab.click("Recording scripts")
-  tab.click(css(".cast [role=tab]", showing: "Wrona"))
+  open_script(tab, "Wrona")
   for (button, before) in [
     ("Download script", old_script),
     ("Download CSV", old_sheet),

@@ -87,7 +87,7 @@ test "a line keeps its prefix through a reload, another prefix and a move" {
   expect tab.texts(css(".row-panel .code")) == ["AK0043"]
 
   tab.click("Recording scripts")
-  tab.click(role(:tab, "Halina 7 lines"))
+  tab.click(role(:tab, "Halina 7 lines, 5 pickups"))
   expect tab.texts(css(".take-code")).last() == "AK0043"
   for button in ["Download script", "Download CSV"] { tab.click(button) }
   [script, sheet] = tab.downloads() else panic("there are two")

@@ -18,6 +18,7 @@
   .recording { display: block; overflow: auto }
   .recording > [role="tabpanel"] { padding: 1rem; border-left: 0 }
   .cast { height: auto }
+  .cast [role="tab"] { display: flex; gap: 0.5rem; justify-content: space-between }
   .script hgroup { flex-basis: 100% }
   .script td { padding-block: 0.15rem }
   .script td.wrap { flex: 1 0 100% }

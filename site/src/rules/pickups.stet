@@ -1,4 +1,5 @@
 // What each actor has still to record.
+import unicode
 import ./evidence { is_possible }
 import ./exports { printed }
 import ./reach { Reach }
@@ -30,4 +31,18 @@ fn note_for(story: Story, row: Row) -> Text {
 pub fn was(recording: Recording) -> Text {
   direction = if recording.direction.is_blank() { "" } else { " ({recording.direction.trim()})" }
   "Was {recording.character}{direction}: {spoken_words(recording.words)}"
+}
+
+// Adds an empty script for each character who has a batch open, but no lines left.
+pub fn with_batches(story: Story, scripts: [Script]) -> List<Script> {
+  claim every batch in story.batches {
+    any script in result { batch.is_for(script.character) }
+  }
+
+  absent = story.batches.filter(batch => not scripts.any(script => batch.is_for(script.character)))
+  scripts + absent.map(batch => Script {
+    character: unicode.name_key(batch.character),
+    name: batch.character,
+    takes: [],
+  })
 }

@@ -16,6 +16,11 @@ pub fn save_file() {
   Files.download(File([for_file(editor.story)], file_name(editor.story.title, "json")))
 }
 
+// The file is named for a story's title and for what it holds.
+pub fn download(contents: Str, title: Str, name: Str, extension: Str) {
+  Files.download(File([contents], file_name("{title} {name}", extension)))
+}
+
 // Someone may be able to mend it by hand, and open it again.
 pub fn save_unreadable_file() {
   text = editor.unreadable_text() else return

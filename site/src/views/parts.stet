@@ -2,6 +2,7 @@
 import icons { Icon }
 import ../rules/facts { Mark }
 import ../rules/problems { Problem }
+import ../rules/recordings { Status }
 import ../rules/rows { Kind, Row }
 import ../state/editor
 import ../wording { title_of, tone_of }
@@ -45,5 +46,16 @@ pub view ProblemBadge(problem: Problem) {
       :unreachable => <Icon name={icons.ear_off}/>
     }
     {title_of(problem)}
+  </span>
+}
+
+pub view Spoken(words: Str, direction: Str) {
+  if not direction.is_blank() { <div class="direction">"({direction})"</div> }
+  <div class="words">{words}</div>
+}
+
+pub view StatusMark(status: Status) {
+  <span class="status" class.success={status == :recorded} class.warning={status == :changed}>
+    {status.label}
   </span>
 }

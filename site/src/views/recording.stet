@@ -1,20 +1,25 @@
 // The recording scripts, one character at a time.
-import browser
 import fields
 import icons { Icon }
 import extra/data_table { DataTable }
 import widgets/tabs
-import ../rules/exports { as_csv, as_text, file_name, quoted, unheard_note }
+import ../rules/exports { as_csv, as_text, quoted, unheard_note }
 import ../rules/ids { code_of, id_of }
+import ../rules/pickups { pickups_of, with_batches }
+import ../rules/recordings { Status, status_of }
 import ../rules/script { Script, Take, scripts_of }
+import ../rules/story { Story }
 import ../state/analysis
 import ../state/editor
 import ../state/navigation
+import ../state/story_files
+import ./parts { Spoken, StatusMark }
+import ./sending { Pickups }
 
 var chosen_character = ""
 
 pub view Recording() {
-  live scripts = scripts_of(editor.story, analysis.reach)
+  live scripts = with_batches(editor.story, scripts_of(editor.story, analysis.reach))
   live chosen: Script? =
     @scripts.first_where(script => script.character == @chosen_character) else @scripts.first()
 
@@ -30,11 +35,7 @@ pub view Recording() {
           selected={script}
           on.select={@chosen_character = value.character}
         >
-          view label(other) {
-            <span>{other.name}</span> <small>
-              " {other.takes.size.with_noun("line", "lines")}"
-            </small>
-          }
+          view label(other) { <CastMember script={other}/> }
         </tabs.Tabs>
         <button on.click={download(as_csv(@scripts), "cast", "csv")}>
           <Icon name={icons.download}/>"Whole cast as CSV"
@@ -49,8 +50,19 @@ pub view Recording() {
   }
 }
 
+view CastMember(script: Script) {
+  lines = script.takes.size.with_noun("line", "lines")
+  pickups = pickups_of(editor.story, script).size.with_noun("pickup", "pickups")
+
+  <span>{script.name}</span>
+  <small>
+    " {lines}, {pickups}"
+    if editor.story.batch_position(script.character) is not none { ", " <b>"batch open"</b> }
+  </small>
+}
+
 fn download(contents: Str, name: Str, extension: Str) {
-  Files.download(File([contents], file_name("{editor.story.title} {name}", extension)))
+  story_files.download(contents, editor.story.title, name, extension)
 }
 
 data Entry {
@@ -60,11 +72,12 @@ data Entry {
   lead_ins: Text,
   scene: Text,
   can_be_heard: Bool,
+  status: Status,
 }
 
 Entry is fields.Fields
 
-fn entry_of(line: Take) -> Entry {
+fn entry_of(story: Story, line: Take) -> Entry {
   Entry {
     code: code_of(line.row.id),
     text: line.row.words(),
@@ -72,6 +85,7 @@ fn entry_of(line: Take) -> Entry {
     lead_ins: line.lead_ins.map(quoted).join("\n"),
     scene: line.scene.words(),
     can_be_heard: line.can_be_heard,
+    status: status_of(story.recordings, line.row),
   }
 }
 
@@ -87,8 +101,9 @@ view ScriptSheet(script: Script) {
       searchable: false,
     ),
     data_table.column("scene", "Scene", filter: true),
+    data_table.column("status", "Status", options: Status.all.map(status => data_table.FilterOption { value: status.name, label: status.label }), searchable: false),
   ]
-  live entries = script.takes.map(entry_of)
+  live entries = script.takes.map(line => entry_of(editor.story, line))
   live table = data_table.table(@entries, entry => entry.code, @columns)
 
   <article class="script">
@@ -99,15 +114,17 @@ view ScriptSheet(script: Script) {
           "{script.takes.size.with_noun("line", "lines")}, {script.word_count().with_noun("word", "words")}"
         </p>
       </hgroup>
-      <button on.click={download(as_csv([script]), script.name, "csv")}>"Download CSV"</button>
+      <button disabled={script.takes.is_empty()} on.click={download(as_csv([script]), script.name, "csv")}>"Download CSV"</button>
       <button
         class="primary"
+        disabled={script.takes.is_empty()}
         on.click={download(as_text(editor.story.title, script), script.name, "txt")}
       >
         <Icon name={icons.download}/>"Download script"
       </button>
     </header>
-    <DataTable table={@table} label="Lines">
+    <Pickups script={script}/>
+    <DataTable table={@table} label="Lines" empty="{script.name} has no lines left.">
       view cell(entry, field) { <Cell entry={entry} field={field}/> }
     </DataTable>
   </article>
@@ -123,11 +140,11 @@ view Cell(entry: Entry, field: Str) {
       {entry.code}
     </button>
     "text" => <div>
-      if not entry.direction.is_blank() { <div class="direction">"({entry.direction})"</div> }
-      <div class="words">{entry.text}</div>
+      <Spoken words={entry.text} direction={entry.direction}/>
       if not entry.can_be_heard { <span class="badge lost">{unheard_note}</span> }
     </div>
     "lead_ins" => <div class="lead-ins hint">{entry.lead_ins}</div>
+    "status" => <StatusMark status={entry.status}/>
     else => "{entry.scene}"
   }
 }
