@@ -40,6 +40,7 @@
 .outline-row .says > svg { margin-right: 0.4rem; vertical-align: -0.15em }
 .outline-row .speaker { margin-right: 0.3rem }
 .outline-row .shared { margin-left: 0.4rem }
+.outline-row .status { margin-left: 0.35rem; font-size: 0.72rem }
 .outline-row .code { padding-top: 0.7rem }
 .outline-row.scene .says { padding-block: 0.55rem }
 .outline-row.scene .words { font-size: 1.15rem; font-weight: 700 }

@@ -21,3 +21,8 @@
 .pickups > div > p { display: grid; flex: 1 0 14rem; margin: 0 }
 .pickups .batch { border-top: 1px solid var(--border) }
 .confirmation { width: 44rem; max-width: calc(100vw - 2rem) }
+
+.take { display: flex; gap: 0.3rem 0.6rem; align-items: center; justify-content: space-between }
+.row-panel .take { flex-wrap: wrap }
+.take-buttons { display: flex; gap: 0.3rem }
+.was { width: 100%; margin: 0; color: var(--muted-foreground); font: 0.95rem/1.4 var(--font-story); overflow-wrap: anywhere }

@@ -16,3 +16,10 @@ pub fn cancel(batch: Batch) {
   at = editor.story.batches.find(batch) else return
   editor.change(story => story.cancel_batch(at))
 }
+
+pub fn keep_take(id: RowId) {
+  at = editor.story.position_of(id) else return
+  editor.change(story => story.keep_take(at))
+}
+
+pub fn drop_recording(id: RowId) { editor.change(story => story.drop_recording(id)) }

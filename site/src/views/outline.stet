@@ -1,6 +1,7 @@
 import extra/tree_view
 import extra/tree_view/movable
 import ../rules/ids { code_of, id_of }
+import ../rules/recordings { status_of }
 import ../rules/rows { speaker_of }
 import ../rules/wiring { jumps_to }
 import ../state/analysis
@@ -10,7 +11,7 @@ import ../state/player
 import ../state/writing
 import ../wording { caption }
 import ./lanes { LaneHeadings, Lanes }
-import ./parts { KindIcon, Needs, ProblemBadge, Sets }
+import ./parts { KindIcon, Needs, ProblemBadge, Sets, StatusMark }
 import ./toolbar { AddButtons }
 
 pub view Outline() {
@@ -41,6 +42,7 @@ pub view Outline() {
 
 view OutlineRow(at: Size) {
   row = editor.story.rows.get(at) else return
+  status = status_of(editor.story.recordings, row)
 
   <span
     class="outline-row {row.kind.name}"
@@ -64,6 +66,7 @@ view OutlineRow(at: Size) {
       <Needs row={row}/>
       <Sets row={row}/>
       for i, problem in analysis.problems[at] key i { <ProblemBadge problem={problem}/> }
+      if row.kind.is_spoken and status != :new { " " <StatusMark status={status}/> }
     </span>
     if row.kind.is_spoken { <span class="code">{code_of(row.id)}</span> }
     <Lanes at={at}/>

@@ -15,6 +15,7 @@ import ../state/navigation
 import ../state/story_files
 import ./parts { Spoken, StatusMark }
 import ./sending { Pickups }
+import ./take { TakeButtons, WhatWasRecorded }
 
 var chosen_character = ""
 
@@ -131,6 +132,9 @@ view ScriptSheet(script: Script) {
 }
 
 view Cell(entry: Entry, field: Str) {
+  at = editor.story.position_of(id_of(entry.code) else return) else return
+  row = editor.story.rows[at]
+
   match field {
     "code" => <button
       class="link take-code"
@@ -141,10 +145,11 @@ view Cell(entry: Entry, field: Str) {
     </button>
     "text" => <div>
       <Spoken words={entry.text} direction={entry.direction}/>
+      <WhatWasRecorded row={row}/>
       if not entry.can_be_heard { <span class="badge lost">{unheard_note}</span> }
     </div>
     "lead_ins" => <div class="lead-ins hint">{entry.lead_ins}</div>
-    "status" => <StatusMark status={entry.status}/>
+    "status" => <div class="take"><StatusMark status={entry.status}/><TakeButtons row={row}/></div>
     else => "{entry.scene}"
   }
 }

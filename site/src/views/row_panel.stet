@@ -6,6 +6,7 @@ import ../rules/facts { set_mark, yes }
 import ../rules/ids { code_of, id_of }
 import ../rules/mentions { set_words }
 import ../rules/problems { Problem }
+import ../rules/recordings { status_of }
 import ../rules/rows { Row, scene_of }
 import ../rules/script { cast_of }
 import ../rules/wiring { jump_target, jumps_to }
@@ -14,8 +15,9 @@ import ../state/editor
 import ../state/navigation
 import ../state/writing { rewrite }
 import ../wording { explain, tone_of }
-import ./parts { KindIcon }
+import ./parts { KindIcon, StatusMark }
 import ./row_facts { FactFields, OnArrival }
+import ./take { TakeButtons, WhatWasRecorded }
 import ./toolbar { RowButtons }
 
 pub view RowPanel() {
@@ -74,6 +76,8 @@ view TextField(row: Row, label: Str) {
 }
 
 view SpokenFields(row: Row) {
+  status = status_of(editor.story.recordings, row)
+
   <TextField row={row} label="Words"/>
   <div class="field-pair">
     if row.kind == :line { <SpeakerField row={row}/> }
@@ -86,6 +90,13 @@ view SpokenFields(row: Row) {
       />
     </label>
   </div>
+  if status != :new {
+    <div class="take">
+      <StatusMark status={status}/>
+      <TakeButtons row={row}/>
+      <WhatWasRecorded row={row}/>
+    </div>
+  }
 }
 
 view SpeakerField(row: Row) {
