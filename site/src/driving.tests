@@ -70,12 +70,17 @@ pub fn open_script(tab: BrowserTab, name: Str) {
   tab.click(css(".cast [role=tab]", showing: name))
 }
 
-pub fn cast(tab: BrowserTab) -> List<Text> { tab.texts(css(".cast [role=tab]")) }
+pub fn cast(tab: BrowserTab) -> List<Text> { tab.texts(css(".cast [role=tab]:not(:has(.cuts))")) }
 
 // Reads back the open script, as in "L0002 New".
 pub fn statuses(tab: BrowserTab) -> List<Text> {
   (codes, marks) = (tab.texts(css(".take-code")), tab.texts(css(".script td .status")))
   List.filled_by(codes.size, at => "{codes[at]} {marks[at]}")
+}
+
+pub fn cut_codes(tab: BrowserTab) -> Text {
+  open_script(tab, "Cut lines")
+  tab.texts(css(".take-code")).join(" ")
 }
 
 pub fn send(tab: BrowserTab, name: Str) {

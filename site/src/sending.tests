@@ -1,8 +1,8 @@
 // Sending a character's pickups, and confirming what was recorded.
 import test_tabs { BrowserTab, css, role }
 import ./driving {
-  add_line, cast, confirm, download, download_sheet, edit_row, open_sample, open_script, pick,
-  record, row, send, statuses,
+  add_line, cast, confirm, cut_codes, download, download_sheet, edit_row, open_sample, open_script,
+  pick, record, row, send, statuses,
 }
 
 with test_tabs
@@ -67,7 +67,8 @@ test "what's recorded is what the actor was given" {
   confirm(tab)
   expect statuses(tab)
     == ["L0002 Recorded", "L0004 Changed", "L0006 Recorded", "L0008 Recorded", "L0012 New"]
-  tab.click("Send pickups")
+  expect cut_codes(tab) == "L0010"
+  send(tab, "Halina")
   expect download_sheet(tab, "Batch as CSV")[1..] == [
     [
       "L0004",
@@ -129,7 +130,7 @@ test "a line that's blank or can never be heard isn't a pickup, but keeps its re
   pick(tab, "Requires", "Password")
   open_script(tab, "Halina")
   expect tab.texts(css("tr:has(.badge) .take-code")) == ["L0012"]
-  expect statuses(tab).last() == "L0012 Recorded"
+  expect statuses(tab).last() == "L0012 Recorded" and cut_codes(tab) == ""
 }
 
 test "a script is filtered by status, and that doesn't narrow a batch" {

@@ -4,6 +4,7 @@
 .cast [role="tablist"] { flex: none }
 .cast [role="tab"] { display: grid; gap: 0; justify-content: stretch; height: auto; padding-block: 0.4rem; text-align: start }
 .cast [role="tab"] span { overflow: hidden; text-overflow: ellipsis }
+.cast [role="tab"]:has(.cuts) { border-top: 1px solid var(--border) }
 
 .script { max-width: 68rem; margin-inline: auto }
 .script > header { display: flex; flex-wrap: wrap; gap: 0.5rem; align-items: center; margin-bottom: 1.25rem }

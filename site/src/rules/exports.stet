@@ -2,7 +2,7 @@
 import csv
 import unicode
 import ./ids { code_of }
-import ./recordings { Batch, ScriptLine }
+import ./recordings { Batch, Recording, ScriptLine }
 import ./rows { Row, speaker_of, spoken_words }
 import ./script { Script, Take }
 
@@ -61,6 +61,13 @@ pub fn as_csv(scripts: [Script]) -> Text {
 
 pub fn batch_as_csv(batch: Batch) -> Text {
   sheet_of(script_columns, cells_of(batch.character, batch.lines))
+}
+
+pub fn cuts_as_csv(cuts: [Recording]) -> Text {
+  sheet_of(
+    ["ID", "Character", "Line", "Direction"],
+    cuts.map(cut => [code_of(cut.id), cut.character, cut.words, cut.direction]),
+  )
 }
 
 fn cells_of(name: Str, lines: [ScriptLine]) -> List<List<Text>> {

@@ -1,4 +1,4 @@
-// What each actor has still to record.
+// What each actor has still to record, and what was recorded for lines that have gone.
 import unicode
 import ./evidence { is_possible }
 import ./exports { printed }
@@ -45,4 +45,24 @@ pub fn with_batches(story: Story, scripts: [Script]) -> List<Script> {
     name: batch.character,
     takes: [],
   })
+}
+
+// A row that's been made a scene or a jump by hand is no longer a line, so its recording is cut
+// too.
+pub fn cut_lines(story: Story) -> List<Recording> {
+  claim every recording: Recording {
+    result.has(recording)
+      == (story.recordings.has(recording)
+        and every row in story.rows { row.id != recording.id or not row.kind.is_spoken })
+  }
+
+  claim every at in 1..result.size {
+    (result[at - 1].id.prefix, result[at - 1].id.number)
+      <= (result[at].id.prefix, result[at].id.number)
+  }
+
+  spoken = Set.of(story.rows.filter(row => row.kind.is_spoken).map(row => row.id))
+  story.recordings
+    .filter(recording => not spoken.has(recording.id))
+    .sorted_by(recording => (recording.id.prefix, recording.id.number))
 }

@@ -3,7 +3,7 @@ import ./draft { ending, jump, line, reply, scene }
 import ./examples { coin, story_of }
 import ./exports { batch_as_csv, batch_as_text }
 import ./facts { yes }
-import ./ids { RowId }
+import ./ids { RowId, code_of, id_of }
 import ./rows { Content }
 import ./wiring { flow_of }
 
@@ -67,4 +67,16 @@ test "nothing is sent while a batch is open, or once it's all been recorded" {
   expect not send_pickups(edit story, script)
   story.confirm_batch(0, Set.of(story.rows.map(row => row.id)))
   expect story.recordings.size == 2 and not send_pickups(edit story, script)
+}
+
+test "cut lines are in order of prefix and then number" {
+  codes = ["MB0002", "L10000", "AK0050", "L0004", "L9999", "A0070", "L0001"]
+  recordings = codes
+    .filter_map(code => id_of(code))
+    .map(id => Recording { id, character: "Ola", words: "Tak." })
+  story = Story.of("", gates().facts, gates().rows, recordings: recordings) else panic("it's sound")
+
+  // L0004 is still a line, but L0001 is a scene.
+  expect cut_lines(story).map(cut => code_of(cut.id)).join(" ")
+    == "A0070 AK0050 L0001 L9999 L10000 MB0002"
 }

@@ -1,11 +1,11 @@
-// The recording scripts, one character at a time.
+// The recording scripts, one character at a time, and the cut lines.
 import fields
 import icons { Icon }
 import extra/data_table { DataTable }
 import widgets/tabs
 import ../rules/exports { as_csv, as_text, quoted, unheard_note }
 import ../rules/ids { code_of, id_of }
-import ../rules/pickups { pickups_of, with_batches }
+import ../rules/pickups { cut_lines, pickups_of, with_batches }
 import ../rules/recordings { Status, status_of }
 import ../rules/script { Script, Take, scripts_of }
 import ../rules/story { Story }
@@ -13,18 +13,31 @@ import ../state/analysis
 import ../state/editor
 import ../state/navigation
 import ../state/story_files
+import ./cut_sheet { CutSheet }
 import ./parts { Spoken, StatusMark }
 import ./sending { Pickups }
 import ./take { TakeButtons, WhatWasRecorded }
 
-var chosen_character = ""
+type Sheet = script(Script) | cuts
+
+// It's none while the cut lines are chosen.
+var chosen_character: Text? = ""
+
+fn character_in(sheet: Sheet) -> Text? {
+  if sheet is :script(script) { script.character } else { none }
+}
 
 pub view Recording() {
   live scripts = with_batches(editor.story, scripts_of(editor.story, analysis.reach))
-  live chosen: Script? =
-    @scripts.first_where(script => script.character == @chosen_character) else @scripts.first()
+  live cuts = cut_lines(editor.story)
+  live sheets = @scripts.map(script => Sheet.script(script)) + [Sheet.cuts]
+  live chosen: Sheet = @sheets.first_where(sheet => character_in(sheet) == @chosen_character) else @sheets[0]
 
-  if @chosen is some(script) {
+  if @scripts.is_empty() and @cuts.is_empty() {
+    <p class="empty">
+      "Nobody speaks yet. Add a line to the outline, and its speaker gets a script."
+    </p>
+  } else {
     <div class="recording">
       <section class="panel cast">
         <h2>"Cast"</h2>
@@ -32,22 +45,30 @@ pub view Recording() {
           id="cast"
           aria-label="Cast"
           is_vertical
-          items={@scripts}
-          selected={script}
-          on.select={@chosen_character = value.character}
+          items={@sheets}
+          selected={@chosen}
+          on.select={@chosen_character = character_in(value)}
         >
-          view label(other) { <CastMember script={other}/> }
+          view label(sheet) {
+            if sheet is :script(script) {
+              <CastMember script={script}/>
+            } else {
+              <span class="cuts">"Cut lines"</span>
+              <small>" {@cuts.size.with_noun("recording", "recordings")}"</small>
+            }
+          }
         </tabs.Tabs>
         <button on.click={download(as_csv(@scripts), "cast", "csv")}>
           <Icon name={icons.download}/>"Whole cast as CSV"
         </button>
       </section>
-      <tabs.Panel id="cast"><ScriptSheet key={script.character} script={script}/></tabs.Panel>
+      <tabs.Panel id="cast">
+        match @chosen {
+          :script(script) => <ScriptSheet key={script.character} script={script}/>
+          :cuts => <CutSheet cuts={@cuts}/>
+        }
+      </tabs.Panel>
     </div>
-  } else {
-    <p class="empty">
-      "Nobody speaks yet. Add a line to the outline, and its speaker gets a script."
-    </p>
   }
 }
 
