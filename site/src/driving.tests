@@ -38,6 +38,13 @@ pub fn from_menu(tab: BrowserTab, item: Str) {
   tab.click(item)
 }
 
+pub fn set_prefix(tab: BrowserTab, typed: Str) {
+  tab.click("Story")
+  tab.click(css("[role=menuitem]", showing: "Identifier prefix"))
+  tab.type("Prefix", typed)
+  tab.click("Set prefix")
+}
+
 // Returns the new line's identifier.
 pub fn add_line(tab: BrowserTab) -> Text {
   tab.click("Add line")
@@ -60,9 +67,9 @@ pub fn saved_file(tab: BrowserTab) -> Text {
   tab.downloads().last()?.text() else panic("it's just been saved")
 }
 
-pub fn edit_row(tab: BrowserTab, number: Int) {
+pub fn edit_row(tab: BrowserTab, number: Int, prefix: Str = "L") {
   tab.click(role(:tab, "Outline"))
-  tab.click(row(number))
+  tab.click(row(number, prefix: prefix))
 }
 
 pub fn open_script(tab: BrowserTab, name: Str) {

@@ -4,20 +4,13 @@ import json
 import test_tabs { BrowserTab, css, role }
 import ./driving {
   Edit, add_line, drop_file, from_menu, make_edit, open_file, open_sample, problems, row,
-  saved_file,
+  saved_file, set_prefix,
 }
 
 with test_tabs
 
 // The sample, as the page wrote it when an identifier was only a number.
 const saved_before: Str = embed "saved_before_prefixes.json"
-
-fn set_prefix(tab: BrowserTab, typed: Str) {
-  tab.click("Story")
-  tab.click(css("[role=menuitem]", showing: "Identifier prefix"))
-  tab.type("Prefix", typed)
-  tab.click("Set prefix")
-}
 
 fn expect_prefix(tab: BrowserTab, prefix: Str) {
   tab.click("Story")
