@@ -181,3 +181,25 @@ test "a confirmation doesn't pass to a batch that another tab has sent in its pl
   second.store(:unsent, "story", theirs)
   expect not first.is_visible("Confirm 1 line") and first.is_visible("Confirm…")
 }
+
+test "the help explains the round from sending to confirming" {
+  tab = open_sample()
+  tab.click("How it works")
+  steps = tab.texts(css("dialog ol li"))
+  expect steps.size == 3 and steps[0].contains("Send pickups") and steps[2].contains("Confirm")
+}
+
+test "on a phone, a Changed line and its batch don't run off the side" {
+  set_time_limit(120s)
+
+  tab = open_sample()
+  record(tab, "Staszek")
+  edit_row(tab, 39)
+  tab.type("Words", "Zośka!")
+  send(tab, "Staszek")
+  tab.resize(390, 1400)
+  buttons = tab.bounding_boxes(css(".pickups button, .take button"))
+  expect buttons.size == 7 and buttons.all(box => box.x + box.width <= 390 - 16)
+  tab.click("Confirm…")
+  for part in ["html", ".recording", "dialog"] { expect not tab.overflows_horizontally(css(part)) }
+}

@@ -20,6 +20,7 @@
   .cast { height: auto }
   .cast [role="tab"] { display: flex; gap: 0.5rem; justify-content: space-between }
   .script hgroup { flex-basis: 100% }
+  .take { flex-wrap: wrap }
   .script td { padding-block: 0.15rem }
   .script td.wrap { flex: 1 0 100% }
 }

@@ -22,6 +22,7 @@
 .pickups > div > p { display: grid; flex: 1 0 14rem; margin: 0 }
 .pickups .batch { border-top: 1px solid var(--border) }
 .confirmation { width: 44rem; max-width: calc(100vw - 2rem) }
+.confirmation td { overflow-wrap: anywhere }
 
 .take { display: flex; gap: 0.3rem 0.6rem; align-items: center; justify-content: space-between }
 .row-panel .take { flex-wrap: wrap }

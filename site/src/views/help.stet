@@ -25,6 +25,20 @@ pub view Help() {
       <dt><ProblemBadge problem={:dead_end(:runs_out)}/></dt>
       <dd>"A scene runs out, a jump leads nowhere, or a menu has no reply to offer."</dd>
     </dl>
+    <h2>"Recording"</h2>
+    <p>
+      "A line is New until it's been recorded. It's then Recorded while its character, words and direction match the recording, and otherwise Changed. A character's pickups are their New and Changed lines that have words and can be heard."
+    </p>
+    <ol>
+      <li>"In Recording scripts, choose a character and press Send pickups. That makes a batch."</li>
+      <li>"Download the batch for the actor. Go on writing, since no edit alters it."</li>
+      <li>
+        "When the audio is back, press Confirm, and untick any line that wasn't recorded. The rest are recorded as they were sent. Cancel batch records nothing."
+      </li>
+    </ol>
+    <p>
+      "Keep the take makes a Changed line Recorded, as after fixing a comma, and Retake makes a line New. A recorded line that you delete is under Cut lines, until you forget it."
+    </p>
     <h2>"Writing with others"</h2>
     <p>
       "Choose a prefix of your own in the Story menu before you add a row. Your lines then get identifiers such as AK0043, which a writer with another prefix can't give out."

@@ -69,7 +69,7 @@ Entry is fields.Fields
 
 view Confirmation(batch: Batch, on.close) {
   live columns = [
-    data_table.column("code", "ID", sortable: false, width: 100),
+    data_table.column("code", "ID", sortable: false, width: 100, cell_class: "wrap"),
     data_table.column("words", "Line, as it was sent", sortable: false, cell_class: "wrap"),
   ]
   live entries = batch.lines.map(line => Entry { code: code_of(line.id), words: line.words, direction: line.direction })
