@@ -14,7 +14,12 @@ data Entry { code: Text, character: Text, words: Text, direction: Text }
 Entry is fields.Fields
 
 fn entry_of(cut: Recording) -> Entry {
-  Entry { code: code_of(cut.id), character: cut.character, words: cut.words, direction: cut.direction }
+  Entry {
+    code: code_of(cut.id),
+    character: cut.character,
+    words: cut.words,
+    direction: cut.direction,
+  }
 }
 
 pub view CutSheet(cuts: [Recording]) {

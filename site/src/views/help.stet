@@ -30,7 +30,9 @@ pub view Help() {
       "A line is New until it's been recorded. It's then Recorded while its character, words and direction match the recording, and otherwise Changed. A character's pickups are their New and Changed lines that have words and can be heard."
     </p>
     <ol>
-      <li>"In Recording scripts, choose a character and press Send pickups. That makes a batch."</li>
+      <li>
+        "In Recording scripts, choose a character and press Send pickups. That makes a batch."
+      </li>
       <li>"Download the batch for the actor. Go on writing, since no edit alters it."</li>
       <li>
         "When the audio is back, press Confirm, and untick any line that wasn't recorded. The rest are recorded as they were sent. Cancel batch records nothing."

@@ -31,7 +31,8 @@ pub view Recording() {
   live scripts = with_batches(editor.story, scripts_of(editor.story, analysis.reach))
   live cuts = cut_lines(editor.story)
   live sheets = @scripts.map(script => Sheet.script(script)) + [Sheet.cuts]
-  live chosen: Sheet = @sheets.first_where(sheet => character_in(sheet) == @chosen_character) else @sheets[0]
+  live chosen: Sheet =
+    @sheets.first_where(sheet => character_in(sheet) == @chosen_character) else @sheets[0]
 
   if @scripts.is_empty() and @cuts.is_empty() {
     <p class="empty">
@@ -123,7 +124,15 @@ view ScriptSheet(script: Script) {
       searchable: false,
     ),
     data_table.column("scene", "Scene", filter: true),
-    data_table.column("status", "Status", options: Status.all.map(status => data_table.FilterOption { value: status.name, label: status.label }), searchable: false),
+    data_table.column(
+      "status",
+      "Status",
+      options: Status.all.map(status => data_table.FilterOption {
+        value: status.name,
+        label: status.label,
+      }),
+      searchable: false,
+    ),
   ]
   live entries = script.takes.map(line => entry_of(editor.story, line))
   live table = data_table.table(@entries, entry => entry.code, @columns)
@@ -136,7 +145,12 @@ view ScriptSheet(script: Script) {
           "{script.takes.size.with_noun("line", "lines")}, {script.word_count().with_noun("word", "words")}"
         </p>
       </hgroup>
-      <button disabled={script.takes.is_empty()} on.click={download(as_csv([script]), script.name, "csv")}>"Download CSV"</button>
+      <button
+        disabled={script.takes.is_empty()}
+        on.click={download(as_csv([script]), script.name, "csv")}
+      >
+        "Download CSV"
+      </button>
       <button
         class="primary"
         disabled={script.takes.is_empty()}

@@ -61,7 +61,9 @@ view OpenBatch(batch: Batch) {
     <button on.click={@is_confirming = true}><Icon name={icons.check}/>"Confirm…"</button>
     <button class="ghost" on.click={studio.cancel(batch)}>"Cancel batch"</button>
   </div>
-  if @is_confirming { <Confirmation batch={batch} on.close={@is_confirming = false}/> }
+  if @is_confirming {
+    <Confirmation batch={batch} on.close={@is_confirming = false}/>
+  }
 }
 
 data Entry { code: Text, words: Text, direction: Text }
@@ -72,8 +74,14 @@ view Confirmation(batch: Batch, on.close) {
     data_table.column("code", "ID", sortable: false, width: 100, cell_class: "wrap"),
     data_table.column("words", "Line, as it was sent", sortable: false, cell_class: "wrap"),
   ]
-  live entries = batch.lines.map(line => Entry { code: code_of(line.id), words: line.words, direction: line.direction })
-  live table = data_table.table(@entries, entry => entry.code, @columns, is_paged: false, selectable: true)
+  live entries = batch.lines.map(line => Entry {
+    code: code_of(line.id),
+    words: line.words,
+    direction: line.direction,
+  })
+
+  live table =
+    data_table.table(@entries, entry => entry.code, @columns, is_paged: false, selectable: true)
 
   task tick_all { @table.select_all() }
 
@@ -87,7 +95,11 @@ view Confirmation(batch: Batch, on.close) {
     <p>"Untick any line that wasn't recorded. The batch then closes."</p>
     <data_table.Table table={@table} label="Lines sent" cards={false} style.max-height="50dvh">
       view cell(entry, field) {
-        if field == "code" { {entry.code} } else { <Spoken words={entry.words} direction={entry.direction}/> }
+        if field == "code" {
+          {entry.code}
+        } else {
+          <Spoken words={entry.words} direction={entry.direction}/>
+        }
       }
     </data_table.Table>
     <footer>

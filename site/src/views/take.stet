@@ -8,6 +8,7 @@ import ../state/studio
 
 pub view WhatWasRecorded(row: Row) {
   if status_of(editor.story.recordings, row) != :changed { return }
+
   recording = recording_of(editor.story.recordings, row.id) else return
 
   <p class="was">{was(recording)}</p>
