@@ -10,7 +10,17 @@ pub const unheard_note = "Can never be heard"
 
 pub fn quoted(row: Row) -> Text { "{speaker_of(row)}: {row.words()}" }
 
+pub spec fn is_printout(lines: [ScriptLine], takes: [Take]) -> Bool {
+  lines.size == takes.size and every at, line in lines {
+    line.id == takes[at].row.id
+      and line.words == takes[at].row.content.text
+      and line.direction == takes[at].row.content.direction
+  }
+}
+
 pub fn printed(takes: [Take], note_for: fn(Take) -> Text) -> List<ScriptLine> {
+  claim is_printout(result, takes)
+
   List.filled_by(takes.size, at => ScriptLine {
     id: takes[at].row.id,
     scene: takes[at].scene.words(),
@@ -64,10 +74,12 @@ pub fn batch_as_csv(batch: Batch) -> Text {
 }
 
 pub fn cuts_as_csv(cuts: [Recording]) -> Text {
-  sheet_of(
-    ["ID", "Character", "Line", "Direction"],
-    cuts.map(cut => [code_of(cut.id), cut.character, cut.words, cut.direction]),
-  )
+  sheet_of(["ID", "Character", "Line", "Direction"], cuts.map(cut => [
+    code_of(cut.id),
+    cut.character,
+    cut.words,
+    cut.direction,
+  ]))
 }
 
 fn cells_of(name: Str, lines: [ScriptLine]) -> List<List<Text>> {

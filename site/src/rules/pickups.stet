@@ -1,15 +1,33 @@
 // What each actor has still to record, and what was recorded for lines that have gone.
 import unicode
 import ./evidence { is_possible }
-import ./exports { printed }
+import ./exports { is_printout, printed }
 import ./reach { Reach }
 import ./recordings { Batch, Recording, is_take_of, recording_of, status_of }
 import ./rows { Row, character_of, spoken_words }
 import ./script { Script, Take, scripts_of }
 import ./story { Story }
 
+spec fn is_wanted(story: Story, row: Row) -> Bool {
+  not row.content.text.is_blank()
+    and not any recording in story.recordings { is_take_of(recording, row) }
+}
+
+spec fn has_no_repeat(takes: [Take]) -> Bool {
+  every later in 0..takes.size {
+    every earlier in 0..later { takes[earlier].row.id != takes[later].row.id }
+  }
+}
+
 // They're in the script's order.
 pub fn pickups_of(story: Story, script: Script) -> List<Take> {
+  claim every line: Take {
+    result.has(line)
+      == (script.takes.has(line) and line.can_be_heard and is_wanted(story, line.row))
+  }
+
+  claim if has_no_repeat(script.takes) { has_no_repeat(result) }
+
   script.takes.filter(line => {
     line.can_be_heard
       and not line.row.content.text.is_blank()
@@ -17,8 +35,66 @@ pub fn pickups_of(story: Story, script: Script) -> List<Take> {
   })
 }
 
+// No wrong audio ships unnoticed: a line that has words and can be heard either matches its
+// recording or is among its character's pickups.
+pub proof fn no_line_is_missed(story: Story, reach: Reach, script: Script, at: Size) {
+  spec row = story.rows[at]
+
+  require at < story.rows.size == reach.flow.nodes.size and story.rows[at].kind.is_spoken
+  require scripts_of(story, reach) returns _ and scripts_of(story, reach).has(script)
+  require script.character == character_of(row)
+  require is_wanted(story, row) and is_possible(reach.flow, :heard, at)
+
+  claim if pickups_of(story, script) returns pickups {
+    any line in pickups { line.row == row }
+  }
+
+  prove any line in script.takes { line.row == row and line.can_be_heard }
+}
+
+// No actor is asked for a line twice, or for one that's another's, blank, unheard or Recorded.
+pub proof fn no_line_is_wasted(story: Story, reach: Reach, script: Script) {
+  require story.rows.size == reach.flow.nodes.size
+  require scripts_of(story, reach) returns _ and scripts_of(story, reach).has(script)
+  claim if pickups_of(story, script) returns pickups {
+    has_no_repeat(pickups) and every line in pickups {
+      character_of(line.row) == script.character
+        and is_wanted(story, line.row)
+        and any at, row in story.rows { row == line.row and is_possible(reach.flow, :heard, at) }
+    }
+  }
+
+  prove has_no_repeat(script.takes)
+  prove every line in script.takes { character_of(line.row) == script.character }
+  prove every line in script.takes {
+    any at, row in story.rows {
+      row == line.row and line.can_be_heard == is_possible(reach.flow, :heard, at)
+    }
+  }
+}
+
 // Returns false if the character has no pickups, or has a batch open already.
 pub fn send_pickups(edit story: Story, script: Script) -> ignorable Bool {
+  require script.takes.all(line => line.row.id.number < story.next_id)
+  spec pickups = pickups_of(old story, script)
+  claim if has_no_repeat(script.takes) {
+    result
+      == (pickups.size > 0
+        and every batch in (old story).batches { not batch.is_for(unicode.name_key(script.name)) })
+  }
+
+  // The new batch has each pickup as it's written, and nothing else changes.
+  claim if result {
+    story.batches.last() is some(batch)
+      and story.batches == (old story).batches + [batch]
+      and batch.character == script.name
+      and is_printout(batch.lines, pickups)
+  } else {
+    story.batches == (old story).batches
+  }
+
+  claim story.rows == (old story).rows and story.recordings == (old story).recordings
+
   lines = printed(pickups_of(story, script), line => note_for(story, line.row))
   story.open_batch(Batch { title: story.title, character: script.name, lines })
 }

@@ -2,7 +2,7 @@
 // row once said, so no edit of the outline reaches them.
 import json { Json }
 import unicode
-import ./ids { RowId, first_repeat }
+import ./ids { RowId }
 import ./rows { Row, character_of, speaker_of }
 
 pub data Recording { key id: RowId, character: Text, words: Text, direction: Text = "" }
@@ -20,6 +20,8 @@ pub fn recording_of(recordings: [Recording], id: RowId) -> read Recording? {
 
 // The recording that would be made of the row as it now stands.
 pub fn as_recorded(row: Row) -> Recording {
+  claim is_take_of(result, row)
+
   Recording {
     id: row.id,
     character: speaker_of(row),
@@ -51,7 +53,11 @@ pub fn has_one_each(recordings: [Recording]) -> Bool {
     every earlier in 0..later { recordings[earlier].id != recordings[later].id }
   })
 
-  first_repeat(recordings.map(recording => recording.id)) is none
+  for later, recording in recordings {
+    if recordings[..later].any(other => other.id == recording.id) { return false }
+  }
+
+  true
 }
 
 // An earlier recording's place is kept, so that version control shows what changed in a file.
@@ -101,7 +107,11 @@ pub fn Batch.is_sound(self) -> Bool {
       every earlier in 0..later { @lines[earlier].id != @lines[later].id }
     })
 
-  not @lines.is_empty() and first_repeat(@lines.map(line => line.id)) is none
+  for later, line in @lines {
+    if @lines[..later].any(other => other.id == line.id) { return false }
+  }
+
+  not @lines.is_empty()
 }
 
 // Returns a character who has two batches, if any has.

@@ -78,6 +78,11 @@ pub fn scripts_of(story: Story, reach: Reach) -> List<Script> {
     }
   }
 
+  // A character has only one script.
+  claim every a in 0..result.size {
+    every b in 0..a { result[a].character != result[b].character }
+  }
+
   // No identifier is printed twice, in one script or in two.
   claim every a in 0..result.size {
     every b in 0..result.size {

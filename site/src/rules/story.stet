@@ -6,7 +6,7 @@ import unicode
 import ./facts { Fact, FactId, Mark, max_facts, set_mark }
 import ./ids { Prefix, RowId }
 import ./recordings {
-  Batch, Recording, as_recorded, has_one_each, is_replaced, put, sent_twice, status_of,
+  Batch, Recording, as_recorded, has_one_each, is_replaced, is_take_of, put, status_of,
 }
 import ./rows { Content, Kind, Row, branch_end, is_well_nested }
 
@@ -23,7 +23,7 @@ pub type Story {
   claim is_well_nested(@rows)
   claim are_distinct(@facts)
   claim every row in @rows { makes_sense(row.kind, row.content, @facts) }
-  claim has_one_each(@recordings) and sent_twice(@batches) is none
+  claim has_one_each(@recordings)
   claim every recording in @recordings { recording.id.number < @next_id }
   claim every batch in @batches {
     batch.is_sound() and every line in batch.lines { line.id.number < @next_id }
@@ -127,8 +127,7 @@ pub fn Story.of(
 ) -> Story? {
   if not has_unique_ids(rows) or not is_well_nested(rows) or not are_distinct(facts) { return none }
   if not rows.all(row => makes_sense(row.kind, row.content, facts)) { return none }
-  if not has_one_each(recordings) or sent_twice(batches) is not none { return none }
-  if not batches.all(batch => batch.is_sound()) { return none }
+  if not has_one_each(recordings) or not batches.all(batch => batch.is_sound()) { return none }
   next_id = (ids_in(rows, recordings, batches).map(id => id.number).max() else 0) + 1
   Story { title, facts, rows, next_id, recordings, batches }
 }
@@ -367,8 +366,9 @@ spec fn lost_only_mark(before: [Mark], after: [Mark], id: FactId) -> Bool {
 }
 
 pub fn Story.batch_position(self, character: Str) -> Size? {
-  claim every at: Size {
-    (result == at) == (at < @batches.size and @batches[at].is_for(character))
+  claim match result {
+    some(at) => at < @batches.size and @batches[at].is_for(character)
+    none => every batch in @batches { not batch.is_for(character) }
   }
 
   @batches.find_where(batch => batch.is_for(character))
@@ -402,6 +402,17 @@ pub fn Story.confirm_batch(edit self, at: Size, ticked: Set<RowId>) {
       } else {
         (old @recordings).has(recording)
       }
+  }
+
+  // So a line that's been rewritten since it was sent never passes for one that the actor read.
+  claim every row in @rows {
+    every recording in @recordings {
+      if is_take_of(recording, row) and not (old @recordings).has(recording) {
+        any line in batch.lines {
+          line.id == row.id and unicode.trim(line.words) == unicode.trim(row.content.text)
+        }
+      }
+    }
   }
 
   claim @batches == (old @batches).without(at)

@@ -55,10 +55,13 @@ pub fn story_in_file(text: Str, count: Int) -> Story {
       }
   }
 
+  claim if succeeds { sent_twice(result.batches) is none }
+
   parsed = json.parse(text) catch _ { fail Refusal.not_a_story }
   check_fields(parsed.root(), "", "")
   story = read_story(text) else read_merged(text)
   if story.next_id > max(count, max_count) { fail Refusal.not_a_story }
+  if sent_twice(story.batches) is some(character) { fail Refusal.two_batches(character) }
   for row in story.rows {
     if row.id.number < 1 { fail Refusal.number_below_one(row.id) }
   }
@@ -89,7 +92,6 @@ fn read_merged(text: Str) -> Story {
   refuse_repeat(file.rows.map(row => row.id))
   refuse_repeat(file.recordings.map(recording => recording.id))
   for batch in file.batches { refuse_repeat(batch.lines.map(line => line.id)) }
-  if sent_twice(file.batches) is some(character) { fail Refusal.two_batches(character) }
 
   ids = ids_in(file.rows, file.recordings, file.batches)
   if Set.of(ids.map(id => id.prefix)).size < 2 { fail Refusal.not_a_story }
