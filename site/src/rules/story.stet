@@ -348,6 +348,11 @@ pub fn Story.remove_fact(edit self, id: FactId) {
     set_mark(edit row.content.sets, id, none)
     set_mark(edit row.content.mentions, id, none)
   }
+
+  // Without these steps, only the long search shows that the rows still make sense.
+  prove every row in @rows { are_known(row.content.needs, @facts) }
+  prove every row in @rows { are_known(row.content.sets, @facts) }
+  prove every row in @rows { are_known(row.content.mentions, @facts) }
 }
 
 spec fn lost_only_fact(before: Row, after: Row, id: FactId) -> Bool {
