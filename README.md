@@ -15,7 +15,7 @@ It's written in Stet, whose pages are experimental, and has only been tried in C
 - **Write.** Click a row to edit it. Add lines, replies, jumps, endings and scenes from the bar above the outline, and drag a row to move its branch. Enter starts the next line, and Ctrl+Enter a reply.
 - **Read the lanes.** Each fact has one beside the outline. It's solid where the fact is always true on arrival, broken where it's sometimes true, a hairline where it never is, and missing where no route arrives.
 - **Play.** Watch a sample route to a problem, or choose the replies yourself. A fact that's sometimes true has a route for each side.
-- **Record.** Each character has a script to download as text or CSV. It gives each line's identifier and direction, and all the lines that can come just before it. The CSV is for Excel with Polish settings, so it has semicolons between its cells. A cell that could run as a formula, such as a line that starts with a hyphen, gets a ' in front.
+- **Record.** Each character has a script to download as text or CSV. It gives each line's identifier and direction, and all the lines that can come just before it. The CSV is for Excel with Polish settings, so it has semicolons between its cells. A cell that could run as a formula, such as a line that starts with a hyphen, gets a ' in front. After the first session, send only the pickups, as "Recordings and pickups" says.
 - **Keep it.** The browser keeps one story, saved at each change. The Story menu saves and opens files. If the browser can't save, a warning stays up, and it asks before the tab is closed. If what it saved can't be read, the menu offers that text as a download.
 - **Undo.** It has the last 200 steps, until a reload or another tab's save. Each visit to a field is a step. A tab that has missed another's save refuses its next edit, and shows the newer story.
 
@@ -37,6 +37,8 @@ A story keeps at most one recording for each identifier: its character, words an
 - **New** if it has no recording.
 - **Recorded** if all three match. Characters match whatever their case, and words and directions exactly, apart from outer spaces. Its place, facts and lead-ins don't matter.
 - **Changed** otherwise. The row's panel and the Recording screen show what was recorded.
+
+The outline and the row's panel mark Recorded and Changed lines, and the Recording screen filters by status.
 
 A character's **pickups** are their New and Changed lines, except those that are blank or can never be heard. A line that's only "…" isn't blank. A round of recording goes like this, on the Recording screen:
 
@@ -70,8 +72,8 @@ A browser has one count for all its stories and prefixes, which never goes back.
 A story's file is JSON, and can be edited by hand. One that's refused or cancelled changes nothing: not the story, the count or Undo.
 
 - A file with a field that the page doesn't know, at any depth, is refused, and the message names the field. One that has a field twice is refused too. A row's `content` may leave out any of its fields, a fact its `cues`, and the story its `recordings` and `batches`. A recording or a batch's line may leave out its `direction`, and that line its `lead_ins`.
-- A row's `id` and a jump's `target` are written as `"AK0043"`, or for L0043 as `43`. Each row has `"stet_version": 2`, without which it's read as one from before prefixes.
-- A file is refused if it has an identifier twice among its rows, among its recordings or in one batch, or one whose prefix isn't one to four capitals, or whose number is below 1. The message names that identifier. A story that an earlier version of the page let into storage with such a number still opens from there, but its file doesn't until the row has been renumbered.
+- An `id` of a row, a recording or a batch's line, and a jump's `target`, are written as `"AK0043"`, or for L0043 as `43`. Each row has `"stet_version": 2`, without which it's read as one from before prefixes.
+- A file is refused if it has an identifier twice among its rows, among its recordings or in one batch, or one whose prefix isn't one to four capitals, or whose number is below 1. The message names that identifier. A story that an earlier version of the page let into storage with such a number still opens from there, but its file doesn't until the row has been renumbered, along with its recording and its line in any batch.
 - A file is refused if it has an empty batch, or two for one character.
 - The page merges nothing, but a file that's been merged by hand opens. AK0043 and MB0043 are different rows, and each jump leads to its own scene. If a file has several prefixes and a number has reached its `next_id`, the count goes on from its highest. With one prefix, such a file is refused. The identifiers of recordings and batches count here as rows' do.
 - Opening a file raises this browser's count to the file's `next_id`, and Undo doesn't lower it. If it would rise by more than 10,000, the question warns of that, and names the next identifier.
@@ -82,7 +84,8 @@ A story's file is JSON, and can be edited by hand. One that's refused or cancell
 - A story has up to ten facts. With all 1,024 combinations in play across 1,000 rows, adding a row takes about a second. Typing doesn't repeat the search.
 - The interface is in English.
 - Two tabs that save within a few milliseconds of each other can lose an edit.
-- The page from before prefixes can't read what this one saves in the browser or in a file, so reload any tab that still has it.
+- **Reload any tab that still has an earlier page.** The one from before recordings drops the browser's recordings and batches at its next edit, with no warning, and refuses a file that has any. The one from before prefixes can't read what this one saves at all.
+- Recordings and batches are saved with the story at each key press. With 1,000 lines, having them all recorded adds about 6 ms to its 39.
 - Excel may take an identifier for a date if its prefix is short for a month, such as MAR or LIS.
 
 ## The rules that it keeps
@@ -109,27 +112,35 @@ These are **proved** for every story, on calls that return.
 | Identifiers with different prefixes are never printed alike. What's typed is accepted as a prefix if, and only if, it's one to four letters A to Z. | ids.stet |
 | Adding, rewriting, deleting or moving leaves every other row's identifier, words and order alone. A moved branch keeps its own too, and lands in one piece where it was meant to. Neither it nor a new row takes in the rows below it. Deleting a fact takes only its marks off the rows. | story.stet |
 | Once there's a scene, a row can be added wherever the selection is. A scene can be dropped at the top level, and any other row in one that holds rows, outside its own branch. | placing.stet, story.stet |
-| Every story reads back as it was, from the text that's written for the browser or for a file. That trusts the browser's JSON parser. A file can still be refused, as "Files" says, but one that opens has no row numbered below 1. | story_file.stet |
+| An identifier has one recording at most. A line is New if, and only if, it has none, and Recorded if, and only if, its character, words and direction match it. | story.stet, and `status_of` in recordings.stet |
+| A character's pickups are just their lines that aren't blank, can be heard and aren't Recorded, each once. | `no_line_is_missed` and `no_line_is_wasted` in pickups.stet |
+| Sending makes a batch if, and only if, there are pickups and that character has none open. It has each pickup's identifier, words and direction as they're written, and no recording changes. Every open batch's character is in the cast. | `send_pickups` and `with_batches` in pickups.stet |
+| Confirming records the ticked lines as they were sent, and closes the batch. Keeping a take records a Changed line that has words as it stands, and Retake and Forget drop one recording. None of those touches another identifier's. Cancelling only closes the batch. | story.stet |
+| Nothing else changes a recording or a batch, except that a new story has none, and going to another version brings that version's. A new row never takes an identifier that a recording or a batch's line has. | The claims of `Story` and `Story.insert` in story.stet |
+| The cut lines are just the recordings whose identifiers no line or reply has, in order of prefix and then number. | `cut_lines` in pickups.stet |
+| Every story reads back as it was, with its recordings and batches, from the text that's written for the browser or for a file. That trusts the browser's JSON parser. A file can still be refused, as "Files" says, but one that opens has no row, recording or batch's line numbered below 1, and no character with two batches. | story_file.stet |
 
 These are **checked**:
 
 - By the compiler: only `save` in site/src/state/editor.stet and `set_prefix` in writer.stet write to the browser's storage.
 - At run time, whenever a row is added or rewritten: its marks suit its kind, and each is about a different one of the story's facts. An edit that broke this would be stopped before it was saved.
+- At run time, whenever pickups are sent: the count has passed each of their numbers.
 
 These are **only tested**:
 
-- That the page hands the proved functions the open story, this browser's prefix, the right row and the place of a drop, and that `save` carries the count of identifiers over and doesn't write over another tab's work.
+- That the page hands the proved functions the open story, this browser's prefix, the right row, the place of a drop, the right script or batch and the lines that were ticked, and that `save` carries the count of identifiers over and doesn't write over another tab's work.
 - Finding cue words, when a dismissal ends, and telling characters apart.
 - How many more rows an unreachable one is said to cut off, and which dead end is named to someone who plays by hand.
 - A script's order, scenes, lead-ins and counts, and writing it as text or CSV. The files of generated stories are read back, to see that each line is there once.
-- Which other files are refused, and that the page's own aren't. Generated stories are opened as they're written, and with a field misspelled or added at any depth.
-- The count of a merged file, the warning about a count, and that a story from before prefixes opens unchanged.
+- A batch's order, scenes, lead-ins and notes, and writing it or the cut lines as a file. The sample's full scripts are compared byte for byte with those from before there were recordings.
+- Which other files are refused, what the message names, and that the page's own aren't. Generated stories are opened as they're written, and with a field misspelled or added at any depth.
+- The count of a merged file, the warning about a count, and that a story from before prefixes or recordings opens unchanged, with every line New.
 - All that the page draws and does, including saving and Undo. Page tests read back the lanes, problems, routes and downloads, and play each of the sample's routes by hand.
 
-In case reading.stet itself is wrong, plain_reading.tests plays every route of generated outlines by code of its own, and compares the lanes, problems, routes and lead-ins.
+In case reading.stet itself is wrong, plain_reading.tests plays every route of generated outlines by code of its own, and compares the lanes, problems, routes and lead-ins. plain_studio.tests follows generated rounds of writing and recording with a model of its own, and compares the statuses, pickups, batches and cut lines.
 
 ## The code
 
 site/src/rules has plain functions and their claims, site/src/state has the vars, and site/src/views draws them. reading.stet, agreement.stet and promises.stet are only for the prover, and nothing in them runs. The page tests are in site/src.
 
-It uses Stet's look, tree_view, data_table, panes, undo, uploads and icons, and the widgets dialog, toasts, tabs, menus, tooltips, shortcuts and combobox. Dragging is tree_view's `movable`, since rows nest. No part that fits was passed over for code written by hand.
+It uses Stet's look, tree_view, data_table, panes, undo, uploads and icons, and the widgets dialog, toasts, tabs, menus, tooltips, shortcuts and combobox. Dragging is tree_view's `movable`, since rows nest. diff_view isn't used for a Changed line. It's made for documents and files, and one short sentence, the same as in the actor's note, says what was recorded.
