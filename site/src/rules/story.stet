@@ -347,12 +347,12 @@ pub fn Story.remove_fact(edit self, id: FactId) {
     set_mark(edit row.content.needs, id, none)
     set_mark(edit row.content.sets, id, none)
     set_mark(edit row.content.mentions, id, none)
-  }
 
-  // Without these steps, only the long search shows that the rows still make sense.
-  prove every row in @rows { are_known(row.content.needs, @facts) }
-  prove every row in @rows { are_known(row.content.sets, @facts) }
-  prove every row in @rows { are_known(row.content.mentions, @facts) }
+    // Without these steps, only the long search shows that the row still makes sense.
+    prove are_known(row.content.needs, @facts)
+    prove are_known(row.content.sets, @facts)
+    prove are_known(row.content.mentions, @facts)
+  }
 }
 
 spec fn lost_only_fact(before: Row, after: Row, id: FactId) -> Bool {
