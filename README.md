@@ -13,8 +13,9 @@ It's written in Stet, whose pages are experimental, and has only been tried in C
 
 - **Choose a prefix** in the Story menu, so that your lines' identifiers differ from other writers'.
 - **Write.** Click a row to edit it. Add lines, replies, jumps, endings and scenes from the bar above the outline, and drag a row to move its branch. Enter starts the next line, and Ctrl+Enter a reply.
+- **Carry a fact over** from an earlier conversation with its "At the start" setting in the Facts panel, as "How a conversation plays" says. Changing it is one step of Undo.
 - **Read the lanes.** Each fact has one beside the outline. It's solid where the fact is always true on arrival, broken where it's sometimes true, a hairline where it never is, and missing where no route arrives.
-- **Play.** Watch a sample route to a problem, or choose the replies yourself. A fact that's sometimes true has a route for each side.
+- **Play.** Watch a sample route to a problem, or choose the replies yourself. A fact that's sometimes true has a route for each side. Each fact that's at Either has a box above the transcript, which is ticked if this player came with it true. A sample route ticks its own, and Start over leaves them, so that you can play that route by hand. Changing a box keeps your replies for as far as they're still on offer. The boxes aren't saved, and opening or starting a story clears them.
 - **Record.** Each character has a script to download as text or CSV. It gives each line's identifier and direction, and all the lines that can come just before it. The CSV is for Excel with Polish settings, so it has semicolons between its cells. A cell that could run as a formula, such as a line that starts with a hyphen, gets a ' in front. After the first session, send only the pickups, as "Recordings and pickups" says.
 - **Keep it.** The browser keeps one story, saved at each change. The Story menu saves and opens files. If the browser can't save, a warning stays up, and it asks before the tab is closed. If what it saved can't be read, the menu offers that text as a download.
 - **Undo.** It has the last 200 steps, until a reload or another tab's save. Each visit to a field is a step. A tab that has missed another's save refuses its next edit, and shows the newer story.
@@ -23,10 +24,14 @@ It's written in Stet, whose pages are experimental, and has only been tried in C
 
 The brief leaves these open, so they're this page's decisions.
 
-- It starts in the first scene with every fact false, and reads downward. A row whose requirements aren't met is skipped, with all that's under it.
+- It starts in the first scene, and reads downward. A row whose requirements aren't met is skipped, with all that's under it.
+- Each fact has a setting, **At the start**. From there on, rows require, set and clear it like any other, and the lanes, problems, scripts and pickups all follow. Changing it alters no row, identifier, recording or open batch.
+  - **False**: it hasn't happened yet. A new fact has this, and so do the sample's and those of a story from before there was such a setting.
+  - **True**: it has always happened before this conversation.
+  - **Either**: some players come with it true and others with it false, whatever their other facts are.
 - Replies that are next to each other form a menu. After the chosen reply's branch, it goes on below the menu.
 - A scene is left by an ending, or by a jump to a scene further down. It's a **dead end** if a scene runs out, a menu offers nothing, or a jump's scene has been deleted or moved above it.
-- A line or a reply mentions a fact if it has one of the fact's cue words, where a starred word takes any ending, as in `pierście*` or `star* młyn*`. The writer can add or dismiss a mention on any of them. A dismissal ends when the row is rewritten without a cue. A mention is **too early** if it can be heard while the fact is false, unless that row sets the fact. That's so even if the fact was true and has been cleared, or the row requires it to be false. The writer can dismiss it.
+- A line or a reply mentions a fact if it has one of the fact's cue words, where a starred word takes any ending, as in `pierście*` or `star* młyn*`. The writer can add or dismiss a mention on any of them. A dismissal ends when the row is rewritten without a cue. A mention is **too early** if it can be heard while the fact is false, unless that row sets the fact. That's so even if the fact was true and has been cleared, or is at Either, or the row requires it to be false. The writer can dismiss it.
 - An **unreachable** row has no route to play, so the page plays one that passes it over, if any gets that far. Rows that it cuts off are listed with it. Such lines stay in the script, with a warning.
 - Replies are recorded by "Player". Names that differ only in case or outer spaces are one character.
 
@@ -71,7 +76,8 @@ A browser has one count for all its stories and prefixes, which never goes back.
 
 A story's file is JSON, and can be edited by hand. One that's refused or cancelled changes nothing: not the story, the count or Undo.
 
-- A file with a field that the page doesn't know, at any depth, is refused, and the message names the field. One that has a field twice is refused too. A row's `content` may leave out any of its fields, a fact its `cues`, and the story its `recordings` and `batches`. A recording or a batch's line may leave out its `direction`, and that line its `lead_ins`.
+- A file with a field that the page doesn't know, at any depth, is refused, and the message names the field. One that has a field twice is refused too. A row's `content` may leave out any of its fields, a fact its `cues` and `start`, and the story its `recordings` and `batches`. A recording or a batch's line may leave out its `direction`, and that line its `lead_ins`.
+- A fact's `start` is `"false"`, `"true"` or `"either"`, in quotes. The page always writes it, and one that's left out is `"false"`. A file with any other value is refused, even `null` or a `true` without quotes.
 - An `id` of a row, a recording or a batch's line, and a jump's `target`, are written as `"AK0043"`, or for L0043 as `43`. Each row has `"stet_version": 2`, without which it's read as one from before prefixes.
 - A file is refused if it has an identifier twice among its rows, among its recordings or in one batch, or one whose prefix isn't one to four capitals, or whose number is below 1. The message names that identifier. A story that an earlier version of the page let into storage with such a number still opens from there, but its file doesn't until the row has been renumbered, along with its recording and its line in any batch.
 - A file is refused if it has an empty batch, or two for one character.
@@ -81,7 +87,7 @@ A story's file is JSON, and can be edited by hand. One that's refused or cancell
 
 ## Limits
 
-- A story has up to ten facts. With all 1,024 combinations in play across 1,000 rows, adding a row takes about a second. Typing doesn't repeat the search.
+- A story has up to ten facts, and any of them can have any start. With all 1,024 combinations in play across 1,000 rows, adding a row takes about a second. Typing doesn't repeat the search.
 - The interface is in English.
 - Two tabs that save within a few milliseconds of each other can lose an edit.
 - **Reload any tab that still has an earlier page.** The one from before recordings drops the browser's recordings and batches at its next edit, with no warning, and refuses a file that has any. The one from before prefixes can't read what this one saves at all.
