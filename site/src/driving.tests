@@ -67,6 +67,9 @@ pub fn saved_file(tab: BrowserTab) -> Text {
   tab.downloads().last()?.text() else panic("it's just been saved")
 }
 
+// What a story from before facts had a start gains when it's saved.
+pub fn with_false_starts(file: Str) -> Text { file.replace(`"cues"`, `"start":"false","cues"`) }
+
 pub fn edit_row(tab: BrowserTab, number: Int, prefix: Str = "L") {
   tab.click(role(:tab, "Outline"))
   tab.click(row(number, prefix: prefix))

@@ -3,7 +3,7 @@ import json
 import test_tabs { BrowserTab, css }
 import ./driving {
   Edit, add_line, cast, cut_codes, download, drop_file, edit_row, make_edit, open_file, open_sample,
-  open_script, problems, record, saved_file, send, set_prefix, statuses,
+  open_script, problems, record, saved_file, send, set_prefix, statuses, with_false_starts,
 }
 
 with test_tabs
@@ -41,7 +41,7 @@ test "an older story has the same identifiers, problems and full scripts, and is
     tab.reload()
   }
 
-  expect json.equals(saved_file(tab), old_story)
+  expect json.equals(saved_file(tab), with_false_starts(old_story))
   expect problems(tab) == ["Unreachable", "Too early", "Dead end"]
   expect tab.count(css(".outline .code")) == 30 and tab.count(css(".outline .status")) == 0
   expect_old_scripts(tab)

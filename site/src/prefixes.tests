@@ -4,7 +4,7 @@ import json
 import test_tabs { BrowserTab, css, role }
 import ./driving {
   Edit, add_line, drop_file, from_menu, make_edit, open_file, open_sample, problems, row,
-  saved_file, set_prefix,
+  saved_file, set_prefix, with_false_starts,
 }
 
 with test_tabs
@@ -44,7 +44,10 @@ test "a story from before prefixes has the same identifiers, problems and script
     tab.reload()
   }
 
-  expect json.equals(saved_file(tab).replace(`"stet_version": 2,`, ""), saved_before)
+  expect json.equals(
+    saved_file(tab).replace(`"stet_version": 2,`, ""),
+    with_false_starts(saved_before),
+  )
   expect tab.texts(css(".outline .code"))[..3] == ["L0002", "L0003", "L0004"]
   expect problems(tab) == ["Unreachable", "Too early", "Dead end"]
   expect download_cast(tab) == cast

@@ -6,8 +6,20 @@ pub const max_facts = 10
 
 pub type FactId = Int where 0 <= it < max_facts
 
+// What earlier conversations have left a fact as.
+pub table Start | label: Str {
+  known_false   | "False"
+  known_true    | "True"
+  either        | "Either"
+}
+
+pub Start is Json {
+  known_false as "false"
+  known_true as "true"
+}
+
 // `cues` has the words that give the fact away, separated by commas.
-pub data Fact { key id: FactId, name: Text, cues: Text = "" }
+pub data Fact { key id: FactId, name: Text, cues: Text = "", start: Start = :known_false }
 pub Fact is Json
 
 pub fn Fact.label(self) -> Text {

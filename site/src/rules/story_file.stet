@@ -135,7 +135,7 @@ table is_identifier(holder: Str, field: Str) -> Bool {
 table is_known(holder: Str, field: Str) -> Bool {
   ""                              | "title" or "facts" or "rows" or "next_id" => true
   ""                              | "recordings" or "batches"                 => true
-  "facts"                         | "id" or "name" or "cues"                  => true
+  "facts"                         | "id" or "name" or "cues" or "start"       => true
   "rows"                          | "stet_version" or "id" or "depth" or "kind" or "content" => true
   "content"                       | "speaker" or "text" or "direction" or "target" => true
   "content"                       | "needs" or "sets" or "mentions"           => true

@@ -1,6 +1,6 @@
 import ./draft { line, scene }
 import ./examples { Seed, coin, grown_from, story_of }
-import ./facts { yes }
+import ./facts { Start, yes }
 import ./recordings { ScriptLine, as_recorded }
 
 fn gate() -> Story {
@@ -204,4 +204,45 @@ test "a file with an empty batch, or two for one character, is refused" {
 test "a recording or a batch's line may leave out an empty direction" {
   file = recorded_gate().replace(`,"direction":""`, each("", `,"direction":null`))
   expect file != recorded_gate() and story_in_file(file, 43) == with_recordings(gate())
+}
+
+// It's the coin's start that's replaced.
+fn gate_starting(written: Str) -> Text {
+  json.encode(gate()).replace(`"Coin","cues":"","start":"false"`, `"Coin","cues":""` + written)
+}
+
+test "a fact's start is read from a file, even a merged one, and is False if it's left out" {
+  (written, start) = each(
+    (`,"start":"false"`, Start.known_false),
+    (`,"start":"true"`, Start.known_true),
+    (`,"start":"either"`, Start.either),
+    ("", Start.known_false),
+  )
+  file = gate_starting(written)
+    .replace(`"id":2,"depth"`, each(`"id":2,"depth"`, `"id":"MB0050","depth"`))
+  opened = story_in_file(file, 43)
+  expect opened.facts.map(fact => fact.start) == [Start.known_false, start, Start.known_false]
+  expect story_in_file(for_file(opened), 43) == opened
+}
+
+test "a file with any other start is refused" {
+  value = each(
+    `"maybe"`,
+    `""`,
+    `"True"`,
+    `"known_true"`,
+    "true",
+    "false",
+    "null",
+    "1",
+    "[]",
+    `["true"]`,
+    `{}`,
+    `{"either":[]}`,
+    `{"either":null}`,
+    `"true","start":"either"`,
+  )
+  file = gate_starting(`,"start":` + value)
+    .replace(`"id":2,"depth"`, each(`"id":2,"depth"`, `"id":"MB0050","depth"`))
+  expect story_in_file(file, 43) fails _
 }
