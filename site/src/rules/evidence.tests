@@ -13,7 +13,7 @@ fn gate() -> Reach {
       ending(),
     ]),
   ])
-  Reach(flow_of(rows))
+  Reach(flow_of(rows, []))
 }
 
 fn column(fact: FactId) -> Text {

@@ -1,6 +1,6 @@
 // Stories for the other tests to use.
 import ./draft { Draft, rows_of }
-import ./facts { Fact, Mark }
+import ./facts { Fact, Mark, Start }
 import ./ids { Prefix, RowId }
 import ./rows { Content, Kind, Row }
 import ./story { Story }
@@ -57,6 +57,12 @@ pub fn grown_below_a_menu(seeds: [Seed]) -> Story {
   var opening = [u8(1), 3, 5].map(sets => Seed { ..line, kind: 1, sets })
   opening.push(line)
   grown_from(opening + seeds)
+}
+
+// The starts are the letter's, the coin's and the lamp's.
+pub fn with_starts(take story: Story, starts: [Start; 3]) -> Story {
+  for at, fact in some_facts() { story.rewrite_fact(Fact { ..fact, start: starts[at] }) }
+  story
 }
 
 fn content_from(seed: Seed, kind: Kind) -> Content {

@@ -25,7 +25,9 @@ fn story_with_pasted_words(seeds: [Seed]) -> Story {
   story
 }
 
-fn scripts(story: Story) -> List<Script> { scripts_of(story, Reach(flow_of(story.rows))) }
+fn scripts(story: Story) -> List<Script> {
+  scripts_of(story, Reach(flow_of(story.rows, story.facts)))
+}
 
 test "the text files together have one entry for each spoken row" (seeds: [Seed; 20]) {
   story = story_with_pasted_words(seeds)

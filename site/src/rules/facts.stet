@@ -52,13 +52,15 @@ pub fn set_mark(edit marks: List<Mark>, fact: FactId, value: Bool?) {
 }
 
 // The facts that are true at one moment, with a bit for each.
-pub type FactSet = u16
+pub type FactSet = u16 where it < fact_set_count
+
+pub const fact_set_count = 1 << max_facts
 
 pub const nothing_true: FactSet = 0
 
 pub fn is_true(facts: FactSet, fact: FactId) -> Bool { facts & (u16(1) << fact) != 0 }
 
-pub proof fn every_fact_starts_false(fact: FactId) { claim not is_true(nothing_true, fact) }
+pub proof fn nothing_true_has_no_fact(fact: FactId) { claim not is_true(nothing_true, fact) }
 
 pub fn meets(facts: FactSet, needs: [Mark]) -> Bool {
   // No fact is false that's required to be true, or true that's required to be false.

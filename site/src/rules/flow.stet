@@ -1,6 +1,6 @@
 // What it means to play a conversation. The search and the player both go by this file, and every
 // claim about routes is stated in its terms.
-import ./facts { FactSet, Mark, meets, nothing_true, with_marks }
+import ./facts { FactSet, Mark, meets, with_marks }
 
 // Where the conversation goes from a row.
 pub type Exit =
@@ -13,14 +13,21 @@ pub type Exit =
 // `then` is taken if the facts meet the row's needs, and `otherwise` if they don't.
 pub data Node { needs: List<Mark>, sets: List<Mark>, then: Exit, otherwise: Exit }
 
-// There's a node for each row of the outline, at the same position.
-pub type Flow { pub readonly nodes: List<Node> }
+// There's a node for each row of the outline, at the same position. `given` has what every player
+// comes with, and a fact that it leaves out can start either way.
+pub type Flow { pub readonly nodes: List<Node>, pub readonly given: List<Mark> }
   claim leads_forward(@nodes) and only_menus_branch(@nodes) and menus_are_in_range(@nodes)
+  claim are_consistent(@given)
 
-pub fn Flow.new(take nodes: List<Node>) -> Flow {
+pub fn Flow.new(take nodes: List<Node>, take given: List<Mark>) -> Flow {
   proved require leads_forward(nodes) and only_menus_branch(nodes) and menus_are_in_range(nodes)
+  proved require are_consistent(given)
 
-  Flow { nodes }
+  Flow { nodes, given }
+}
+
+pub spec fn are_consistent(marks: [Mark]) -> Bool {
+  every mark in marks { not marks.has(Mark { ..mark, value: not mark.value }) }
 }
 
 // A conversation only goes down the outline, so it can't loop.
@@ -65,7 +72,15 @@ pub spec fn is_menu_within(exit: Exit, size: Int) -> Bool {
 // A row comes up, with these facts true on arrival.
 pub data Visit { at: Size, facts: FactSet }
 
-pub const start = Visit { at: 0, facts: nothing_true }
+pub fn Flow.is_start(self, visit: Visit) -> Bool { visit.at == 0 and meets(visit.facts, @given) }
+
+// Where a player starts who comes with these facts, as far as the story leaves that open.
+pub fn Flow.start(self, came_with: FactSet) -> Visit {
+  claim @is_start(result)
+  claim if @is_start(Visit { at: 0, facts: came_with }) { result.facts == came_with }
+
+  Visit { at: 0, facts: with_marks(came_with, @given) }
+}
 
 pub type DeadEnd = runs_out | broken_jump | no_reply
 
@@ -123,10 +138,11 @@ pub fn Flow.dead_end(self, visit: Visit) -> DeadEnd? {
   }
 }
 
-// A route starts at the top with nothing true, and each visit follows from the one before.
+// A route starts at the top with what a player can come with, and each visit follows from the one
+// before.
 pub spec fn is_route(flow: Flow, route: [Visit]) -> Bool {
   route.size > 0
-    and route[0] == start
+    and flow.is_start(route[0])
     and (every visit in route { visit.at < flow.nodes.size })
     and (every step in 1..route.size { flow.next(route[step - 1]).has(route[step]) })
 }

@@ -7,7 +7,9 @@ import ./ids { RowId, code_of, id_of }
 import ./rows { Content }
 import ./wiring { flow_of }
 
-fn scripts(story: Story) -> List<Script> { scripts_of(story, Reach(flow_of(story.rows))) }
+fn scripts(story: Story) -> List<Script> {
+  scripts_of(story, Reach(flow_of(story.rows, story.facts)))
+}
 
 // Two scenes have the same title, and the first starts with lines that aren't pickups.
 fn gates() -> Story {

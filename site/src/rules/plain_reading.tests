@@ -1,8 +1,8 @@
 // A plain reading of an outline, which plays every route one at a time. It calls none of the code
 // that it's compared with.
 import ./evidence { sample_route, truth_on_arrival }
-import ./examples { Seed, grown_below_a_menu, grown_from }
-import ./facts { FactId }
+import ./examples { Seed, grown_below_a_menu, grown_from, with_starts }
+import ./facts { FactId, Start }
 import ./flow { Visit }
 import ./ids { RowId }
 import ./mentions { mentions_in }
@@ -10,6 +10,7 @@ import ./problems { Problem, problems_at }
 import ./reach { Reach }
 import ./rows { Row }
 import ./script { scripts_of }
+import ./story { Story }
 import ./wiring { flow_of }
 
 data Player { knows: List<FactId> = [], route: List<Visit> = [], last_heard_id: RowId? = none }
@@ -22,10 +23,26 @@ data Reading {
   heard_in_turn: Set<(RowId, RowId)> = Set(),
 }
 
-fn read_all(rows: [Row]) -> Reading {
+fn read_all(story: Story) -> Reading {
+  var players: List<Player> = [Player {}]
+  for fact in story.facts {
+    knowing = players.map(player => Player { knows: player.knows + [fact.id] })
+    if fact.start == :known_true {
+      players = knowing
+    } else if fact.start == :either {
+      players += knowing
+    }
+  }
+
   var reading = Reading {}
-  reading.come_to(rows, 0, Player {}, [])
+  for player in players { reading.come_to(story.rows, 0, player, []) }
   reading
+}
+
+// Each outline is tried with every fact at False too.
+fn stories_from(seeds: [Seed], starts: [Start; 3]) -> List<Story> {
+  plain: List<Story> = [grown_from(seeds), grown_below_a_menu(seeds)]
+  plain + plain.map(story => with_starts(story, starts))
 }
 
 // Replies at the depths in `answered` belong to menus that are over.
@@ -112,9 +129,10 @@ fn end_of(route: [Visit]) -> Visit { route[route.size - 1] }
 
 test "the search and the lanes agree with reading every route down the outline" (
   seeds: [Seed; 20],
+  starts: [Start; 3],
 ) {
-  story = each(grown_from(seeds), grown_below_a_menu(seeds))
-  (reading, reach) = (read_all(story.rows), Reach(flow_of(story.rows)))
+  story = each(stories_from(seeds, starts))
+  (reading, reach) = (read_all(story), Reach(flow_of(story.rows, story.facts)))
   seen = Set.of(reading.routes.map(route => end_of(route)))
   for at in 0..story.rows.size {
     expected = seen.keys().filter(visit => visit.at == at).map(visit => visit.facts)
@@ -136,9 +154,10 @@ table how_often(times_true: Int, times_false: Int) -> Str {
 
 test "the problems are those that a player runs into, on the routes that are shown" (
   seeds: [Seed; 20],
+  starts: [Start; 3],
 ) {
-  story = each(grown_from(seeds), grown_below_a_menu(seeds))
-  (reading, reach) = (read_all(story.rows), Reach(flow_of(story.rows)))
+  story = each(stories_from(seeds, starts))
+  (reading, reach) = (read_all(story), Reach(flow_of(story.rows, story.facts)))
   for at, mentioned in mentions_in(story.rows, story.facts) {
     met = reading.problems.filter(((_, route)) => end_of(route).at == at)
     var expected = Set.of(met.map(((problem, _)) => problem))
@@ -157,9 +176,13 @@ test "the problems are those that a player runs into, on the routes that are sho
   }
 }
 
-test "a script's lead-ins are the lines that a player can hear just before" (seeds: [Seed; 20]) {
-  story = each(grown_from(seeds), grown_below_a_menu(seeds))
-  takes = scripts_of(story, Reach(flow_of(story.rows))).flat_map(script => script.takes)
+test "a script's lead-ins are the lines that a player can hear just before" (
+  seeds: [Seed; 20],
+  starts: [Start; 3],
+) {
+  story = each(stories_from(seeds, starts))
+  takes =
+    scripts_of(story, Reach(flow_of(story.rows, story.facts))).flat_map(script => script.takes)
   listed = takes.flat_map(line => line.lead_ins.map(before => (before.id, line.row.id)))
-  expect listed.sorted() == read_all(story.rows).heard_in_turn.keys().sorted()
+  expect listed.sorted() == read_all(story).heard_in_turn.keys().sorted()
 }

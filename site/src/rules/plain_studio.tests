@@ -5,6 +5,7 @@ import unicode
 import ./evidence { can_happen }
 import ./examples { Seed, grown_below_a_menu }
 import ./exports { batch_as_csv }
+import ./facts { Fact, Start }
 import ./ids { code_of, id_of }
 import ./pickups { cut_lines, pickups_of, send_pickups }
 import ./reach { Reach }
@@ -15,11 +16,12 @@ import ./story { Story }
 import ./story_file { for_file, story_in_file }
 import ./wiring { flow_of }
 
-// Each number picks a row, a batch or a text, and `ticks` has a bit for each line.
+// Each number picks a row, a fact, a batch or a text, and `ticks` has a bit for each line.
 type Step =
   | set_words(at: u8, words: u8)
   | set_speaker(at: u8, speaker: u8)
   | set_direction(at: u8, direction: u8)
+  | set_start(fact: u8, start: Start)
   | delete(at: u8)
   | send(at: u8)
   | confirm(batch: u8, ticks: u8)
@@ -56,7 +58,7 @@ fn Model.status(self, row: Row) -> Text {
 }
 
 fn Model.pickups(self, story: Story, character: Str) -> List<(Text, Said)> {
-  reach = Reach(flow_of(story.rows))
+  reach = Reach(flow_of(story.rows, story.facts))
   var found = List<(Text, Said)>()
   for at, row in story.rows {
     said = said_in(row)
@@ -82,6 +84,7 @@ fn take_step(edit story: Story, edit model: Model, step: Step) {
       for n in ticked { model.recorded[sent[n].0] = sent[n].1 }
       story.confirm_batch(at, Set.of(ticked.filter_map(n => id_of(sent[n].0))))
     }
+    :set_start(pick, start) => story.rewrite_fact(Fact { ..story.facts[pick % 3], start })
     :drop(pick) => if not model.recorded.is_empty() {
       code = copy model.recorded.keys()[pick % model.recorded.size]
       _ = model.recorded.swap_remove(code)
@@ -121,7 +124,7 @@ fn take_step_at(edit story: Story, edit model: Model, step: Step, row: Row) {
         model.sent[said.character] = pickups
       }
 
-      for script in scripts_of(story, Reach(flow_of(story.rows))) {
+      for script in scripts_of(story, Reach(flow_of(story.rows, story.facts))) {
         if script.character == said.character { send_pickups(edit story, script) }
       }
     }
@@ -129,7 +132,7 @@ fn take_step_at(edit story: Story, edit model: Model, step: Step, row: Row) {
 }
 
 fn expect_agreement(story: Story, model: Model) {
-  for script in scripts_of(story, Reach(flow_of(story.rows))) {
+  for script in scripts_of(story, Reach(flow_of(story.rows, story.facts))) {
     for line in script.takes {
       expect status_of(story.recordings, line.row).label == model.status(line.row)
     }

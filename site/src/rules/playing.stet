@@ -1,16 +1,17 @@
-// Plays a conversation as a player does, by choosing replies and nothing else.
-import ./flow { DeadEnd, Flow, Visit, is_route, start }
+// Plays a conversation as a player does, who comes with some facts and then only chooses replies.
+import ./facts { FactSet }
+import ./flow { DeadEnd, Flow, Visit, is_route }
 
 // Plays from the start until the conversation stops, or gets to a menu that offers none of the
 // chosen replies.
-pub fn play(flow: Flow, chosen: [Size]) -> List<Visit> {
+pub fn play(flow: Flow, came_with: FactSet, chosen: [Size]) -> List<Visit> {
   require flow.nodes.size > 0
-  claim is_route(flow, result)
+  claim is_route(flow, result) and result[0] == flow.start(came_with)
   claim every step in 0..result.size { advance(flow, result[step], chosen) == result.get(step + 1) }
   claim every visit in result[1..] { not flow.is_reply(visit) or flow.permits(visit) }
   claim every next in flow.next(result[result.size - 1]) { flow.is_reply(next) }
 
-  var route: List<Visit> = [start]
+  var route: List<Visit> = [flow.start(came_with)]
   while advance(flow, route[route.size - 1], chosen) is some(next) {
     invariant is_route(flow, route)
     invariant every step in 1..route.size { advance(flow, route[step - 1], chosen) == route[step] }
@@ -53,14 +54,15 @@ pub fn replies_in(flow: Flow, route: [Visit]) -> List<Size> {
   route.filter(visit => flow.is_reply(visit)).map(visit => visit.at)
 }
 
-// A player who picks the replies that a route shows gets the same rows, with the same facts. Only a
-// route's last row can be a reply that isn't offered, which is there to show just that.
+// A player who comes with a route's first facts, and picks the replies that it shows, gets the same
+// rows, with the same facts. Only a route's last row can be a reply that isn't offered, which is
+// there to show just that.
 pub proof fn plays_as_shown(flow: Flow, route: [Visit], step: Size) {
   require is_route(flow, route) and step < route.size
   claim if flow.is_reply(route[step]) and not flow.permits(route[step]) {
     step == route.size - 1
   } else {
-    play(flow, replies_in(flow, route)).get(step) == route[step]
+    play(flow, route[0].facts, replies_in(flow, route)).get(step) == route[step]
   }
 
   if step + 1 < route.size { prove flow.next(route[step]).has(route[step + 1]) }

@@ -6,7 +6,7 @@ import ./story { Story }
 import ./wiring { flow_of }
 
 fn findings_in(story: Story) -> List<Finding> {
-  reach = Reach(flow_of(story.rows))
+  reach = Reach(flow_of(story.rows, story.facts))
   mentions = mentions_in(story.rows, story.facts)
   problems = List.filled_by(story.rows.size, at => problems_at(reach, at, mentions[at]))
   findings_of(story.rows, reach, problems)
@@ -57,7 +57,7 @@ test "rows that one mistake cuts off are listed once" {
 
 test "the list covers just the rows that are unreachable" (seeds: [Seed; 20]) {
   story = grown_from(seeds)
-  reach = Reach(flow_of(story.rows))
+  reach = Reach(flow_of(story.rows, story.facts))
   lost = findings_in(story).filter(finding => finding.problem == :unreachable)
   for at in 0..story.rows.size {
     covering = lost.count(finding => finding.at <= at <= finding.at + finding.more_rows)

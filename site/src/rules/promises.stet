@@ -1,7 +1,7 @@
 // What the page tells a writer, claimed in terms of the outline alone, as reading.stet reads it.
 import ./agreement { events_agree, possibilities_agree, routes_agree, steps_agree }
 import ./evidence { Event, sample_route, truth_on_arrival }
-import ./facts { FactId, Mark }
+import ./facts { Fact, FactId, FactSet, Mark }
 import ./flow { DeadEnd, Flow, Visit }
 import ./playing { outcome, play }
 import ./problems { Problem, problems_at }
@@ -13,48 +13,51 @@ import ./reading {
 }
 import ./rows { Row }
 import ./story { Story }
-import ./wiring { flow_of, is_flow_of }
+import ./wiring { flow_of, has_nodes_of, is_flow_of }
 
 // So the rest of this file applies to every story.
 pub proof fn every_story_has_its_flow(story: Story) {
-  claim if flow_of(story.rows) returns flow { is_flow_of(flow, story.rows) }
+  claim if flow_of(story.rows, story.facts) returns flow {
+    is_flow_of(flow, story.rows, story.facts)
+  }
 }
 
 pub proof fn problems_are_exact(
   rows: [Row],
+  facts: [Fact],
   reach: Reach,
   at: Size,
   mentioned: [FactId],
   problem: Problem,
 ) {
-  require is_flow_of(reach.flow, rows) and at < rows.size
+  require is_flow_of(reach.flow, rows, facts) and at < rows.size
   claim if problems_at(reach, at, mentioned) returns found {
     found.has(problem) == match problem {
-      :unreachable => not can_occur(rows, :heard, at)
-      :dead_end(cause) => can_occur(rows, :dead_end(cause), at)
-      :too_early(fact) => mentioned.has(fact) and can_occur(rows, :too_early(fact), at)
+      :unreachable => not can_occur(rows, facts, :heard, at)
+      :dead_end(cause) => can_occur(rows, facts, :dead_end(cause), at)
+      :too_early(fact) => mentioned.has(fact) and can_occur(rows, facts, :too_early(fact), at)
     }
   }
 
-  possibilities_agree(reach.flow, rows, :heard, at)
-  possibilities_agree(reach.flow, rows, problem.event(), at)
+  possibilities_agree(reach.flow, rows, facts, :heard, at)
+  possibilities_agree(reach.flow, rows, facts, problem.event(), at)
 }
 
-pub proof fn evidence_is_real(rows: [Row], reach: Reach, event: Event, at: Size) {
-  require is_flow_of(reach.flow, rows) and at < rows.size
+pub proof fn evidence_is_real(rows: [Row], facts: [Fact], reach: Reach, event: Event, at: Size) {
+  require is_flow_of(reach.flow, rows, facts) and at < rows.size
   claim if sample_route(reach, event, at) returns found {
     match found {
-      some(route) => is_playthrough(rows, route)
+      some(route) => is_playthrough(rows, facts, route)
         and route.last() is some(last)
         and last.at == at
         and occurs(rows, event, last)
-      none => not can_occur(rows, event, at)
+      none => not can_occur(rows, facts, event, at)
     }
   }
 
-  possibilities_agree(reach.flow, rows, event, at)
+  possibilities_agree(reach.flow, rows, facts, event, at)
   if sample_route(reach, event, at) is some(route) {
-    routes_agree(reach.flow, rows, route)
+    routes_agree(reach.flow, rows, facts, route)
     events_agree(reach.flow, rows, event, route[route.size - 1])
   }
 }
@@ -69,10 +72,10 @@ pub proof fn evidence_fits_its_problem(rows: [Row], problem: Problem, last: Visi
   }
 }
 
-pub proof fn lanes_are_exact(rows: [Row], reach: Reach, at: Size, mark: Mark) {
-  require is_flow_of(reach.flow, rows) and at < rows.size
+pub proof fn lanes_are_exact(rows: [Row], facts: [Fact], reach: Reach, at: Size, mark: Mark) {
+  require is_flow_of(reach.flow, rows, facts) and at < rows.size
   claim if truth_on_arrival(reach, at, mark.fact) returns truth {
-    can_occur(rows, :arrives_with(mark), at) == match truth {
+    can_occur(rows, facts, :arrives_with(mark), at) == match truth {
       some(:always_true) => mark.value
       some(:sometimes_true) => true
       some(:never_true) => not mark.value
@@ -80,17 +83,18 @@ pub proof fn lanes_are_exact(rows: [Row], reach: Reach, at: Size, mark: Mark) {
     }
   }
 
-  possibilities_agree(reach.flow, rows, :arrives_with(mark), at)
+  possibilities_agree(reach.flow, rows, facts, :arrives_with(mark), at)
 }
 
 // The three kinds of dead end are all that there are: in a story that has none, a player always has
 // a way on, until an ending.
 pub proof fn nobody_is_stranded(story: Story, visit: Visit) {
   spec rows = story.rows
+  spec facts = story.facts
 
-  require can_arrive(rows, visit) and not is_locked_reply(rows, visit)
+  require can_arrive(rows, facts, visit) and not is_locked_reply(rows, visit)
   require every at: Size {
-    every cause: DeadEnd { not can_occur(rows, :dead_end(cause), at) }
+    every cause: DeadEnd { not can_occur(rows, facts, :dead_end(cause), at) }
   }
 
   claim is_the_end(rows, visit) or has_way_on(rows, visit)
@@ -98,38 +102,41 @@ pub proof fn nobody_is_stranded(story: Story, visit: Visit) {
   prove visit.at < rows.size
   prove not occurs(rows, :dead_end(:runs_out), visit)
     and not occurs(rows, :dead_end(:broken_jump), visit)
-  facts = facts_after(rows, visit)
+  after = facts_after(rows, visit)
   if goes_on_below(rows, visit) {
-    below = Visit { at: row_below(rows, visit.at, plays(rows, visit)), facts }
+    below = Visit { at: row_below(rows, visit.at, plays(rows, visit)), facts: after }
     arrives_next(story, visit, below)
-    prove not can_occur(rows, :dead_end(:no_reply), below.at)
+    prove not can_occur(rows, facts, :dead_end(:no_reply), below.at)
     prove not occurs(rows, :dead_end(:no_reply), below)
 
     // So if that's a menu, one of its replies is on offer, and any of them can come next.
     prove every at: Size {
-      if share_menu(rows, below.at, at) { can_follow(rows, visit, Visit { at, facts }) }
+      if share_menu(rows, below.at, at) { can_follow(rows, visit, Visit { at, facts: after }) }
     }
   } else if is_jumping(rows, visit) {
     prove every at: Size {
-      if is_jump_to(rows, visit.at, at) { can_follow(rows, visit, Visit { at, facts }) }
+      if is_jump_to(rows, visit.at, at) { can_follow(rows, visit, Visit { at, facts: after }) }
     }
   }
 }
 
 proof fn arrives_next(story: Story, visit: Visit, next: Visit) {
   spec rows = story.rows
+  spec facts = story.facts
 
-  require can_arrive(rows, visit) and can_follow(rows, visit, next)
+  require can_arrive(rows, facts, visit) and can_follow(rows, visit, next)
 
-  claim can_arrive(rows, next)
+  claim can_arrive(rows, facts, next)
 
   prove every route: List<Visit> {
-    if is_playthrough(rows, route) and route[route.size - 1] == visit { can_arrive(rows, next) }
+    if is_playthrough(rows, facts, route) and route[route.size - 1] == visit {
+      can_arrive(rows, facts, next)
+    }
   } by {
     // A route only goes down, so it still fits in a List with one more visit.
     prove every step in 1..route.size { route[step - 1].at < route[step].at }
     prove every step in 0..route.size { step <= route[step].at }
-    prove is_playthrough(rows, route + [next])
+    prove is_playthrough(rows, facts, route + [next])
   }
 }
 
@@ -141,9 +148,15 @@ spec fn has_way_on(rows: [Row], visit: Visit) -> Bool {
 
 // Someone who plays by hand is told that it's over only at an ending, and that they're stuck only
 // if there's no way on.
-pub proof fn outcomes_are_exact(rows: [Row], flow: Flow, chosen: [Size], last: Visit) {
-  require is_flow_of(flow, rows) and rows.size > 0 and rows[0].kind == :scene
-  require play(flow, chosen) returns _ and play(flow, chosen).last() == last
+pub proof fn outcomes_are_exact(
+  rows: [Row],
+  flow: Flow,
+  came_with: FactSet,
+  chosen: [Size],
+  last: Visit,
+) {
+  require has_nodes_of(flow, rows) and rows.size > 0 and rows[0].kind == :scene
+  require play(flow, came_with, chosen) returns _ and play(flow, came_with, chosen).last() == last
   claim if outcome(flow, last) returns told {
     (told == :ended) == is_the_end(rows, last) and (told == :choosing) == has_way_on(rows, last)
   }

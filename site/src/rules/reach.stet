@@ -1,14 +1,14 @@
 // Carries every set of facts down every branch. Sets are never merged where branches meet, so two
 // facts that are each sometimes true aren't mistaken for being true together.
-import ./facts { FactSet }
-import ./flow { Flow, Visit, is_route, start }
+import ./facts { FactSet, fact_set_count }
+import ./flow { Flow, Visit, is_route }
 
 // The sets of facts that a row can come up with, each with a visit that can lead to it.
 type Arrivals = Map<FactSet, Visit?>
 
 pub type Reach { pub readonly flow: Flow, arrivals: List<Arrivals> }
   claim @arrivals.size == @flow.nodes.size
-  claim @arrivals.size == 0 or is_listed(@arrivals, start)
+  claim has_every_start(@flow, @arrivals)
   claim is_explained(@flow, @arrivals)
   claim is_followed_up(@flow, @arrivals, @arrivals.size)
 
@@ -16,12 +16,18 @@ spec fn is_listed(arrivals: [Arrivals], visit: Visit) -> Bool {
   visit.at < arrivals.size and arrivals[visit.at].has(visit.facts)
 }
 
-// Nothing is made up: each visit is the start, or follows from another that's listed.
+spec fn has_every_start(flow: Flow, arrivals: [Arrivals]) -> Bool {
+  every visit: Visit {
+    if arrivals.size > 0 and flow.is_start(visit) { is_listed(arrivals, visit) }
+  }
+}
+
+// Nothing is made up: each visit is a start, or follows from another that's listed.
 spec fn is_explained(flow: Flow, arrivals: [Arrivals]) -> Bool {
   every visit: Visit {
     if is_listed(arrivals, visit) {
       match arrivals[visit.at][visit.facts] {
-        none => visit == start
+        none => flow.is_start(visit)
         some(before) => is_listed(arrivals, before) and flow.next(before).has(visit)
       }
     }
@@ -42,16 +48,25 @@ pub fn Reach.new(take flow: Flow) -> Reach {
   claim result.flow == flow
 
   var arrivals = List.filled(flow.nodes.size, Arrivals())
-  if not arrivals.is_empty() { arrivals[start.at][start.facts] = none }
+  if not arrivals.is_empty() { arrivals[0] = starts_of(flow) }
   for at in 0..flow.nodes.size {
-    invariant arrivals.size == flow.nodes.size
-      and (arrivals.size == 0 or is_listed(arrivals, start))
+    invariant arrivals.size == flow.nodes.size and has_every_start(flow, arrivals)
     invariant is_explained(flow, arrivals) and is_followed_up(flow, arrivals, at)
 
     follow_row(flow, edit arrivals, at)
   }
 
   Reach { flow, arrivals }
+}
+
+fn starts_of(flow: Flow) -> Arrivals {
+  var starts = Arrivals()
+  for number in 0..fact_set_count {
+    facts = u16(number)
+    if flow.is_start(Visit { at: 0, facts }) { starts[facts] = none }
+  }
+
+  starts
 }
 
 // Visits have been added below the row, and nowhere else.
@@ -86,7 +101,7 @@ fn follow(flow: Flow, edit arrivals: List<Arrivals>, visit: Visit) {
   }
 }
 
-// Some route, played from the start, gets to this visit.
+// Some route, played from a start, gets to this visit.
 pub spec fn is_reachable(flow: Flow, visit: Visit) -> Bool {
   any route: List<Visit> { is_route(flow, route) and route[route.size - 1] == visit }
 }
@@ -123,7 +138,7 @@ pub fn Reach.route_to(self, visit: Visit) -> List<Visit> {
 proof fn lists_what_is_reachable(reach: Reach, visit: Visit) {
   claim is_listed(reach.arrivals, visit) == is_reachable(reach.flow, visit)
 
-  // A listed visit can be traced back to the start, and no route ever leaves the listed visits.
+  // A listed visit can be traced back to a start, and no route ever leaves the listed visits.
   if is_listed(reach.arrivals, visit) { prove is_route(reach.flow, traced_back(reach, visit)) }
   prove every route: List<Visit> {
     if is_route(reach.flow, route) { is_listed(reach.arrivals, route[route.size - 1]) }

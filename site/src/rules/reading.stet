@@ -1,8 +1,8 @@
 // How an outline reads, as README.md's "How a conversation plays" says. Only claims use this file.
-// It speaks of rows alone, and mustn't call the code that it's there to check. The few helpers that
-// it does call have claims of their own.
+// It speaks of rows and facts alone, and mustn't call the code that it's there to check. The few
+// helpers that it does call have claims of their own.
 import ./evidence { Event }
-import ./facts { FactId, FactSet, is_true, marked, meets, nothing_true, with_marks }
+import ./facts { Fact, FactId, FactSet, is_true, marked, meets, with_marks }
 import ./flow { DeadEnd, Visit }
 import ./rows { Row, branch_end }
 
@@ -84,17 +84,30 @@ pub spec fn can_follow(rows: [Row], visit: Visit, next: Visit) -> Bool {
     and (next.at == below or share_menu(rows, below, next.at))
 }
 
-pub spec fn is_playthrough(rows: [Row], route: [Visit]) -> Bool {
+// Some player comes to the conversation with just these facts true: all those at True, and any of
+// those at Either.
+pub spec fn can_come_with(facts: [Fact], true_ones: FactSet) -> Bool {
+  (every fact in facts { fact.start != :known_true or is_true(true_ones, fact.id) })
+    and every id: FactId {
+      if is_true(true_ones, id) {
+        any fact in facts { fact.id == id and fact.start != :known_false }
+      }
+    }
+}
+
+pub spec fn is_playthrough(rows: [Row], facts: [Fact], route: [Visit]) -> Bool {
   rows.size > 0
-    and route.first() == Visit { at: 0, facts: nothing_true }
+    and route.size > 0
+    and route[0].at == 0
+    and can_come_with(facts, route[0].facts)
     and every step in 1..route.size { can_follow(rows, route[step - 1], route[step]) }
 }
 
-pub spec fn can_arrive(rows: [Row], visit: Visit) -> Bool {
+pub spec fn can_arrive(rows: [Row], facts: [Fact], visit: Visit) -> Bool {
   opaque
 
   any route: List<Visit> {
-    is_playthrough(rows, route) and route[route.size - 1] == visit
+    is_playthrough(rows, facts, route) and route[route.size - 1] == visit
   }
 }
 
@@ -131,10 +144,10 @@ pub spec fn occurs(rows: [Row], event: Event, visit: Visit) -> Bool {
   }
 }
 
-pub spec fn can_occur(rows: [Row], event: Event, at: Size) -> Bool {
+pub spec fn can_occur(rows: [Row], facts: [Fact], event: Event, at: Size) -> Bool {
   opaque
 
   any visit: Visit {
-    visit.at == at and can_arrive(rows, visit) and occurs(rows, event, visit)
+    visit.at == at and can_arrive(rows, facts, visit) and occurs(rows, event, visit)
   }
 }

@@ -5,7 +5,9 @@ import ./exports { as_csv, as_text, file_name }
 import ./facts { yes }
 import ./wiring { flow_of }
 
-fn scripts(story: Story) -> List<Script> { scripts_of(story, Reach(flow_of(story.rows))) }
+fn scripts(story: Story) -> List<Script> {
+  scripts_of(story, Reach(flow_of(story.rows, story.facts)))
+}
 
 fn two_ways_in() -> List<Script> {
   gate = scene("Gate", [

@@ -4,23 +4,50 @@
 // - Replies that are next to each other form a menu. After the chosen reply's branch, the
 //   conversation goes on below the menu.
 // - A scene is only left by a jump or an ending. It never runs on into the next one.
-import ./flow { Exit, Flow, Node, is_menu_within, leads_between }
-import ./reading { is_jump_to, is_later_reply, is_scene_over, read_on, row_below, share_menu }
+import ./facts { Fact, FactSet, Mark, max_facts, meets, no, yes }
+import ./flow { Exit, Flow, Node, are_consistent, is_menu_within, leads_between }
+import ./reading {
+  can_come_with, is_jump_to, is_later_reply, is_scene_over, read_on, row_below, share_menu,
+}
 import ./story { is_outline }
 import ./rows { Row, branch_end, is_well_nested, next_sibling, parent_of, previous_sibling }
 
-pub fn flow_of(rows: [Row]) -> Flow {
-  claim if is_outline(rows) { is_flow_of(result, rows) }
+pub fn flow_of(rows: [Row], facts: [Fact]) -> Flow {
+  claim if is_outline(rows) { is_flow_of(result, rows, facts) }
   claim result.nodes.size == rows.size
   claim every at, row in rows {
     result.nodes[at].needs == row.content.needs and result.nodes[at].sets == row.content.sets
   }
 
-  Flow(List.filled_by(rows.size, at => node_of(rows, at)))
+  Flow(List.filled_by(rows.size, at => node_of(rows, at)), given_by(facts))
 }
 
-// Each row leads just where reading.stet says that it does.
-pub spec fn is_flow_of(flow: Flow, rows: [Row]) -> Bool {
+// An id that no fact has is false, so that it doesn't double the search.
+fn given_by(facts: [Fact]) -> List<Mark> {
+  claim are_consistent(result) and starts_as_set(result, facts)
+
+  var given = List<Mark>()
+  for id in 0..max_facts {
+    if facts.any(fact => fact.id == id and fact.start == :known_true) {
+      given.push(yes(id))
+    } else if not facts.any(fact => fact.id == id and fact.start == :either) {
+      given.push(no(id))
+    }
+  }
+
+  given
+}
+
+// It starts, and each row leads, just as reading.stet says.
+pub spec fn is_flow_of(flow: Flow, rows: [Row], facts: [Fact]) -> Bool {
+  starts_as_set(flow.given, facts) and has_nodes_of(flow, rows)
+}
+
+spec fn starts_as_set(given: [Mark], facts: [Fact]) -> Bool {
+  every true_ones: FactSet { meets(true_ones, given) == can_come_with(facts, true_ones) }
+}
+
+pub spec fn has_nodes_of(flow: Flow, rows: [Row]) -> Bool {
   flow.nodes.size == rows.size and every at in 0..rows.size { is_node_of(flow.nodes[at], rows, at) }
 }
 

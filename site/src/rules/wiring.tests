@@ -4,19 +4,22 @@ import ./facts { nothing_true, with_marks, yes }
 import ./flow { Visit }
 
 fn gate() -> Flow {
-  flow_of(rows_of([
-    scene("Gate", [
-      line("Guard", "A letter?", needs: [yes(letter)], sets: [yes(coin)], inside: [jump("Yard")]),
-      reply("Pay", needs: [yes(coin)], inside: [line("Guard", "Thanks.")]),
-      reply("Show it", needs: [yes(letter)]),
-      line("Guard", "Move along."),
+  flow_of(
+    rows_of([
+      scene("Gate", [
+        line("Guard", "A letter?", needs: [yes(letter)], sets: [yes(coin)], inside: [jump("Yard")]),
+        reply("Pay", needs: [yes(coin)], inside: [line("Guard", "Thanks.")]),
+        reply("Show it", needs: [yes(letter)]),
+        line("Guard", "Move along."),
+      ]),
+      scene("Yard", [
+        jump("Gate", needs: [yes(coin)]),
+        jump("Nowhere", needs: [yes(letter)]),
+        ending(),
+      ]),
     ]),
-    scene("Yard", [
-      jump("Gate", needs: [yes(coin)]),
-      jump("Nowhere", needs: [yes(letter)]),
-      ending(),
-    ]),
-  ]))
+    [],
+  )
 }
 
 const has_letter = with_marks(nothing_true, [yes(letter)])

@@ -5,7 +5,7 @@ import ../rules/reach { Reach }
 import ../rules/wiring { flow_of }
 import ./editor
 
-pub live flow = flow_of(editor.story.rows)
+pub live flow = flow_of(editor.story.rows, editor.story.facts)
 pub live reach = Reach(@flow)
 
 // These two have an item for each row.

@@ -1,7 +1,7 @@
 // What the player is showing. It keeps the question or the choices, and not the route, so that an
 // edit can never leave it showing a route that the story no longer has.
 import ../rules/evidence { sample_route }
-import ../rules/facts { Mark }
+import ../rules/facts { Mark, nothing_true }
 import ../rules/flow { Visit }
 import ../rules/ids { RowId }
 import ../rules/playing { play, replies_in }
@@ -41,7 +41,8 @@ pub live menu: List<Visit> = match @transcript.last() {
 fn route_of(source: Source) -> List<Visit>? {
   if editor.story.rows.is_empty() { return none }
   match source {
-    :choices(ids) => play(analysis.flow, ids.filter_map(id => editor.story.position_of(id)))
+    :choices(ids) =>
+      play(analysis.flow, nothing_true, ids.filter_map(id => editor.story.position_of(id)))
     :arrival(id, mark) =>
       sample_route(analysis.reach, :arrives_with(mark), try editor.story.position_of(id))
     :problem(id, problem) => {
