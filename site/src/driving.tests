@@ -31,6 +31,12 @@ pub fn pick(tab: BrowserTab, field: Str, option: Str) {
   tab.press("escape")
 }
 
+pub fn set_start(tab: BrowserTab, fact: Str, start: Str) {
+  tab.click(role(:tab, "Outline"))
+  tab.click("Facts")
+  tab.type("At the start, {fact}", start)
+}
+
 pub fn problems(tab: BrowserTab) -> List<Text> { tab.texts(css(".problem .badge")) }
 
 pub fn from_menu(tab: BrowserTab, item: Str) {
@@ -128,6 +134,7 @@ pub type Edit =
   | delete_row
   | add_fact
   | delete_fact
+  | set_start
   | undo
   | redo
   | new_story
@@ -151,6 +158,7 @@ pub fn make_edit(tab: BrowserTab, kind: Edit) {
     :delete_row => tab.click("Delete row")
     :add_fact => tab.click("Add fact")
     :delete_fact => tab.click("Delete Password")
+    :set_start => set_start(tab, "Followed", "Either")
     :undo => tab.click("Undo")
     :redo => tab.click("Redo")
     :new_story => from_menu(tab, "New story")

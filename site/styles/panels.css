@@ -61,4 +61,4 @@
 .fact > input:hover { border-color: var(--border) }
 .fact > :is(label, p) { grid-column: 1 / -1 }
 .fact > label { display: flex; gap: 0.6rem; align-items: center; white-space: nowrap }
-.fact > label input { flex: 1; min-width: 0 }
+.fact > label :is(input, select) { flex: 0 1 calc(100% - 5.75rem); min-width: 0; margin-left: auto }

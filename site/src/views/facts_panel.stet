@@ -1,6 +1,6 @@
 import icons { Icon }
 import widgets/toasts
-import ../rules/facts { Fact, FactId, marked, max_facts }
+import ../rules/facts { Fact, FactId, Start, marked, max_facts }
 import ../state/analysis
 import ../state/editor
 
@@ -9,7 +9,10 @@ pub view FactsPanel() {
 
   <section class="panel" aria-label="Story facts">
     <p class="hint">
-      "Every fact starts out false. A line that has one of a fact's cue words mentions it. "
+      "At the start, a fact is False, True if it has always happened before this conversation, or Either if some players come with it true and others don't."
+    </p>
+    <p class="hint">
+      "A line that has one of a fact's cue words mentions it. "
       "Put commas between cues, and end a word with * to take any ending, as in star* młyn*."
     </p>
     <ul tabindex="-1">
@@ -39,6 +42,8 @@ view FactCard(fact: Fact) {
     editor.change(story => story.rewrite_fact(changed), typed_in: "{field} of fact {fact.id}")
   }
 
+  fn set_start(start: Start) { editor.change(story => story.rewrite_fact(Fact { ..fact, start })) }
+
   fn remove() {
     if not editor.change(story => story.remove_fact(fact.id)) { return }
     toasts.show("Deleted “{fact.label()}” from every row. Undo brings it back.")
@@ -67,6 +72,12 @@ view FactCard(fact: Fact) {
         value={fact.cues}
         on.input={rewrite(Fact { ..fact, cues: value }, "cues")}
       />
+    </label>
+    <label>
+      "At the start"
+      <select aria-label="At the start, {fact.label()}" value={fact.start} on.change={set_start(value)}>
+        for start in Start.all { <option value={start.name}>{start.label}</option> }
+      </select>
     </label>
     <p class="hint">
       "Changed by {@setters.with_noun("row", "rows")}, required by {@needers}, mentioned by {@mentions}"

@@ -7,7 +7,10 @@ pub view Help() {
   <dialog.Dialog class="help" aria-label="How it works" on.close={commands.close_overlay()}>
     <h2 tabindex="-1" autofocus>"How a conversation plays"</h2>
     <ul>
-      <li>"It starts in the first scene with every fact false, and reads downward."</li>
+      <li>"It starts in the first scene, and reads downward."</li>
+      <li>
+        "In Facts, “At the start” carries a fact over from an earlier conversation. False means that it hasn't happened, and True that it always has. With Either, some players come with it true and others with it false, whatever their other facts are. From there on, rows require, set and clear it as usual."
+      </li>
       <li>"A row whose requirements aren't met is skipped, with all that's nested under it."</li>
       <li>
         "Replies that are next to each other form a menu. After the chosen reply's branch, the conversation goes on below the menu."
