@@ -1,8 +1,8 @@
 // Facts that carry over from an earlier conversation.
 import test_tabs { BrowserTab, css, role }
 import ./driving {
-  cast, cut_codes, download, download_sheet, edit_row, lanes, open_sample, open_script, pick,
-  problems, record, row, saved_file, send, set_start, statuses,
+  cast, cut_codes, download, download_sheet, drop_file, edit_row, lanes, open_file, open_sample,
+  open_script, pick, problems, record, row, saved_file, send, set_start, statuses,
 }
 import ./rules/facts { Start }
 
@@ -12,6 +12,16 @@ const letter = 0
 const ring = 2
 
 const sample_problems: List<Text> = ["L0012 Unreachable", "L0027 Too early", "L0028 Dead end"]
+
+// The sample with Wrona recorded, as the page wrote it before facts had a start.
+const old_story: Str = embed "saved_before_starts.json"
+const old_cast: [u8] = embed "before_recordings/cast.csv"
+
+// That page's lanes, by their first letters, with a word for each row.
+const old_lanes =
+  "nnnn nnnn nnnn nnnn annn annn annn annn nnnn nnnn nnnn assn assn nnnn nnnn nnnn nnnn nnnn "
+    + "nnnn nnnn nnnn nnnn nnns ssss ssss ssss ssss ssss aann aann ssss annn annn ssss nnna nnna "
+    + "asnn asnn asnn asnn asnn asnn"
 
 // Reads back the Facts panel, as in "False Either".
 fn starts(tab: BrowserTab) -> Text {
@@ -137,6 +147,53 @@ test "changing a start alters no row, identifier, recording or open batch" {
   expect statuses(tab).last() == "L0012 Recorded" and cut_codes(tab) == ""
   open_script(tab, "Błażej")
   expect ["Batch as text", "Batch as CSV"].map(button => download(tab, button)) == sent
+}
+
+test "the starts go with the story, through a reload and through its file" {
+  set_time_limit(120s)
+
+  first = open_sample()
+  set_start(first, "Has ring", "True")
+  set_start(first, "Followed", "Either")
+  first.reload()
+  file = saved_file(first)
+
+  tab = open_sample(browser: "another")
+  open_file(tab, file)
+  expect starts(tab) == "False False True Either"
+  stored = tab.stored(:unsent, "story")
+  drop_file(tab, file.replace(`"either"`, `"maybe"`))
+  expect tab.is_visible("story.json isn't a story that this page can open. Nothing was changed.")
+  expect not tab.is_visible("Replace") and tab.stored(:unsent, "story") == stored
+  expect starts(tab) == "False False True Either"
+  tab.click("Undo")
+  expect starts(tab) == "False False False False" and tab.is_disabled("Undo")
+
+  open_file(tab, file.replace(",\n      \"start\": \"either\"", ""))
+  expect starts(tab) == "False False True False"
+}
+
+test "an older story opens with every fact at False, and is read as it was" {
+  set_time_limit(120s)
+
+  tab = open_sample()
+  set_start(tab, "Has ring", "Either")
+  if each(true, false) {
+    open_file(tab, old_story)
+  } else {
+    tab.store(:unsent, "story", old_story)
+    tab.reload()
+  }
+
+  expect starts(tab) == "False False False False" and marked_problems(tab) == sample_problems
+  for at, letters in old_lanes.words().list() {
+    expect lanes(tab, at + 1).words().list().map(truth => Text(truth[..1])).join("") == letters
+  }
+
+  open_script(tab, "Wrona")
+  expect statuses(tab) == [15, 17, 19, 22, 35].map(number => "L00{number} Recorded")
+  tab.click("Whole cast as CSV")
+  expect tab.downloads().last()?.body == old_cast
 }
 
 test "the Facts panel and the help explain the three starts" {
