@@ -1,5 +1,5 @@
-import test_tabs { BrowserTab, css, wait }
-import ./driving { open_sample }
+import test_tabs { BrowserTab, css, role, wait }
+import ./driving { open_file, open_sample, row, saved_file, set_start }
 
 with test_tabs
 
@@ -84,4 +84,91 @@ test "a fact shows as true as soon as the line that sets it is heard" {
   wait(1700ms)
   expect tab.texts(css("[aria-selected=true] .code")) == ["L0004"]
   expect tab.texts(css(".facts-now .mark")) == ["Seen letter"]
+}
+
+fn ticked(tab: BrowserTab) -> List<Text> { tab.texts(css(".came-with label:has(:checked)")) }
+
+fn reply_with(tab: BrowserTab, words: Str) { tab.click(css(".replies button", text: words)) }
+
+test "a player comes with the facts at True, and chooses those at Either" {
+  set_time_limit(120s)
+
+  tab = open_sample()
+  expect tab.count(css(".came-with")) == 0
+  for (fact, start) in [("Seen letter", "True"), ("Password", "Either"), ("Has ring", "Either")] {
+    set_start(tab, fact, start)
+  }
+
+  tab.click("Play")
+  expect tab.texts(css(".came-with label")) == ["Password", "Has ring"] and ticked(tab).is_empty()
+  expect tab.texts(css(".facts-now .mark")) == ["Seen letter"]
+  reply_with(tab, "I've no time. Which way to the river?")
+  reply_with(tab, "You look frozen. Have my flask.")
+  expect tab.has_text(css(".verdict"), "Dead end.")
+
+  tab.click(role(:checkbox, "Has ring"))
+  expect tab.texts(css(".replies :enabled")) == ["Will this ring cover the fare?"]
+  tab.click(css(".replies :enabled"))
+  expect ticked(tab) == ["Has ring"] and tab.texts(css(".facts-now .mark")) == ["Seen letter"]
+  tab.click("Take back “Will this ring cover the fare?”")
+  expect tab.texts(css(".facts-now .mark")) == ["Seen letter", "Has ring"]
+
+  // A reply that's no longer on offer is taken back.
+  tab.click(css(".replies :enabled"))
+  tab.click(role(:checkbox, "Has ring"))
+  expect tab.count(css(".step.reply")) == 2 and tab.has_text(css(".verdict"), "Dead end.")
+}
+
+// Only a player who comes with the ring gets to L0039 without the letter.
+test "a route that needs a fact at Either says so, and can be played by hand as it's shown" {
+  set_time_limit(120s)
+
+  tab = open_sample()
+  set_start(tab, "Has ring", "Either")
+  play_route(tab, 3)
+  expect ticked(tab) == ["Has ring"]
+  tab.click("Skip ahead")
+  (shown, replies) = (tab.texts(css(".step")), tab.texts(css(".step.reply .words")))
+  expect shown.last() == "Staszek Zośka? So my letter found you."
+  tab.click("Play on from here")
+  expect tab.texts(css(".step")) == shown
+  tab.click("Start over")
+  for reply in replies { reply_with(tab, reply) }
+  expect tab.texts(css(".step")) == shown
+
+  // The dead end is only for a player who comes without it.
+  play_route(tab, 2)
+  expect tab.texts(css(".came-with label")) == ["Has ring"] and ticked(tab).is_empty()
+}
+
+test "a fact at Either has a route for each side, from the first line" {
+  set_time_limit(120s)
+
+  tab = open_sample()
+  set_start(tab, "Password", "Either")
+  for value in [true, false] {
+    tab.click(row(2))
+    tab.click("Play a route where Password is {value}")
+    wait(2s)
+    expect tab.is_checked(role(:checkbox, "Password")) == value
+    expect tab.is_visible("No fact is true now.") == not value
+  }
+}
+
+test "a tick counts for nothing once its fact is at False, or another story is open" {
+  set_time_limit(120s)
+
+  tab = open_sample()
+  set_start(tab, "Password", "Either")
+  tab.click("Play")
+  tab.click(role(:checkbox, "Password"))
+  expect tab.texts(css(".facts-now .mark")) == ["Password"]
+  if each(true, false) {
+    set_start(tab, "Password", "False")
+  } else {
+    open_file(tab, saved_file(tab))
+  }
+
+  tab.click("Play")
+  expect ticked(tab).is_empty() and tab.is_visible("No fact is true now.")
 }

@@ -3,6 +3,9 @@
 .play h2 { flex: 1; margin: 0; font-size: 1rem; white-space: nowrap }
 .play .panel { flex: 1; min-height: 0; padding-top: 0.25rem; outline-offset: -2px }
 
+.came-with { display: flex; flex: none; flex-wrap: wrap; gap: 0.3rem; align-items: center; max-height: 25%; padding: 0.25rem 1rem 0.5rem; border-bottom: 1px solid var(--border); overflow: auto }
+.came-with label { display: flex; gap: 0.35rem; align-items: center; margin: 0; padding-block: 0.2rem; overflow-wrap: anywhere }
+
 .step { position: relative; margin: 0 }
 .step:is(.line, .reply) { max-width: 88%; padding: 0.45rem 0.7rem; border-radius: 0.75rem }
 .step.line { align-self: start; border: 1px solid var(--border); border-top-left-radius: 0.15rem; background: var(--paper) }

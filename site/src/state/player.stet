@@ -1,7 +1,7 @@
 // What the player is showing. It keeps the question or the choices, and not the route, so that an
 // edit can never leave it showing a route that the story no longer has.
 import ../rules/evidence { sample_route }
-import ../rules/facts { Mark, nothing_true }
+import ../rules/facts { FactSet, Mark, nothing_true, with_mark }
 import ../rules/flow { Visit }
 import ../rules/ids { RowId }
 import ../rules/playing { play, replies_in }
@@ -10,19 +10,23 @@ import ./analysis
 import ./editor
 
 pub type Source =
-  | choices(ids: List<RowId>)
+  | choices(came_with: FactSet, ids: List<RowId>)
   | problem(id: RowId, problem: Problem)
   | arrival(id: RowId, mark: Mark)
 
 const longest_step = 550ms
 const longest_replay = 8s
 
-pub var source: Source = :choices([])
+pub var source: Source = :choices(nothing_true, [])
 
 // How much of the route has been shown, while it's being replayed.
 pub var steps_shown: Size? = none
 
 live whole_route = route_of(@source) else []
+
+// What was true at the route's start. Playing on, going back and starting over all keep it, or a
+// sample route couldn't be played by hand.
+pub live came_with: FactSet = @whole_route.first()?.facts else nothing_true
 
 pub live route: List<Visit> =
   @whole_route[..min(@steps_shown else @whole_route.size, @whole_route.size)]
@@ -34,15 +38,16 @@ pub live transcript =
 pub live heard = Set.of(@route.filter(visit => analysis.flow.permits(visit)).map(visit => visit.at))
 
 pub live menu: List<Visit> = match @transcript.last() {
-  some(last) if @source is :choices(_) or @transcript.size < @route.size => analysis.flow.next(last)
+  some(last) if @source is :choices(_, _) or @transcript.size < @route.size =>
+    analysis.flow.next(last)
   else => []
 }
 
 fn route_of(source: Source) -> List<Visit>? {
   if editor.story.rows.is_empty() { return none }
   match source {
-    :choices(ids) =>
-      play(analysis.flow, nothing_true, ids.filter_map(id => editor.story.position_of(id)))
+    :choices(facts, ids) =>
+      play(analysis.flow, facts, ids.filter_map(id => editor.story.position_of(id)))
     :arrival(id, mark) =>
       sample_route(analysis.reach, :arrives_with(mark), try editor.story.position_of(id))
     :problem(id, problem) => {
@@ -88,9 +93,16 @@ pub fn rewind(at: Size) {
 
 pub fn play_on() { play_with(replies_in(analysis.flow, @transcript)) }
 pub fn start_over() { play_with([]) }
+pub fn reset() { play_from(nothing_true, []) }
 
-fn play_with(replies: [Size]) {
-  @source = :choices(replies.map(at => editor.story.rows[at].id))
+pub fn come_with(mark: Mark) {
+  play_from(with_mark(@came_with, mark), replies_in(analysis.flow, @transcript))
+}
+
+fn play_with(replies: [Size]) { play_from(@came_with, replies) }
+
+fn play_from(facts: FactSet, replies: [Size]) {
+  @source = :choices(facts, replies.map(at => editor.story.rows[at].id))
   skip_ahead()
 }
 

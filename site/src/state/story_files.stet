@@ -73,6 +73,6 @@ fn may_replace(warning: Str = "") -> Bool {
 
 fn begin(make_story: fn(edit Story)) {
   if not editor.change(make_story) { return }
-  player.start_over()
+  player.reset()
   navigation.edit_row(editor.story.rows.first_where(row => row.kind.is_spoken)?.id)
 }

@@ -9,7 +9,7 @@ pub view FactsPanel() {
 
   <section class="panel" aria-label="Story facts">
     <p class="hint">
-      "At the start, a fact is False, True if it has always happened before this conversation, or Either if some players come with it true and others don't."
+      "At the start, a fact is False if it hasn't happened yet, True if it always has, or Either if only some players come with it true."
     </p>
     <p class="hint">
       "A line that has one of a fact's cue words mentions it. "
@@ -42,7 +42,9 @@ view FactCard(fact: Fact) {
     editor.change(story => story.rewrite_fact(changed), typed_in: "{field} of fact {fact.id}")
   }
 
-  fn set_start(start: Start) { editor.change(story => story.rewrite_fact(Fact { ..fact, start })) }
+  fn set_start(start: Start) {
+    editor.change(story => story.rewrite_fact(Fact { ..fact, start }))
+  }
 
   fn remove() {
     if not editor.change(story => story.remove_fact(fact.id)) { return }
@@ -75,7 +77,11 @@ view FactCard(fact: Fact) {
     </label>
     <label>
       "At the start"
-      <select aria-label="At the start, {fact.label()}" value={fact.start} on.change={set_start(value)}>
+      <select
+        aria-label="At the start, {fact.label()}"
+        value={fact.start}
+        on.change={set_start(value)}
+      >
         for start in Start.all { <option value={start.name}>{start.label}</option> }
       </select>
     </label>

@@ -9,7 +9,7 @@ pub view Help() {
     <ul>
       <li>"It starts in the first scene, and reads downward."</li>
       <li>
-        "In Facts, “At the start” carries a fact over from an earlier conversation. False means that it hasn't happened, and True that it always has. With Either, some players come with it true and others with it false, whatever their other facts are. From there on, rows require, set and clear it as usual."
+        "In Facts, “At the start” carries a fact over from an earlier conversation. False means that it hasn't happened, and True that it always has. With Either, some players come with it true and others with it false, whatever their other facts are. From there on, rows require, set and clear it as usual. In Play, tick the facts at Either that your player comes with."
       </li>
       <li>"A row whose requirements aren't met is skipped, with all that's nested under it."</li>
       <li>

@@ -1,5 +1,5 @@
 import icons { Icon }
-import ../rules/facts { is_true, nothing_true }
+import ../rules/facts { Mark, is_true, nothing_true }
 import ../rules/flow { Visit }
 import ../rules/playing { outcome }
 import ../rules/rows { speaker_of }
@@ -13,7 +13,7 @@ pub view PlayPanel() {
   <section class="play" aria-label="Playthrough">
     <header>
       <h2>
-        if player.source is :choices(_) { "Your playthrough" } else { "Sample route" }
+        if player.source is :choices(_, _) { "Your playthrough" } else { "Sample route" }
       </h2>
       if player.steps_shown is not none {
         <button class="small" on.click={player.skip_ahead()}>
@@ -24,6 +24,7 @@ pub view PlayPanel() {
         <Icon name={icons.rotate_ccw}/>"Start over"
       </button>
     </header>
+    <CameWith/>
     <div class="panel" follow={player.route.size} tabindex="0" role="group" aria-label="Transcript">
       <ol class="transcript">
         for visit in player.transcript key visit.at { <Step visit={visit}/> }
@@ -37,6 +38,26 @@ pub view PlayPanel() {
     </div>
     <FactsNow/>
   </section>
+}
+
+view CameWith() {
+  open_facts = editor.story.facts.filter(fact => fact.start == :either)
+
+  if open_facts.is_empty() or player.route.is_empty() { return }
+
+  <div class="came-with" role="group" aria-label="True at the start">
+    <small class="muted">"True at the start:"</small>
+    for fact in open_facts {
+      <label class="mark fact-{fact.id}">
+        <input
+          type="checkbox"
+          checked={is_true(player.came_with, fact.id)}
+          on.change={player.come_with(Mark { fact: fact.id, value: checked })}
+        />
+        {fact.label()}
+      </label>
+    }
+  </div>
 }
 
 view Step(visit: Visit) {
@@ -82,7 +103,7 @@ view ReplyButton(visit: Visit) {
 view Verdict() {
   if player.route.last() is some(last) {
     match player.source {
-      :choices(_) => <Outcome last={last}/>
+      :choices(_, _) => <Outcome last={last}/>
       :arrival(_, mark) => <p class="alert">
         "This route arrives with {describe(editor.story, mark)}."
       </p>
@@ -90,12 +111,12 @@ view Verdict() {
         "{title_of(problem)}. {explain(editor.story, analysis.reach, last.at, problem)}"
       </p>
     }
-    if player.source is not :choices(_)
+    if player.source is not :choices(_, _)
         and player.source is not :problem(_, :dead_end(_))
         and player.menu.is_empty() {
       <button class="small" on.click={player.play_on()}>"Play on from here"</button>
     }
-  } else if player.source is :choices(_) {
+  } else if player.source is :choices(_, _) {
     <p class="muted">"There's nothing to play yet."</p>
   } else {
     <p class="alert">"The story has changed, and there's no longer such a route."</p>
