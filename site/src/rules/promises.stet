@@ -1,15 +1,15 @@
 // What the page tells a writer, claimed in terms of the outline alone, as reading.stet reads it.
 import ./agreement { events_agree, possibilities_agree, routes_agree, steps_agree }
 import ./evidence { Event, sample_route, truth_on_arrival }
-import ./facts { Fact, FactId, FactSet, Mark }
+import ./facts { Fact, FactId, FactSet, Mark, is_true, nothing_true, with_mark }
 import ./flow { DeadEnd, Flow, Visit }
 import ./playing { outcome, play }
 import ./problems { Problem, problems_at }
 import ./reach { Reach }
 import ./reading {
-  can_arrive, can_follow, can_occur, facts_after, goes_on_below, is_heard_without, is_jump_to,
-  is_jumping, is_locked_reply, is_playthrough, is_stuck, is_the_end, occurs, plays, row_below,
-  share_menu,
+  can_arrive, can_come_with, can_follow, can_occur, facts_after, goes_on_below, is_heard_without,
+  is_jump_to, is_jumping, is_locked_reply, is_playthrough, is_stuck, is_the_end, occurs, plays,
+  row_below, share_menu,
 }
 import ./rows { Row }
 import ./story { Story }
@@ -20,6 +20,37 @@ pub proof fn every_story_has_its_flow(story: Story) {
   claim if flow_of(story.rows, story.facts) returns flow {
     is_flow_of(flow, story.rows, story.facts)
   }
+}
+
+// Every player comes with a fact as it's set, or for Either with both, whatever their other facts.
+pub proof fn starts_are_as_set(story: Story, fact: Fact, true_ones: FactSet, value: Bool) {
+  require story.facts.has(fact) and can_come_with(story.facts, true_ones)
+  claim match fact.start {
+    :known_false => not is_true(true_ones, fact.id)
+    :known_true => is_true(true_ones, fact.id)
+    :either => can_come_with(story.facts, with_mark(true_ones, Mark { fact: fact.id, value }))
+  }
+}
+
+// So a story from before facts had a start has just the routes that it had.
+pub proof fn false_facts_start_one_way(facts: [Fact], true_ones: FactSet) {
+  require every fact in facts { fact.start == :known_false }
+  claim can_come_with(facts, true_ones) == (true_ones == nothing_true)
+}
+
+// Setting a fact to Either never loses a line that could be heard, or hides a dead end or a mention
+// that's too early.
+pub proof fn either_hides_nothing(
+  rows: [Row],
+  facts: [Fact],
+  changed: Size,
+  event: Event,
+  at: Size,
+) {
+  require changed < facts.size and can_occur(rows, facts, event, at)
+
+  spec opened = facts.with_item_at(changed, Fact { ..facts[changed], start: :either })
+  claim can_occur(rows, opened, event, at)
 }
 
 pub proof fn problems_are_exact(

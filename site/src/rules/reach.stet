@@ -60,6 +60,9 @@ pub fn Reach.new(take flow: Flow) -> Reach {
 }
 
 fn starts_of(flow: Flow) -> Arrivals {
+  claim every facts: FactSet { result.has(facts) == flow.is_start(Visit { at: 0, facts }) }
+  claim every _, before in result { before is none }
+
   var starts = Arrivals()
   for number in 0..fact_set_count {
     facts = u16(number)
