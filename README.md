@@ -87,10 +87,10 @@ A story's file is JSON, and can be edited by hand. One that's refused or cancell
 
 ## Limits
 
-- A story has up to ten facts, and any of them can have any start. With all 1,024 combinations in play across 1,000 rows, adding a row takes about a second. Typing doesn't repeat the search.
+- A story has up to ten facts, and any of them can have any start. With all 1,024 combinations in play across 1,000 rows, as when all ten are at Either, adding a row or changing a start takes up to a second. Typing doesn't repeat the search.
 - The interface is in English.
 - Two tabs that save within a few milliseconds of each other can lose an edit.
-- **Reload any tab that still has an earlier page.** The one from before recordings drops the browser's recordings and batches at its next edit, with no warning, and refuses a file that has any. The one from before prefixes can't read what this one saves at all.
+- **Reload any tab that still has an earlier page.** The one from before starts reads every fact as False, saves it so at its next edit with no warning, and refuses any file that this one saves with a fact in it. The one from before recordings also drops the browser's recordings and batches at its next edit, with no warning, and refuses a file that has any. The one from before prefixes can't read what this one saves at all.
 - Recordings and batches are saved with the story at each key press. With 1,000 lines, having them all recorded adds about 6 ms to its 39.
 - Excel may take an identifier for a date if its prefix is short for a month, such as MAR or LIS.
 
@@ -102,10 +102,13 @@ These are **proved** for every story, on calls that return.
 
 | Rule | Where, in site/src/rules |
 |-|-|
-| Each jump, menu, line and skipped row leads just where that reading says. | `flow_of` in wiring.stet |
+| The conversation starts, and each jump, menu, line and skipped row leads, just as that reading says. | `flow_of` in wiring.stet |
+| On every route, a fact at False starts false, and one at True starts true. One at Either can start both ways, whatever the others are. If all are at False, the only start has nothing true. | `starts_are_as_set` and `false_facts_start_one_way` in promises.stet |
+| Setting a fact to Either never makes a row unreachable, or hides a dead end or a mention that's too early. | `either_hides_nothing` in promises.stet |
+| Changing a fact, including its start, changes nothing else in the story: no other fact, row, identifier, recording or batch. | `Story.rewrite_fact` in story.stet |
 | A row plays only if all its requirements are met, and changes only the facts that it sets. | facts.stet, agreement.stet |
-| A sample route starts at the top, takes only legal steps, and ends with what it's meant to show. There's one whenever that can happen. | `evidence_is_real` and `evidence_fits_its_problem` in promises.stet |
-| Someone who picks a route's replies gets the same rows, with the same facts. Only its last row can be a locked reply. | `plays_as_shown` in playing.stet |
+| A sample route starts at the top with facts that a player can come with, takes only legal steps, and ends with what it's meant to show. There's one whenever that can happen. | `evidence_is_real` and `evidence_fits_its_problem` in promises.stet |
+| Someone who comes with a route's first facts and picks its replies gets the same rows, with the same facts. Only its last row can be a locked reply. | `plays_as_shown` in playing.stet |
 | A row is marked unreachable if, and only if, no reachable set of facts permits it. | `problems_are_exact` in promises.stet |
 | A row is marked as a dead end, or as too early for a fact that it's found to mention, if, and only if, some route runs into that. | `problems_are_exact` |
 | Every dead end and early mention that's marked is in the list of problems, and each entry starts at a marked problem. Each unreachable row has an entry, or is among those that one is said to cut off. | `findings_of` in problems.stet |
@@ -124,7 +127,7 @@ These are **proved** for every story, on calls that return.
 | Confirming records the ticked lines as they were sent, and closes the batch. Keeping a take records a Changed line that has words as it stands, and Retake and Forget drop one recording. None of those touches another identifier's. Cancelling only closes the batch. | story.stet |
 | Nothing else changes a recording or a batch, except that a new story has none, and going to another version brings that version's. A new row never takes an identifier that a recording or a batch's line has. | The claims of `Story` and `Story.insert` in story.stet |
 | The cut lines are just the recordings whose identifiers no line or reply has, in order of prefix and then number. | `cut_lines` in pickups.stet |
-| Every story reads back as it was, with its recordings and batches, from the text that's written for the browser or for a file. That trusts the browser's JSON parser. A file can still be refused, as "Files" says, but one that opens has no row, recording or batch's line numbered below 1, and no character with two batches. | story_file.stet |
+| Every story reads back as it was, with its starts, recordings and batches, from the text that's written for the browser or for a file. That trusts the browser's JSON parser. A file can still be refused, as "Files" says, but one that opens has no row, recording or batch's line numbered below 1, and no character with two batches. | story_file.stet |
 
 These are **checked**:
 
@@ -134,16 +137,16 @@ These are **checked**:
 
 These are **only tested**:
 
-- That the page hands the proved functions the open story, this browser's prefix, the right row, the place of a drop, the right script or batch and the lines that were ticked, and that `save` carries the count of identifiers over and doesn't write over another tab's work.
+- That the page hands the proved functions the open story, this browser's prefix, the right row, the place of a drop, the right script or batch, and the lines and facts that were ticked, and that `save` carries the count of identifiers over and doesn't write over another tab's work.
 - Finding cue words, when a dismissal ends, and telling characters apart.
 - How many more rows an unreachable one is said to cut off, and which dead end is named to someone who plays by hand.
 - A script's order, scenes, lead-ins and counts, and writing it as text or CSV. The files of generated stories are read back, to see that each line is there once.
 - A batch's order, scenes, lead-ins and notes, and writing it or the cut lines as a file. The sample's full scripts are compared byte for byte with those from before there were recordings.
 - Which other files are refused, what the message names, and that the page's own aren't. Generated stories are opened as they're written, and with a field misspelled or added at any depth.
-- The count of a merged file, the warning about a count, and that a story from before prefixes or recordings opens unchanged, with every line New.
+- The count of a merged file, the warning about a count, and that a story from before prefixes or recordings opens unchanged, with every line New. One from before starts opens with every fact at False, and the sample's lanes, problems, statuses and cast CSV are compared with that page's.
 - All that the page draws and does, including saving and Undo. Page tests read back the lanes, problems, routes and downloads, and play each of the sample's routes by hand.
 
-In case reading.stet itself is wrong, plain_reading.tests plays every route of generated outlines by code of its own, and compares the lanes, problems, routes and lead-ins. plain_studio.tests follows generated rounds of writing and recording with a model of its own, and compares the statuses, pickups, batches and cut lines.
+In case reading.stet itself is wrong, plain_reading.tests plays every route of generated outlines, with generated starts, by code of its own, and compares the lanes, problems, routes and lead-ins. plain_studio.tests follows generated rounds of writing and recording with a model of its own, and compares the statuses, pickups, batches and cut lines.
 
 ## The code
 
