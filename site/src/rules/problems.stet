@@ -42,6 +42,8 @@ pub fn problems_at(reach: Reach, at: Size, mentioned: [FactId]) -> List<Problem>
     if can_happen(reach, :too_early(fact), at) { found.push(:too_early(fact)) }
   }
 
+  // Without this step, only the long search shows that no dead end is left out.
+  prove every cause: DeadEnd { DeadEnd.all.has(cause) and not found.has(:dead_end(cause)) }
   for cause in DeadEnd.all {
     if can_happen(reach, :dead_end(cause), at) { found.push(:dead_end(cause)) }
   }
