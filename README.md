@@ -96,55 +96,67 @@ A story's file is JSON, and can be edited by hand. One that's refused or cancell
 
 ## The rules that it keeps
 
-site/src/rules/reading.stet restates "How a conversation plays" for the prover, without the code that searches or plays. It defines a route, a dead end and "too early" for the rules below, so it's the file to review.
+### Proved
 
-These are **proved** for every story, on calls that return.
+These hold for every story. The proofs are about the answers that the page works out, and don't rule out a step that crashes or never finishes. **Showing those answers, saving them and writing them into a download are only tested**, along with the rest of "Only tested" below.
 
-| Rule | Where, in site/src/rules |
+The proofs take the meaning of a route, a dead end and "too early" from site/src/rules/reading.stet. It restates "How a conversation plays" without the code that searches or plays, so it's the file to review. The files in these tables are all in site/src/rules.
+
+| Routes and problems | Where |
 |-|-|
-| The conversation starts, and each jump, menu, line and skipped row leads, just as that reading says. | `flow_of` in wiring.stet |
-| On every route, a fact at False starts false, and one at True starts true. One at Either can start both ways, whatever the others are. If all are at False, the only start has nothing true. | `starts_are_as_set` and `false_facts_start_one_way` in promises.stet |
+| The conversation starts, and goes on from each line, menu, jump and skipped row, as "How a conversation plays" says. | `flow_of` in wiring.stet |
+| On every route, a fact at False starts false, and one at True starts true. One at Either can start both ways, whatever the others are. If all are at False, every player starts with nothing true. | `starts_are_as_set` and `false_facts_start_one_way` in promises.stet |
 | Setting a fact to Either never makes a row unreachable, or hides a dead end or a mention that's too early. | `either_hides_nothing` in promises.stet |
-| Changing a fact, including its start, changes nothing else in the story: no other fact, row, identifier, recording or batch. | `Story.rewrite_fact` in story.stet |
 | A row plays only if all its requirements are met, and changes only the facts that it sets. | facts.stet, agreement.stet |
-| A sample route starts at the top with facts that a player can come with, takes only legal steps, and ends with what it's meant to show. There's one whenever that can happen. | `evidence_is_real` and `evidence_fits_its_problem` in promises.stet |
-| Someone who comes with a route's first facts and picks its replies gets the same rows, with the same facts. Only its last row can be a locked reply. | `plays_as_shown` in playing.stet |
-| A row is marked unreachable if, and only if, no reachable set of facts permits it. | `problems_are_exact` in promises.stet |
-| A row is marked as a dead end, or as too early for a fact that it's found to mention, if, and only if, some route runs into that. | `problems_are_exact` |
-| Every dead end and early mention that's marked is in the list of problems, and each entry starts at a marked problem. Each unreachable row has an entry, or is among those that one is said to cut off. | `findings_of` in problems.stet |
+| A sample route starts at the top with facts that a player can come with, follows the rules of play, and ends with what it's meant to show. If there's such a route, one is found. | `evidence_is_real` and `evidence_fits_its_problem` in promises.stet |
+| A player who starts with a route's facts and picks its replies gets the same rows, with the same facts. A route may end by showing a locked reply, but never goes through one. | `plays_as_shown` in playing.stet |
+| A row is marked unreachable if, and only if, no route arrives with facts that permit it. It's marked as a dead end if, and only if, some route gets stuck there. | `problems_are_exact` in promises.stet |
+| Once a mention has been found, it's marked as too early if, and only if, it's too early on some route. Finding mentions by their cue words is only tested. | `problems_are_exact` |
+| Only lines and replies mention facts. A mention that the writer has added always counts, and a dismissed one doesn't while its dismissal lasts. | `mentions_in` in mentions.stet |
+| The list of problems has every problem that's marked on a row, and each entry's row has that problem. One entry may stand for several unreachable rows. | `findings_of` in problems.stet |
 | In a story with no dead end, a player always has a way on until an ending. | `nobody_is_stranded` in promises.stet |
 | Playing by hand is called over only at an ending, and stuck only where there's no way on. | `outcomes_are_exact` in promises.stet |
 | "Always", "sometimes" and "never" are exact, over all routes. | `lanes_are_exact` in promises.stet |
-| Only lines and replies mention facts, and the writer's word beats the cues. | `mentions_in` in mentions.stet |
-| Each line is in its character's script once, as it's written, and in no other. It has a warning if, and only if, it can't be heard. | `scripts_of` in script.stet |
-| No two rows share an identifier, even as it's printed. A row that's added takes the prefix that it's given and the next number in the count, and a new story's rows take that prefix and are numbered from it. No edit lowers the count, and nor does going to another version. | story.stet, and `ids_print_differently` in ids.stet |
-| Identifiers with different prefixes are never printed alike. What's typed is accepted as a prefix if, and only if, it's one to four letters A to Z. | ids.stet |
-| Adding, rewriting, deleting or moving leaves every other row's identifier, words and order alone. A moved branch keeps its own too, and lands in one piece where it was meant to. Neither it nor a new row takes in the rows below it. Deleting a fact takes only its marks off the rows. | story.stet |
-| Once there's a scene, a row can be added wherever the selection is. A scene can be dropped at the top level, and any other row in one that holds rows, outside its own branch. | placing.stet, story.stet |
+
+| Editing and identifiers | Where |
+|-|-|
+| No two rows of one story share an identifier, even as it's printed. Rows of different stories or browsers can, as "Identifiers" says. | story.stet, and `ids_print_differently` in ids.stet |
+| A new row takes the writer's prefix and the next number in the count, and a new story's rows go on from that count. No edit lowers it, and nor does putting another story in place, as Undo and opening a file do. Keeping the count through a reload, and between tabs, is only tested. | story.stet |
+| A prefix is accepted if, and only if, it's one to four letters A to Z. Identifiers with different prefixes never print alike. | ids.stet |
+| Adding or rewriting a row, or deleting or moving a branch, leaves all the other rows' identifiers, words and order alone. A moved branch keeps its own too, and lands in one piece. Neither it nor a new row ends up with other rows nested under it. | story.stet |
+| Once there's a scene, a row can always be added, whatever is selected. A scene can be dropped at the top level, and any other row in a scene, line or reply outside its own branch. | placing.stet, story.stet |
+| Changing a fact, including its start, changes no other fact, and no row, identifier, recording or batch. Deleting a fact changes a row only by taking that fact off it. | `Story.rewrite_fact` and `Story.remove_fact` in story.stet |
+| The text that's written for the browser or for a file reads back as the same story, with its starts, recordings and batches. That trusts the browser's JSON parser. A file can still be refused, as "Files" says. One that opens has no row, recording or sent line numbered below 1, and no character with two batches. | story_file.stet |
+
+| Scripts and recordings | Where |
+|-|-|
+| Each line is in its character's script once, as it's written, and in no other. The script knows exactly which of its lines can never be heard. | `scripts_of` in script.stet |
 | An identifier has one recording at most. A line is New if, and only if, it has none, and Recorded if, and only if, its character, words and direction match it. | story.stet, and `status_of` in recordings.stet |
 | A character's pickups are just their lines that aren't blank, can be heard and aren't Recorded, each once. | `no_line_is_missed` and `no_line_is_wasted` in pickups.stet |
 | Sending makes a batch if, and only if, there are pickups and that character has none open. It has each pickup's identifier, words and direction as they're written, and no recording changes. Every open batch's character is in the cast. | `send_pickups` and `with_batches` in pickups.stet |
-| Confirming records the ticked lines as they were sent, and closes the batch. Keeping a take records a Changed line that has words as it stands, and Retake and Forget drop one recording. None of those touches another identifier's. Cancelling only closes the batch. | story.stet |
-| Nothing else changes a recording or a batch, except that a new story has none, and going to another version brings that version's. A new row never takes an identifier that a recording or a batch's line has. | The claims of `Story` and `Story.insert` in story.stet |
+| Confirming gives each ticked line a new recording, leaves the other recordings alone, and closes the batch. It never makes a line Recorded whose words have changed since it was sent. That the recording has the character, words and direction that were sent is only tested. | `Story.confirm_batch` in story.stet |
+| Keep the take can only record its own line, as it now stands. That it works on just the Changed lines that have words is only tested. Retake and Forget drop one recording and no other, and Cancel batch only closes the batch. | story.stet |
+| No other edit changes a recording or a batch. A new story has none, and Undo, Redo and opening a story bring back that story's own. A new row never takes the identifier of a line that has a recording or is in a batch. | The claims of `Story` and `Story.insert` in story.stet |
 | The cut lines are just the recordings whose identifiers no line or reply has, in order of prefix and then number. | `cut_lines` in pickups.stet |
-| Every story reads back as it was, with its starts, recordings and batches, from the text that's written for the browser or for a file. That trusts the browser's JSON parser. A file can still be refused, as "Files" says, but one that opens has no row, recording or batch's line numbered below 1, and no character with two batches. | story_file.stet |
 
-These are **checked**:
+### Checked
 
 - By the compiler: only `save` in site/src/state/editor.stet and `set_prefix` in writer.stet write to the browser's storage.
-- At run time, whenever a row is added or rewritten: its marks suit its kind, and each is about a different one of the story's facts. An edit that broke this would be stopped before it was saved.
-- At run time, whenever pickups are sent: the count has passed each of their numbers.
+- Whenever a row is added or rewritten: it names only the story's facts, and none twice in one field. A scene requires nothing, and only a line or a reply sets a fact. An edit that broke this would be stopped before it was saved.
+- Whenever pickups are sent: each one's number is below the count.
 
-These are **only tested**:
+### Only tested
 
-- That the page hands the proved functions the open story, this browser's prefix, the right row, the place of a drop, the right script or batch, and the lines and facts that were ticked, and that `save` carries the count of identifiers over and doesn't write over another tab's work.
-- Finding cue words, when a dismissal ends, and telling characters apart.
-- How many more rows an unreachable one is said to cut off, and which dead end is named to someone who plays by hand.
-- A script's order, scenes, lead-ins and counts, and writing it as text or CSV. The files of generated stories are read back, to see that each line is there once.
-- A batch's order, scenes, lead-ins and notes, and writing it or the cut lines as a file. The sample's full scripts are compared byte for byte with those from before there were recordings.
-- Which other files are refused, what the message names, and that the page's own aren't. Generated stories are opened as they're written, and with a field misspelled or added at any depth.
-- The count of a merged file, the warning about a count, and that a story from before prefixes or recordings opens unchanged, with every line New. One from before starts opens with every fact at False, and the sample's lanes, problems, statuses and cast CSV are compared with that page's.
 - All that the page draws and does, including saving and Undo. Page tests read back the lanes, problems, routes and downloads, and play each of the sample's routes by hand.
+- That the proved rules are given the right things to work on: the open story, the prefix that was typed, the chosen row, script or batch, and the lines and facts that were ticked.
+- That a tab doesn't write over another tab's work. It still can after one of its own saves has failed, as REVIEWS.md shows.
+- That a new row goes next to the selected one, or inside it, and that a dragged one goes where it's pointed.
+- When a dismissal ends, and which character a line or a reply belongs to.
+- How many more rows an unreachable one is said to cut off, and which dead end is named to someone who plays by hand.
+- The order, scenes, lead-ins, notes and counts of a script or a batch, and every text and CSV download, including its "Can never be heard" warnings. The scripts of generated stories are read back, to see that each line is there once. The sample's are compared byte for byte with those from before there were recordings.
+- Which other files are refused, what the message names, and that the page's own files open. Generated stories are opened as they're written, and with a field misspelled or added at any depth.
+- The count of a merged file, and the warning about a count.
+- That older stories open unchanged: with every line New if they're from before recordings, and every fact at False if they're from before starts. The sample's lanes, problems, statuses and cast CSV are compared with those from before starts.
 
 In case reading.stet itself is wrong, plain_reading.tests plays every route of generated outlines, with generated starts, by code of its own, and compares the lanes, problems, routes and lead-ins. plain_studio.tests follows generated rounds of writing and recording with a model of its own, and compares the statuses, pickups, batches and cut lines.
 
