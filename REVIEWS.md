@@ -38,3 +38,26 @@ These may be deliberate, and README.md names or allows each. I saw them all, and
 6. **One file can spoil a browser's count for good.** After opening a file whose count is 2^62 − 1, the next line was L4611686018427387903, and another browser refused the file that it then saved.
 7. **Dialogue that starts with a hyphen changes in the CSV.** "- Dzień dobry." becomes "'- Dzień dobry.", and Polish dialogue is often typed that way.
 8. **Names that look the same can be different characters.** "Stary Jan" with one space, two spaces or a no-break space gave three scripts with the same heading. A pasted soft hyphen split "Błażej" in two. An actor who's sent one of them misses lines.
+
+## 2027-01-08, second review, at 21f39ab
+
+I tried the built page in headless Chromium, with real keys and clicks, in places that the review above didn't. **I found no new bug.** The code hasn't changed since that review, so its two bugs still stand.
+
+- **Moving rows.** 25 drags among wrapped lines, in a scrolled outline of 720 rows, all landed where they were pointed. I also tried finding distant rows, 60 scenes, nesting 200 deep, and moving a jump past its scene.
+- **Random use.** About 12,600 clicks, keys and drags, at desktop and phone sizes. After each, the fields and the outline's words matched what was saved, and nothing crashed. Undoing all that Undo had and then redoing it gave the same story.
+- **Keeping the story.** Nothing was lost when the browser was killed 0.3 s after a key, or when a tab came back from being frozen, or by Back, after another tab's save. A damaged story too large to copy aside could still be downloaded.
+- **Recording.** Unticking a range at the end of a batch of 300, retaking through a filtered last page, and searching without accents.
+- **Keys and files.** Shortcuts behind dialogs, the speaker and fact pickers, composed input, NUL and half an emoji. Files in Windows-1250 or UTF-16, empty, very deep or very large were refused with a message.
+
+With a title of 440 characters, Save to a file gave no file. That may be only because a headless browser can't ask for a shorter name, so I don't count it.
+
+### For the owner to decide
+
+I saw each of these. None breaks a rule in SPEC.md or README.md, but each could hurt a writer.
+
+1. **Clearing the site's data also wipes the story from an open tab.** Add a line, and clear the site's storage with the tab still open (I used DevTools' command). The tab shows the sample at once, with no message and with Undo disabled, so there's no chance to save a file. The prefix goes from AK back to L just as silently. Should the tab keep its story, and warn that it isn't saved?
+2. **Two writers' new facts collide in a merge.** From the sample, AK adds "Spared Wrona" and MB adds "Has key", and each adds a line that requires their own. Both facts get `"id": 4`. The merged file is refused as "isn't a story that this page can open", which names nothing. With "Has key" renumbered to 5 in `facts` alone, it opens, and MB's line now requires "Spared Wrona". README.md says that a file merged by hand opens, and doesn't mention facts. Should the refusal name the fact, and README.md say that its rows need renumbering too?
+3. **A recorded line that's been wiped is on no list.** Record Wrona, and delete the words of L0015 but not its row. It's marked Changed, but Wrona has "nothing to record", Cut lines is empty, and there's no new problem. Its old audio could stay in the game. Should it be a cut line, or a problem?
+4. **Rewriting the sample repeats identifiers, even with a prefix.** With prefix AK, I twice loaded the sample and rewrote its first line. Both stories' CSVs called it L0002. README.md names this, but the page opens on the sample and invites editing it. Should it steer a writer to New story?
+5. **A very long route plays for minutes.** player.stet aims at 8 s at most. In plain stories of lines and jumps with one dead end, a route of 99 steps took 8 s, 299 took 10 s, 999 took 31 s, and 2,999 took 271 s. With 1,038 problems listed, 1,021 steps took 101 s. Skip ahead finished the 999 in half a second, and few conversations are that long.
+6. **On a phone, many true facts crowd out the playthrough.** At 390 × 664, with ten facts at Either and all ticked, the transcript and its replies get 47 pixels, or about one line. With four facts they get 94.
