@@ -125,6 +125,11 @@ pub fn download_sheet(tab: BrowserTab, button: Str) -> List<List<Text>> {
   csv.rows(download(tab, button), ';')
 }
 
+// The fields that hold the story's text, while a line is selected. The last two are in Facts.
+pub const story_fields: List<Text> = [
+  "Story title", "Words", "Speaker", "Direction", "Name of fact 1", "Cue words for Password",
+]
+
 // The ways in which a writer can change the story.
 pub type Edit =
   | retitle

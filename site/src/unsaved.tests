@@ -1,6 +1,9 @@
 // Work that's in a tab, but not in the browser's storage.
-import test_tabs { BrowserTab, css, role }
-import ./driving { add_line, open_file, open_sample, open_script, record, saved_file, statuses }
+import test_tabs { BrowserTab, css, role, wait }
+import ./driving {
+  Edit, add_line, make_edit, open_file, open_for_any_edit, open_sample, open_script, record, row,
+  saved_file, statuses, story_fields,
+}
 
 with test_tabs
 
@@ -63,4 +66,51 @@ test "undoing a file that was too large to keep doesn't erase another tab's line
   expect first.is_visible(refusal)
   first.reload()
   expect row_count(first) == 43
+}
+
+// Each edit is tried in turn, since one that's refused leaves the tab as it was.
+fn expect_every_edit_refused(tab: BrowserTab, theirs: Str, mine: Str) {
+  for kind in Edit.all {
+    make_edit(tab, kind)
+    expect (kind, tab.stored(:unsent, "story") == theirs) == (kind, true)
+    expect (kind, saved_file(tab) == mine) == (kind, true)
+    expect tab.is_visible(refusal) and tab.is_enabled("Undo") and tab.is_enabled("Redo")
+    expect tab.texts(role(:alert)) == [
+      "Another tab has saved a story, and this one isn't saved, so it can't be edited. "
+        + "To keep it, use Story, Save to a file. A reload shows the other tab's.",
+    ]
+    wait(6s)
+  }
+}
+
+test "no edit of unsaved work is saved over another tab's, or changes what can be rescued" {
+  set_time_limit(120s)
+
+  tab = open_for_any_edit()
+  theirs = (tab.stored(:unsent, "story") else panic("it's been saved")).replace("Halina", "Zofia")
+  tab.set_storage_full(true)
+  tab.type("Story title", "Prom")
+  for kind in [Edit.add_row, :undo] { make_edit(tab, kind) }
+  tab.set_storage_full(false)
+  mine = saved_file(tab)
+
+  tab.store(:unsent, "story", theirs, is_heard: each(true, false))
+  expect_every_edit_refused(tab, theirs, mine)
+  tab.reload()
+  expect tab.browser_messages() == ["Leave site?"] and saved_file(tab).contains("Zofia")
+}
+
+test "a field shows the story's own text after an edit of it is refused" {
+  set_time_limit(120s)
+
+  tab = open_sample()
+  tab.click(row(2))
+  fail_to_save(tab)
+  open_sample().type("Story title", "Theirs")
+  for field in story_fields {
+    if field == "Name of fact 1" { tab.click("Facts") }
+    before = tab.value(field)
+    tab.press_in(field, "x")
+    expect (field, tab.value(field)) == (field, before)
+  }
 }
