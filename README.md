@@ -18,7 +18,8 @@ It's written in Stet, whose pages are experimental, and has only been tried in C
 - **Play.** Watch a sample route to a problem, or choose the replies yourself. A fact that's sometimes true has a route for each side. Each fact that's at Either has a box above the transcript, which is ticked if this player came with it true. A sample route ticks its own, and Start over leaves them, so that you can play that route by hand. Changing a box keeps your replies for as far as they're still on offer. The boxes aren't saved, and opening or starting a story clears them.
 - **Record.** Each character has a script to download as text or CSV. It gives each line's identifier and direction, and all the lines that can come just before it. The CSV is for Excel with Polish settings, so it has semicolons between its cells. A cell that could run as a formula, such as a line that starts with a hyphen, gets a ' in front. After the first session, send only the pickups, as "Recordings and pickups" says.
 - **Keep it.** The browser keeps one story, saved at each change. The Story menu saves and opens files. If the browser can't save, a warning stays up, and it asks before the tab is closed. If what it saved can't be read, the menu offers that text as a download.
-- **Undo.** It has the last 200 steps, until a reload or another tab's save. Each visit to a field is a step. A tab that has missed another's save refuses its next edit, and shows the newer story.
+- **Use several tabs.** Each shows what another saves. One that has missed a save refuses its next edit, and shows the newer story. But once another tab has saved, a tab with unsaved work keeps its own story, refuses every edit, even Undo, and says why. Save to a file rescues that story, and a reload shows the other tab's.
+- **Undo.** It has the last 200 steps, until a reload, or until the tab takes another tab's story. Each visit to a field is a step.
 
 ## How a conversation plays
 
@@ -149,7 +150,7 @@ The proofs take the meaning of a route, a dead end and "too early" from site/src
 
 - All that the page draws and does, including saving and Undo. Page tests read back the lanes, problems, routes and downloads, and play each of the sample's routes by hand.
 - That the proved rules are given the right things to work on: the open story, the prefix that was typed, the chosen row, script or batch, and the lines and facts that were ticked.
-- That a tab doesn't write over another tab's work. It still can after one of its own saves has failed, as REVIEWS.md shows.
+- That a tab doesn't write over another tab's work.
 - That a new row goes next to the selected one, or inside it, and that a dragged one goes where it's pointed.
 - When a dismissal ends, and which character a line or a reply belongs to.
 - How many more rows an unreachable one is said to cut off, and which dead end is named to someone who plays by hand.

@@ -15,6 +15,9 @@ import ./views/workspace { Workspace }
 // No handler goes around the function that keeps identifiers used, or the one that sets a prefix.
 claim never uses Storage.set except [editor.save, writer.set_prefix]
 
+// Nor does any save the story without first looking at what it would replace.
+claim before editor.save(_) { last editor.may_edit returned true }
+
 view Page() {
   var listener = shortcuts.Listener()
 

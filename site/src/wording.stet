@@ -1,8 +1,9 @@
-// How the page puts a row, a problem or a refusal into words.
+// How the page puts a row, a problem, a refusal or a warning into words.
 import ./rules/evidence { can_happen }
 import ./rules/facts { Mark }
 import ./rules/flow { DeadEnd }
 import ./rules/ids { code_of }
+import ./rules/open_story { Standing }
 import ./rules/problems { Problem }
 import ./rules/reach { Reach }
 import ./rules/rows { Row }
@@ -67,5 +68,15 @@ pub fn explain_refusal(refusal: Refusal) -> Text {
     :two_batches(character) => "has two open batches for {character}."
     :number_below_one(id) => "has a row whose number is below 1: {code_of(id)}."
     :recorded_below_one(id) => "has a recorded or sent line whose number is below 1: {code_of(id)}."
+  }
+}
+
+pub fn unsaved_warning(standing: Standing) -> Text? {
+  match standing {
+    :saved => none
+    :failed => "This browser couldn't save your changes. To keep them, use Story, Save to a file."
+    :overtaken =>
+      "Another tab has saved a story, and this one isn't saved, so it can't be edited. "
+        + "To keep it, use Story, Save to a file. A reload shows the other tab's."
   }
 }

@@ -4,6 +4,7 @@ import storage
 import extra/undo
 import widgets/toasts
 import ../rules/ids { RowId }
+import ../rules/open_story { OpenStory }
 import ../rules/story { Story }
 import ../rules/story_file { for_storage, read_story }
 import ../sample { sample_story }
@@ -16,7 +17,6 @@ var history = undo.History<Version>.new(max_steps: 200)
 // the focus moves.
 var typing_in: Text? = none
 
-// Undo would erase another tab's work, so the history goes when that tab saves.
 live saved = storage.slot(
   "story",
   sample_story(),
@@ -24,8 +24,11 @@ live saved = storage.slot(
   to_text: for_storage,
   area: :unsent,
   shows_notice: false,
-  on.outside_change: forget_history(),
 )
+
+// A slot whose last save failed takes no notice of other tabs, so the stored text is followed here.
+var open = OpenStory(Storage.get(:unsent, "story"), @saved.value)
+live other_tabs = storage.watch("story", on.outside_change: catch_up())
 
 // Before a slot saves over text that it couldn't read, it copies that to "story.unread", or if
 // that's taken to "story.unread.2", and so on.
@@ -33,10 +36,10 @@ live set_aside = storage.slot("story.unread", "", from_text: as_written, area: :
 
 fn as_written(text: Str) -> Text? { text }
 
-pub live story = @saved.value
+pub live story = @open.story
+pub live standing = @open.standing
 pub live is_unreadable = @saved.is_unreadable
 pub live has_unreadable_text = @is_unreadable or @set_aside.found is not none
-pub live is_unsaved = @saved.has_failed
 pub live can_undo = @history.can_undo()
 pub live can_redo = @history.can_redo()
 
@@ -44,7 +47,7 @@ pub var selected_id: RowId? = none
 pub live selected_at: Size? = if @selected_id is some(id) { @story.position_of(id) } else { none }
 
 task guard_unsaved_work {
-  run while @is_unsaved
+  run while @standing.is_unsaved
 
   await router.ask_before_leaving("Leave without saving the story?")
 }
@@ -69,43 +72,54 @@ pub fn change(make_change: fn(edit Story), typed_in: Str? = none) -> ignorable B
   make_change(edit changed)
   if changed == @story { return true }
   before = Version { story: @story, selected_id: @selected_id }
-  if not save(changed) { return false }
+  if not may_edit() { return false }
+  save(changed)
   if typed_in is none or typed_in != @typing_in { @history.record(before) }
   @typing_in = typed_in
   true
 }
 
-// Every change is saved here, so that even one that replaces the whole story frees no identifier.
-fn save(take version: Story) -> Bool {
-  var shown = copy @story
-
-  // A tab that was frozen hasn't heard of other tabs' saves, and mustn't write over them.
+// Returns true if another tab's story has taken this one's place.
+fn catch_up() -> ignorable Bool {
   @saved.read_again()
-  if @story != shown {
-    toasts.show("Another tab has changed the story, so that edit wasn't made.", kind: :error)
-    return false
-  }
+  if not @open.catch_up(Storage.get(:unsent, "story"), @saved.value) { return false }
 
-  shown.restore(version)
-  @saved.set(shown)
+  // Undo would erase the other tab's work.
+  @history.clear()
+  end_step()
   true
 }
 
+// A tab that was frozen hasn't heard of other tabs' saves, so it looks before each edit.
+fn may_edit() -> Bool {
+  if not catch_up() and @standing != :overtaken { return true }
+  toasts.show("Another tab has changed the story, so that edit wasn't made.", kind: :error)
+  false
+}
+
+// Every change is saved here, so that even one that replaces the whole story frees no identifier.
+fn save(take version: Story) {
+  var edited = copy @story
+  edited.restore(version)
+  @saved.set(edited)
+  @open.take_edit(edited, if @saved.has_failed { none } else { Storage.get(:unsent, "story") })
+}
+
 pub fn undo_change() {
+  if not @can_undo or not may_edit() { return }
   var version = Version { story: @story, selected_id: @selected_id }
-  if @history.undo(edit version) { go_to(version) }
+  @history.undo(edit version)
+  go_to(version)
 }
 
 pub fn redo_change() {
+  if not @can_redo or not may_edit() { return }
   var version = Version { story: @story, selected_id: @selected_id }
-  if @history.redo(edit version) { go_to(version) }
+  @history.redo(edit version)
+  go_to(version)
 }
 
 fn go_to(version: Version) {
-  if save(version.story) { select(version.selected_id) }
-}
-
-fn forget_history() {
-  @history.clear()
-  end_step()
+  save(version.story)
+  select(version.selected_id)
 }

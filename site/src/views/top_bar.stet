@@ -9,6 +9,7 @@ import ../state/editor
 import ../state/navigation { Screen }
 import ../state/story_files
 import ../state/writer
+import ../wording { unsaved_warning }
 import ./prefix_dialog { PrefixDialog }
 
 pub view TopBar() {
@@ -66,10 +67,8 @@ pub view TopBar() {
       <Icon name={icons.circle_question_mark}/>
     </button>
     <StoryMenu/>
-    if editor.is_unsaved {
-      <p class="alert danger" role="alert">
-        "This browser couldn't save your changes. To keep them, use Story, Save to a file."
-      </p>
+    if unsaved_warning(editor.standing) is some(warning) {
+      <p class="alert danger" role="alert">{warning}</p>
     }
     if editor.is_unreadable {
       <p class="alert warning" role="alert">
