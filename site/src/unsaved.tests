@@ -2,7 +2,7 @@
 import test_tabs { BrowserTab, css, role, wait }
 import ./driving {
   Edit, add_line, make_edit, open_file, open_for_any_edit, open_sample, open_script, record, row,
-  saved_file, statuses, story_fields,
+  saved_file, set_prefix, statuses, story_fields,
 }
 
 with test_tabs
@@ -113,4 +113,25 @@ test "a field shows the story's own text after an edit of it is refused" {
     tab.press_in(field, "x")
     expect (field, tab.value(field)) == (field, before)
   }
+}
+
+const cleared_warning =
+  "This story isn't saved, since the site's data was cleared. Your next edit saves it again."
+
+fn clear_site_data(tab: BrowserTab, is_heard: Bool = true) {
+  for key in tab.stored_keys(:unsent) { tab.store(:unsent, key, none, is_heard: is_heard) }
+}
+
+test "a tab keeps its story, Undo, prefix and count when the site's data is cleared" {
+  set_time_limit(120s)
+
+  tab = open_sample()
+  set_prefix(tab, "AK")
+  expect add_line(tab) == "AK0043"
+  clear_site_data(tab)
+  expect row_count(tab) == 43 and tab.is_enabled("Undo")
+  expect tab.texts(role(:alert)) == [cleared_warning] and tab.stored_keys(:unsent).is_empty()
+  expect add_line(tab) == "AK0044" and tab.count(role(:alert)) == 0
+  tab.reload()
+  expect row_count(tab) == 44 and add_line(tab) == "AK0045"
 }
