@@ -1,4 +1,5 @@
 // Work that's in a tab, but not in the browser's storage.
+import json
 import test_tabs { BrowserTab, css, role, wait }
 import ./driving {
   Edit, add_line, make_edit, open_file, open_for_any_edit, open_sample, open_script, record, row,
@@ -134,4 +135,75 @@ test "a tab keeps its story, Undo, prefix and count when the site's data is clea
   expect add_line(tab) == "AK0044" and tab.count(role(:alert)) == 0
   tab.reload()
   expect row_count(tab) == 44 and add_line(tab) == "AK0045"
+}
+
+test "any edit saves the story and the prefix again, even if the tab never heard that they'd gone" {
+  set_time_limit(120s)
+
+  tab = open_for_any_edit()
+  set_prefix(tab, "AK")
+  is_heard = each(true, false)
+  for kind in Edit.all {
+    clear_site_data(tab, is_heard: is_heard)
+    make_edit(tab, kind)
+    expect (kind, json.equals(tab.stored(:unsent, "story") else "", saved_file(tab)))
+      == (kind, true)
+    expect tab.stored(:unsent, "prefix") == `"AK"` and tab.count(role(:alert)) == 0
+    expect not tab.is_visible(refusal)
+  }
+}
+
+// The ways in which a tab's story can leave storage, other than by an edit of it in another tab.
+type Loss = cleared_and_saved_over | both_unheard | damaged
+
+test "a tab never drops a story that has left storage, or saves over what's there now" {
+  set_time_limit(120s)
+
+  tab = open_for_any_edit()
+  theirs = (tab.stored(:unsent, "story") else panic("it's been saved")).replace("Halina", "Zofia")
+  mine = saved_file(tab)
+
+  loss = each(Loss.all)
+  replacement: Text = if loss == :damaged { "\{" } else { theirs }
+  if loss != :damaged { clear_site_data(tab, is_heard: loss != :both_unheard) }
+  tab.store(:unsent, "story", replacement, is_heard: loss != :both_unheard)
+  expect_every_edit_refused(tab, replacement, mine)
+}
+
+test "of two tabs whose data is cleared, the first to edit saves, and the other is refused" {
+  set_time_limit(120s)
+
+  (first, second) = (open_sample(), open_sample())
+  set_prefix(first, "AK")
+  expect add_line(first) == "AK0043"
+  clear_site_data(first)
+  expect second.texts(role(:alert)) == [cleared_warning] and add_line(second) == "AK0044"
+  first.click("Add line")
+  expect first.is_visible(refusal) and row_count(first) == 43
+  first.reload()
+  expect row_count(first) == 44 and add_line(first) == "AK0045"
+}
+
+test "a prefix that's chosen after the data was cleared isn't saved over" {
+  tab = open_sample()
+  set_prefix(tab, "AK")
+  clear_site_data(tab)
+  tab.store(:unsent, "prefix", `"MB"`, is_heard: each(true, false))
+  tab.type("Story title", "P")
+  expect tab.stored(:unsent, "prefix") == `"MB"` and add_line(tab) == "MB0043"
+}
+
+test "a tab that only has the sample has nothing to keep" {
+  set_time_limit(120s)
+
+  tab = open_sample()
+  if each(true, false) {
+    tab.store(:unsent, "story", "\{")
+    expect tab.has_text(role(:alert), "couldn't be read")
+  }
+
+  clear_site_data(tab)
+  expect tab.count(role(:alert)) == 0
+  open_sample().type("Story title", "Theirs")
+  expect tab.value("Story title") == "Theirs" and add_line(tab) == "L0043"
 }
