@@ -17,7 +17,7 @@ It's written in Stet, whose pages are experimental, and has only been tried in C
 - **Read the lanes.** Each fact has one beside the outline. It's solid where the fact is always true on arrival, broken where it's sometimes true, a hairline where it never is, and missing where no route arrives.
 - **Play.** Watch a sample route to a problem, or choose the replies yourself. A fact that's sometimes true has a route for each side. Each fact that's at Either has a box above the transcript, which is ticked if this player came with it true. A sample route ticks its own, and Start over leaves them, so that you can play that route by hand. Changing a box keeps your replies for as far as they're still on offer. The boxes aren't saved, and opening or starting a story clears them.
 - **Record.** Each character has a script to download as text or CSV. It gives each line's identifier and direction, and all the lines that can come just before it. The CSV is for Excel with Polish settings, so it has semicolons between its cells. A cell that could run as a formula, such as a line that starts with a hyphen, gets a ' in front. After the first session, send only the pickups, as "Recordings and pickups" says.
-- **Keep it.** The browser keeps one story, saved at each change. The Story menu saves and opens files. If the browser can't save, a warning stays up, and it asks before the tab is closed. If what it saved can't be read, the menu offers that text as a download.
+- **Keep it.** The browser keeps one story, saved at each change. The Story menu saves and opens files. If the browser can't save, a warning stays up, and it asks before the tab is closed. It's the same if the site's data is cleared or damaged under an open tab, which keeps its story, Undo, prefix and count. Its next edit saves the story and the prefix again, unless another tab has saved first. If what it saved can't be read, the menu offers that text as a download.
 - **Use several tabs.** Each shows what another saves. One that has missed a save refuses its next edit, and shows the newer story. But once another tab has saved, a tab with unsaved work keeps its own story, refuses every edit, even Undo, and says why. Save to a file rescues that story, and a reload shows the other tab's.
 - **Undo.** It has the last 200 steps, until a reload, or until the tab takes another tab's story. Each visit to a field is a step.
 
@@ -69,7 +69,7 @@ A browser has one count for all its stories and prefixes, which never goes back.
 **Identifiers can still repeat** in these cases:
 
 - Two browsers have the same prefix. That includes two that were left at L, and one writer's two computers.
-- A browser's storage was cleared or damaged, or couldn't be written. Its count goes back, and its prefix may go back to L. Set the prefix again and open your latest file, or choose a new prefix.
+- A browser's storage was cleared or damaged, or couldn't be written, and no open tab saved its story again first. Its count goes back, and its prefix may go back to L. Set the prefix again and open your latest file, or choose a new prefix.
 - Two tabs save within a few milliseconds, and the lost edit's identifier is used again.
 - Two stories were made by rewriting the sample, or copies of one file, whose rows keep the identifiers that they had.
 

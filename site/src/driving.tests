@@ -69,8 +69,8 @@ pub fn open_file(tab: BrowserTab, file: Str) {
 }
 
 pub fn saved_file(tab: BrowserTab) -> Text {
-  from_menu(tab, "Save to a file")
-  tab.downloads().last()?.text() else panic("it's just been saved")
+  tab.click("Story")
+  download(tab, "Save to a file")
 }
 
 // What a story from before facts had a start gains when it's saved.
@@ -127,7 +127,12 @@ pub fn download_sheet(tab: BrowserTab, button: Str) -> List<List<Text>> {
 
 // The fields that hold the story's text, while a line is selected. The last two are in Facts.
 pub const story_fields: List<Text> = [
-  "Story title", "Words", "Speaker", "Direction", "Name of fact 1", "Cue words for Password",
+  "Story title",
+  "Words",
+  "Speaker",
+  "Direction",
+  "Name of fact 1",
+  "Cue words for Password",
 ]
 
 // The ways in which a writer can change the story.

@@ -116,8 +116,7 @@ test "a field shows the story's own text after an edit of it is refused" {
   }
 }
 
-const cleared_warning =
-  "This story isn't saved, since the site's data was cleared. Your next edit saves it again."
+const lost_warning = "This story isn't saved, since the browser's copy was cleared or damaged. Your next edit saves it again."
 
 fn clear_site_data(tab: BrowserTab, is_heard: Bool = true) {
   for key in tab.stored_keys(:unsent) { tab.store(:unsent, key, none, is_heard: is_heard) }
@@ -131,7 +130,7 @@ test "a tab keeps its story, Undo, prefix and count when the site's data is clea
   expect add_line(tab) == "AK0043"
   clear_site_data(tab)
   expect row_count(tab) == 43 and tab.is_enabled("Undo")
-  expect tab.texts(role(:alert)) == [cleared_warning] and tab.stored_keys(:unsent).is_empty()
+  expect tab.texts(role(:alert)) == [lost_warning] and tab.stored_keys(:unsent).is_empty()
   expect add_line(tab) == "AK0044" and tab.count(role(:alert)) == 0
   tab.reload()
   expect row_count(tab) == 44 and add_line(tab) == "AK0045"
@@ -150,13 +149,23 @@ test "any edit saves the story and the prefix again, even if the tab never heard
       == (kind, true)
     expect tab.stored(:unsent, "prefix") == `"AK"` and tab.count(role(:alert)) == 0
     expect not tab.is_visible(refusal)
+    wait(2s)  // Chromium allows only ten downloads in a row.
   }
 }
 
-// The ways in which a tab's story can leave storage, other than by an edit of it in another tab.
-type Loss = cleared_and_saved_over | both_unheard | damaged
+test "undoing back to the sample saves it, after the site's data was cleared" {
+  tab = open_sample()
+  tab.type("Story title", "P")
+  clear_site_data(tab)
+  tab.click("Undo")
+  expect json.equals(tab.stored(:unsent, "story") else "", saved_file(tab))
+  expect tab.count(role(:alert)) == 0
+}
 
-test "a tab never drops a story that has left storage, or saves over what's there now" {
+// The ways in which a tab's story can leave storage, other than by an edit of it in another tab.
+type Loss = cleared | cleared_unheard | damaged
+
+test "a tab never drops a story that has left storage, or saves over the next one there" {
   set_time_limit(120s)
 
   tab = open_for_any_edit()
@@ -164,10 +173,24 @@ test "a tab never drops a story that has left storage, or saves over what's ther
   mine = saved_file(tab)
 
   loss = each(Loss.all)
-  replacement: Text = if loss == :damaged { "\{" } else { theirs }
-  if loss != :damaged { clear_site_data(tab, is_heard: loss != :both_unheard) }
-  tab.store(:unsent, "story", replacement, is_heard: loss != :both_unheard)
-  expect_every_edit_refused(tab, replacement, mine)
+  is_heard = loss != :cleared_unheard
+  if loss == :damaged {
+    tab.store(:unsent, "story", "\{")
+  } else {
+    clear_site_data(tab, is_heard: is_heard)
+  }
+
+  tab.store(:unsent, "story", theirs, is_heard: is_heard)
+  expect_every_edit_refused(tab, theirs, mine)
+}
+
+test "a tab whose saved story is damaged keeps its own, and its next edit sets the damage aside" {
+  tab = open_sample()
+  expect add_line(tab) == "L0043"
+  tab.store(:unsent, "story", "\{")
+  expect tab.texts(role(:alert)) == [lost_warning] and add_line(tab) == "L0044"
+  tab.reload()
+  expect row_count(tab) == 44 and tab.stored(:unsent, "story.unread") == "\{"
 }
 
 test "of two tabs whose data is cleared, the first to edit saves, and the other is refused" {
@@ -177,7 +200,7 @@ test "of two tabs whose data is cleared, the first to edit saves, and the other 
   set_prefix(first, "AK")
   expect add_line(first) == "AK0043"
   clear_site_data(first)
-  expect second.texts(role(:alert)) == [cleared_warning] and add_line(second) == "AK0044"
+  expect second.texts(role(:alert)) == [lost_warning] and add_line(second) == "AK0044"
   first.click("Add line")
   expect first.is_visible(refusal) and row_count(first) == 43
   first.reload()

@@ -73,10 +73,11 @@ pub fn explain_refusal(refusal: Refusal) -> Text {
 
 pub fn unsaved_warning(standing: Standing) -> Text? {
   match standing {
-    :saved => none
+    :stand_in | :saved => none
     :failed => "This browser couldn't save your changes. To keep them, use Story, Save to a file."
-    :overtaken =>
-      "Another tab has saved a story, and this one isn't saved, so it can't be edited. "
-        + "To keep it, use Story, Save to a file. A reload shows the other tab's."
+    :lost => "This story isn't saved, since the browser's copy was cleared or damaged. "
+      + "Your next edit saves it again."
+    :overtaken => "Another tab has saved a story, and this one isn't saved, so it can't be edited. "
+      + "To keep it, use Story, Save to a file. A reload shows the other tab's."
   }
 }

@@ -1,61 +1,89 @@
-// The story that one tab has open. Other tabs share the browser's storage, so this says when the tab
-// takes the story that's there, and when it may save over it.
+// The story that one tab has open. Other tabs share the browser's storage, so this says when the
+// tab takes the story that's there, and when it may save over it.
 import ./story { Story }
 
-// A tab is overtaken once another has saved while its own story wasn't.
 pub table Standing | is_unsaved: Bool {
+  stand_in         | false  // It's the sample, since storage had no story to give.
   saved            | false
   failed           | true
-  overtaken        | true
+  lost             | true  // What was saved has been cleared or damaged.
+  overtaken        | true  // Another tab has saved while this one's story wasn't.
 }
 
-// `seen` is the text that this tab last took from storage, or put there.
+// The first save to an empty storage begins a new `era`. So a tab that was frozen can tell another
+// tab's edit of its story from one that was saved after the site's data was cleared.
+pub data Stored { text: Text?, era: Text? }
+
+// `seen` is what this tab last took from storage, or put there.
 pub type OpenStory {
   pub readonly story: Story,
   pub readonly standing: Standing,
-  pub readonly seen: Text?,
+  pub readonly seen: Stored,
 }
   // Nothing but the writer's own edit changes work that isn't saved.
   claim every method except [take_edit] {
     if (old @standing).is_unsaved { @story == old @story }
   }
-  claim every method { if old @standing == :overtaken { self == old self } }
+  claim every method {
+    if old @standing == :overtaken { self == old self }
+  }
 
-pub fn OpenStory.new(stored: Str?, take story: Story) -> OpenStory {
+// Here and below, `found` is the story that the stored text gives, if it can be read.
+pub fn OpenStory.new(stored: Stored, found: Story?, take sample: Story) -> OpenStory {
+  story = found else return OpenStory { story: sample, standing: :stand_in, seen: stored }
   OpenStory { story, standing: :saved, seen: stored }
 }
 
-// `stored` is the text that's in storage now, and `theirs` is the story that it gives. Returns true
-// if that has taken the place of a different one.
-pub fn OpenStory.catch_up(edit self, stored: Str?, theirs: Story) -> Bool {
-  claim result == (@story != old @story)
+// Returns true if another tab's story has taken this one's place.
+pub fn OpenStory.catch_up(edit self, stored: Stored, found: Story?) -> Bool {
+  spec was = old self
+  spec is_news = stored.text is not none and stored.text != was.seen.text
+  claim result == (@story != was.story)
 
-  // A tab that can still be edited has seen what it would save over.
-  claim @standing == :overtaken or stored == old @seen or @story == theirs
+  // A tab that can still be edited has seen what it would save over, and only a save stops one.
+  claim if @standing != :overtaken { stored.text is none or stored.text == @seen.text }
+  claim if @standing == :overtaken { was.standing == :overtaken or is_news }
 
-  // It's stopped only if there's both work to lose and a save to spare.
-  claim if old @standing != :overtaken {
-    (@standing == :overtaken) == ((old @standing).is_unsaved and stored != old @seen)
+  // A saved story gives way to another tab's, unless storage has been cleared in between.
+  claim if was.standing == :saved and was.seen.era is not none {
+    @story
+      == (if is_news and stored.era == was.seen.era { found else was.story } else { was.story })
   }
 
-  if stored == @seen { return false }
-  if @standing.is_unsaved {
+  // If storage is empty, the tab keeps its story, and doesn't call it saved.
+  claim if stored.text is none { @story == was.story and @standing != :saved }
+
+  if stored.text is none {
+    if @standing == :saved { @standing = :lost }
+    return false
+  }
+
+  if stored.text == @seen.text { return false }
+  was_cleared = @seen.era is not none and stored.era != @seen.era
+  if @standing.is_unsaved or (@standing == :saved and was_cleared) {
     @standing = :overtaken
     return false
   }
 
+  @seen = stored
+  theirs = found else {
+    if @standing == :saved { @standing = :lost }
+    return false
+  }
+
   is_different = theirs != @story
-  self = OpenStory(stored, theirs)
+  @story = theirs
+  @standing = :saved
   is_different
 }
 
-// `written` is the text that was saved, or none if the browser refused it.
-pub fn OpenStory.take_edit(edit self, take edited: Story, written: Str?) {
+// `written` is what's in storage after the save, or none if the browser refused it.
+pub fn OpenStory.take_edit(edit self, take edited: Story, written: Stored?) {
   require @standing != :overtaken
   claim @story == edited and @standing.is_unsaved == (written is none)
-  claim @seen == (if written is none { old @seen } else { written })
+  claim @seen == (written else old @seen)
 
   @story = edited
   @standing = if written is none { :failed } else { :saved }
-  if written is not none { @seen = written }
+  if written is some(stored) { @seen = stored }
 }

@@ -1,13 +1,15 @@
 // The story that's open, the row that's selected, and the history for Undo.
+import page
 import router
 import storage
 import extra/undo
 import widgets/toasts
 import ../rules/ids { RowId }
-import ../rules/open_story { OpenStory }
+import ../rules/open_story { OpenStory, Stored }
 import ../rules/story { Story }
 import ../rules/story_file { for_storage, read_story }
 import ../sample { sample_story }
+import ./writer
 
 data Version { story: Story, selected_id: RowId? }
 
@@ -26,9 +28,14 @@ live saved = storage.slot(
   shows_notice: false,
 )
 
-// A slot whose last save failed takes no notice of other tabs, so the stored text is followed here.
-var open = OpenStory(Storage.get(:unsent, "story"), @saved.value)
+// The slot's value isn't what's shown. It goes back to the sample if storage is cleared, and takes
+// no notice of other tabs after a save has failed.
+var open = OpenStory(stored(), @saved.found, sample_story())
 live other_tabs = storage.watch("story", on.outside_change: catch_up())
+
+fn stored() -> Stored {
+  Stored { text: Storage.get(:unsent, "story"), era: Storage.get(:unsent, "era") }
+}
 
 // Before a slot saves over text that it couldn't read, it copies that to "story.unread", or if
 // that's taken to "story.unread.2", and so on.
@@ -82,7 +89,7 @@ pub fn change(make_change: fn(edit Story), typed_in: Str? = none) -> ignorable B
 // Returns true if another tab's story has taken this one's place.
 fn catch_up() -> ignorable Bool {
   @saved.read_again()
-  if not @open.catch_up(Storage.get(:unsent, "story"), @saved.value) { return false }
+  if not @open.catch_up(stored(), if @is_unreadable { none } else { @saved.found }) { return false }
 
   // Undo would erase the other tab's work.
   @history.clear()
@@ -101,8 +108,10 @@ fn may_edit() -> Bool {
 fn save(take version: Story) {
   var edited = copy @story
   edited.restore(version)
+  writer.keep_prefix_saved()
+  if Storage.get(:unsent, "era") is none { _ = Storage.set(:unsent, "era", page.uuid()) }
   @saved.set(edited)
-  @open.take_edit(edited, if @saved.has_failed { none } else { Storage.get(:unsent, "story") })
+  @open.take_edit(edited, if @saved.has_failed { none } else { stored() })
 }
 
 pub fn undo_change() {

@@ -70,7 +70,7 @@ pub view TopBar() {
     if unsaved_warning(editor.standing) is some(warning) {
       <p class="alert danger" role="alert">{warning}</p>
     }
-    if editor.is_unreadable {
+    if editor.is_unreadable and editor.standing is :stand_in | :failed {
       <p class="alert warning" role="alert">
         "The story saved in this browser couldn't be read, so this is the sample. "
         "The Story menu can download what was saved."
