@@ -1,5 +1,5 @@
-import test_tabs { css, wait }
-import ./driving { lanes, open_sample, pick, problems, row }
+import test_tabs { BrowserTab, css, wait }
+import ./driving { lanes, open_sample, pick, problems, row, type_at_end }
 
 with test_tabs
 
@@ -93,4 +93,53 @@ test "a jump is offered only the scenes further down" {
   tab.type("Leads to", "The crossing")
   expect tab.texts(row(23)) == ["Jump to The crossing"]
     and tab.texts(row(39, ".badge")) == ["Too early"]
+}
+
+const ring_cues = "Cue words for Has ring"
+
+fn open_with_dismissal(words: Str) -> BrowserTab {
+  tab = open_sample()
+  tab.click(row(2))
+  tab.type("Words", words)
+  expect is_too_early(tab)
+  tab.click(css(".mentions-field .chip-remove"))
+  expect not is_too_early(tab)
+  tab
+}
+
+fn is_too_early(tab: BrowserTab) -> Bool { tab.texts(row(2, ".badge")) == ["Too early"] }
+
+test "a dismissal lasts until its row's words change, and Undo brings it back" {
+  set_time_limit(120s)
+
+  tab = open_with_dismissal("Ring the bell.")
+  tab.type("Direction", "loud")
+  tab.click("Facts")
+  type_at_end(tab, ring_cues, ", signet")
+  tab.type("Name of fact 3", "Pierścień")
+  expect not is_too_early(tab)
+  tab.reload()
+  expect not is_too_early(tab)
+
+  tab.click(row(2))
+  tab.press_in("Words", "ctrl+a")
+  tab.paste("Words", "Nice ring you got from me.")
+  expect tab.value("Words") == "Nice ring you got from me." and is_too_early(tab)
+  tab.click("Undo")
+  expect tab.value("Words") == "Ring the bell." and not is_too_early(tab)
+  type_at_end(tab, "Words", " Nice signet.")
+  expect is_too_early(tab)
+}
+
+test "a dismissal ends when a cue matches another word of its row, and Undo brings it back" {
+  set_time_limit(120s)
+
+  tab = open_with_dismissal("Ring the bell, and show me the signet.")
+  tab.click("Facts")
+  type_at_end(tab, ring_cues, ", signet")
+  expect tab.value(ring_cues) == "ring, signet" and is_too_early(tab)
+  tab.click("Undo")
+  expect tab.value(ring_cues) == "ring" and not is_too_early(tab)
+  tab.type(ring_cues, "signet")
+  expect is_too_early(tab)
 }
