@@ -55,6 +55,27 @@ fn Cues.are_in(self, words: [Text]) -> Bool {
   false
 }
 
+// Whether a fact's cues now match a word of the text that they didn't match before. The same word
+// in another place counts as another.
+pub fn matches_new_word(before: Fact, after: Fact, text: Str) -> Bool {
+  if before.cues == after.cues { return false }
+  words = words_of(text)
+  were_matched = cues_of(before).positions_in(words)
+  cues_of(after).positions_in(words).any(at => not were_matched.has(at))
+}
+
+fn Cues.positions_in(self, words: [Text]) -> List<Int> {
+  var positions = List<Int>()
+  for phrase in @phrases {
+    for start in 0..=words.size - phrase.size {
+      if not begins_with(words[start..], phrase) { continue }
+      for offset in 0..phrase.size { positions.push(start + offset) }
+    }
+  }
+
+  positions
+}
+
 fn begins_with(words: [Text], phrase: [CueWord]) -> Bool {
   for at, cue in phrase {
     if not words[at].starts_with(cue.letters) { return false }

@@ -72,31 +72,76 @@ test "a phrase is found if each word that has an ending has a star" (
   expect finds("list, {cue}", text) == used.all(it => it.has_star or not it.has_ending)
 }
 
-type Move = write_cue | write_cue_again | write_no_cue | pick | dismiss
+test "a cue matches a new word only if that word, in that place, wasn't matched before" {
+  (before, after, is_new) = each(
+    ("ring", "ring, signet", true),
+    ("ring", "signet", true),
+    ("", "ring", true),
+    ("ring", "ring*", true),
+    ("ring the", "ring", true),
+    ("ring", "ring the bell", true),
+    ("ring", "ring, heron", false),
+    ("ring", " RING,", false),
+    ("ring*", "ring", false),
+    ("ring the bell", "bell", false),
+    ("signet", "sig*", false),
+    ("ring", "", false),
+  )
+  (was, fact) = (Fact { id: 0, name: "", cues: before }, Fact { id: 0, name: "", cues: after })
+  expect matches_new_word(was, fact, "Ring the bell. My ring, my rings, my signet!") == is_new
+}
 
-test "a pick lasts until it's dismissed, and a dismissal while the cue is in the words" (
-  moves: List<Move>,
+type Move = write(Pick) | direct(Pick) | set_cues(Pick) | rename(Pick) | pick | dismiss
+type Pick = Int where 0 <= it < 5
+
+const lines: List<Text> = ["Hello.", "A letter!", "A letter, ", "A note, a letter.", "Letters."]
+const cue_lists: List<Text> = ["letter", "letter, note", "note", "letter*", ""]
+
+// For each line and each list of cues, the words that are matched. It's worked out by hand.
+const matched: List<List<Text>> = [
+  ["", "", "", "", ""],
+  ["letter", "letter", "", "letter", ""],
+  ["letter", "letter", "", "letter", ""],
+  ["letter", "note letter", "note", "letter", ""],
+  ["", "", "", "letters", ""],
+]
+
+test "a pick lasts until it's dismissed, and a dismissal until there's something new to see" (
+  moves: [Move; 24],
 ) {
-  story = story_of([scene("Gate", [line("Ola", "Hello.")])])
-  var rows = copy story.rows, is_cued = false, is_picked = false, is_dismissed = false
+  var story = story_of([scene("Gate", [line("Ola", "Hello.")])])
+  var said: Pick = 0, cues: Pick = 0, is_picked = false, is_dismissed = false
   for move in moves {
-    edit content = rows[1].content
+    var content = story.rows[1].content
     match move {
-      :write_cue => set_words(edit content, story.facts, "A letter!")
-      :write_cue_again => set_words(edit content, story.facts, "My letter?")
-      :write_no_cue => set_words(edit content, story.facts, "Hello.")
+      :write(pick) => content.text = lines[pick]
+      :direct(pick) => content.direction = lines[pick]
+      :set_cues(pick) => story.rewrite_fact(Fact { ..story.facts[0], cues: cue_lists[pick] })
+      :rename(pick) => story.rewrite_fact(Fact { ..story.facts[0], name: lines[pick] })
       :pick => set_mentioned(edit content, story.facts, [letter])
       :dismiss => set_mentioned(edit content, story.facts, [])
     }
 
+    if move is not (:set_cues(_) | :rename(_)) { story.rewrite(1, content) }
+
+    seen = matched[said][cues].words().list()
+    is_cued = not seen.is_empty()
     match move {
-      :write_cue | :write_cue_again => is_cued = true
-      :write_no_cue => (is_cued, is_dismissed) = (false, false)
+      :write(pick) => (said, is_dismissed) = (pick, is_dismissed and pick == said)
+      :set_cues(pick) => {
+        if matched[said][pick].words().list().any(word => not seen.has(word)) {
+          is_dismissed = false
+        }
+
+        cues = pick
+      }
       :pick => (is_picked, is_dismissed) = (is_picked or not is_cued, false)
-      :dismiss => (is_picked, is_dismissed) = (false, is_cued)
+      :dismiss => (is_picked, is_dismissed) = (false, is_cued or is_dismissed)
+      :direct(_) | :rename(_) => {}
     }
 
-    expect mentions_in(rows, story.facts)[1].has(letter)
-      == (is_picked or (is_cued and not is_dismissed))
+    expect story.rows[1].content.mentions.has(no(letter)) == is_dismissed
+    expect mentions_in(story.rows, story.facts)[1].has(letter)
+      == (is_picked or (matched[said][cues] != "" and not is_dismissed))
   }
 }

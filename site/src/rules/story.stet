@@ -3,8 +3,9 @@
 // is tested against the same claims as it's read, so no handler can make one that wouldn't load.
 import json { Json }
 import unicode
-import ./facts { Fact, FactId, Mark, max_facts, set_mark }
+import ./facts { Fact, FactId, Mark, max_facts, no, set_mark }
 import ./ids { Prefix, RowId }
+import ./mentions { matches_new_word }
 import ./recordings {
   Batch, Recording, as_recorded, has_one_each, is_replaced, is_take_of, put, status_of,
 }
@@ -37,10 +38,27 @@ pub type Story {
   claim every method except [restore, start_over, open_batch, confirm_batch, cancel_batch] {
     @batches == old @batches
   }
+  // A dismissal covers only what was there when it was made.
+  claim every method except [restore] { no_dismissal_spreads(old @rows, old @facts, @rows, @facts) }
 
 pub Story is Json {
   is_saved = true
   omits_defaults = true
+}
+
+// Where a row is left with a dismissal, its words are the same, and no more of them are cues.
+spec fn no_dismissal_spreads(rows_before: [Row], facts_before: [Fact], rows: [Row], facts: [Fact]) -> Bool {
+  every was in rows_before {
+    every row in rows {
+      every fact in facts {
+        if row.id == was.id and row.content.mentions.has(no(fact.id)) {
+          row.content.text == was.content.text and every earlier in facts_before {
+            earlier.id != fact.id or not matches_new_word(earlier, fact, was.content.text)
+          }
+        }
+      }
+    }
+  }
 }
 
 // A gap between two rows, and how deeply a row that goes there is nested.
