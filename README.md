@@ -32,7 +32,8 @@ The brief leaves these open, so they're this page's decisions.
   - **Either**: some players come with it true and others with it false, whatever their other facts are.
 - Replies that are next to each other form a menu. After the chosen reply's branch, it goes on below the menu.
 - A scene is left by an ending, or by a jump to a scene further down. It's a **dead end** if a scene runs out, a menu offers nothing, or a jump's scene has been deleted or moved above it.
-- A line or a reply mentions a fact if it has one of the fact's cue words, where a starred word takes any ending, as in `pierście*` or `star* młyn*`. The writer can add or dismiss a mention on any of them. A dismissal ends when the row is rewritten without a cue. A mention is **too early** if it can be heard while the fact is false, unless that row sets the fact. That's so even if the fact was true and has been cleared, or is at Either, or the row requires it to be false. The writer can dismiss it.
+- A line or a reply mentions a fact if it has one of the fact's cue words, where a starred word takes any ending, as in `pierście*` or `star* młyn*`. The writer can add or dismiss a mention on any of them. A mention is **too early** if it can be heard while the fact is false, unless that row sets the fact. That's so even if the fact was true and has been cleared, or is at Either, or the row requires it to be false. The writer can dismiss it.
+- A **dismissal** covers only what was there when it was made. It ends at any change to its row's words, even a comma. It also ends when its fact's cue words change to match a word in that row that they didn't match just before, even the same word in another place. That's all that changing cue words alters in a row. Undo brings the dismissal back, and mentions that the writer added stay.
 - An **unreachable** row has no route to play, so the page plays one that passes it over, if any gets that far. Rows that it cuts off are listed with it. Such lines stay in the script, with a warning.
 - Replies are recorded by "Player". Names that differ only in case or outer spaces are one character.
 

@@ -121,20 +121,6 @@ pub fn mentions_in(rows: [Row], facts: [Fact]) -> List<List<FactId>> {
   rows.map(row => mentioned_by(row, all_cues))
 }
 
-// A dismissal is about a cue that the writer saw, so it lasts only while the words have a cue.
-// Otherwise it would be left where nothing shows it, and hide a mention that's written later.
-pub fn set_words(edit content: Content, facts: [Fact], text: Str) {
-  claim content == Content { ..old content, text, mentions: content.mentions }
-
-  for fact in facts {
-    if marked(content.mentions, fact.id) != false { continue }
-    is_still_cued = has_cue(content.text, fact) and has_cue(text, fact)
-    if not is_still_cued { set_mark(edit content.mentions, fact.id, none) }
-  }
-
-  content.text = text
-}
-
 // Makes a row mention just the `wanted` facts, and overrules the cues only where it has to.
 pub fn set_mentioned(edit content: Content, facts: [Fact], wanted: [FactId]) {
   for fact in facts {

@@ -195,12 +195,18 @@ pub fn Story.insert(
   new_id
 }
 
+// New words end the row's dismissals. Mentions that the writer has added stay.
 pub fn Story.rewrite(edit self, at: Size, take content: Content) {
   require at < @rows.size and makes_sense(@rows[at].kind, content, @facts)
-  claim @rows == (old @rows).with_item_at(at, Row { ..old @rows[at], content })
+  spec was = old @rows[at]
+  claim @rows == (old @rows).with_item_at(at, Row { ..was, content: @rows[at].content })
+  claim @rows[at].content == Content { ..content, mentions: @rows[at].content.mentions }
+  claim @rows[at].content.mentions == content.mentions.filter(mark => mark.value or content.text == was.content.text)
   claim self == Story { ..old self, rows: @rows }
 
+  has_new_words = content.text != @rows[at].content.text
   @rows[at].content = content
+  if has_new_words { @rows[at].content.mentions.retain(mark => mark.value) }
 }
 
 // Removes a whole branch. Its identifiers aren't given out again.
@@ -349,10 +355,33 @@ pub fn Story.add_fact(edit self, name: Str) -> FactId? {
 
 pub fn Story.rewrite_fact(edit self, take fact: Fact) {
   claim @facts == (old @facts).map(other => if other.id == fact.id { fact } else { other })
-  claim self == Story { ..old self, facts: @facts }
+  claim self == Story { ..old self, facts: @facts, rows: @rows } and @rows.size == old @rows.size
+
+  // A row loses its dismissal of this fact if the cues match a new word in it, and nothing else.
+  claim every at, before in old @rows {
+    if before.content.mentions.has(no(fact.id)) and any was in old @facts {
+      was.id == fact.id and matches_new_word(was, fact, before.content.text)
+    } {
+      lost_only_dismissal(before, @rows[at], fact.id)
+    } else {
+      @rows[at] == before
+    }
+  }
 
   at = @facts.find_where(other => other.id == fact.id) else return
+  for edit row in @rows {
+    if not row.content.mentions.has(no(fact.id)) { continue }
+    if matches_new_word(@facts[at], fact, row.content.text) {
+      set_mark(edit row.content.mentions, fact.id, none)
+    }
+  }
+
   @facts[at] = fact
+}
+
+spec fn lost_only_dismissal(before: Row, after: Row, id: FactId) -> Bool {
+  after == Row { ..before, content: Content { ..before.content, mentions: after.content.mentions } }
+    and lost_only_mark(before.content.mentions, after.content.mentions, id)
 }
 
 // Its marks go too, since the next new fact will take its id.

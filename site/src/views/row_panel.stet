@@ -4,7 +4,6 @@ import widgets/combobox
 import ../rules/evidence { can_happen }
 import ../rules/facts { set_mark, yes }
 import ../rules/ids { code_of, id_of }
-import ../rules/mentions { set_words }
 import ../rules/problems { Problem }
 import ../rules/recordings { status_of }
 import ../rules/rows { Row, scene_of }
@@ -52,11 +51,6 @@ view RowForm(at: Size) {
 }
 
 view TextField(row: Row, label: Str) {
-  fn type_in(text: Str) {
-    facts = editor.story.facts
-    rewrite(row.id, content => set_words(edit content, facts, text), typed_in: "text")
-  }
-
   <label>
     {label}
     <textarea
@@ -70,7 +64,7 @@ view TextField(row: Row, label: Str) {
       class="words"
       rows="1"
       value={row.content.text}
-      on.input={type_in(value)}
+      on.input={rewrite(row.id, content => content.text = copy value, typed_in: "text")}
     ></textarea>
   </label>
 }
