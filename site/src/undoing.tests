@@ -1,6 +1,6 @@
 // Undo and Redo by their keys, in text fields.
 import test_tabs { BrowserTab, css }
-import ./driving { make_edit, open_sample, type_at_end }
+import ./driving { edit_row, from_menu, make_edit, open_sample, row, story_fields, type_at_end }
 
 with test_tabs
 
@@ -35,4 +35,87 @@ test "Ctrl+Z in the search box doesn't take back typing in the title" {
   tab.click("Recording scripts")
   tab.press_in("Search", "ctrl+z")
   expect tab.value("Story title") == "The Last Ferry ii" and tab.is_focused("Search")
+}
+
+fn stored(tab: BrowserTab) -> Text? { tab.stored(:unsent, "story") }
+
+test "in each of the story's fields, the keys go through the same steps as the buttons" {
+  set_time_limit(120s)
+
+  tab = open_sample()
+  for field in ["Title"] + story_fields {
+    // Before the typing in this field, there's a step in no field, and before that one in the
+    // title.
+    edit_row(tab, if field == "Title" { 1 } else { 2 })
+    type_at_end(tab, "Story title", "a")
+    var versions = List<Text?>()
+    for button in ["Move down", "Move up"] {
+      tab.click(button)
+      versions.push(stored(tab))
+    }
+
+    if field is "Name of fact 1" | "Cue words for Password" { tab.click("Facts") }
+    type_at_end(tab, field, "cd")
+    versions.push(stored(tab))
+
+    for (keys, at) in [("ctrl+z", 1), ("ctrl+z", 0), ("ctrl+shift+z", 1), ("ctrl+shift+z", 2)] {
+      tab.press(keys)
+      expect (field, keys, stored(tab) == versions[at]) == (field, keys, true)
+    }
+
+    expect tab.is_disabled("Redo")
+    tab.click("Undo")
+    expect stored(tab) == versions[1]
+  }
+}
+
+type Elsewhere = search | requires | sets | mentions | prefix | find | help
+
+test "in any other field, or in a dialog, the keys leave the story alone" {
+  set_time_limit(120s)
+
+  tab = open_sample()
+  for place in Elsewhere.all {
+    edit_row(tab, 2)
+    for field in ["Words", "Speaker", "Direction", "Story title"] { type_at_end(tab, field, "a") }
+    before = stored(tab)
+    match place {
+      :search => {
+        tab.click("Recording scripts")
+        tab.focus("Search")
+      }
+      :requires => tab.focus("Requires")
+      :sets => tab.focus("Sets")
+      :mentions => tab.focus("Mentions")
+      :prefix => from_menu(tab, "Identifier prefix: L")
+      :find => tab.click("Find a line")
+      :help => tab.click("How it works")
+    }
+
+    tab.press("q")
+    for keys in ["ctrl+z", "ctrl+z", "ctrl+z", "ctrl+shift+z", "ctrl+y"] {
+      tab.press(keys)
+      expect (place, keys, stored(tab) == before) == (place, keys, true)
+    }
+
+    tab.press("escape")
+  }
+}
+
+test "Ctrl+Z still takes back what was typed in the search box" {
+  tab = open_sample()
+  tab.click("Recording scripts")
+  type_at_end(tab, "Search", "r")
+  tab.press("ctrl+z")
+  expect tab.value("Search") == ""
+}
+
+// Windows reports AltGr as Ctrl and Alt.
+test "AltGr+Z isn't Undo" {
+  tab = open_sample()
+  tab.click("Add line")
+  for keys in ["ctrl+alt+z", "ctrl+alt+ż"] { tab.press(keys) }
+  expect tab.is_disabled("Redo")
+  tab.type("Words", "ż")
+  expect tab.texts(row(43)) == ["ż"]
 }
