@@ -19,7 +19,7 @@ It's written in Stet, whose pages are experimental, and has only been tried in C
 - **Record.** Each character has a script to download as text or CSV. It gives each line's identifier and direction, and all the lines that can come just before it. The CSV is for Excel with Polish settings, so it has semicolons between its cells. A cell that could run as a formula, such as a line that starts with a hyphen, gets a ' in front. After the first session, send only the pickups, as "Recordings and pickups" says.
 - **Keep it.** The browser keeps one story, saved at each change. The Story menu saves and opens files. If the browser can't save, a warning stays up, and it asks before the tab is closed. It's the same if the site's data is cleared or damaged under an open tab, which keeps its story, Undo, prefix and count. Its next edit saves the story and the prefix again, unless another tab has saved first. If what it saved can't be read, the menu offers that text as a download.
 - **Use several tabs.** Each shows what another saves. One that has missed a save refuses its next edit, and shows the newer story. But once another tab has saved, a tab with unsaved work keeps its own story, refuses every edit, even Undo, and says why. Save to a file rescues that story, and a reload shows the other tab's.
-- **Undo.** It has the last 200 steps, until a reload, or until the tab takes another tab's story. Each visit to a field is a step.
+- **Undo.** It has the last 200 steps, until a reload, or until the tab takes another tab's story. Each visit to a field is a step. In a field that holds the story's text, Ctrl+Z and Ctrl+Shift+Z do just what the Undo and Redo buttons do. In any other, such as a search box, they leave the story alone.
 
 ## How a conversation plays
 

@@ -24,6 +24,7 @@ view Page() {
   <div
     class="app"
     on.focusin={editor.end_step()}
+    on.beforeinput={commands.keep_undo_in_its_field(event.handle)}
     on.keydown={
       if @listener.press(event, commands.available) is some(chosen) { commands.run(chosen) }
     }

@@ -1,4 +1,5 @@
 // The keyboard's shortcuts, and the dialogs for search and help.
+import browser
 import widgets/shortcuts { Command }
 import ../rules/exports { quoted }
 import ../rules/ids { RowId, code_of }
@@ -49,6 +50,23 @@ pub fn run(chosen: Action) {
     :open(overlay) => @overlay = overlay
     :go_to(id) => navigation.edit_row(id)
   }
+}
+
+// In a text field, the shortcuts leave these two to the browser, which knows nothing of rows. So each
+// field that holds the story's text sends its keys here. Returns true if the key was one of them.
+pub fn press_in_story_field(key: KeyEvent) -> ignorable Bool {
+  keys = shortcuts.keys_of(key) else return false
+  command = everywhere.first_where(it => it.keys == keys and it.id is :undo | :redo) else return false
+  key.prevent_default()
+  run(command.id)
+  true
+}
+
+// Chromium has one history for all of a page's fields, so its Undo in one can rewrite another.
+pub fn keep_undo_in_its_field(handle: EventHandle) {
+  input = browser.event_of(handle)?.as<InputEvent>() else return
+  is_elsewhere = input.target?.as<Element>()?.matches(":focus") == false
+  if is_elsewhere and input.input_type is "historyUndo" | "historyRedo" { input.prevent_default() }
 }
 
 pub fn close_overlay() { @overlay = none }

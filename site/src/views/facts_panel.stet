@@ -2,6 +2,7 @@ import icons { Icon }
 import widgets/toasts
 import ../rules/facts { Fact, FactId, Start, marked, max_facts }
 import ../state/analysis
+import ../state/commands
 import ../state/editor
 
 pub view FactsPanel() {
@@ -58,6 +59,7 @@ view FactCard(fact: Fact) {
       placeholder="Fact {fact.id + 1}"
       value={fact.name}
       on.input={rewrite(Fact { ..fact, name: value }, "name")}
+      on.keydown={commands.press_in_story_field(event)}
     />
     <button
       class="ghost icon small"
@@ -73,6 +75,7 @@ view FactCard(fact: Fact) {
         aria-label="Cue words for {fact.label()}"
         value={fact.cues}
         on.input={rewrite(Fact { ..fact, cues: value }, "cues")}
+        on.keydown={commands.press_in_story_field(event)}
       />
     </label>
     <label>

@@ -10,6 +10,7 @@ import ../rules/rows { Row, scene_of }
 import ../rules/script { cast_of }
 import ../rules/wiring { jump_target, jumps_to }
 import ../state/analysis
+import ../state/commands
 import ../state/editor
 import ../state/navigation
 import ../state/writing { rewrite }
@@ -61,6 +62,8 @@ view TextField(row: Row, label: Str) {
         event.prevent_default()
         if row.kind.holds_rows { writing.add(:line) }
       }
+      // Undo may select another row, whose field takes this one's place.
+      on.keydown={if commands.press_in_story_field(event) { Window.focus("row-text") }}
       class="words"
       rows="1"
       value={row.content.text}
@@ -81,6 +84,7 @@ view SpokenFields(row: Row) {
         placeholder="A note for the actor"
         value={row.content.direction}
         on.input={rewrite(row.id, content => content.direction = copy value, typed_in: "direction")}
+        on.keydown={commands.press_in_story_field(event)}
       />
     </label>
   </div>
@@ -109,6 +113,7 @@ view SpeakerField(row: Row) {
       options={@others.filter(name => text_search.contains(name, row.content.speaker))}
       on.input={set_speaker(value)}
       on.pick={set_speaker(value)}
+      on.keydown={commands.press_in_story_field(event)}
     >
       view row(name) { {name} }
     </combobox.Combobox>

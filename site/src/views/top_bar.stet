@@ -22,6 +22,7 @@ pub view TopBar() {
       placeholder="Untitled story"
       value={editor.story.title}
       on.input={editor.change(story => story.title = copy value, typed_in: "title")}
+      on.keydown={commands.press_in_story_field(event)}
     />
     <tabs.Tabs
       id="screens"
