@@ -71,6 +71,15 @@ test "nothing is sent while a batch is open, or once it's all been recorded" {
   expect story.recordings.size == 2 and not send_pickups(edit story, script)
 }
 
+test "a character with two batches from before names were joined is in the cast once" {
+  var story = gates()
+  expect send_pickups(edit story, scripts(story)[0])
+  batches = ["Stary Jan", "Stary  Jan"].map(character => Batch { ..story.batches[0], character })
+  earlier = Story.of("", story.facts, story.rows, batches: batches) else panic("it's sound")
+  expect with_batches(earlier, scripts(earlier)).map(script => script.name)
+    == ["Ola", "Player", "Stary Jan"]
+}
+
 test "cut lines are in order of prefix and then number" {
   codes = ["MB0002", "L10000", "AK0050", "L0004", "L9999", "A0070", "L0001"]
   recordings = codes

@@ -30,23 +30,33 @@ type Step =
   | drop(at: u8)
 
 const texts: List<Text> = ["Tak.", " Tak. ", "tak.", "Nie.", "", " "]
-const speakers: List<Text> = ["Żaneta", "żaneta ", "Olek", "", "Player"]
+
+const speakers: List<Text> = [
+  "Żaneta",
+  "żaneta ",
+  "Olek",
+  "",
+  "Player",
+  "Ża\u{ad}neta",
+  "\u{ad}",
+  "Stary Jan",
+  "stary \u{a0}Jan",
+  "Stary\u{ad}Jan",
+]
 
 data Said { character: Text, words: Text, direction: Text }
 
 // `recorded` is by identifier, and `sent` by character.
 data Model { recorded: Map<Text, Said> = Map(), sent: Map<Text, List<(Text, Said)>> = Map() }
 
+fn plain_name(typed: Str) -> Text {
+  name = unicode.lower(typed).replace("\u{ad}", "").replace("\u{a0}", " ").words().list().join(" ")
+  if name == "" { "unassigned" } else { name }
+}
+
 fn said_in(row: Row) -> Said {
-  typed = unicode.lower(row.content.speaker.trim())
   Said {
-    character: if row.kind == :reply {
-      "player"
-    } else if typed == "" {
-      "unassigned"
-    } else {
-      typed
-    },
+    character: if row.kind == :reply { "player" } else { plain_name(row.content.speaker) },
     words: row.content.text.trim(),
     direction: row.content.direction.trim(),
   }
@@ -77,7 +87,7 @@ fn take_step(edit story: Story, edit model: Model, step: Step) {
     :confirm(pick, _) | :cancel(pick) => {
       if story.batches.is_empty() { return }
       at = pick % story.batches.size
-      character = unicode.lower(story.batches[at].character)
+      character = plain_name(story.batches[at].character)
       sent = model.sent.swap_remove(character) else panic("the model has no such batch")
       :confirm(_, ticks) = step else return story.cancel_batch(at)
       ticked = List.filled_by(sent.size, n => n).filter(n => (ticks >> (n % 8)) & 1 == 0)
@@ -107,7 +117,7 @@ fn take_step_at(edit story: Story, edit model: Model, step: Step, row: Row) {
   match step {
     :set_words(_, pick) => story.rewrite(at, Content { ..row.content, text: texts[pick % 6] })
     :set_speaker(_, pick) =>
-      story.rewrite(at, Content { ..row.content, speaker: speakers[pick % 5] })
+      story.rewrite(at, Content { ..row.content, speaker: speakers[pick % speakers.size] })
     :set_direction(_, pick) =>
       story.rewrite(at, Content { ..row.content, direction: texts[pick % 6] })
     :delete(_) => story.remove(at)
@@ -147,14 +157,14 @@ fn expect_agreement(story: Story, model: Model) {
       cells => (
         cells[0],
         Said {
-          character: unicode.lower(cells[1]),
+          character: plain_name(cells[1]),
           words: cells[3].trim(),
           direction: cells[4].trim(),
         },
       )
     )
 
-    expect model.sent.get(unicode.lower(batch.character)) == in_sheet
+    expect model.sent.get(plain_name(batch.character)) == in_sheet
   }
 
   cut = model.recorded.keys().filter(code => not story.rows.any(row => code_of(row.id) == code))
