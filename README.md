@@ -35,25 +35,25 @@ The brief leaves these open, so they're this page's decisions.
 - A line or a reply mentions a fact if it has one of the fact's cue words, where a starred word takes any ending, as in `pierście*` or `star* młyn*`. The writer can add or dismiss a mention on any of them. A mention is **too early** if it can be heard while the fact is false, unless that row sets the fact. That's so even if the fact was true and has been cleared, or is at Either, or the row requires it to be false. The writer can dismiss it.
 - A **dismissal** covers only what was there when it was made. It ends at any change to its row's words, even a comma. It also ends when its fact's cue words change to match a word in that row that they didn't match just before, even the same word in another place. That's all that changing cue words alters in a row. Undo brings the dismissal back, and mentions that the writer added stay.
 - An **unreachable** row has no route to play, so the page plays one that passes it over, if any gets that far. Rows that it cuts off are listed with it. Such lines stay in the script, with a warning.
-- Replies are recorded by "Player". Names that differ only in case or outer spaces are one character.
+- Replies are recorded by "Player". Names are one character if they differ only in case, in outer spaces, in the kind or number of spaces between words, or in characters that can't be seen, such as a soft hyphen. That holds for scripts, statuses, pickups and batches. Accents count, and names stay as they're typed. A line with no name that can be seen is "Unassigned".
 
 ## Recordings and pickups
 
 A story keeps at most one recording for each identifier: its character, words and direction. Each line or reply is:
 
 - **New** if it has no recording.
-- **Recorded** if all three match. Characters match whatever their case, and words and directions exactly, apart from outer spaces. Its place, facts and lead-ins don't matter.
+- **Recorded** if all three match. Names match if they're one character, and words and directions match exactly, apart from outer spaces. Its place, facts and lead-ins don't matter.
 - **Changed** otherwise. The row's panel and the Recording screen show what was recorded.
 
 The outline and the row's panel mark Recorded and Changed lines, and the Recording screen filters by status.
 
 A character's **pickups** are their New and Changed lines, except those that are blank or can never be heard. A line that's only "…" isn't blank. A round of recording goes like this, on the Recording screen:
 
-1. **Send pickups** makes a batch of all the character's pickups, whatever the search or filter. It can't be empty, and a character has one open batch at most. Sending changes no status.
+1. **Send pickups** makes a batch of all the character's pickups, whatever the search or filter. It can't be empty, or be sent while that character has one open. Sending changes no status.
 2. **Download the batch** as text or CSV, and give it to the actor. Each line's note is "New", or "Was" and the character, direction and words that were recorded. Go on writing: no edit alters the batch, or even the title at its head.
 3. **Confirm** lists its lines, all ticked. Untick any that weren't recorded. Each of the rest becomes its identifier's recording as it was sent, in place of any earlier one, so a line that's been rewritten since is Changed. The batch then closes. **Cancel batch** closes it and records nothing.
 
-A character with an open batch stays in the cast, even with no lines left. A line that's given to another character after it was sent can be in both their batches, and the one that's confirmed last stands.
+A character with an open batch stays in the cast, even with no lines left. An older story may have a batch open under each of two names that are now one character. Both are shown, and each is confirmed or cancelled by itself. A line that's given to another character after it was sent can be in both their batches, and the one that's confirmed last stands.
 
 - **Keep the take** makes a Changed line that has words Recorded as it now stands, as after fixing a comma. **Retake** drops a line's recording, so it's New.
 - **Cut lines** are the recordings whose rows have been deleted, so that their audio can be taken out of the game. The list covers the whole cast, by prefix and then number, and downloads as CSV. **Forget** drops an entry.
@@ -82,7 +82,7 @@ A story's file is JSON, and can be edited by hand. One that's refused or cancell
 - A fact's `start` is `"false"`, `"true"` or `"either"`, in quotes. The page always writes it, and one that's left out is `"false"`. A file with any other value is refused, even `null` or a `true` without quotes.
 - An `id` of a row, a recording or a batch's line, and a jump's `target`, are written as `"AK0043"`, or for L0043 as `43`. Each row has `"stet_version": 2`, without which it's read as one from before prefixes.
 - A file is refused if it has an identifier twice among its rows, among its recordings or in one batch, or one whose prefix isn't one to four capitals, or whose number is below 1. The message names that identifier. A story that an earlier version of the page let into storage with such a number still opens from there, but its file doesn't until the row has been renumbered, along with its recording and its line in any batch.
-- A file is refused if it has an empty batch, or two for one character.
+- A file is refused if it has an empty batch, or two under names that differ only in case or outer spaces.
 - The page merges nothing, but a file that's been merged by hand opens. AK0043 and MB0043 are different rows, and each jump leads to its own scene. If a file has several prefixes and a number has reached its `next_id`, the count goes on from its highest. With one prefix, such a file is refused. The identifiers of recordings and batches count here as rows' do.
 - Opening a file raises this browser's count to the file's `next_id`, and Undo doesn't lower it. If it would rise by more than 10,000, the question warns of that, and names the next identifier.
 - A file's count can be at most 4,611,686,018,427,387,903, which is 2^62 − 1. One with more is refused, unless this browser's own count has got that far. So once a browser's count has passed that, other browsers refuse its files.
@@ -128,7 +128,7 @@ The proofs take the meaning of a route, a dead end and "too early" from site/src
 | Adding or rewriting a row, or deleting or moving a branch, leaves all the other rows' identifiers, words and order alone. A moved branch keeps its own too, and lands in one piece. Neither it nor a new row ends up with other rows nested under it. | story.stet |
 | Once there's a scene, a row can always be added, whatever is selected. A scene can be dropped at the top level, and any other row in a scene, line or reply outside its own branch. | placing.stet, story.stet |
 | Changing a fact, including its start, changes no other fact, and no row, identifier, recording or batch. Deleting a fact changes a row only by taking that fact off it. | `Story.rewrite_fact` and `Story.remove_fact` in story.stet |
-| The text that's written for the browser or for a file reads back as the same story, with its starts, recordings and batches. That trusts the browser's JSON parser. A file can still be refused, as "Files" says. One that opens has no row, recording or sent line numbered below 1, and no character with two batches. | story_file.stet |
+| The text that's written for the browser or for a file reads back as the same story, with its starts, recordings and batches. That trusts the browser's JSON parser. A file can still be refused, as "Files" says. One that opens has no row, recording or sent line numbered below 1, and no two batches under names that differ only in case or outer spaces. | story_file.stet |
 
 | Scripts and recordings | Where |
 |-|-|

@@ -1,10 +1,9 @@
 // What each actor has still to record, and what was recorded for lines that have gone.
-import unicode
 import ./evidence { is_possible }
 import ./exports { is_printout, printed }
 import ./reach { Reach }
 import ./recordings { Batch, Recording, is_take_of, recording_of, status_of }
-import ./rows { Row, character_of, spoken_words }
+import ./rows { Row, character_key, character_of, spoken_words }
 import ./script { Script, Take, scripts_of }
 import ./story { Story }
 
@@ -80,7 +79,7 @@ pub fn send_pickups(edit story: Story, script: Script) -> ignorable Bool {
   claim if has_no_repeat(script.takes) {
     result
       == (pickups.size > 0
-        and every batch in (old story).batches { not batch.is_for(unicode.name_key(script.name)) })
+        and every batch in (old story).batches { not batch.is_for(character_key(script.name)) })
   }
 
   // The new batch has each pickup as it's written, and nothing else changes.
@@ -115,12 +114,17 @@ pub fn with_batches(story: Story, scripts: [Script]) -> List<Script> {
     any script in result { batch.is_for(script.character) }
   }
 
-  absent = story.batches.filter(batch => not scripts.any(script => batch.is_for(script.character)))
-  scripts + absent.map(batch => Script {
-    character: unicode.name_key(batch.character),
-    name: batch.character,
-    takes: [],
-  })
+  var cast: List<Script> = scripts
+  for batch in story.batches {
+    if cast.any(script => batch.is_for(script.character)) { continue }
+    cast.push(Script {
+      character: character_key(batch.character),
+      name: batch.character,
+      takes: [],
+    })
+  }
+
+  cast
 }
 
 // A row that's been made a scene or a jump by hand is no longer a line, so its recording is cut

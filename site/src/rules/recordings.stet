@@ -3,7 +3,7 @@
 import json { Json }
 import unicode
 import ./ids { RowId }
-import ./rows { Row, character_of, speaker_of }
+import ./rows { Row, character_key, character_of, speaker_of }
 
 pub data Recording { key id: RowId, character: Text, words: Text, direction: Text = "" }
 pub Recording is Json
@@ -32,7 +32,7 @@ pub fn as_recorded(row: Row) -> Recording {
 
 pub spec fn is_take_of(recording: Recording, row: Row) -> Bool {
   recording.id == row.id
-    and unicode.name_key(recording.character) == character_of(row)
+    and character_key(recording.character) == character_of(row)
     and unicode.trim(recording.words) == unicode.trim(row.content.text)
     and unicode.trim(recording.direction) == unicode.trim(row.content.direction)
 }
@@ -45,7 +45,7 @@ pub fn status_of(recordings: [Recording], row: Row) -> Status {
   recording = recording_of(recordings, row.id) else return :new
   if unicode.trim(recording.words) != unicode.trim(row.content.text) { return :changed }
   if unicode.trim(recording.direction) != unicode.trim(row.content.direction) { return :changed }
-  if unicode.name_key(recording.character) == character_of(row) { :recorded } else { :changed }
+  if character_key(recording.character) == character_of(row) { :recorded } else { :changed }
 }
 
 pub fn has_one_each(recordings: [Recording]) -> Bool {
@@ -94,7 +94,7 @@ pub data ScriptLine {
 pub data Batch { title: Text, character: Text, lines: List<ScriptLine> }
 pub Batch is Json
 
-pub fn Batch.is_for(self, character: Str) -> Bool { unicode.name_key(@character) == character }
+pub fn Batch.is_for(self, character: Str) -> Bool { character_key(@character) == character }
 
 pub fn Batch.as_recorded(self, line: ScriptLine) -> Recording {
   Recording { id: line.id, character: @character, words: line.words, direction: line.direction }
@@ -114,17 +114,20 @@ pub fn Batch.is_sound(self) -> Bool {
   not @lines.is_empty()
 }
 
-// Returns a character who has two batches, if any has.
+// Returns a name that has two batches, if any has. Names that differ in their inner spaces, or in
+// what can't be seen, were once different characters. So those may have a batch each.
 pub fn sent_twice(batches: [Batch]) -> Text? {
   claim (result is none) == (every later in 0..batches.size {
     every earlier in 0..later {
-      not batches[earlier].is_for(unicode.name_key(batches[later].character))
+      unicode.name_key(batches[earlier].character) != unicode.name_key(batches[later].character)
     }
   })
 
   for later, batch in batches {
-    character = unicode.name_key(batch.character)
-    if batches[..later].any(other => other.is_for(character)) { return batch.character }
+    name = unicode.name_key(batch.character)
+    if batches[..later].any(other => unicode.name_key(other.character) == name) {
+      return batch.character
+    }
   }
 
   none

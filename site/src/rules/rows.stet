@@ -65,13 +65,32 @@ pub fn spoken_words(text: Str) -> Text {
   if text.is_blank() { "(no words yet)" } else { text.trim() }
 }
 
+const nobody = "Unassigned"
+
 pub fn speaker_of(row: Row) -> Text {
-  name = unicode.trim(row.content.speaker)
-  if row.kind == :reply { "Player" } else if name.is_empty() { "Unassigned" } else { name }
+  if row.kind == :reply { return "Player" }
+  if is_nameless(row.content.speaker) { nobody } else { unicode.trim(row.content.speaker) }
 }
 
-// "Żaneta" and "żaneta " are the same character.
-pub fn character_of(row: Row) -> Text { unicode.name_key(speaker_of(row)) }
+pub fn character_of(row: Row) -> Text { character_key(speaker_of(row)) }
+
+// Names are one character if they differ only in case, in the kind or number of their spaces, or in
+// what can't be seen, such as a pasted soft hyphen.
+pub fn character_key(name: Str) -> Text {
+  if is_nameless(name) { return unicode.name_key(nobody) }
+  var seen = ""
+  for char in name.chars {
+    if not is_unseen(char) { seen.push_char(char) }
+  }
+
+  unicode.name_key(unicode.words(seen).join(" "))
+}
+
+fn is_nameless(name: Str) -> Bool { name.chars.all(char => char.is_space() or is_unseen(char)) }
+
+fn is_unseen(char: Char) -> Bool {
+  unicode.is_default_ignorable(char) or (unicode.category(char) == :control and not char.is_space())
+}
 
 // Scenes, and only scenes, are at the top level. Any other row is inside one that can hold it.
 pub fn is_well_nested(rows: [Row]) -> Bool {

@@ -5,7 +5,7 @@ import ./evidence { can_happen, is_possible }
 import ./flow { Flow, Visit }
 import ./ids { RowId, code_of, ids_print_differently }
 import ./reach { Reach }
-import ./rows { Row, character_of, scene_of, speaker_of }
+import ./rows { Row, character_key, character_of, scene_of, speaker_of }
 import ./story { Story }
 
 // Returns each character's rows, in the order that the characters first speak.
@@ -73,7 +73,7 @@ pub fn scripts_of(story: Story, reach: Reach) -> List<Script> {
 
   // A script has nothing else, and is headed with its character's name.
   claim every script in result {
-    unicode.name_key(script.name) == script.character and every line in script.takes {
+    character_key(script.name) == script.character and every line in script.takes {
       story.rows.has(line.row) and is_said_by(line.row, script.character)
     }
   }

@@ -9,7 +9,7 @@ import ./mentions { matches_new_word }
 import ./recordings {
   Batch, Recording, as_recorded, has_one_each, is_replaced, is_take_of, put, status_of,
 }
-import ./rows { Content, Kind, Row, branch_end, is_well_nested }
+import ./rows { Content, Kind, Row, branch_end, character_key, is_well_nested }
 
 pub type Story {
   pub title: Text,
@@ -47,7 +47,12 @@ pub Story is Json {
 }
 
 // Where a row is left with a dismissal, its words are the same, and no more of them are cues.
-spec fn no_dismissal_spreads(rows_before: [Row], facts_before: [Fact], rows: [Row], facts: [Fact]) -> Bool {
+spec fn no_dismissal_spreads(
+  rows_before: [Row],
+  facts_before: [Fact],
+  rows: [Row],
+  facts: [Fact],
+) -> Bool {
   every was in rows_before {
     every row in rows {
       every fact in facts {
@@ -201,7 +206,8 @@ pub fn Story.rewrite(edit self, at: Size, take content: Content) {
   spec was = old @rows[at]
   claim @rows == (old @rows).with_item_at(at, Row { ..was, content: @rows[at].content })
   claim @rows[at].content == Content { ..content, mentions: @rows[at].content.mentions }
-  claim @rows[at].content.mentions == content.mentions.filter(mark => mark.value or content.text == was.content.text)
+  claim @rows[at].content.mentions
+    == content.mentions.filter(mark => mark.value or content.text == was.content.text)
   claim self == Story { ..old self, rows: @rows }
 
   has_new_words = content.text != @rows[at].content.text
@@ -431,13 +437,13 @@ pub fn Story.open_batch(edit self, take batch: Batch) -> Bool {
   require batch.lines.all(line => line.id.number < @next_id)
   claim result
     == (batch.is_sound()
-      and every other in old @batches { not other.is_for(unicode.name_key(batch.character)) })
+      and every other in old @batches { not other.is_for(character_key(batch.character)) })
 
   claim if result { @batches == old @batches + [batch] } else { @batches == old @batches }
   claim self == Story { ..old self, batches: @batches }
 
   if not batch.is_sound() { return false }
-  if @batch_position(unicode.name_key(batch.character)) is not none { return false }
+  if @batch_position(character_key(batch.character)) is not none { return false }
   @batches.push(batch)
   true
 }

@@ -15,14 +15,16 @@ import ./parts { Spoken }
 
 pub view Pickups(script: Script) {
   live count = pickups_of(editor.story, script).size
-  batch = editor.story.batch_position(script.character).map(at => editor.story.batches[at])
+
+  // A story from before such names were one character may have a batch under each.
+  batches = editor.story.batches.filter(batch => batch.is_for(script.character))
 
   <section class="pickups" aria-label="Pickups" tabindex="-1">
     <div>
       <p>
         <b>{@count.with_noun("pickup", "pickups")}</b>
         <small class="hint">
-          if batch is not none {
+          if not batches.is_empty() {
             "Confirm or cancel the open batch before you send another."
           } else if @count == 0 {
             "There's nothing to record."
@@ -31,12 +33,12 @@ pub view Pickups(script: Script) {
           }
         </small>
       </p>
-      <button disabled={@count == 0 or batch is not none} on.click={studio.send(script)}>
+      <button disabled={@count == 0 or not batches.is_empty()} on.click={studio.send(script)}>
         <Icon name={icons.send}/>"Send pickups"
       </button>
     </div>
     // If another tab replaces the batch, a half-made confirmation mustn't pass to the new one.
-    if batch is some(open) { <OpenBatch key={open} batch={open}/> }
+    for batch in batches key batch { <OpenBatch batch={batch}/> }
   </section>
 }
 
