@@ -34,7 +34,9 @@ pub fn pick(tab: BrowserTab, field: Str, option: Str) {
 // `type` would empty the field first.
 pub fn type_at_end(tab: BrowserTab, field: Str, text: Str) {
   tab.press_in(field, "end")
-  for char in text.chars { tab.press(if char == ' ' { "space" } else { "{char}" }) }
+  for char in text.chars {
+    tab.press(if char == ' ' { "space" } else { "{char}" })
+  }
 }
 
 pub fn set_start(tab: BrowserTab, fact: Str, start: Str) {

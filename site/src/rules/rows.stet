@@ -89,7 +89,8 @@ pub fn character_key(name: Str) -> Text {
 fn is_nameless(name: Str) -> Bool { name.chars.all(char => char.is_space() or is_unseen(char)) }
 
 fn is_unseen(char: Char) -> Bool {
-  unicode.is_default_ignorable(char) or (unicode.category(char) == :control and not char.is_space())
+  is_control = char is '\u{0}'..='\u{1f}' | '\u{7f}'..='\u{9f}'
+  unicode.is_default_ignorable(char) or (is_control and not char.is_space())
 }
 
 // Scenes, and only scenes, are at the top level. Any other row is inside one that can hold it.

@@ -88,8 +88,10 @@ pub fn change(make_change: fn(edit Story), typed_in: Str? = none) -> ignorable B
 
 // Returns true if another tab's story has taken this one's place.
 fn catch_up() -> ignorable Bool {
+  now = stored()
+  if now == @open.seen { return false }
   @saved.read_again()
-  if not @open.catch_up(stored(), if @is_unreadable { none } else { @saved.found }) { return false }
+  if not @open.catch_up(now, if @is_unreadable { none } else { @saved.found }) { return false }
 
   // Undo would erase the other tab's work.
   @history.clear()
