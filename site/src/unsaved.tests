@@ -3,7 +3,7 @@ import json
 import test_tabs { BrowserTab, css, role, wait }
 import ./driving {
   Edit, add_line, make_edit, open_file, open_for_any_edit, open_sample, open_script, record, row,
-  saved_file, set_prefix, statuses, story_fields,
+  saved_file, set_prefix, statuses, story_fields, type_at_end,
 }
 
 with test_tabs
@@ -31,6 +31,8 @@ test "a tab that couldn't save keeps its own story, and leaves another's work al
   first.press_in("Story title", "?")
   expect first.value("Story title") == "The Last Ferry!" and first.is_visible(refusal)
   first.click("Undo")
+  first.press_in("Story title", "ctrl+z")
+  expect first.count(css(".toast")) == 3
   expect first.value("Story title") == "The Last Ferry!" and row_count(first) == 42
   file = saved_file(first)
   expect file.contains(`"title": "The Last Ferry!"`) and not file.contains("Saved in B")
@@ -101,7 +103,7 @@ test "no edit of unsaved work is saved over another tab's, or changes what can b
   expect tab.browser_messages() == ["Leave site?"] and saved_file(tab).contains("Zofia")
 }
 
-test "a field shows the story's own text after an edit of it is refused" {
+test "a field shows the story's own text after typing in it is refused, with one message" {
   set_time_limit(120s)
 
   tab = open_sample()
@@ -111,8 +113,9 @@ test "a field shows the story's own text after an edit of it is refused" {
   for field in story_fields {
     if field == "Name of fact 1" { tab.click("Facts") }
     before = tab.value(field)
-    tab.press_in(field, "x")
-    expect (field, tab.value(field)) == (field, before)
+    type_at_end(tab, field, "xyz")
+    expect (field, tab.value(field), tab.count(css(".toast"))) == (field, before, 1)
+    wait(6s)
   }
 }
 

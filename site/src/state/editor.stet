@@ -19,6 +19,9 @@ var history = undo.History<Version>.new(max_steps: 200)
 // the focus moves.
 var typing_in: Text? = none
 
+// The field that an overtaken tab last refused typing in, until the focus moves.
+var refused_in: Text? = none
+
 live saved = storage.slot(
   "story",
   sample_story(),
@@ -71,7 +74,10 @@ pub fn select(id: RowId?) {
   end_step()
 }
 
-pub fn end_step() { @typing_in = none }
+pub fn end_step() {
+  @typing_in = none
+  @refused_in = none
+}
 
 // Makes a change that can be undone, and saves it. Returns false if another tab got there first.
 pub fn change(make_change: fn(edit Story), typed_in: Str? = none) -> ignorable Bool {
@@ -79,7 +85,7 @@ pub fn change(make_change: fn(edit Story), typed_in: Str? = none) -> ignorable B
   make_change(edit changed)
   if changed == @story { return true }
   before = Version { story: @story, selected_id: @selected_id }
-  if not may_edit() { return false }
+  if not may_edit(typed_in: typed_in) { return false }
   save(changed)
   if typed_in is none or typed_in != @typing_in { @history.record(before) }
   @typing_in = typed_in
@@ -100,9 +106,15 @@ fn catch_up() -> ignorable Bool {
 }
 
 // A tab that was frozen hasn't heard of other tabs' saves, so it looks before each edit.
-fn may_edit() -> Bool {
+fn may_edit(typed_in: Str? = none) -> Bool {
   if not catch_up() and @standing != :overtaken { return true }
-  toasts.show("Another tab has changed the story, so that edit wasn't made.", kind: :error)
+
+  // A message for each key would soon cover the page.
+  if typed_in is none or typed_in != @refused_in {
+    toasts.show("Another tab has changed the story, so that edit wasn't made.", kind: :error)
+  }
+
+  if @standing == :overtaken { @refused_in = typed_in }
   false
 }
 
