@@ -16,7 +16,7 @@ import ./views/workspace { Workspace }
 claim never uses Storage.set except [editor.save, writer.set_prefix]
 
 // Nor does any save the story without first looking at what it would replace.
-claim before editor.save(_) { last editor.may_edit returned true }
+claim before editor.save(_) { editor.may_edit returned true }
 
 view Page() {
   var listener = shortcuts.Listener()

@@ -13,21 +13,21 @@ pub type Action = add(Kind) | undo | redo | open(Overlay) | go_to(id: RowId)
 
 pub var overlay: Overlay? = none
 
-const on_outline: List<Command<Action>> = [
+live on_outline: List<Command<Action>> = [
   Command { id: :add(:reply), label: "Add a reply", keys: "mod+enter" },
   Command { id: :add(:line), label: "Add a line", keys: "mod+shift+enter" },
 ]
 
-const everywhere: List<Command<Action>> = [
+live everywhere: List<Command<Action>> = [
   Command { id: :undo, label: "Undo", keys: "mod+z" },
   Command { id: :redo, label: "Redo", keys: "mod+shift+z" },
   Command { id: :open(:search), label: "Find a line", keys: "mod+k" },
 ]
 
 pub live available = if navigation.screen == :outline and writing.can_add(:line) {
-  on_outline + everywhere
+  @on_outline + @everywhere
 } else {
-  everywhere
+  @everywhere
 }
 
 pub live searchable = editor.story.rows.filter(row => row.kind.holds_rows).map(command_for)
@@ -58,7 +58,7 @@ pub fn run(chosen: Action) {
 pub fn press_in_story_field(key: KeyEvent) -> ignorable Bool {
   keys = shortcuts.keys_of(key) else return false
   command =
-    everywhere.first_where(it => it.keys == keys and it.id is :undo | :redo) else return false
+    @everywhere.first_where(it => it.keys == keys and it.id is :undo | :redo) else return false
   key.prevent_default()
   run(command.id)
   true
