@@ -56,7 +56,7 @@ A character's **pickups** are their New and Changed lines, except those that are
 A character with an open batch stays in the cast, even with no lines left. An older story may have a batch open under each of two names that are now one character. Both are shown, and each is confirmed or cancelled by itself. A line that's given to another character after it was sent can be in both their batches, and the one that's confirmed last stands.
 
 - **Keep the take** makes a Changed line that has words Recorded as it now stands, as after fixing a comma. **Retake** drops a line's recording, so it's New.
-- **Cut lines** are the recordings whose rows have been deleted, so that their audio can be taken out of the game. The list covers the whole cast, by prefix and then number, and downloads as CSV. **Forget** drops an entry.
+- **Cut lines** are the recordings whose rows have been deleted, so that their audio can be taken out of the game. A recorded line with no words isn't cut until its row is deleted, and isn't a pickup either. The list covers the whole cast, by prefix and then number, and downloads as CSV. **Forget** drops an entry.
 - Recordings and open batches belong to the story, in the browser and in its file. Each action that changes them is one step of Undo. A new story, the sample and a story from before there were recordings have none.
 
 ## Identifiers
@@ -84,6 +84,7 @@ A story's file is JSON, and can be edited by hand. One that's refused or cancell
 - A file is refused if it has an identifier twice among its rows, among its recordings or in one batch, or one whose prefix isn't one to four capitals, or whose number is below 1. The message names that identifier. A story that an earlier version of the page let into storage with such a number still opens from there, but its file doesn't until the row has been renumbered, along with its recording and its line in any batch.
 - A file is refused if it has an empty batch, or two under names that differ only in case or outer spaces.
 - The page merges nothing, but a file that's been merged by hand opens. AK0043 and MB0043 are different rows, and each jump leads to its own scene. If a file has several prefixes and a number has reached its `next_id`, the count goes on from its highest. With one prefix, such a file is refused. The identifiers of recordings and batches count here as rows' do.
+- Two writers' new facts can have the same `id`, and a file with both is refused. A fact that's renumbered in a merge needs renumbering in its rows too, in their `needs`, `sets` and `mentions`. Otherwise those rows are about the other fact.
 - Opening a file raises this browser's count to the file's `next_id`, and Undo doesn't lower it. If it would rise by more than 10,000, the question warns of that, and names the next identifier.
 - A file's count can be at most 4,611,686,018,427,387,903, which is 2^62 − 1. One with more is refused, unless this browser's own count has got that far. So once a browser's count has passed that, other browsers refuse its files.
 
@@ -92,7 +93,8 @@ A story's file is JSON, and can be edited by hand. One that's refused or cancell
 - A story has up to ten facts, and any of them can have any start. With all 1,024 combinations in play across 1,000 rows, as when all ten are at Either, adding a row or changing a start takes up to a second. Typing doesn't repeat the search.
 - The interface is in English.
 - Two tabs that save within a few milliseconds of each other can lose an edit.
-- **Reload any tab that still has an earlier page.** The one from before starts reads every fact as False, saves it so at its next edit with no warning, and refuses any file that this one saves with a fact in it. The one from before recordings also drops the browser's recordings and batches at its next edit, with no warning, and refuses a file that has any. The one from before prefixes can't read what this one saves at all.
+- A tab that's frozen while the site's data is cleared and another tab saves keeps its story too, but only if this version of the page has saved that story at least once. Until then it can't tell what happened, and shows the other tab's.
+- **Reload any tab that still has an earlier page.** Any of them may save over another tab's work after a save of its own has failed. The one from before starts reads every fact as False, saves it so at its next edit with no warning, and refuses any file that this one saves with a fact in it. The one from before recordings also drops the browser's recordings and batches at its next edit, with no warning, and refuses a file that has any. The one from before prefixes can't read what this one saves at all.
 - Recordings and batches are saved with the story at each key press. With 1,000 lines, having them all recorded adds about 6 ms to its 39.
 - Excel may take an identifier for a date if its prefix is short for a month, such as MAR or LIS.
 
@@ -102,7 +104,7 @@ A story's file is JSON, and can be edited by hand. One that's refused or cancell
 
 These hold for every story. The proofs are about the answers that the page works out, and don't rule out a step that crashes or never finishes. **Showing those answers, saving them and writing them into a download are only tested**, along with the rest of "Only tested" below.
 
-The proofs take the meaning of a route, a dead end and "too early" from site/src/rules/reading.stet. It restates "How a conversation plays" without the code that searches or plays, so it's the file to review. The files in these tables are all in site/src/rules.
+The proofs take the meaning of a route, a dead end and "too early" from site/src/rules/reading.stet. It restates "How a conversation plays" without the code that searches or plays, so it's the file to review. The files in these tables are in site/src/rules, unless they say otherwise.
 
 | Routes and problems | Where |
 |-|-|
@@ -115,6 +117,7 @@ The proofs take the meaning of a route, a dead end and "too early" from site/src
 | A row is marked unreachable if, and only if, no route arrives with facts that permit it. It's marked as a dead end if, and only if, some route gets stuck there. | `problems_are_exact` in promises.stet |
 | Once a mention has been found, it's marked as too early if, and only if, it's too early on some route. Finding mentions by their cue words is only tested. | `problems_are_exact` |
 | Only lines and replies mention facts. A mention that the writer has added always counts, and a dismissed one doesn't while its dismissal lasts. | `mentions_in` in mentions.stet |
+| No edit leaves a dismissal on a row whose words it has changed, or in which it has made that fact's cues match a new word. Rewriting a row or a fact ends no other dismissal, and no mention that the writer added. Finding which words a cue matches is only tested. | The claims of `Story`, `Story.rewrite` and `Story.rewrite_fact` in story.stet |
 | The list of problems has every problem that's marked on a row, and each entry's row has that problem. One entry may stand for several unreachable rows. | `findings_of` in problems.stet |
 | In a story with no dead end, a player always has a way on until an ending. | `nobody_is_stranded` in promises.stet |
 | Playing by hand is called over only at an ending, and stuck only where there's no way on. | `outcomes_are_exact` in promises.stet |
@@ -127,8 +130,14 @@ The proofs take the meaning of a route, a dead end and "too early" from site/src
 | A prefix is accepted if, and only if, it's one to four letters A to Z. Identifiers with different prefixes never print alike. | ids.stet |
 | Adding or rewriting a row, or deleting or moving a branch, leaves all the other rows' identifiers, words and order alone. A moved branch keeps its own too, and lands in one piece. Neither it nor a new row ends up with other rows nested under it. | story.stet |
 | Once there's a scene, a row can always be added, whatever is selected. A scene can be dropped at the top level, and any other row in a scene, line or reply outside its own branch. | placing.stet, story.stet |
-| Changing a fact, including its start, changes no other fact, and no row, identifier, recording or batch. Deleting a fact changes a row only by taking that fact off it. | `Story.rewrite_fact` and `Story.remove_fact` in story.stet |
+| Changing a fact, including its start, changes no other fact, identifier, recording or batch. It changes a row only by ending a dismissal, as above. Deleting a fact changes a row only by taking that fact off it. | `Story.rewrite_fact` and `Story.remove_fact` in story.stet |
 | The text that's written for the browser or for a file reads back as the same story, with its starts, recordings and batches. That trusts the browser's JSON parser. A file can still be refused, as "Files" says. One that opens has no row, recording or sent line numbered below 1, and no two batches under names that differ only in case or outer spaces. | story_file.stet |
+
+| Tabs and saving | Where |
+|-|-|
+| No edit, Undo or Redo is saved unless the check against other tabs' saves has just allowed it. | The claim in site/src/app.stet |
+| After that check, a tab that can still be edited has seen the text that's in storage, if there's any. Only a change to that text stops a tab, and it then stays stopped. | `OpenStory.catch_up` in open_story.stet |
+| Nothing but the writer's own edit changes a story that the tab knows to be unsaved. A tab that finds storage empty keeps its story, and doesn't call it saved. | open_story.stet |
 
 | Scripts and recordings | Where |
 |-|-|
@@ -143,7 +152,7 @@ The proofs take the meaning of a route, a dead end and "too early" from site/src
 
 ### Checked
 
-- By the compiler: only `save` in site/src/state/editor.stet and `set_prefix` in writer.stet write to the browser's storage.
+- By the compiler: only `save` in site/src/state/editor.stet, with what it calls, and `set_prefix` in writer.stet write to the browser's storage.
 - Whenever a row is added or rewritten: it names only the story's facts, and none twice in one field. A scene requires nothing, and only a line or a reply sets a fact. An edit that broke this would be stopped before it was saved.
 - Whenever pickups are sent: each one's number is below the count.
 
@@ -151,14 +160,16 @@ The proofs take the meaning of a route, a dead end and "too early" from site/src
 
 - All that the page draws and does, including saving and Undo. Page tests read back the lanes, problems, routes and downloads, and play each of the sample's routes by hand.
 - That the proved rules are given the right things to work on: the open story, the prefix that was typed, the chosen row, script or batch, and the lines and facts that were ticked.
-- That a tab doesn't write over another tab's work.
+- That the check against other tabs' saves is given what's really in storage, and that a stopped tab refuses each kind of edit. Also that the prefix is kept and saved again, after the site's data is cleared.
+- What Ctrl+Z and Ctrl+Shift+Z do in each text field and dialog.
 - That a new row goes next to the selected one, or inside it, and that a dragged one goes where it's pointed.
-- When a dismissal ends, and which character a line or a reply belongs to.
+- Which words a cue matches, and so whether a change of cues matches a new one. Generated edits of a line and its cues are compared with a table that's worked out by hand.
+- Which names are one character. The proofs about scripts and recordings take that as given. Generated names, with any spaces and unseen characters, are checked to have one script just if they read the same.
 - How many more rows an unreachable one is said to cut off, and which dead end is named to someone who plays by hand.
 - The order, scenes, lead-ins, notes and counts of a script or a batch, and every text and CSV download, including its "Can never be heard" warnings. The scripts of generated stories are read back, to see that each line is there once. The sample's are compared byte for byte with those from before there were recordings.
 - Which other files are refused, what the message names, and that the page's own files open. Generated stories are opened as they're written, and with a field misspelled or added at any depth.
 - The count of a merged file, and the warning about a count.
-- That older stories open unchanged: with every line New if they're from before recordings, and every fact at False if they're from before starts. The sample's lanes, problems, statuses and cast CSV are compared with those from before starts.
+- That older stories open unchanged: with every line New if they're from before recordings, every fact at False if they're from before starts, and both batches if one character has two. The sample's lanes, problems, statuses and cast CSV are compared with those from before starts.
 
 In case reading.stet itself is wrong, plain_reading.tests plays every route of generated outlines, with generated starts, by code of its own, and compares the lanes, problems, routes and lead-ins. plain_studio.tests follows generated rounds of writing and recording with a model of its own, and compares the statuses, pickups, batches and cut lines.
 

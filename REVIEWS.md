@@ -1,5 +1,7 @@
 # Reviews
 
+Each review describes the page as it was then. These have since been fixed: the first review's two bugs and its points 1 and 8, and the second's point 1. README.md now warns of the second's points 2 and 3. The other points stand.
+
 ## 2027-01-08, at 790d3c4
 
 I tried the built page in Chromium, with real keys and clicks.
