@@ -81,6 +81,23 @@ pub fn saved_file(tab: BrowserTab) -> Text {
   download(tab, "Save to a file")
 }
 
+pub fn stored_story(tab: BrowserTab) -> Text {
+  tab.stored(:unsent, "story") else panic("it's been saved")
+}
+
+// Stores what another tab would after rewriting a word of the `earlier` story, and returns that. A
+// tab that's frozen, or waiting behind the Back button, doesn't hear of it.
+pub fn forge_save(
+  tab: BrowserTab,
+  earlier: Str,
+  is_heard: Bool = true,
+  rewrite: (Str, Str) = ("Halina", "Zofia"),
+) -> ignorable Text {
+  theirs = earlier.replace(rewrite.0, rewrite.1)
+  tab.store(:unsent, "story", theirs, is_heard: is_heard)
+  theirs
+}
+
 // What a story from before facts had a start gains when it's saved.
 pub fn with_false_starts(file: Str) -> Text { file.replace(`"cues"`, `"start":"false","cues"`) }
 

@@ -2,8 +2,9 @@
 import json
 import test_tabs { BrowserTab, css }
 import ./driving {
-  Edit, add_line, cast, cut_codes, download, drop_file, edit_row, make_edit, open_file, open_sample,
-  open_script, problems, record, saved_file, send, set_prefix, statuses, with_false_starts,
+  Edit, add_line, cast, cut_codes, download, drop_file, edit_row, forge_save, make_edit, open_file,
+  open_sample, open_script, problems, record, saved_file, send, set_prefix, statuses, stored_story,
+  with_false_starts,
 }
 
 with test_tabs
@@ -123,8 +124,7 @@ test "a tab that missed another's save can't send, confirm or drop anything" {
     ("Staszek", "Retake L0039"),
   )
   open_script(tab, name)
-  theirs = (tab.stored(:unsent, "story") else panic("it's been saved")).replace("Curfew", "Halt")
-  tab.store(:unsent, "story", theirs, is_heard: false)
+  theirs = forge_save(tab, stored_story(tab), is_heard: false, rewrite: ("Curfew", "Halt"))
   for button in buttons.split('|') { tab.click(button) }
   expect tab.stored(:unsent, "story") == theirs
   expect tab.is_visible("Another tab has changed the story, so that edit wasn't made.")

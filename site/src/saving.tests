@@ -1,7 +1,7 @@
 import test_tabs { BrowserTab, css, open_tab, role }
 import ./driving {
-  Edit, add_line, drop_file, from_menu, make_edit, open_for_any_edit, open_sample, pick, problems,
-  row,
+  Edit, add_line, drop_file, forge_save, from_menu, make_edit, open_for_any_edit, open_sample, pick,
+  problems, row, stored_story,
 }
 
 with test_tabs
@@ -122,17 +122,10 @@ test "a damaged file can't use up the identifiers" {
   expect add_line(tab) == "L0043"
 }
 
-// A tab that's frozen, or waiting behind the Back button, isn't told of another tab's save.
-fn save_unheard(tab: BrowserTab) -> Text {
-  theirs = (tab.stored(:unsent, "story") else panic("it's been saved")).replace("Halina", "Zofia")
-  tab.store(:unsent, "story", theirs, is_heard: false)
-  theirs
-}
-
 test "a tab that missed another's save doesn't write over it" {
   tab = open_sample()
   tab.type("Story title", "Prom")
-  _ = save_unheard(tab)
+  forge_save(tab, stored_story(tab), is_heard: false)
   tab.click("Add line")
   tab.reload()
   expect tab.texts(row(2, ".speaker")) == ["Zofia"]
@@ -142,7 +135,7 @@ test "any edit of a story that's out of date is refused, and the tab catches up"
   set_time_limit(120s)
 
   tab = open_for_any_edit()
-  theirs = save_unheard(tab)
+  theirs = forge_save(tab, stored_story(tab), is_heard: false)
   make_edit(tab, each(Edit.all))
   expect tab.stored(:unsent, "story") == theirs
   expect tab.texts(row(2, ".speaker")) == ["Zofia"]
@@ -198,7 +191,7 @@ test "the latest unreadable story is on offer, whatever has been saved over it" 
   expect not tab.is_visible("Download the unreadable story")
   tab.press("escape")
   tab.type("Story title", "P")
-  good = tab.stored(:unsent, "story") else panic("it's been saved")
+  good = stored_story(tab)
   for damaged in [
     "Żaneta",
     good.first_bytes(900),

@@ -1,8 +1,8 @@
 // Sending a character's pickups, and confirming what was recorded.
 import test_tabs { BrowserTab, css, role }
 import ./driving {
-  add_line, cast, confirm, cut_codes, download, download_sheet, edit_row, open_sample, open_script,
-  pick, record, row, send, statuses,
+  add_line, cast, confirm, cut_codes, download, download_sheet, edit_row, forge_save, open_sample,
+  open_script, pick, record, send, statuses, stored_story,
 }
 
 with test_tabs
@@ -176,9 +176,7 @@ test "a confirmation doesn't pass to a batch that another tab has sent in its pl
   send(first, "Staszek")
   first.click("Confirm…")
   expect first.is_visible("Confirm 1 line")
-  theirs =
-    (first.stored(:unsent, "story") else panic("it's been saved")).replace("Zośka?", "Zosiu?")
-  second.store(:unsent, "story", theirs)
+  forge_save(second, stored_story(first), rewrite: ("Zośka?", "Zosiu?"))
   expect not first.is_visible("Confirm 1 line") and first.is_visible("Confirm…")
 }
 

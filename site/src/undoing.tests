@@ -1,6 +1,8 @@
 // Undo and Redo by their keys, in text fields.
 import test_tabs { BrowserTab, css }
-import ./driving { edit_row, from_menu, make_edit, open_sample, row, story_fields, type_at_end }
+import ./driving {
+  edit_row, from_menu, make_edit, open_sample, row, stored_story, story_fields, type_at_end,
+}
 
 with test_tabs
 
@@ -37,8 +39,6 @@ test "Ctrl+Z in the search box doesn't take back typing in the title" {
   expect tab.value("Story title") == "The Last Ferry ii" and tab.is_focused("Search")
 }
 
-fn stored(tab: BrowserTab) -> Text? { tab.stored(:unsent, "story") }
-
 test "in each of the story's fields, the keys go through the same steps as the buttons" {
   set_time_limit(120s)
 
@@ -48,24 +48,24 @@ test "in each of the story's fields, the keys go through the same steps as the b
     // title.
     edit_row(tab, if field == "Title" { 1 } else { 2 })
     type_at_end(tab, "Story title", "a")
-    var versions = List<Text?>()
+    var versions = List<Text>()
     for button in ["Move down", "Move up"] {
       tab.click(button)
-      versions.push(stored(tab))
+      versions.push(stored_story(tab))
     }
 
     if field is "Name of fact 1" | "Cue words for Password" { tab.click("Facts") }
     type_at_end(tab, field, "cd")
-    versions.push(stored(tab))
+    versions.push(stored_story(tab))
 
     for (keys, at) in [("ctrl+z", 1), ("ctrl+z", 0), ("ctrl+shift+z", 1), ("ctrl+shift+z", 2)] {
       tab.press(keys)
-      expect (field, keys, stored(tab) == versions[at]) == (field, keys, true)
+      expect (field, keys, stored_story(tab) == versions[at]) == (field, keys, true)
     }
 
     expect tab.is_disabled("Redo")
     tab.click("Undo")
-    expect stored(tab) == versions[1]
+    expect stored_story(tab) == versions[1]
   }
 }
 
@@ -78,7 +78,7 @@ test "in any other field, or in a dialog, the keys leave the story alone" {
   for place in Elsewhere.all {
     edit_row(tab, 2)
     for field in ["Words", "Speaker", "Direction", "Story title"] { type_at_end(tab, field, "a") }
-    before = stored(tab)
+    before = stored_story(tab)
     match place {
       :search => {
         tab.click("Recording scripts")
@@ -95,7 +95,7 @@ test "in any other field, or in a dialog, the keys leave the story alone" {
     tab.press("q")
     for keys in ["ctrl+z", "ctrl+z", "ctrl+z", "ctrl+shift+z", "ctrl+y"] {
       tab.press(keys)
-      expect (place, keys, stored(tab) == before) == (place, keys, true)
+      expect (place, keys, stored_story(tab) == before) == (place, keys, true)
     }
 
     tab.press("escape")

@@ -2,8 +2,8 @@
 import json
 import test_tabs { BrowserTab, css, role, wait }
 import ./driving {
-  Edit, add_line, make_edit, open_file, open_for_any_edit, open_sample, open_script, record, row,
-  saved_file, set_prefix, statuses, story_fields, type_at_end,
+  Edit, add_line, forge_save, make_edit, open_file, open_for_any_edit, open_sample, open_script,
+  record, row, saved_file, set_prefix, statuses, stored_story, story_fields, type_at_end,
 }
 
 with test_tabs
@@ -90,14 +90,14 @@ test "no edit of unsaved work is saved over another tab's, or changes what can b
   set_time_limit(120s)
 
   tab = open_for_any_edit()
-  theirs = (tab.stored(:unsent, "story") else panic("it's been saved")).replace("Halina", "Zofia")
+  earlier = stored_story(tab)
   tab.set_storage_full(true)
   tab.type("Story title", "Prom")
   for kind in [Edit.add_row, :undo] { make_edit(tab, kind) }
   tab.set_storage_full(false)
   mine = saved_file(tab)
 
-  tab.store(:unsent, "story", theirs, is_heard: each(true, false))
+  theirs = forge_save(tab, earlier, is_heard: each(true, false))
   expect_every_edit_refused(tab, theirs, mine)
   tab.reload()
   expect tab.browser_messages() == ["Leave site?"] and saved_file(tab).contains("Zofia")
@@ -172,7 +172,7 @@ test "a tab never drops a story that has left storage, or saves over the next on
   set_time_limit(120s)
 
   tab = open_for_any_edit()
-  theirs = (tab.stored(:unsent, "story") else panic("it's been saved")).replace("Halina", "Zofia")
+  earlier = stored_story(tab)
   mine = saved_file(tab)
 
   loss = each(Loss.all)
@@ -183,7 +183,7 @@ test "a tab never drops a story that has left storage, or saves over the next on
     clear_site_data(tab, is_heard: is_heard)
   }
 
-  tab.store(:unsent, "story", theirs, is_heard: is_heard)
+  theirs = forge_save(tab, earlier, is_heard: is_heard)
   expect_every_edit_refused(tab, theirs, mine)
 }
 

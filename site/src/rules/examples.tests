@@ -2,8 +2,11 @@
 import ./draft { Draft, rows_of }
 import ./facts { Fact, Mark, Start }
 import ./ids { Prefix, RowId }
+import ./reach { Reach }
 import ./rows { Content, Kind, Row }
+import ./script { Script, scripts_of }
 import ./story { Story }
+import ./wiring { flow_of }
 
 pub const letter = 0
 pub const coin = 1
@@ -19,6 +22,10 @@ fn some_facts() -> List<Fact> {
 
 pub fn story_of(scenes: [Draft]) -> Story {
   Story.of("Test", some_facts(), rows_of(scenes)) else panic("the drafts aren't well nested")
+}
+
+pub fn scripts(story: Story) -> List<Script> {
+  scripts_of(story, Reach(flow_of(story.rows, story.facts)))
 }
 
 // What a generated row is made from.

@@ -1,10 +1,7 @@
 import ./draft { line, scene }
-import ./examples { Seed, grown_from, story_of }
-import ./reach { Reach }
+import ./examples { Seed, grown_from, scripts, story_of }
 import ./rows { Content }
-import ./script { scripts_of }
 import ./story { Story }
-import ./wiring { flow_of }
 
 // Words that a writer could paste, and that could pass for a file's own layout.
 const pasted: List<Text> = [
@@ -23,10 +20,6 @@ fn story_with_pasted_words(seeds: [Seed]) -> Story {
   }
 
   story
-}
-
-fn scripts(story: Story) -> List<Script> {
-  scripts_of(story, Reach(flow_of(story.rows, story.facts)))
 }
 
 test "the text files together have one entry for each spoken row" (seeds: [Seed; 20]) {

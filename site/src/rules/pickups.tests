@@ -1,15 +1,10 @@
 import csv
 import ./draft { ending, jump, line, reply, scene }
-import ./examples { coin, story_of }
+import ./examples { coin, scripts, story_of }
 import ./exports { batch_as_csv, batch_as_text }
 import ./facts { yes }
 import ./ids { RowId, code_of, id_of }
 import ./rows { Content }
-import ./wiring { flow_of }
-
-fn scripts(story: Story) -> List<Script> {
-  scripts_of(story, Reach(flow_of(story.rows, story.facts)))
-}
 
 // Two scenes have the same title, and the first starts with lines that aren't pickups.
 fn gates() -> Story {

@@ -1,14 +1,9 @@
 import csv
 import unicode
 import ./draft { ending, jump, line, reply, scene }
-import ./examples { Seed, coin, grown_from, story_of }
+import ./examples { Seed, coin, grown_from, scripts, story_of }
 import ./exports { as_csv, as_text, file_name }
 import ./facts { yes }
-import ./wiring { flow_of }
-
-fn scripts(story: Story) -> List<Script> {
-  scripts_of(story, Reach(flow_of(story.rows, story.facts)))
-}
 
 fn two_ways_in() -> List<Script> {
   gate = scene("Gate", [
