@@ -14,6 +14,8 @@ pub fn row(number: Int, part: Str = ".words", prefix: Str = "L") -> Text {
   css("[data-row='{prefix}{number.zero_pad(4)}'] {part}")
 }
 
+pub fn row_count(tab: BrowserTab) -> Int { tab.count(css(".outline-row")) }
+
 // Reads back how a row's lanes are drawn, as in "always never".
 pub fn lanes(tab: BrowserTab, id: Int) -> Text {
   count = tab.count(row(id, ".lane"))
@@ -84,6 +86,21 @@ pub fn saved_file(tab: BrowserTab) -> Text {
 pub fn stored_story(tab: BrowserTab) -> Text {
   tab.stored(:unsent, "story") else panic("it's been saved")
 }
+
+pub fn fail_to_save(tab: BrowserTab) {
+  tab.set_storage_full(true)
+  tab.press_in("Story title", "end")
+  tab.press("!")
+  tab.set_storage_full(false)
+}
+
+pub fn clear_site_data(tab: BrowserTab, is_heard: Bool = true) {
+  for key in tab.stored_keys(:unsent) { tab.store(:unsent, key, none, is_heard: is_heard) }
+}
+
+pub const lost_warning = "This story isn't saved, since the browser's copy was cleared or damaged. Your next edit saves it again."
+
+pub const edit_refused = "Another tab has changed the story, so that edit wasn't made."
 
 // Stores what another tab would after rewriting a word of the `earlier` story, and returns that. A
 // tab that's frozen, or waiting behind the Back button, doesn't hear of it.

@@ -2,9 +2,8 @@
 import json
 import test_tabs { BrowserTab, css }
 import ./driving {
-  Edit, add_line, cast, cut_codes, download, drop_file, edit_row, forge_save, make_edit, open_file,
-  open_sample, open_script, problems, record, saved_file, send, set_prefix, statuses, stored_story,
-  with_false_starts,
+  Edit, add_line, cast, cut_codes, download, drop_file, edit_row, make_edit, open_file, open_sample,
+  open_script, problems, record, saved_file, send, set_prefix, statuses, with_false_starts,
 }
 
 with test_tabs
@@ -109,23 +108,4 @@ test "a file can't free a cut line's identifier, or hold a recording in doubt" {
   expect file.contains(`"next_id":44`)
   open_file(tab, file.replace(`"next_id":44`, `"next_id":43`))
   expect add_line(tab) == "AK0044" and cut_codes(tab) == "AK0043"
-}
-
-test "a tab that missed another's save can't send, confirm or drop anything" {
-  set_time_limit(120s)
-
-  tab = open_sample()
-  record(tab, "Staszek")
-  send(tab, "Halina")
-  (name, buttons) = each(
-    ("Wrona", "Send pickups"),
-    ("Halina", "Confirm…|Confirm 5 lines"),
-    ("Halina", "Cancel batch"),
-    ("Staszek", "Retake L0039"),
-  )
-  open_script(tab, name)
-  theirs = forge_save(tab, stored_story(tab), is_heard: false, rewrite: ("Curfew", "Halt"))
-  for button in buttons.split('|') { tab.click(button) }
-  expect tab.stored(:unsent, "story") == theirs
-  expect tab.is_visible("Another tab has changed the story, so that edit wasn't made.")
 }

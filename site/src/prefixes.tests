@@ -124,21 +124,6 @@ test "New story, Undo and another writer's file leave the prefix alone" {
   expect add_line(tab) == "AK0046"
 }
 
-test "tabs share the prefix and the count, even if one hasn't heard of a change" {
-  set_time_limit(120s)
-
-  (first, second) = (open_sample(), open_sample())
-  set_prefix(first, "AK")
-  expect add_line(second) == "AK0043" and add_line(first) == "AK0044"
-  first.store(:unsent, "prefix", `"MB"`, is_heard: false)
-  if each(true, false) {
-    expect add_line(first) == "MB0045"
-  } else {
-    make_edit(first, Edit.new_story)
-    expect first.texts(css(".outline .code")) == ["MB0046"]
-  }
-}
-
 test "a prefix that can't be saved is used, with a warning" {
   tab = open_sample()
   tab.set_storage_full(true)

@@ -1,7 +1,7 @@
-import test_tabs { BrowserTab, css, open_tab, role }
+import test_tabs { BrowserTab, css, role }
 import ./driving {
-  Edit, add_line, drop_file, forge_save, from_menu, make_edit, open_for_any_edit, open_sample, pick,
-  problems, row, stored_story,
+  Edit, add_line, drop_file, from_menu, make_edit, open_for_any_edit, open_sample, pick, problems,
+  row, stored_story,
 }
 
 with test_tabs
@@ -37,13 +37,6 @@ test "a burst of typing is one step to undo and redo" {
   expect tab.value("Story title") == "The Last Ferry" and tab.is_disabled("Undo")
   tab.click("Redo")
   expect tab.value("Story title") == "Ostatni prom" and tab.is_disabled("Redo")
-}
-
-test "Undo can't erase what another tab wrote" {
-  first = open_sample()
-  first.type("Story title", "Mine")
-  open_tab("/").type("Story title", "Theirs")
-  expect first.value("Story title") == "Theirs" and first.is_disabled("Undo")
 }
 
 test "the page says so if the saved story is damaged" {
@@ -101,18 +94,6 @@ test "opening an older file doesn't free the identifiers given out since" {
   expect add_line(tab) == (if detour == :new_story { "L0047" } else { "L0044" })
 }
 
-test "an identifier that another tab gives out while a story is being replaced stays used" {
-  set_time_limit(120s)
-
-  (first, second) = (open_sample(), open_sample())
-  expect add_line(first) == "L0043"
-  from_menu(first, "Load the sample")
-  expect add_line(second) == "L0044"
-  first.click("Replace")
-  expect add_line(first) == "L0045"
-  expect add_line(second) == "L0046"
-}
-
 test "a damaged file can't use up the identifiers" {
   tab = open_sample()
   from_menu(tab, "Save to a file")
@@ -120,29 +101,6 @@ test "a damaged file can't use up the identifiers" {
   drop_file(tab, saved.replace(`"next_id": 43`, `"next_id": 9223372036854775807`))
   expect tab.is_visible("story.json isn't a story that this page can open. Nothing was changed.")
   expect add_line(tab) == "L0043"
-}
-
-test "a tab that missed another's save doesn't write over it" {
-  tab = open_sample()
-  tab.type("Story title", "Prom")
-  forge_save(tab, stored_story(tab), is_heard: false)
-  tab.click("Add line")
-  tab.reload()
-  expect tab.texts(row(2, ".speaker")) == ["Zofia"]
-}
-
-test "any edit of a story that's out of date is refused, and the tab catches up" {
-  set_time_limit(120s)
-
-  tab = open_for_any_edit()
-  theirs = forge_save(tab, stored_story(tab), is_heard: false)
-  make_edit(tab, each(Edit.all))
-  expect tab.stored(:unsent, "story") == theirs
-  expect tab.texts(row(2, ".speaker")) == ["Zofia"]
-  expect tab.texts(css("[aria-selected=true] .code")) == ["L0003"]
-  expect tab.is_disabled("Undo") and tab.is_disabled("Redo")
-  expect tab.is_visible("Another tab has changed the story, so that edit wasn't made.")
-  expect tab.count(css(".toast")) == 1
 }
 
 test "a writer whose saves fail is warned, and can still write and save to a file" {

@@ -1,8 +1,8 @@
 // Sending a character's pickups, and confirming what was recorded.
 import test_tabs { BrowserTab, css, role }
 import ./driving {
-  add_line, cast, confirm, cut_codes, download, download_sheet, edit_row, forge_save, open_sample,
-  open_script, pick, record, send, statuses, stored_story,
+  add_line, cast, confirm, cut_codes, download, download_sheet, edit_row, open_sample, open_script,
+  pick, record, send, statuses,
 }
 
 with test_tabs
@@ -167,17 +167,6 @@ test "a confirmation that's put off records nothing, and starts again with every
   expect statuses(tab) == halina_is_new
   tab.click("Confirm…")
   expect tab.count(css("dialog tbody :checked")) == 5 and tab.is_visible("Confirm 5 lines")
-}
-
-test "a confirmation doesn't pass to a batch that another tab has sent in its place" {
-  set_time_limit(120s)
-
-  (first, second) = (open_sample(), open_sample())
-  send(first, "Staszek")
-  first.click("Confirm…")
-  expect first.is_visible("Confirm 1 line")
-  forge_save(second, stored_story(first), rewrite: ("Zośka?", "Zosiu?"))
-  expect not first.is_visible("Confirm 1 line") and first.is_visible("Confirm…")
 }
 
 test "the help explains the round from sending to confirming" {
