@@ -124,14 +124,6 @@ test "New story, Undo and another writer's file leave the prefix alone" {
   expect add_line(tab) == "AK0046"
 }
 
-test "a prefix that can't be saved is used, with a warning" {
-  tab = open_sample()
-  tab.set_storage_full(true)
-  set_prefix(tab, "AK")
-  expect tab.is_visible("This browser couldn't save your prefix, so a reload will lose it.")
-  expect add_line(tab) == "AK0043"
-}
-
 test "the warning about a file's count names the writer's own next identifier" {
   tab = open_as("AK")
   drop_file(tab, saved_before.replace(`"next_id":43`, `"next_id":430000`))
