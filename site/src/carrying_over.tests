@@ -1,50 +1,21 @@
 // Facts that carry over from an earlier conversation.
-import test_tabs { BrowserTab, css, role }
+import test_tabs { BrowserTab, css }
 import ./driving {
-  cast, cut_codes, download, download_sheet, drop_file, edit_row, lanes, open_file, open_sample,
-  open_script, pick, problems, record, row, saved_file, send, set_start, statuses,
+  cast, cut_codes, download, download_sheet, drop_file, edit_row, lanes, marked_problems, open_file,
+  open_sample, open_script, pick, record, row, sample_problems, saved_file, send, set_start, starts,
+  statuses,
 }
-import ./rules/facts { Start }
 
 with test_tabs
 
 const letter = 0
 const ring = 2
 
-const sample_problems: List<Text> = ["L0012 Unreachable", "L0027 Too early", "L0028 Dead end"]
-
-// The sample with Wrona recorded, as the page wrote it before facts had a start.
-const old_story: Str = embed "saved_before_starts.json"
-const old_cast: [u8] = embed "before_recordings/cast.csv"
-
-// That page's lanes, by their first letters, with a word for each row.
-const old_lanes =
-  "nnnn nnnn nnnn nnnn annn annn annn annn nnnn nnnn nnnn assn assn nnnn nnnn nnnn nnnn nnnn "
-    + "nnnn nnnn nnnn nnnn nnns ssss ssss ssss ssss ssss aann aann ssss annn annn ssss nnna nnna "
-    + "asnn asnn asnn asnn asnn asnn"
-
-// Reads back the Facts panel, as in "False Either".
-fn starts(tab: BrowserTab) -> Text {
-  tab.click(role(:tab, "Outline"))
-  tab.click("Facts")
-  List
-    .filled_by(tab.count(css(".fact")), n => {
-      Start.from_name(tab.value(css(".fact:nth-child({n + 1}) select")))?.label else "?"
-    })
-    .join(" ")
-}
-
 // The fact's lane is drawn this way on each of the sample's rows from `first` to `last`.
 fn is_lane(tab: BrowserTab, fact: Int, first: Int, last: Int, truth: Str) -> Bool {
   List
     .filled_by(last - first + 1, n => first + n)
     .all(number => tab.attribute(row(number, ".lane.fact-{fact}"), "data-truth") == truth)
-}
-
-fn marked_problems(tab: BrowserTab) -> List<Text> {
-  (codes, badges) = (tab.texts(css(".outline-row:has(.badge) .code")), problems(tab))
-  expect codes.size == badges.size and tab.texts(css(".outline .badge")) == badges
-  List.filled_by(codes.size, at => "{codes[at]} {badges[at]}")
 }
 
 test "a fact at True is always true, and one Undo takes that back" {
@@ -171,29 +142,6 @@ test "the starts go with the story, through a reload and through its file" {
 
   open_file(tab, file.replace(",\n      \"start\": \"either\"", ""))
   expect starts(tab) == "False False True False"
-}
-
-test "an older story opens with every fact at False, and is read as it was" {
-  set_time_limit(120s)
-
-  tab = open_sample()
-  set_start(tab, "Has ring", "Either")
-  if each(true, false) {
-    open_file(tab, old_story)
-  } else {
-    tab.store(:unsent, "story", old_story)
-    tab.reload()
-  }
-
-  expect starts(tab) == "False False False False" and marked_problems(tab) == sample_problems
-  for at, letters in old_lanes.words().list() {
-    expect lanes(tab, at + 1).words().list().map(truth => Text(truth[..1])).join("") == letters
-  }
-
-  open_script(tab, "Wrona")
-  expect statuses(tab) == [15, 17, 19, 22, 35].map(number => "L00{number} Recorded")
-  tab.click("Whole cast as CSV")
-  expect tab.downloads().last()?.body == old_cast
 }
 
 test "the Facts panel and the help explain the three starts" {

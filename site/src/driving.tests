@@ -1,6 +1,7 @@
 // Helpers for the page tests.
 import csv
 import test_tabs { BrowserTab, css, open_blank_tab, role }
+import ./rules/facts { Start }
 
 // The window is tall, since the outline only draws the rows that are near the screen.
 pub fn open_sample(browser: Str = "tab") -> BrowserTab {
@@ -47,7 +48,26 @@ pub fn set_start(tab: BrowserTab, fact: Str, start: Str) {
   tab.type("At the start, {fact}", start)
 }
 
+// Reads back the Facts panel, as in "False Either".
+pub fn starts(tab: BrowserTab) -> Text {
+  tab.click(role(:tab, "Outline"))
+  tab.click("Facts")
+  List
+    .filled_by(tab.count(css(".fact")), n => {
+      Start.from_name(tab.value(css(".fact:nth-child({n + 1}) select")))?.label else "?"
+    })
+    .join(" ")
+}
+
 pub fn problems(tab: BrowserTab) -> List<Text> { tab.texts(css(".problem .badge")) }
+
+pub fn marked_problems(tab: BrowserTab) -> List<Text> {
+  (codes, badges) = (tab.texts(css(".outline-row:has(.badge) .code")), problems(tab))
+  expect codes.size == badges.size and tab.texts(css(".outline .badge")) == badges
+  List.filled_by(codes.size, at => "{codes[at]} {badges[at]}")
+}
+
+pub const sample_problems: List<Text> = ["L0012 Unreachable", "L0027 Too early", "L0028 Dead end"]
 
 pub fn from_menu(tab: BrowserTab, item: Str) {
   tab.click("Story")
@@ -59,6 +79,12 @@ pub fn set_prefix(tab: BrowserTab, typed: Str) {
   tab.click(css("[role=menuitem]", showing: "Identifier prefix"))
   tab.type("Prefix", typed)
   tab.click("Set prefix")
+}
+
+pub fn open_as(prefix: Str) -> BrowserTab {
+  tab = open_sample(browser: prefix)
+  set_prefix(tab, prefix)
+  tab
 }
 
 // Returns the new line's identifier.
@@ -81,6 +107,15 @@ pub fn open_file(tab: BrowserTab, file: Str) {
 pub fn saved_file(tab: BrowserTab) -> Text {
   tab.click("Story")
   download(tab, "Save to a file")
+}
+
+pub fn edited(file: Str, old_text: Str, new_text: Str) -> Text {
+  (before, after) = file.cut_text(old_text)
+  before + new_text + (after else panic("the file doesn't have that text"))
+}
+
+pub fn with_second_row_as(file: Str, id: Str) -> Text {
+  edited(file, "\"id\": 2,\n      \"depth", "\"id\": {id}, \"depth")
 }
 
 pub fn stored_story(tab: BrowserTab) -> Text {
@@ -115,12 +150,16 @@ pub fn forge_save(
   theirs
 }
 
-// What a story from before facts had a start gains when it's saved.
-pub fn with_false_starts(file: Str) -> Text { file.replace(`"cues"`, `"start":"false","cues"`) }
-
 pub fn edit_row(tab: BrowserTab, number: Int, prefix: Str = "L") {
   tab.click(role(:tab, "Outline"))
   tab.click(row(number, prefix: prefix))
+}
+
+pub fn give(tab: BrowserTab, number: Int, name: Str) {
+  edit_row(tab, number)
+  tab.press_in("Speaker", "ctrl+a")
+  tab.paste("Speaker", name)
+  expect tab.value("Speaker") == name
 }
 
 pub fn open_script(tab: BrowserTab, name: Str) {

@@ -1,17 +1,10 @@
 // Opening files that have been edited by hand.
 import test_tabs { BrowserTab, css }
-import ./driving { add_line, drop_file, open_sample, problems, row, saved_file }
+import ./driving {
+  add_line, drop_file, edited, open_sample, problems, saved_file, with_second_row_as,
+}
 
 with test_tabs
-
-fn edited(file: Str, old_text: Str, new_text: Str) -> Text {
-  (before, after) = file.cut_text(old_text)
-  before + new_text + (after else panic("the file doesn't have that text"))
-}
-
-fn with_second_row_as(file: Str, id: Str) -> Text {
-  edited(file, "\"id\": 2,\n      \"depth", "\"id\": {id}, \"depth")
-}
 
 // The story, Undo and the count are all a fresh browser's.
 fn expect_no_change(tab: BrowserTab) {
@@ -54,15 +47,6 @@ test "a file with a row whose number is below 1 is refused" {
     "story.json has a row whose number is below 1: {code}. Nothing was changed."
   )
   expect_no_change(tab)
-}
-
-test "a story that got into storage with such a row still opens" {
-  tab = open_sample()
-  tab.store(:unsent, "story", with_second_row_as(saved_file(tab), "-2"))
-  tab.reload()
-  expect tab.texts(css(".outline .code"))[0] == "L-002"
-  tab.click(row(-2))
-  expect tab.value("Direction") == "without looking up"
 }
 
 fn with_count(file: Str, count: Int) -> Text {

@@ -3,55 +3,17 @@ import csv
 import json
 import test_tabs { BrowserTab, css, role }
 import ./driving {
-  Edit, add_line, drop_file, from_menu, make_edit, open_file, open_sample, problems, row,
-  saved_file, set_prefix, with_false_starts,
+  Edit, add_line, drop_file, from_menu, make_edit, open_as, open_file, open_sample, row, saved_file,
+  set_prefix,
 }
+import ./older_stories { before_prefixes }
 
 with test_tabs
-
-// The sample, as the page wrote it when an identifier was only a number.
-const saved_before: Str = embed "saved_before_prefixes.json"
 
 fn expect_prefix(tab: BrowserTab, prefix: Str) {
   tab.click("Story")
   expect tab.is_visible("Identifier prefix: {prefix}")
   tab.press("escape")
-}
-
-fn open_as(prefix: Str) -> BrowserTab {
-  tab = open_sample(browser: prefix)
-  set_prefix(tab, prefix)
-  tab
-}
-
-fn download_cast(tab: BrowserTab) -> Text {
-  tab.click("Recording scripts")
-  tab.click("Whole cast as CSV")
-  tab.click(role(:tab, "Outline"))
-  tab.downloads().last()?.text() else panic("it's just been downloaded")
-}
-
-test "a story from before prefixes has the same identifiers, problems and scripts" {
-  set_time_limit(120s)
-
-  tab = open_as("AK")
-  cast = download_cast(tab)
-  tab.type("Story title", "Prom")
-  if each(true, false) {
-    open_file(tab, saved_before)
-  } else {
-    tab.store(:unsent, "story", saved_before)
-    tab.reload()
-  }
-
-  expect json.equals(
-    saved_file(tab).replace(`"stet_version": 2,`, ""),
-    with_false_starts(saved_before),
-  )
-  expect tab.texts(css(".outline .code"))[..3] == ["L0002", "L0003", "L0004"]
-  expect problems(tab) == ["Unreachable", "Too early", "Dead end"]
-  expect download_cast(tab) == cast
-  expect add_line(tab) == "AK0043"
 }
 
 test "two writers who start from one story give out different identifiers" {
@@ -126,7 +88,7 @@ test "New story, Undo and another writer's file leave the prefix alone" {
 
 test "the warning about a file's count names the writer's own next identifier" {
   tab = open_as("AK")
-  drop_file(tab, saved_before.replace(`"next_id":43`, `"next_id":430000`))
+  drop_file(tab, before_prefixes.replace(`"next_id":43`, `"next_id":430000`))
   expect tab.has_text(css("dialog"), "AK430000")
 }
 
