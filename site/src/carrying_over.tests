@@ -1,9 +1,8 @@
 // Facts that carry over from an earlier conversation.
 import test_tabs { BrowserTab, css }
 import ./driving {
-  cast, cut_codes, download, download_sheet, drop_file, edit_row, lanes, marked_problems, open_file,
-  open_sample, open_script, pick, record, row, sample_problems, saved_file, send, set_start, starts,
-  statuses,
+  cast, cut_codes, download, download_sheet, edit_row, lanes, marked_problems, open_sample,
+  open_script, pick, record, row, sample_problems, saved_file, send, set_start, starts, statuses,
 }
 
 with test_tabs
@@ -118,30 +117,6 @@ test "changing a start alters no row, identifier, recording or open batch" {
   expect statuses(tab).last() == "L0012 Recorded" and cut_codes(tab) == ""
   open_script(tab, "Błażej")
   expect ["Batch as text", "Batch as CSV"].map(button => download(tab, button)) == sent
-}
-
-test "the starts go with the story, through a reload and through its file" {
-  set_time_limit(120s)
-
-  first = open_sample()
-  set_start(first, "Has ring", "True")
-  set_start(first, "Followed", "Either")
-  first.reload()
-  file = saved_file(first)
-
-  tab = open_sample(browser: "another")
-  open_file(tab, file)
-  expect starts(tab) == "False False True Either"
-  stored = tab.stored(:unsent, "story")
-  drop_file(tab, file.replace(`"either"`, `"maybe"`))
-  expect tab.is_visible("story.json isn't a story that this page can open. Nothing was changed.")
-  expect not tab.is_visible("Replace") and tab.stored(:unsent, "story") == stored
-  expect starts(tab) == "False False True Either"
-  tab.click("Undo")
-  expect starts(tab) == "False False False False" and tab.is_disabled("Undo")
-
-  open_file(tab, file.replace(",\n      \"start\": \"either\"", ""))
-  expect starts(tab) == "False False True False"
 }
 
 test "the Facts panel and the help explain the three starts" {

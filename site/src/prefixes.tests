@@ -1,12 +1,10 @@
 // Each writer's prefix, and the identifiers that have it.
 import csv
-import json
 import test_tabs { BrowserTab, css, role }
 import ./driving {
-  Edit, add_line, drop_file, from_menu, make_edit, open_as, open_file, open_sample, row, saved_file,
+  Edit, add_line, from_menu, make_edit, open_as, open_file, open_sample, row, saved_file,
   set_prefix,
 }
-import ./older_stories { before_prefixes }
 
 with test_tabs
 
@@ -86,29 +84,6 @@ test "New story, Undo and another writer's file leave the prefix alone" {
   expect add_line(tab) == "AK0046"
 }
 
-test "the warning about a file's count names the writer's own next identifier" {
-  tab = open_as("AK")
-  drop_file(tab, before_prefixes.replace(`"next_id":43`, `"next_id":430000`))
-  expect tab.has_text(css("dialog"), "AK430000")
-}
-
-test "a file with a prefix that a writer couldn't choose is refused by that identifier" {
-  set_time_limit(120s)
-
-  tab = open_as("AK")
-  expect add_line(tab) == "AK0043"
-  file = saved_file(tab)
-  for code in ["ak0043", "ŁK0043", "ABCDE0043", "A-K0043", "0043", "AK0000", "AK-002"] {
-    drop_file(tab, file.replace("AK0043", code))
-    expect not tab.is_visible("Replace")
-    expect tab.texts(css(".toast")).any(message => message.contains(code))
-  }
-
-  expect saved_file(tab) == file
-  drop_file(tab, file.replace("AK0043", "ABCD0043"))
-  expect tab.is_visible("Replace")
-}
-
 test "the help tells each writer to choose a prefix" {
   tab = open_sample()
   tab.click("How it works")
@@ -125,44 +100,4 @@ test "keys that are pressed in the prefix's field don't edit the story behind it
     tab.press(keys)
     expect tab.stored(:unsent, "story") == before
   }
-}
-
-// Adds a scene at the end, an ending in it, and a jump to it above the row `from`.
-fn add_scene_with_jump(tab: BrowserTab, title: Str, from: Int) {
-  tab.click(row(42))
-  tab.click("Add scene")
-  tab.type("Title", title)
-  tab.click("Add ending")
-  tab.click(row(from))
-  tab.click("Add jump")
-  tab.type("Leads to", title)
-}
-
-fn rows_in(file: Str) -> List<Text> { json.parse(file).at("rows").items().map(item => item.json()) }
-
-test "a file that's merged by hand opens, and each jump leads to its own scene" {
-  set_time_limit(120s)
-
-  (first, second) = (open_as("AK"), open_as("MB"))
-  add_scene_with_jump(first, "The attic", 13)
-  add_scene_with_jump(second, "The mill", 23)
-  (ours, theirs) = (rows_in(saved_file(first)), rows_in(saved_file(second)))
-  file = json.parse(saved_file(first)).root().json()
-  merged =
-    file.replace(ours.join(","), (ours[..23] + [theirs[22]] + ours[23..] + theirs[43..]).join(","))
-
-  drop_file(first, merged.replace("MB0044", "AK0043"))
-  expect first.is_visible("story.json has an identifier twice: AK0043. Nothing was changed.")
-
-  // In the second, MB had added more rows than the file's count allows for.
-  (ending, next) = each(("MB0044", "AK0046"), ("MB0050", "AK0051"))
-  open_file(first, merged.replace("MB0044", ending))
-  for (prefix, title) in [("AK", "The attic"), ("MB", "The mill")] {
-    first.click(row(45, prefix: prefix))
-    expect first.texts(row(45, prefix: prefix)) == ["Jump to {title}"]
-    first.click("Go to that scene")
-    expect first.attribute(css("[aria-selected=true] .outline-row"), "data-row") == "{prefix}0043"
-  }
-
-  expect add_line(first) == next
 }

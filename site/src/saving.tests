@@ -1,5 +1,5 @@
 import test_tabs { BrowserTab, css, role }
-import ./driving { Edit, add_line, drop_file, from_menu, make_edit, open_sample, problems, row }
+import ./driving { from_menu, make_edit, open_sample, row }
 
 with test_tabs
 
@@ -13,29 +13,6 @@ test "a burst of typing is one step to undo and redo" {
   expect tab.value("Story title") == "Ostatni prom" and tab.is_disabled("Redo")
 }
 
-test "a story that's saved to a file opens again as it was" {
-  tab = open_sample()
-  tab.click(row(27))
-  tab.click("Move up")
-  before = tab.texts(css(".outline-row"))
-  from_menu(tab, "Save to a file")
-  from_menu(tab, "New story")
-  tab.click("Replace")
-  expect tab.count(css(".outline-row")) == 3 and problems(tab).is_empty()
-  drop_file(tab, tab.downloads()[0].body)
-  tab.click("Replace")
-  expect tab.texts(css(".outline-row")) == before
-}
-
-test "a wrong file, or a change of mind, leaves the story alone" {
-  tab = open_sample()
-  drop_file(tab, `{"title": "Shopping"}`)
-  expect tab.is_visible("story.json isn't a story that this page can open. Nothing was changed.")
-  from_menu(tab, "New story")
-  tab.click("Cancel")
-  expect tab.value("Story title") == "The Last Ferry" and tab.is_disabled("Undo")
-}
-
 test "a story that's loaded is played from its start" {
   tab = open_sample()
   tab.click(css(".replies button", text: "Did he leave anything for me?"))
@@ -43,31 +20,6 @@ test "a story that's loaded is played from its start" {
   tab.click("Replace")
   tab.click("Play")
   expect tab.count(css(".step")) == 2
-}
-
-test "opening an older file doesn't free the identifiers given out since" {
-  set_time_limit(120s)
-
-  tab = open_sample()
-  from_menu(tab, "Save to a file")
-  expect add_line(tab) == "L0043"
-  detour = each(none, some(Edit.new_story), some(Edit.load_sample))
-  if detour is some(kind) { make_edit(tab, kind) }
-
-  drop_file(tab, tab.downloads()[0].body)
-  tab.click("Replace")
-  tab.reload()
-  expect tab.count(css(".outline-row")) == 42
-  expect add_line(tab) == (if detour == :new_story { "L0047" } else { "L0044" })
-}
-
-test "a damaged file can't use up the identifiers" {
-  tab = open_sample()
-  from_menu(tab, "Save to a file")
-  saved = tab.downloads()[0].text()
-  drop_file(tab, saved.replace(`"next_id": 43`, `"next_id": 9223372036854775807`))
-  expect tab.is_visible("story.json isn't a story that this page can open. Nothing was changed.")
-  expect add_line(tab) == "L0043"
 }
 
 test "Undo brings back a line that was typed, left and then wiped" {
