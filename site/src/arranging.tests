@@ -90,13 +90,3 @@ test "a line that's added at an ending, or with nothing selected, goes where it 
   tab.click("Add line")
   expect tab.texts(css(".outline .says"))[41..] == ["Staszek (no words yet)", "The far bank"]
 }
-
-test "a line that's added after an Undo gets an identifier of its own" {
-  tab = open_sample()
-  tab.click("Add line")
-  expect tab.texts(css(".row-panel .code")) == ["L0043"]
-  tab.click("Undo")
-  tab.reload()
-  tab.click("Add line")
-  expect tab.texts(css(".row-panel .code")) == ["L0044"]
-}

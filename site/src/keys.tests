@@ -16,17 +16,6 @@ test "an exchange can be written without leaving the keyboard" {
   expect tab.texts(css(".outline .says"))[38..40] == ["Player Tak.", "Błażej Cicho!"]
 }
 
-test "the keys move a row, and undo and redo that" {
-  tab = open_sample()
-  tab.click(row(2))
-  tab.press("alt+shift+down")
-  expect tab.texts(css(".outline .code"))[0] == "L0003"
-  tab.press("ctrl+z")
-  expect tab.texts(css(".outline .code"))[0] == "L0002"
-  tab.press("ctrl+shift+z")
-  expect tab.texts(css(".outline .code"))[0] == "L0003"
-}
-
 test "a jump that's moved is called what the outline calls it" {
   tab = open_sample()
   tab.click(row(11))

@@ -1,7 +1,10 @@
+// Playing by hand, and replaying sample routes.
 import test_tabs { BrowserTab, css, role, wait }
-import ./driving { open_file, open_sample, row, saved_file, set_start }
+import ./driving { from_menu, open_file, open_sample, row, saved_file, set_start }
 
 with test_tabs
+
+fn reply_with(tab: BrowserTab, words: Str) { tab.click(css(".replies button", text: words)) }
 
 fn play_route(tab: BrowserTab, problem_number: Int) {
   tab.click(css(".problem:nth-child({problem_number}) .small"))
@@ -39,23 +42,23 @@ test "each sample route can be played by hand, exactly as it's shown" {
   replies = tab.texts(css(".step.reply .words"))
   expect replies.size == 2
   tab.click("Start over")
-  for reply in replies { tab.click(css(".replies button", text: reply)) }
+  for reply in replies { reply_with(tab, reply) }
   expect tab.texts(css(".step"))[..shown.size] == shown
 }
 
 test "a playthrough can take a reply back, and go on to an ending" {
   tab = open_sample()
   for reply in ["Did he leave anything for me?", "He says the river is watched. Help me cross."] {
-    tab.click(css(".replies button", text: reply))
+    reply_with(tab, reply)
   }
 
   tab.click("Take back “He says the river is watched. Help me cross.”")
-  tab.click(css(".replies button", text: "I'll need something to pay my way."))
+  reply_with(tab, "I'll need something to pay my way.")
   expect tab.texts(css(".facts-now .mark")) == ["Seen letter", "Has ring"]
   expect tab.texts(css(".replies :enabled")) == ["Will this ring cover the fare?"]
   tab.click(css(".replies :enabled"))
   expect tab.texts(css(".facts-now .mark")) == ["Seen letter"]
-  tab.click(css(".replies button", text: "You spelled my name wrong."))
+  reply_with(tab, "You spelled my name wrong.")
   expect tab.is_visible("The conversation ends here.")
 }
 
@@ -68,6 +71,49 @@ test "a replay that's interrupted doesn't go on" {
   tab.click("Start over")
   wait(10s)
   expect tab.count(css(".step")) == 2 and tab.count(css(".replies :enabled")) == 2
+}
+
+test "a replay doesn't take the selection from someone who has begun to edit" {
+  tab = open_sample()
+  tab.click(css(".problem:nth-child(3) .small"))
+  tab.click(row(4))
+  wait(10s)
+  expect tab.texts(css(".row-panel .code")) == ["L0004"]
+}
+
+test "the route to a problem is withdrawn once it's mended" {
+  tab = open_sample()
+  tab.click(css(".problem:nth-child(2) .small"))
+  tab.click(row(27))
+  wait(10s)
+  tab.click("Require that fact")
+  tab.click("Play")
+  expect tab.count(css(".step")) == 0 and tab.has_text(css(".verdict"), "no longer such a route")
+}
+
+test "a fact that's sometimes true has a route for each side" {
+  tab = open_sample()
+  tab.click(row(38))
+  expect tab.texts(css(".arrival p")) == [
+    "Seen letter is always true",
+    "Password is sometimes true",
+    "Has ring is never true",
+    "Followed is never true",
+  ]
+  (side, reply) =
+    each(("true", "The heron flies at night."), ("false", "Will this ring cover the fare?"))
+  tab.click("Play a route where Password is {side}")
+  tab.click("Skip ahead")
+  expect tab.texts(css(".step.reply .words")).last() == reply
+}
+
+test "a story that's loaded is played from its start" {
+  tab = open_sample()
+  reply_with(tab, "Did he leave anything for me?")
+  from_menu(tab, "Load the sample")
+  tab.click("Replace")
+  tab.click("Play")
+  expect tab.count(css(".step")) == 2
 }
 
 test "a sample route can be played on" {
@@ -87,8 +133,6 @@ test "a fact shows as true as soon as the line that sets it is heard" {
 }
 
 fn ticked(tab: BrowserTab) -> List<Text> { tab.texts(css(".came-with label:has(:checked)")) }
-
-fn reply_with(tab: BrowserTab, words: Str) { tab.click(css(".replies button", text: words)) }
 
 test "a player comes with the facts at True, and chooses those at Either" {
   set_time_limit(120s)

@@ -1,4 +1,5 @@
-import test_tabs { BrowserTab, css, wait }
+// Rewriting a row in its panel, and the mentions that follow from its words.
+import test_tabs { BrowserTab, css }
 import ./driving { lanes, open_sample, pick, problems, row, type_at_end }
 
 with test_tabs
@@ -38,40 +39,6 @@ test "mending the sample's mistakes clears the list" {
   pick(tab, "Sets", "Followed")
   expect lanes(tab, 23) == "never never never always"
   expect problems(tab).is_empty() and tab.is_visible(css(".all-clear"))
-}
-
-test "the route to a problem is withdrawn once it's mended" {
-  tab = open_sample()
-  tab.click(css(".problem:nth-child(2) .small"))
-  tab.click(row(27))
-  wait(10s)
-  tab.click("Require that fact")
-  tab.click("Play")
-  expect tab.count(css(".step")) == 0 and tab.has_text(css(".verdict"), "no longer such a route")
-}
-
-test "a replay doesn't take the selection from someone who has begun to edit" {
-  tab = open_sample()
-  tab.click(css(".problem:nth-child(3) .small"))
-  tab.click(row(4))
-  wait(10s)
-  expect tab.texts(css(".row-panel .code")) == ["L0004"]
-}
-
-test "a fact that's sometimes true has a route for each side" {
-  tab = open_sample()
-  tab.click(row(38))
-  expect tab.texts(css(".arrival p")) == [
-    "Seen letter is always true",
-    "Password is sometimes true",
-    "Has ring is never true",
-    "Followed is never true",
-  ]
-  (side, reply) =
-    each(("true", "The heron flies at night."), ("false", "Will this ring cover the fare?"))
-  tab.click("Play a route where Password is {side}")
-  tab.click("Skip ahead")
-  expect tab.texts(css(".step.reply .words")).last() == reply
 }
 
 test "a speaker is suggested from the cast, and each row keeps its own fields" {

@@ -1,9 +1,8 @@
-// Each writer's prefix, and the identifiers that have it.
+// The identifiers that new rows get, and each writer's prefix.
 import csv
 import test_tabs { BrowserTab, css, role }
 import ./driving {
-  Edit, add_line, from_menu, make_edit, open_as, open_file, open_sample, row, saved_file,
-  set_prefix,
+  Edit, add_line, make_edit, open_as, open_file, open_sample, row, saved_file, set_prefix,
 }
 
 with test_tabs
@@ -22,6 +21,27 @@ test "two writers who start from one story give out different identifiers" {
   })
 
   expect codes == ["AK0043", "MB0043"]
+}
+
+test "a line that's added after an Undo gets an identifier of its own" {
+  tab = open_sample()
+  tab.click("Add line")
+  expect tab.texts(css(".row-panel .code")) == ["L0043"]
+  tab.click("Undo")
+  tab.reload()
+  tab.click("Add line")
+  expect tab.texts(css(".row-panel .code")) == ["L0044"]
+}
+
+test "the first lines of two new stories have different identifiers" {
+  tab = open_sample()
+  var codes = List<Text>()
+  for _ in 0..2 {
+    make_edit(tab, :new_story)
+    codes.append(tab.texts(css(".outline .code")))
+  }
+
+  expect codes == ["L0044", "L0047"]
 }
 
 test "a line keeps its prefix through a reload, another prefix and a move" {
@@ -88,16 +108,4 @@ test "the help tells each writer to choose a prefix" {
   tab = open_sample()
   tab.click("How it works")
   expect tab.has_text(css("dialog"), "Choose a prefix of your own")
-}
-
-test "keys that are pressed in the prefix's field don't edit the story behind it" {
-  tab = open_sample()
-  tab.type("Story title", "Prom")
-  before = tab.stored(:unsent, "story")
-  from_menu(tab, "Identifier prefix: L")
-  tab.type("Prefix", "AK")
-  for keys in ["ctrl+z", "ctrl+enter"] {
-    tab.press(keys)
-    expect tab.stored(:unsent, "story") == before
-  }
 }

@@ -1,10 +1,65 @@
-// Undo and Redo by their keys, in text fields.
-import test_tabs { BrowserTab, css }
+// Undo and Redo: what makes one step, and what their keys do in each field.
+import test_tabs { BrowserTab, css, role }
 import ./driving {
   edit_row, from_menu, make_edit, open_sample, row, stored_story, story_fields, type_at_end,
 }
 
 with test_tabs
+
+test "a burst of typing is one step to undo and redo" {
+  tab = open_sample()
+  tab.type("Story title", "Prom")
+  tab.type("Story title", "Ostatni prom")
+  tab.click("Undo")
+  expect tab.value("Story title") == "The Last Ferry" and tab.is_disabled("Undo")
+  tab.click("Redo")
+  expect tab.value("Story title") == "Ostatni prom" and tab.is_disabled("Redo")
+}
+
+test "Undo brings back a line that was typed, left and then wiped" {
+  tab = open_sample()
+  tab.click(row(2))
+  tab.type("Words", "Tak.")
+  tab.click("Play")
+  tab.click("Edit")
+  tab.type("Words", "")
+  tab.click("Undo")
+  expect tab.value("Words") == "Tak."
+}
+
+test "each visit to a field is a step of its own" {
+  set_time_limit(120s)
+
+  tab = open_sample()
+  tab.click(row(2))
+  for field in ["Story title", "Words", "Speaker", "Direction"] { undo_two_visits(tab, field) }
+  tab.click("Facts")
+  for field in ["Name of fact 1", "Cue words for Password"] { undo_two_visits(tab, field) }
+}
+
+fn undo_two_visits(tab: BrowserTab, field: Str) {
+  before = tab.value(field)
+  for typed in ["ab", "cd"] {
+    tab.type(field, typed)
+    tab.focus(role(:tab, "Outline"))
+  }
+
+  for expected in ["ab", before[..]] {
+    tab.click("Undo")
+    expect tab.value(field) == expected
+  }
+}
+
+test "the keys move a row, and undo and redo that" {
+  tab = open_sample()
+  tab.click(row(2))
+  tab.press("alt+shift+down")
+  expect tab.texts(css(".outline .code"))[0] == "L0003"
+  tab.press("ctrl+z")
+  expect tab.texts(css(".outline .code"))[0] == "L0002"
+  tab.press("ctrl+shift+z")
+  expect tab.texts(css(".outline .code"))[0] == "L0003"
+}
 
 fn words(tab: BrowserTab) -> Text { tab.texts(css(".outline .words")).join("|") }
 
@@ -118,4 +173,16 @@ test "AltGr+Z isn't Undo" {
   expect tab.is_disabled("Redo")
   tab.type("Words", "ż")
   expect tab.texts(row(43)) == ["ż"]
+}
+
+test "keys that are pressed in the prefix's field don't edit the story behind it" {
+  tab = open_sample()
+  tab.type("Story title", "Prom")
+  before = tab.stored(:unsent, "story")
+  from_menu(tab, "Identifier prefix: L")
+  tab.type("Prefix", "AK")
+  for keys in ["ctrl+z", "ctrl+enter"] {
+    tab.press(keys)
+    expect tab.stored(:unsent, "story") == before
+  }
 }
