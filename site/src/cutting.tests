@@ -1,6 +1,8 @@
 // Recordings whose rows have been deleted.
 import test_tabs { css }
-import ./driving { Edit, cut_codes, download_sheet, edit_row, make_edit, open_sample, record, row }
+import ./driving {
+  Edit, cast, cut_codes, download_sheet, edit_row, make_edit, open_sample, record, row,
+}
 
 with test_tabs
 
@@ -48,4 +50,20 @@ test "cut lines and open batches are within reach when nobody speaks" {
   expect tab.texts(css(".script td"))[..3] == ["L0044", "Unassigned", "Tak."]
   tab.click("Forget L0044")
   expect tab.has_text(css(".empty"), "Nobody speaks yet")
+}
+
+test "a recorded line that's been wiped isn't cut until its row is deleted" {
+  set_time_limit(120s)
+
+  tab = open_sample()
+  record(tab, "Staszek")
+  edit_row(tab, 39)
+  tab.type("Words", "")
+  expect cut_codes(tab) == "" and cast(tab)[4] == "Staszek 1 line, 0 pickups"
+
+  edit_row(tab, 39)
+  tab.click("Delete row")
+  expect cut_codes(tab) == "L0039" and not cast(tab).any(member => member.contains("Staszek"))
+  expect download_sheet(tab, "Download CSV")[1..]
+    == [["L0039", "Staszek", "Zośka? So my letter found you.", "from the far bank"]]
 }

@@ -1,6 +1,8 @@
 import csv
-import test_tabs { css, role }
-import ./driving { cast, open_sample, open_script, row }
+import test_tabs { BrowserTab, css, role }
+import ./driving {
+  cast, download, edit_row, from_menu, give, make_edit, open_sample, open_script, row,
+}
 
 with test_tabs
 
@@ -72,4 +74,47 @@ test "Excel with Polish settings reads each sheet as seven columns" {
   expect sheet.all(cells => cells.size == 7)
   expect sheet[0].join("|") == "ID|Character|Scene|Line|Direction|Comes after|Note"
   expect sheet.filter(cells => cells[3] == words).map(cells => cells[0]) == ["L0043"]
+}
+
+fn shown_script(tab: BrowserTab) -> Text {
+  tab.click("Recording scripts")
+  tab.texts(css(".script h2")).join("|")
+}
+
+test "the chosen script stays chosen, and the first stands in while its character is gone" {
+  set_time_limit(120s)
+
+  tab = open_sample()
+  expect shown_script(tab) == "Halina"
+  open_script(tab, "Cut lines")
+  tab.click(role(:tab, "Outline"))
+  expect shown_script(tab) == "Cut lines"
+
+  open_script(tab, "Staszek")
+  give(tab, 39, "STASZEK")
+  expect shown_script(tab) == "STASZEK"
+  give(tab, 39, "player")
+  expect shown_script(tab) == "Halina" and cast(tab)[1] == "Player 13 lines, 13 pickups"
+  expect cast(tab).map(member => Text(member.cut(' ').0)) == ["Halina", "Player", "Wrona", "Błażej"]
+  tab.click("Undo")
+  expect tab.texts(css(".script h2")) == ["STASZEK"]
+}
+
+test "whatever is left blank has a stand-in, on the page and in the downloads" {
+  set_time_limit(120s)
+
+  tab = open_sample()
+  make_edit(tab, :new_story)
+  make_edit(tab, :add_fact)
+  edit_row(tab, 43)
+  tab.type("Title", "")
+  expect tab.texts(css(".lane-name")) == ["Fact 1"]
+  expect tab.texts(css(".outline .says"))
+    == ["Untitled scene", "Unassigned (no words yet)", "The end"]
+
+  from_menu(tab, "Save to a file")
+  tab.click("Recording scripts")
+  expect download(tab, "Download script")
+    == "\nRecording script for Unassigned\n\n== Untitled scene ==\n\nL0044\n  (no words yet)\n"
+  expect tab.downloads().map(file => file.name) == ["untitled.json", "unassigned.txt"]
 }

@@ -1,5 +1,5 @@
 import test_tabs { BrowserTab, becomes_true, css, role }
-import ./driving { open_sample, row }
+import ./driving { open_sample, row, row_count }
 import ./rules/draft { line, scene }
 import ./rules/examples { story_of }
 import ./rules/story_file { for_storage }
@@ -14,6 +14,19 @@ test "an exchange can be written without leaving the keyboard" {
   tab.press("enter")
   tab.type("Words", "Cicho!")
   expect tab.texts(css(".outline .says"))[38..40] == ["Player Tak.", "Błażej Cicho!"]
+}
+
+test "Ctrl+Shift+Enter adds a line, and no key adds a row from the scripts" {
+  tab = open_sample()
+  tab.click(row(2))
+  tab.press_in("Words", "ctrl+shift+enter")
+  expect tab.texts(css(".outline .code"))[..3] == ["L0002", "L0043", "L0003"]
+  expect tab.texts(row(43, ".speaker")) == ["Halina"] and tab.value("Words") == ""
+
+  tab.click("Recording scripts")
+  for keys in ["ctrl+enter", "ctrl+shift+enter"] { tab.press(keys) }
+  tab.click(role(:tab, "Outline"))
+  expect row_count(tab) == 43
 }
 
 test "a jump that's moved is called what the outline calls it" {

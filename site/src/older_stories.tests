@@ -2,9 +2,9 @@
 import json
 import test_tabs { BrowserTab, css, role }
 import ./driving {
-  add_line, cast, download_sheet, give, lanes, marked_problems, open_as, open_file, open_sample,
-  open_script, problems, row, sample_problems, saved_file, send, set_start, starts, statuses,
-  with_second_row_as,
+  add_line, cast, download_sheet, drop_file, give, lanes, marked_problems, open_as, open_file,
+  open_sample, open_script, problems, row, sample_problems, saved_file, send, set_start, starts,
+  statuses, with_second_row_as,
 }
 
 with test_tabs
@@ -136,6 +136,21 @@ test "batches under two spellings of a name both open, and the later can be conf
   }
 
   expect cast(tab).has("Stary Jan 2 lines, 0 pickups") and tab.count(css(".batch")) == 0
+}
+
+test "one of two such batches can be cancelled, but two that differ only in case are refused" {
+  set_time_limit(120s)
+
+  file = file_with_two_batches()
+  tab = open_sample()
+  open_file(tab, file)
+  open_script(tab, "Stary Jan")
+  tab.click(css(".batch:not(:last-child) button", text: "Cancel batch"))
+  expect download_sheet(tab, "Batch as CSV")[1..].map(cells => cells[0]) == ["L0010"]
+  expect statuses(tab) == ["L0008 New", "L0010 New"] and tab.is_disabled("Send pickups")
+
+  drop_file(tab, file.replace("Stary  Jan", "STARY JAN"))
+  expect tab.is_visible("story.json has two open batches for STARY JAN. Nothing was changed.")
 }
 
 test "a story that got into storage with a row numbered below 1 still opens" {

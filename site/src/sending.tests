@@ -1,8 +1,8 @@
 // Sending a character's pickups, and confirming what was recorded.
 import test_tabs { BrowserTab, css, role }
 import ./driving {
-  add_line, cast, confirm, cut_codes, download, download_sheet, edit_row, open_sample, open_script,
-  pick, record, send, statuses,
+  add_line, cast, confirm, cut_codes, download, download_sheet, edit_row, give, open_sample,
+  open_script, pick, record, send, statuses,
 }
 
 with test_tabs
@@ -167,6 +167,22 @@ test "a confirmation that's put off records nothing, and starts again with every
   expect statuses(tab) == halina_is_new
   tab.click("Confirm…")
   expect tab.count(css("dialog tbody :checked")) == 5 and tab.is_visible("Confirm 5 lines")
+}
+
+test "of two batches that have one line, the one that's confirmed last stands" {
+  set_time_limit(120s)
+
+  tab = open_sample()
+  send(tab, "Wrona")
+  give(tab, 15, "Staszek")
+  record(tab, "Staszek")
+  open_script(tab, "Wrona")
+  confirm(tab)
+  open_script(tab, "Staszek")
+  expect statuses(tab) == ["L0015 Changed", "L0039 Recorded"]
+  expect tab.texts(css(".was"))
+    == ["Was Wrona (bored, and cold): Curfew, miss. Where are you off to?"]
+  expect cast(tab)[2..4] == ["Staszek 2 lines, 1 pickup", "Wrona 4 lines, 0 pickups"]
 }
 
 test "the help explains the round from sending to confirming" {

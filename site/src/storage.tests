@@ -2,11 +2,15 @@
 import json
 import test_tabs { css, role, wait }
 import ./driving {
-  Edit, add_line, clear_site_data, edit_refused, from_menu, lost_warning, make_edit,
+  Edit, add_line, clear_site_data, download, edit_refused, from_menu, lost_warning, make_edit,
   open_for_any_edit, open_sample, pick, row, row_count, saved_file, set_prefix, stored_story,
+  type_at_end,
 }
 
 with test_tabs
+
+const failed_warning =
+  "This browser couldn't save your changes. To keep them, use Story, Save to a file."
 
 test "a change outlasts a reload" {
   tab = open_sample()
@@ -48,8 +52,7 @@ test "the page warns, and asks before it's left, for just as long as anything is
   tab.set_storage_full(true)
   for kind in Edit.all {
     make_edit(tab, kind)
-    expect tab.texts(role(:alert))
-      == ["This browser couldn't save your changes. To keep them, use Story, Save to a file."]
+    expect tab.texts(role(:alert)) == [failed_warning]
   }
 
   has_room = each(true, false)
@@ -138,6 +141,29 @@ test "the page says so if the saved story is damaged" {
   tab.store(:unsent, "story", "\{")
   tab.reload()
   expect tab.has_text(role(:alert), "couldn't be read")
+}
+
+test "a failed save is warned of above an unreadable story, and a good save ends both warnings" {
+  set_time_limit(120s)
+
+  unreadable_warning = "The story saved in this browser couldn't be read, so this is the sample. "
+    + "The Story menu can download what was saved."
+  tab = open_sample()
+  tab.store(:unsent, "story", "\{")
+  tab.reload()
+  expect tab.texts(role(:alert)) == [unreadable_warning]
+
+  tab.set_storage_full(true)
+  type_at_end(tab, "Story title", "!")
+  expect tab.texts(role(:alert)) == [failed_warning, unreadable_warning]
+  expect tab.texts(css(".alert.danger")) == [failed_warning]
+  expect tab.texts(css(".alert.warning")) == [unreadable_warning]
+
+  tab.set_storage_full(false)
+  type_at_end(tab, "Story title", "?")
+  expect tab.value("Story title") == "The Last Ferry!?" and tab.count(role(:alert)) == 0
+  tab.click("Story")
+  expect download(tab, "Download the unreadable story") == "\{"
 }
 
 test "a saved story that can't be read can be downloaded" {

@@ -1,7 +1,8 @@
 // Undo and Redo: what makes one step, and what their keys do in each field.
 import test_tabs { BrowserTab, css, role }
 import ./driving {
-  edit_row, from_menu, make_edit, open_sample, row, stored_story, story_fields, type_at_end,
+  add_line, edit_row, from_menu, make_edit, open_sample, row, row_count, stored_story, story_fields,
+  type_at_end,
 }
 
 with test_tabs
@@ -48,6 +49,20 @@ fn undo_two_visits(tab: BrowserTab, field: Str) {
     tab.click("Undo")
     expect tab.value(field) == expected
   }
+}
+
+test "Undo has the last 200 steps, and frees none of their identifiers" {
+  set_time_limit(300s)
+
+  // Keys and a small window keep these 401 steps quick.
+  tab = open_sample()
+  tab.resize(1440, 400)
+  tab.click("Add line")
+  for _ in 0..200 { tab.press("ctrl+shift+enter") }
+  for _ in 0..200 { tab.press("ctrl+z") }
+  tab.resize(1440, 2400)
+  expect tab.is_disabled("Undo") and row_count(tab) == 43 and tab.count(row(43)) == 1
+  expect add_line(tab) == "L0244"
 }
 
 test "the keys move a row, and undo and redo that" {
