@@ -1,9 +1,10 @@
 // Recording scripts as files: plain text for the booth, and CSV for a spreadsheet.
 import csv
 import unicode
+import ./characters { speaker_of }
 import ./ids { code_of }
 import ./recordings { Batch, Recording, ScriptLine }
-import ./rows { Row, speaker_of, spoken_words }
+import ./rows { Row, spoken_words }
 import ./script { Script, Take }
 
 pub const unheard_note = "Can never be heard"
@@ -37,13 +38,13 @@ fn all_lines(script: Script) -> List<ScriptLine> {
 }
 
 pub fn as_text(title: Str, script: Script) -> Text {
-  text_of(title, script.name, all_lines(script))
+  text_of(title, script.character, all_lines(script))
 }
 
 pub fn batch_as_text(batch: Batch) -> Text { text_of(batch.title, batch.character, batch.lines) }
 
-fn text_of(title: Str, name: Str, lines: [ScriptLine]) -> Text {
-  var text = "{title}\nRecording script for {name}\n"
+fn text_of(title: Str, character: Str, lines: [ScriptLine]) -> Text {
+  var text = "{title}\nRecording script for {character}\n"
   for line in lines {
     if line.starts_scene { text.add(heading(line.scene)) }
     text.add("\n{code_of(line.id)}\n")
@@ -66,7 +67,10 @@ const script_columns: List<Text> = [
 ]
 
 pub fn as_csv(scripts: [Script]) -> Text {
-  sheet_of(script_columns, scripts.flat_map(script => cells_of(script.name, all_lines(script))))
+  sheet_of(
+    script_columns,
+    scripts.flat_map(script => cells_of(script.character, all_lines(script))),
+  )
 }
 
 pub fn batch_as_csv(batch: Batch) -> Text {
@@ -82,10 +86,10 @@ pub fn cuts_as_csv(cuts: [Recording]) -> Text {
   ]))
 }
 
-fn cells_of(name: Str, lines: [ScriptLine]) -> List<List<Text>> {
+fn cells_of(character: Str, lines: [ScriptLine]) -> List<List<Text>> {
   lines.map(line => [
     code_of(line.id),
-    name,
+    character,
     line.scene,
     line.words,
     line.direction,

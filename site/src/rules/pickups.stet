@@ -1,9 +1,10 @@
 // What each actor has still to record, and what was recorded for lines that have gone.
+import ./characters { character_key, speaker_key_of }
 import ./evidence { is_possible }
 import ./exports { is_printout, printed }
 import ./reach { Reach }
 import ./recordings { Batch, Recording, is_take_of, recording_of, status_of }
-import ./rows { Row, character_key, character_of, spoken_words }
+import ./rows { Row, spoken_words }
 import ./script { Script, Take, scripts_of }
 import ./story { Story }
 
@@ -41,7 +42,7 @@ pub proof fn no_line_is_missed(story: Story, reach: Reach, script: Script, at: S
 
   require at < story.rows.size == reach.flow.nodes.size and story.rows[at].kind.is_spoken
   require scripts_of(story, reach) returns _ and scripts_of(story, reach).has(script)
-  require script.character == character_of(row)
+  require script.key == speaker_key_of(row)
   require is_wanted(story, row) and is_possible(reach.flow, :heard, at)
 
   claim if pickups_of(story, script) returns pickups {
@@ -57,14 +58,14 @@ pub proof fn no_line_is_wasted(story: Story, reach: Reach, script: Script) {
   require scripts_of(story, reach) returns _ and scripts_of(story, reach).has(script)
   claim if pickups_of(story, script) returns pickups {
     has_no_repeat(pickups) and every line in pickups {
-      character_of(line.row) == script.character
+      speaker_key_of(line.row) == script.key
         and is_wanted(story, line.row)
         and any at, row in story.rows { row == line.row and is_possible(reach.flow, :heard, at) }
     }
   }
 
   prove has_no_repeat(script.takes)
-  prove every line in script.takes { character_of(line.row) == script.character }
+  prove every line in script.takes { speaker_key_of(line.row) == script.key }
   prove every line in script.takes {
     any at, row in story.rows {
       row == line.row and line.can_be_heard == is_possible(reach.flow, :heard, at)
@@ -78,15 +79,16 @@ pub fn send_pickups(edit story: Story, script: Script) -> ignorable Bool {
   spec pickups = pickups_of(old story, script)
   claim if has_no_repeat(script.takes) {
     result
-      == (pickups.size > 0
-        and every batch in (old story).batches { not batch.is_for(character_key(script.name)) })
+      == (pickups.size > 0 and every batch in (old story).batches {
+        not batch.is_for(character_key(script.character))
+      })
   }
 
   // The new batch has each pickup as it's written, and nothing else changes.
   claim if result {
     story.batches.last() is some(batch)
       and story.batches == (old story).batches + [batch]
-      and batch.character == script.name
+      and batch.character == script.character
       and is_printout(batch.lines, pickups)
   } else {
     story.batches == (old story).batches
@@ -95,7 +97,7 @@ pub fn send_pickups(edit story: Story, script: Script) -> ignorable Bool {
   claim story.rows == (old story).rows and story.recordings == (old story).recordings
 
   lines = printed(pickups_of(story, script), line => note_for(story, line.row))
-  story.open_batch(Batch { title: story.title, character: script.name, lines })
+  story.open_batch(Batch { title: story.title, character: script.character, lines })
 }
 
 fn note_for(story: Story, row: Row) -> Text {
@@ -111,17 +113,13 @@ pub fn was(recording: Recording) -> Text {
 // Adds an empty script for each character who has a batch open, but no lines left.
 pub fn with_batches(story: Story, scripts: [Script]) -> List<Script> {
   claim every batch in story.batches {
-    any script in result { batch.is_for(script.character) }
+    any script in result { batch.is_for(script.key) }
   }
 
   var cast: List<Script> = scripts
   for batch in story.batches {
-    if cast.any(script => batch.is_for(script.character)) { continue }
-    cast.push(Script {
-      character: character_key(batch.character),
-      name: batch.character,
-      takes: [],
-    })
+    if cast.any(script => batch.is_for(script.key)) { continue }
+    cast.push(Script { key: character_key(batch.character), character: batch.character, takes: [] })
   }
 
   cast

@@ -71,7 +71,7 @@ test "a character with two batches from before names were joined is in the cast 
   expect send_pickups(edit story, scripts(story)[0])
   batches = ["Stary Jan", "Stary  Jan"].map(character => Batch { ..story.batches[0], character })
   earlier = Story.of("", story.facts, story.rows, batches: batches) else panic("it's sound")
-  expect with_batches(earlier, scripts(earlier)).map(script => script.name)
+  expect with_batches(earlier, scripts(earlier)).map(script => script.character)
     == ["Ola", "Player", "Stary Jan"]
 }
 

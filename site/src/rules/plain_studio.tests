@@ -135,7 +135,7 @@ fn take_step_at(edit story: Story, edit model: Model, step: Step, row: Row) {
       }
 
       for script in scripts_of(story, Reach(flow_of(story.rows, story.facts))) {
-        if script.character == said.character { send_pickups(edit story, script) }
+        if Text(script.key) == said.character { send_pickups(edit story, script) }
       }
     }
   }
@@ -148,7 +148,7 @@ fn expect_agreement(story: Story, model: Model) {
     }
 
     expect pickups_of(story, script).map(line => code_of(line.row.id))
-      == model.pickups(story, script.character).map(line => line.0)
+      == model.pickups(story, Text(script.key)).map(line => line.0)
   }
 
   expect story.batches.size == model.sent.size

@@ -2,8 +2,9 @@
 // row once said, so no edit of the outline reaches them.
 import json { Json }
 import unicode
+import ./characters { CharacterKey, character_key, speaker_key_of, speaker_of }
 import ./ids { RowId }
-import ./rows { Row, character_key, character_of, speaker_of }
+import ./rows { Row }
 
 pub data Recording { key id: RowId, character: Text, words: Text, direction: Text = "" }
 pub Recording is Json
@@ -32,7 +33,7 @@ pub fn as_recorded(row: Row) -> Recording {
 
 pub spec fn is_take_of(recording: Recording, row: Row) -> Bool {
   recording.id == row.id
-    and character_key(recording.character) == character_of(row)
+    and character_key(recording.character) == speaker_key_of(row)
     and unicode.trim(recording.words) == unicode.trim(row.content.text)
     and unicode.trim(recording.direction) == unicode.trim(row.content.direction)
 }
@@ -45,7 +46,7 @@ pub fn status_of(recordings: [Recording], row: Row) -> Status {
   recording = recording_of(recordings, row.id) else return :new
   if unicode.trim(recording.words) != unicode.trim(row.content.text) { return :changed }
   if unicode.trim(recording.direction) != unicode.trim(row.content.direction) { return :changed }
-  if character_key(recording.character) == character_of(row) { :recorded } else { :changed }
+  if character_key(recording.character) == speaker_key_of(row) { :recorded } else { :changed }
 }
 
 pub fn has_one_each(recordings: [Recording]) -> Bool {
@@ -94,7 +95,7 @@ pub data ScriptLine {
 pub data Batch { title: Text, character: Text, lines: List<ScriptLine> }
 pub Batch is Json
 
-pub fn Batch.is_for(self, character: Str) -> Bool { character_key(@character) == character }
+pub fn Batch.is_for(self, key: CharacterKey) -> Bool { character_key(@character) == key }
 
 pub fn Batch.as_recorded(self, line: ScriptLine) -> Recording {
   Recording { id: line.id, character: @character, words: line.words, direction: line.direction }

@@ -1,7 +1,6 @@
 // The rows of an outline. They're kept in one list, from top to bottom, and each says how deeply
 // it's nested. A row's *branch* is the row and all that's nested under it.
 import json { Json }
-import unicode
 import ./facts { Mark }
 import ./ids { RowId }
 
@@ -63,34 +62,6 @@ pub fn Row.words(self) -> Text {
 
 pub fn spoken_words(text: Str) -> Text {
   if text.is_blank() { "(no words yet)" } else { text.trim() }
-}
-
-const nobody = "Unassigned"
-
-pub fn speaker_of(row: Row) -> Text {
-  if row.kind == :reply { return "Player" }
-  if is_nameless(row.content.speaker) { nobody } else { unicode.trim(row.content.speaker) }
-}
-
-pub fn character_of(row: Row) -> Text { character_key(speaker_of(row)) }
-
-// Names are one character if they differ only in case, in the kind or number of their spaces, or in
-// what can't be seen, such as a pasted soft hyphen.
-pub fn character_key(name: Str) -> Text {
-  if is_nameless(name) { return unicode.name_key(nobody) }
-  var seen = ""
-  for char in name.chars {
-    if not is_unseen(char) { seen.push_char(char) }
-  }
-
-  unicode.name_key(unicode.words(seen).join(" "))
-}
-
-fn is_nameless(name: Str) -> Bool { name.chars.all(char => char.is_space() or is_unseen(char)) }
-
-fn is_unseen(char: Char) -> Bool {
-  is_control = char is '\u{0}'..='\u{1f}' | '\u{7f}'..='\u{9f}'
-  unicode.is_default_ignorable(char) or (is_control and not char.is_space())
 }
 
 // Scenes, and only scenes, are at the top level. Any other row is inside one that can hold it.

@@ -1,24 +1,25 @@
 // The recording script. It's made from the outline's rows and not from its routes, so a line in a
 // shared scene is there once, however many ways lead to it.
 import unicode
+import ./characters { CharacterKey, character_key, speaker_key_of, speaker_of }
 import ./evidence { can_happen, is_possible }
 import ./flow { Flow, Visit }
 import ./ids { RowId, code_of, ids_print_differently }
 import ./reach { Reach }
-import ./rows { Row, character_key, character_of, scene_of, speaker_of }
+import ./rows { Row, scene_of }
 import ./story { Story }
 
 // Returns each character's rows, in the order that the characters first speak.
-pub fn parts_of(story: Story) -> Map<Text, List<Size>> {
+pub fn parts_of(story: Story) -> Map<CharacterKey, List<Size>> {
   // Every spoken row is in its character's part, and a part has nothing else.
   claim every at, row in story.rows {
-    if row.kind.is_spoken { result.get(character_of(row)) is some(part) and part.has(at) }
+    if row.kind.is_spoken {
+      result.get(speaker_key_of(row)) is some(part) and part.has(at)
+    }
   }
 
-  claim every character, part in result {
-    every at in part {
-      at < story.rows.size and is_said_by(story.rows[at], character)
-    }
+  claim every key, part in result {
+    every at in part { at < story.rows.size and is_said_by(story.rows[at], key) }
   }
 
   // No identifier comes twice.
@@ -28,7 +29,7 @@ pub fn parts_of(story: Story) -> Map<Text, List<Size>> {
     }
   }
 
-  var parts = Map<Text, List<Size>>()
+  var parts = Map<CharacterKey, List<Size>>()
   for at, row in story.rows {
     invariant every _, part in parts {
       every later, position in part {
@@ -36,14 +37,14 @@ pub fn parts_of(story: Story) -> Map<Text, List<Size>> {
       }
     }
 
-    if row.kind.is_spoken { parts.get_or_insert(character_of(row), []).push(at) }
+    if row.kind.is_spoken { parts.get_or_insert(speaker_key_of(row), []).push(at) }
   }
 
   parts
 }
 
-spec fn is_said_by(row: Row, character: Str) -> Bool {
-  row.kind.is_spoken and character_of(row) == character
+spec fn is_said_by(row: Row, key: CharacterKey) -> Bool {
+  row.kind.is_spoken and speaker_key_of(row) == key
 }
 
 pub fn cast_of(story: Story) -> List<Text> {
@@ -54,7 +55,8 @@ pub fn cast_of(story: Story) -> List<Text> {
 // all.
 pub data Take { row: Row, scene: Row, lead_ins: List<Row>, can_be_heard: Bool }
 
-pub data Script { key character: Text, name: Text, takes: List<Take> }
+// `character` is the name as it was typed on the first line.
+pub data Script { key key: CharacterKey, character: Text, takes: List<Take> }
 
 pub fn scripts_of(story: Story, reach: Reach) -> List<Script> {
   require reach.flow.nodes.size == story.rows.size
@@ -64,7 +66,7 @@ pub fn scripts_of(story: Story, reach: Reach) -> List<Script> {
   claim every at, row in story.rows {
     if row.kind.is_spoken {
       any script in result {
-        script.character == character_of(row) and any line in script.takes {
+        script.key == speaker_key_of(row) and any line in script.takes {
           line.row == row and line.can_be_heard == is_possible(reach.flow, :heard, at)
         }
       }
@@ -73,14 +75,14 @@ pub fn scripts_of(story: Story, reach: Reach) -> List<Script> {
 
   // A script has nothing else, and is headed with its character's name.
   claim every script in result {
-    character_key(script.name) == script.character and every line in script.takes {
-      story.rows.has(line.row) and is_said_by(line.row, script.character)
+    character_key(script.character) == script.key and every line in script.takes {
+      story.rows.has(line.row) and is_said_by(line.row, script.key)
     }
   }
 
   // A character has only one script.
   claim every a in 0..result.size {
-    every b in 0..a { result[a].character != result[b].character }
+    every b in 0..a { result[a].key != result[b].key }
   }
 
   // No identifier is printed twice, in one script or in two.
@@ -96,9 +98,9 @@ pub fn scripts_of(story: Story, reach: Reach) -> List<Script> {
 
   rows = story.rows
   lead_ins = lead_ins_of(rows, reach)
-  scripts = parts_of(story).map((character, part) => Script {
-    character,
-    name: speaker_of(rows[part[0]]),
+  scripts = parts_of(story).map((key, part) => Script {
+    key,
+    character: speaker_of(rows[part[0]]),
     takes: part.map(at => Take {
       row: rows[at],
       scene: rows[scene_of(rows, at)],

@@ -1,5 +1,4 @@
 import csv
-import unicode
 import ./draft { ending, jump, line, reply, scene }
 import ./examples { Seed, coin, grown_from, scripts, story_of }
 import ./exports { as_csv, as_text, file_name }
@@ -15,56 +14,9 @@ fn two_ways_in() -> List<Script> {
 }
 
 test "a character has one script, however the name is typed" {
-  sizes = two_ways_in().map(script => "{script.name} {script.takes.size} {script.word_count()}")
+  sizes =
+    two_ways_in().map(script => "{script.character} {script.takes.size} {script.word_count()}")
   expect sizes == ["Player 2 2", "Żaneta 2 4"]
-}
-
-// How one letter of a name is typed, and what's pasted in before it.
-data Typing { is_upper: Bool, is_decomposed: Bool, unseen: u8, space: u8 }
-
-const names: List<Text> = ["Stary Jan", "StaryJan", "Star yJan", "Błażej", "Błazej", "Blazej", ""]
-const spaces: List<Text> = [" ", "  ", "\u{a0}", "\t", "\u{2009}\u{202f}", " \u{200b} ", "\u{3000}"]
-
-const unseen: List<Text> = [
-  "",
-  "\u{ad}",
-  "\u{200b}",
-  "\u{200d}",
-  "\u{200e}",
-  "\u{2060}",
-  "\u{fe0f}",
-  "\u{feff}",
-  "\u{0}",
-  "\u{7f}",
-]
-
-fn typed(name: Str, typings: [Typing]) -> Text {
-  var text = ""
-  for at, char in " {name} ".chars.list() {
-    typing = typings[at]
-    hidden = unseen[typing.unseen % unseen.size]
-    letter = if typing.is_upper { unicode.upper("{char}") } else { "{char}" }
-    shown = if char == ' ' { spaces[typing.space % spaces.size] } else { letter }
-    for part in (if typing.is_decomposed { unicode.nfd(shown) } else { shown }).chars {
-      text.add("{hidden}{part}")
-    }
-  }
-
-  text
-}
-
-test "two names have one script if, and only if, they read the same" (
-  one: [Typing; 11],
-  other: [Typing; 11],
-) {
-  for name in names {
-    for other_name in names {
-      lines = [line(typed(name, one), "Tak."), line(typed(other_name, other), "Nie.")]
-      cast = scripts(story_of([scene("Gate", lines)]))
-      expect cast.size == (if name == other_name { 1 } else { 2 })
-      expect (cast[0].name == "Unassigned") == name.is_empty()
-    }
-  }
 }
 
 test "words that a no-break space joins are counted apart" {

@@ -3,13 +3,14 @@
 // is tested against the same claims as it's read, so no handler can make one that wouldn't load.
 import json { Json }
 import unicode
+import ./characters { CharacterKey, character_key }
 import ./facts { Fact, FactId, Mark, max_facts, no, set_mark }
 import ./ids { Prefix, RowId }
 import ./mentions { matches_new_word }
 import ./recordings {
   Batch, Recording, as_recorded, has_one_each, is_replaced, is_take_of, put, status_of,
 }
-import ./rows { Content, Kind, Row, branch_end, character_key, is_well_nested }
+import ./rows { Content, Kind, Row, branch_end, is_well_nested }
 
 pub type Story {
   pub title: Text,
@@ -423,13 +424,13 @@ spec fn lost_only_mark(before: [Mark], after: [Mark], id: FactId) -> Bool {
   every mark: Mark { after.has(mark) == (before.has(mark) and mark.fact != id) }
 }
 
-pub fn Story.batch_position(self, character: Str) -> Size? {
+pub fn Story.batch_position(self, key: CharacterKey) -> Size? {
   claim match result {
-    some(at) => at < @batches.size and @batches[at].is_for(character)
-    none => every batch in @batches { not batch.is_for(character) }
+    some(at) => at < @batches.size and @batches[at].is_for(key)
+    none => every batch in @batches { not batch.is_for(key) }
   }
 
-  @batches.find_where(batch => batch.is_for(character))
+  @batches.find_where(batch => batch.is_for(key))
 }
 
 // Returns false if it's empty or has a line twice, or its character has one open already.

@@ -1,8 +1,8 @@
 import extra/tree_view
 import extra/tree_view/movable
+import ../rules/characters { speaker_of }
 import ../rules/ids { code_of, id_of }
 import ../rules/recordings { status_of }
-import ../rules/rows { speaker_of }
 import ../rules/wiring { jumps_to }
 import ../state/analysis
 import ../state/editor

@@ -1,8 +1,8 @@
 import icons { Icon }
+import ../rules/characters { speaker_of }
 import ../rules/facts { Mark, is_true, nothing_true }
 import ../rules/flow { Visit }
 import ../rules/playing { outcome }
-import ../rules/rows { speaker_of }
 import ../state/analysis
 import ../state/editor
 import ../state/player

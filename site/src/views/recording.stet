@@ -3,6 +3,7 @@ import fields
 import icons { Icon }
 import extra/data_table { DataTable }
 import widgets/tabs
+import ../rules/characters { CharacterKey }
 import ../rules/exports { as_csv, as_text, quoted, unheard_note }
 import ../rules/ids { code_of, id_of }
 import ../rules/pickups { cut_lines, pickups_of, with_batches }
@@ -20,19 +21,21 @@ import ./take { TakeButtons, WhatWasRecorded }
 
 type Sheet = script(Script) | cuts
 
-// It's none while the cut lines are chosen.
-var chosen_character: Text? = ""
+// A choice outlasts edits of its sheet, and a visit to the outline.
+type Choice = script_of(CharacterKey) | cuts
 
-fn character_in(sheet: Sheet) -> Text? {
-  if sheet is :script(script) { script.character } else { none }
+// The first sheet is shown until there's a choice, and while the chosen character has no script.
+var choice: Choice? = none
+
+fn choice_of(sheet: Sheet) -> Choice {
+  if sheet is :script(script) { :script_of(script.key) } else { :cuts }
 }
 
 pub view Recording() {
   live scripts = with_batches(editor.story, scripts_of(editor.story, analysis.reach))
   live cuts = cut_lines(editor.story)
   live sheets = @scripts.map(script => Sheet.script(script)) + [Sheet.cuts]
-  live chosen: Sheet =
-    @sheets.first_where(sheet => character_in(sheet) == @chosen_character) else @sheets[0]
+  live chosen: Sheet = @sheets.first_where(sheet => choice_of(sheet) == @choice) else @sheets[0]
 
   if @scripts.is_empty() and @cuts.is_empty() {
     <p class="empty">
@@ -48,7 +51,7 @@ pub view Recording() {
           is_vertical
           items={@sheets}
           selected={@chosen}
-          on.select={@chosen_character = character_in(value)}
+          on.select={@choice = choice_of(value)}
         >
           view label(sheet) {
             if sheet is :script(script) {
@@ -65,7 +68,7 @@ pub view Recording() {
       </section>
       <tabs.Panel id="cast">
         match @chosen {
-          :script(script) => <ScriptSheet key={script.character} script={script}/>
+          :script(script) => <ScriptSheet key={script.key} script={script}/>
           :cuts => <CutSheet cuts={@cuts}/>
         }
       </tabs.Panel>
@@ -77,10 +80,10 @@ view CastMember(script: Script) {
   lines = script.takes.size.with_noun("line", "lines")
   pickups = pickups_of(editor.story, script).size.with_noun("pickup", "pickups")
 
-  <span>{script.name}</span>
+  <span>{script.character}</span>
   <small>
     " {lines}, {pickups}"
-    if editor.story.batch_position(script.character) is not none { ", " <b>"batch open"</b> }
+    if editor.story.batch_position(script.key) is not none { ", " <b>"batch open"</b> }
   </small>
 }
 
@@ -140,27 +143,27 @@ view ScriptSheet(script: Script) {
   <article class="script">
     <header>
       <hgroup>
-        <h2>{script.name}</h2>
+        <h2>{script.character}</h2>
         <p>
           "{script.takes.size.with_noun("line", "lines")}, {script.word_count().with_noun("word", "words")}"
         </p>
       </hgroup>
       <button
         disabled={script.takes.is_empty()}
-        on.click={download(as_csv([script]), script.name, "csv")}
+        on.click={download(as_csv([script]), script.character, "csv")}
       >
         "Download CSV"
       </button>
       <button
         class="primary"
         disabled={script.takes.is_empty()}
-        on.click={download(as_text(editor.story.title, script), script.name, "txt")}
+        on.click={download(as_text(editor.story.title, script), script.character, "txt")}
       >
         <Icon name={icons.download}/>"Download script"
       </button>
     </header>
     <Pickups script={script}/>
-    <DataTable table={@table} label="Lines" empty="{script.name} has no lines left.">
+    <DataTable table={@table} label="Lines" empty="{script.character} has no lines left.">
       view cell(entry, field) { <Cell entry={entry} field={field}/> }
     </DataTable>
   </article>

@@ -17,7 +17,7 @@ pub view Pickups(script: Script) {
   live count = pickups_of(editor.story, script).size
 
   // A story from before such names were one character may have a batch under each.
-  batches = editor.story.batches.filter(batch => batch.is_for(script.character))
+  batches = editor.story.batches.filter(batch => batch.is_for(script.key))
 
   <section class="pickups" aria-label="Pickups" tabindex="-1">
     <div>
