@@ -8,7 +8,7 @@ import ./state/editor
 import ./state/navigation
 import ./state/writer
 import ./views/help { Help }
-import ./views/recording { Recording }
+import ./views/scripts_screen { ScriptsScreen }
 import ./views/top_bar { TopBar }
 import ./views/workspace { Workspace }
 
@@ -34,7 +34,7 @@ view Page() {
       <tabs.Panel id="screens">
         match navigation.screen {
           :outline => <Workspace/>
-          :recording => <Recording/>
+          :scripts => <ScriptsScreen/>
         }
       </tabs.Panel>
     </main>

@@ -113,7 +113,7 @@ test "changing a start alters no row, identifier, recording or open batch" {
   set_start(tab, "Password", "False")
   expect saved_file(tab) == file.replace(`"start": "true"`, `"start": "false"`)
   open_script(tab, "Halina")
-  expect tab.texts(css("tr:has(.badge) .take-code")) == ["L0012"]
+  expect tab.texts(css("tr:has(.badge) .line-code")) == ["L0012"]
   expect statuses(tab).last() == "L0012 Recorded" and cut_codes(tab) == ""
   open_script(tab, "Błażej")
   expect ["Batch as text", "Batch as CSV"].map(button => download(tab, button)) == sent

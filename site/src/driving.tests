@@ -171,13 +171,13 @@ pub fn cast(tab: BrowserTab) -> List<Text> { tab.texts(css(".cast [role=tab]:not
 
 // Reads back the open script, as in "L0002 New".
 pub fn statuses(tab: BrowserTab) -> List<Text> {
-  (codes, marks) = (tab.texts(css(".take-code")), tab.texts(css(".script td .status")))
+  (codes, marks) = (tab.texts(css(".line-code")), tab.texts(css(".script td .status")))
   List.filled_by(codes.size, at => "{codes[at]} {marks[at]}")
 }
 
 pub fn cut_codes(tab: BrowserTab) -> Text {
   open_script(tab, "Cut lines")
-  tab.texts(css(".take-code")).join(" ")
+  tab.texts(css(".line-code")).join(" ")
 }
 
 pub fn send(tab: BrowserTab, name: Str) {

@@ -23,7 +23,7 @@ test "the cast is listed in order of appearance, with their lines and pickups" {
 test "a line in a shared scene is in the script once, with each way into it" {
   tab = open_sample()
   open_script(tab, "Błażej")
-  expect tab.texts(css(".take-code")) == ["L0025", "L0026", "L0027", "L0029", "L0032", "L0038"]
+  expect tab.texts(css(".line-code")) == ["L0025", "L0026", "L0027", "L0029", "L0032", "L0038"]
   expect tab.texts(css(".lead-ins"))[0].words().list().join(" ")
     == [
       "Halina: Tell the ferryman that the heron flies at night.",
@@ -53,7 +53,7 @@ test "a download has the character's lines, under the identifiers that they had 
 test "a line that can never be heard is flagged, and leads back to the outline" {
   tab = open_sample()
   open_script(tab, "Halina")
-  expect tab.texts(css("tr:has(.badge) .take-code")) == ["L0012"]
+  expect tab.texts(css("tr:has(.badge) .line-code")) == ["L0012"]
   tab.click("L0012")
   expect tab.value("Words") == "My secret and my ring. That's all I own."
 }

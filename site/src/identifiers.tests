@@ -64,12 +64,12 @@ test "a line keeps its prefix through a reload, another prefix and a move" {
 
   tab.click("Recording scripts")
   tab.click(role(:tab, "Halina 7 lines, 5 pickups"))
-  expect tab.texts(css(".take-code")).last() == "AK0043"
+  expect tab.texts(css(".line-code")).last() == "AK0043"
   for button in ["Download script", "Download CSV"] { tab.click(button) }
   [script, sheet] = tab.downloads() else panic("there are two")
   expect script.text().lines().filter(line => line.contains("0043")).join(" ") == "AK0043"
-  takes = csv.rows(sheet.text(), ';').filter(cells => cells[0].contains("0043"))
-  expect takes.map(cells => cells[..3].join("|")) == ["AK0043|Halina|The market"]
+  lines = csv.rows(sheet.text(), ';').filter(cells => cells[0].contains("0043"))
+  expect lines.map(cells => cells[..3].join("|")) == ["AK0043|Halina|The market"]
 
   tab.click("AK0043")
   expect add_line(tab) == "MB0044"

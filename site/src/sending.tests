@@ -129,7 +129,7 @@ test "a line that's blank or can never be heard isn't a pickup, but keeps its re
   edit_row(tab, 12)
   pick(tab, "Requires", "Password")
   open_script(tab, "Halina")
-  expect tab.texts(css("tr:has(.badge) .take-code")) == ["L0012"]
+  expect tab.texts(css("tr:has(.badge) .line-code")) == ["L0012"]
   expect statuses(tab).last() == "L0012 Recorded" and cut_codes(tab) == ""
 }
 
@@ -148,7 +148,7 @@ test "a script is filtered by status, and that doesn't narrow a batch" {
   ] {
     option = role(:checkbox, status)
     tab.click(option)
-    expect tab.texts(css(".take-code")).join(" ") == codes
+    expect tab.texts(css(".line-code")).join(" ") == codes
     if status != "Recorded" { tab.click(option) }
   }
 
@@ -201,8 +201,10 @@ test "on a phone, a Changed line and its batch don't run off the side" {
   tab.type("Words", "Zośka!")
   send(tab, "Staszek")
   tab.resize(390, 1400)
-  buttons = tab.bounding_boxes(css(".pickups button, .take button"))
+  buttons = tab.bounding_boxes(css(".pickups button, .line-recording button"))
   expect buttons.size == 7 and buttons.all(box => box.x + box.width <= 390 - 16)
   tab.click("Confirm…")
-  for part in ["html", ".recording", "dialog"] { expect not tab.overflows_horizontally(css(part)) }
+  for part in ["html", ".scripts-screen", "dialog"] {
+    expect not tab.overflows_horizontally(css(part))
+  }
 }

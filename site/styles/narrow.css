@@ -15,12 +15,12 @@
   .top-bar .logo { display: none }
   .top-bar [role="tablist"] { order: 1; width: 100%; margin: 0 0.5rem }
 
-  .recording { display: block; overflow: auto }
-  .recording > [role="tabpanel"] { padding: 1rem; border-left: 0 }
+  .scripts-screen { display: block; overflow: auto }
+  .scripts-screen > [role="tabpanel"] { padding: 1rem; border-left: 0 }
   .cast { height: auto }
   .cast [role="tab"] { display: flex; gap: 0.5rem; justify-content: space-between }
   .script hgroup { flex-basis: 100% }
-  .take { flex-wrap: wrap }
+  .line-recording { flex-wrap: wrap }
   .script td { padding-block: 0.15rem }
   .script td.wrap { flex: 1 0 100% }
 }

@@ -1,5 +1,5 @@
-.recording { display: grid; grid-template: minmax(0, 1fr) / 15rem minmax(0, 1fr); height: 100% }
-.recording > [role="tabpanel"] { margin: 0; padding: 1.5rem 2rem; overflow: auto; border-left: 1px solid var(--border); background: var(--paper) }
+.scripts-screen { display: grid; grid-template: minmax(0, 1fr) / 15rem minmax(0, 1fr); height: 100% }
+.scripts-screen > [role="tabpanel"] { margin: 0; padding: 1.5rem 2rem; overflow: auto; border-left: 1px solid var(--border); background: var(--paper) }
 
 .cast [role="tablist"] { flex: none }
 .cast [role="tab"] { display: grid; gap: 0; justify-content: stretch; height: auto; padding-block: 0.4rem; text-align: start }
@@ -13,7 +13,7 @@
 .script > header h2 { font: 700 1.9rem var(--font-story) }
 .script td { padding-block: 0.65rem }
 .script .words { font-size: 1.15rem }
-.take-code { font-family: ui-monospace, monospace }
+.line-code { font-family: ui-monospace, monospace }
 .direction { color: var(--muted-foreground); font: italic 0.95rem var(--font-story) }
 .lead-ins { white-space: pre-line }
 
@@ -24,7 +24,7 @@
 .confirmation { width: 44rem; max-width: calc(100vw - 2rem) }
 .confirmation td { overflow-wrap: anywhere }
 
-.take { display: flex; gap: 0.3rem 0.6rem; align-items: center; justify-content: space-between }
-.row-panel .take { flex-wrap: wrap }
-.take-buttons { display: flex; gap: 0.3rem }
+.line-recording { display: flex; gap: 0.3rem 0.6rem; align-items: center; justify-content: space-between }
+.row-panel .line-recording { flex-wrap: wrap }
+.recording-buttons { display: flex; gap: 0.3rem }
 .was { width: 100%; margin: 0; color: var(--muted-foreground); font: 0.95rem/1.4 var(--font-story); overflow-wrap: anywhere }

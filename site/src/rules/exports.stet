@@ -5,36 +5,36 @@ import ./characters { speaker_of }
 import ./ids { code_of }
 import ./recordings { Batch, Recording, ScriptLine }
 import ./rows { Row, spoken_words }
-import ./script { Script, Take }
+import ./script { LineToRead, Script }
 
 pub const unheard_note = "Can never be heard"
 
 pub fn quoted(row: Row) -> Text { "{speaker_of(row)}: {row.words()}" }
 
-pub spec fn is_printout(lines: [ScriptLine], takes: [Take]) -> Bool {
-  lines.size == takes.size and every at, line in lines {
-    line.id == takes[at].row.id
-      and line.words == takes[at].row.content.text
-      and line.direction == takes[at].row.content.direction
+pub spec fn is_printout(printout: [ScriptLine], lines: [LineToRead]) -> Bool {
+  printout.size == lines.size and every at, line in printout {
+    line.id == lines[at].row.id
+      and line.words == lines[at].row.content.text
+      and line.direction == lines[at].row.content.direction
   }
 }
 
-pub fn printed(takes: [Take], note_for: fn(Take) -> Text) -> List<ScriptLine> {
-  claim is_printout(result, takes)
+pub fn printed(lines: [LineToRead], note_for: fn(LineToRead) -> Text) -> List<ScriptLine> {
+  claim is_printout(result, lines)
 
-  List.filled_by(takes.size, at => ScriptLine {
-    id: takes[at].row.id,
-    scene: takes[at].scene.words(),
-    starts_scene: at == 0 or takes[at - 1].scene.id != takes[at].scene.id,
-    words: takes[at].row.content.text,
-    direction: takes[at].row.content.direction,
-    lead_ins: takes[at].lead_ins.map(quoted),
-    note: note_for(takes[at]),
+  List.filled_by(lines.size, at => ScriptLine {
+    id: lines[at].row.id,
+    scene: lines[at].scene.words(),
+    starts_scene: at == 0 or lines[at - 1].scene.id != lines[at].scene.id,
+    words: lines[at].row.content.text,
+    direction: lines[at].row.content.direction,
+    lead_ins: lines[at].lead_ins.map(quoted),
+    note: note_for(lines[at]),
   })
 }
 
 fn all_lines(script: Script) -> List<ScriptLine> {
-  printed(script.takes, line => if line.can_be_heard { "" } else { unheard_note })
+  printed(script.lines, line => if line.can_be_heard { "" } else { unheard_note })
 }
 
 pub fn as_text(title: Str, script: Script) -> Text {

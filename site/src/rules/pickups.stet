@@ -3,32 +3,32 @@ import ./characters { character_key, speaker_key_of }
 import ./evidence { is_possible }
 import ./exports { is_printout, printed }
 import ./reach { Reach }
-import ./recordings { Batch, Recording, is_take_of, recording_of, status_of }
+import ./recordings { Batch, Recording, is_recording_of, recording_of, status_of }
 import ./rows { Row, spoken_words }
-import ./script { Script, Take, scripts_of }
+import ./script { LineToRead, Script, scripts_of }
 import ./story { Story }
 
 spec fn is_wanted(story: Story, row: Row) -> Bool {
   not row.content.text.is_blank()
-    and not any recording in story.recordings { is_take_of(recording, row) }
+    and not any recording in story.recordings { is_recording_of(recording, row) }
 }
 
-spec fn has_no_repeat(takes: [Take]) -> Bool {
-  every later in 0..takes.size {
-    every earlier in 0..later { takes[earlier].row.id != takes[later].row.id }
+spec fn has_no_repeat(lines: [LineToRead]) -> Bool {
+  every later in 0..lines.size {
+    every earlier in 0..later { lines[earlier].row.id != lines[later].row.id }
   }
 }
 
 // They're in the script's order.
-pub fn pickups_of(story: Story, script: Script) -> List<Take> {
-  claim every line: Take {
+pub fn pickups_of(story: Story, script: Script) -> List<LineToRead> {
+  claim every line: LineToRead {
     result.has(line)
-      == (script.takes.has(line) and line.can_be_heard and is_wanted(story, line.row))
+      == (script.lines.has(line) and line.can_be_heard and is_wanted(story, line.row))
   }
 
-  claim if has_no_repeat(script.takes) { has_no_repeat(result) }
+  claim if has_no_repeat(script.lines) { has_no_repeat(result) }
 
-  script.takes.filter(line => {
+  script.lines.filter(line => {
     line.can_be_heard
       and not line.row.content.text.is_blank()
       and status_of(story.recordings, line.row) != :recorded
@@ -49,7 +49,7 @@ pub proof fn no_line_is_missed(story: Story, reach: Reach, script: Script, at: S
     any line in pickups { line.row == row }
   }
 
-  prove any line in script.takes { line.row == row and line.can_be_heard }
+  prove any line in script.lines { line.row == row and line.can_be_heard }
 }
 
 // No actor is asked for a line twice, or for one that's another's, blank, unheard or Recorded.
@@ -64,9 +64,9 @@ pub proof fn no_line_is_wasted(story: Story, reach: Reach, script: Script) {
     }
   }
 
-  prove has_no_repeat(script.takes)
-  prove every line in script.takes { speaker_key_of(line.row) == script.key }
-  prove every line in script.takes {
+  prove has_no_repeat(script.lines)
+  prove every line in script.lines { speaker_key_of(line.row) == script.key }
+  prove every line in script.lines {
     any at, row in story.rows {
       row == line.row and line.can_be_heard == is_possible(reach.flow, :heard, at)
     }
@@ -75,9 +75,9 @@ pub proof fn no_line_is_wasted(story: Story, reach: Reach, script: Script) {
 
 // Returns false if the character has no pickups, or has a batch open already.
 pub fn send_pickups(edit story: Story, script: Script) -> ignorable Bool {
-  require script.takes.all(line => line.row.id.number < story.next_id)
+  require script.lines.all(line => line.row.id.number < story.next_id)
   spec pickups = pickups_of(old story, script)
-  claim if has_no_repeat(script.takes) {
+  claim if has_no_repeat(script.lines) {
     result
       == (pickups.size > 0 and every batch in (old story).batches {
         not batch.is_for(character_key(script.character))
@@ -101,11 +101,11 @@ pub fn send_pickups(edit story: Story, script: Script) -> ignorable Bool {
 }
 
 fn note_for(story: Story, row: Row) -> Text {
-  was(recording_of(story.recordings, row.id) else return "New")
+  what_was_recorded(recording_of(story.recordings, row.id) else return "New")
 }
 
 // Any of the three may be what has changed, so it has them all.
-pub fn was(recording: Recording) -> Text {
+pub fn what_was_recorded(recording: Recording) -> Text {
   direction = if recording.direction.is_blank() { "" } else { " ({recording.direction.trim()})" }
   "Was {recording.character}{direction}: {spoken_words(recording.words)}"
 }
@@ -119,7 +119,7 @@ pub fn with_batches(story: Story, scripts: [Script]) -> List<Script> {
   var cast: List<Script> = scripts
   for batch in story.batches {
     if cast.any(script => batch.is_for(script.key)) { continue }
-    cast.push(Script { key: character_key(batch.character), character: batch.character, takes: [] })
+    cast.push(Script { key: character_key(batch.character), character: batch.character, lines: [] })
   }
 
   cast

@@ -181,8 +181,8 @@ test "a script's lead-ins are the lines that a player can hear just before" (
   starts: [Start; 3],
 ) {
   story = each(stories_from(seeds, starts))
-  takes =
-    scripts_of(story, Reach(flow_of(story.rows, story.facts))).flat_map(script => script.takes)
-  listed = takes.flat_map(line => line.lead_ins.map(before => (before.id, line.row.id)))
+  lines =
+    scripts_of(story, Reach(flow_of(story.rows, story.facts))).flat_map(script => script.lines)
+  listed = lines.flat_map(line => line.lead_ins.map(before => (before.id, line.row.id)))
   expect listed.sorted() == read_all(story).heard_in_turn.keys().sorted()
 }

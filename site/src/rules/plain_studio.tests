@@ -126,7 +126,7 @@ fn take_step_at(edit story: Story, edit model: Model, step: Step, row: Row) {
         model.recorded[code_of(row.id)] = said
       }
 
-      story.keep_take(at)
+      story.keep_recording(at)
     }
     else => {
       pickups = model.pickups(story, said.character)
@@ -143,7 +143,7 @@ fn take_step_at(edit story: Story, edit model: Model, step: Step, row: Row) {
 
 fn expect_agreement(story: Story, model: Model) {
   for script in scripts_of(story, Reach(flow_of(story.rows, story.facts))) {
-    for line in script.takes {
+    for line in script.lines {
       expect status_of(story.recordings, line.row).label == model.status(line.row)
     }
 

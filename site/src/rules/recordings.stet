@@ -21,7 +21,7 @@ pub fn recording_of(recordings: [Recording], id: RowId) -> read Recording? {
 
 // The recording that would be made of the row as it now stands.
 pub fn as_recorded(row: Row) -> Recording {
-  claim is_take_of(result, row)
+  claim is_recording_of(result, row)
 
   Recording {
     id: row.id,
@@ -31,7 +31,7 @@ pub fn as_recorded(row: Row) -> Recording {
   }
 }
 
-pub spec fn is_take_of(recording: Recording, row: Row) -> Bool {
+pub spec fn is_recording_of(recording: Recording, row: Row) -> Bool {
   recording.id == row.id
     and character_key(recording.character) == speaker_key_of(row)
     and unicode.trim(recording.words) == unicode.trim(row.content.text)
@@ -41,7 +41,7 @@ pub spec fn is_take_of(recording: Recording, row: Row) -> Bool {
 pub fn status_of(recordings: [Recording], row: Row) -> Status {
   proved require has_one_each(recordings)
   claim (result == :new) == (every recording in recordings { recording.id != row.id })
-  claim (result == :recorded) == (any recording in recordings { is_take_of(recording, row) })
+  claim (result == :recorded) == (any recording in recordings { is_recording_of(recording, row) })
 
   recording = recording_of(recordings, row.id) else return :new
   if unicode.trim(recording.words) != unicode.trim(row.content.text) { return :changed }

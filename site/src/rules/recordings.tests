@@ -59,11 +59,11 @@ test "a batch can't be empty, or its character's second" {
 test "only the take of a Changed line that has words can be kept" {
   var story = recorded_gate()
   story.rewrite(1, Content { speaker: "Olek", text: " " })
-  for at in 0..3 { story.keep_take(at) }
+  for at in 0..3 { story.keep_recording(at) }
   expect story.recordings == recorded_gate().recordings
 
   story.rewrite(1, Content { speaker: "Olek", text: "Stój." })
-  story.keep_take(1)
+  story.keep_recording(1)
   expect story.recordings == [Recording { id: first, character: "Olek", words: "Stój." }]
   story.drop_recording(first)
   expect story.recordings.is_empty()

@@ -51,12 +51,12 @@ pub fn cast_of(story: Story) -> List<Text> {
   parts_of(story).map((_, part) => speaker_of(story.rows[part[0]]))
 }
 
-// `lead_ins` are all the lines that can be heard just before it, since one take has to suit them
-// all.
-pub data Take { row: Row, scene: Row, lead_ins: List<Row>, can_be_heard: Bool }
+// `lead_ins` are all the lines that can be heard just before it, since one recording has to suit
+// them all.
+pub data LineToRead { row: Row, scene: Row, lead_ins: List<Row>, can_be_heard: Bool }
 
 // `character` is the name as it was typed on the first line.
-pub data Script { key key: CharacterKey, character: Text, takes: List<Take> }
+pub data Script { key key: CharacterKey, character: Text, lines: List<LineToRead> }
 
 pub fn scripts_of(story: Story, reach: Reach) -> List<Script> {
   require reach.flow.nodes.size == story.rows.size
@@ -66,7 +66,7 @@ pub fn scripts_of(story: Story, reach: Reach) -> List<Script> {
   claim every at, row in story.rows {
     if row.kind.is_spoken {
       any script in result {
-        script.key == speaker_key_of(row) and any line in script.takes {
+        script.key == speaker_key_of(row) and any line in script.lines {
           line.row == row and line.can_be_heard == is_possible(reach.flow, :heard, at)
         }
       }
@@ -75,7 +75,7 @@ pub fn scripts_of(story: Story, reach: Reach) -> List<Script> {
 
   // A script has nothing else, and is headed with its character's name.
   claim every script in result {
-    character_key(script.character) == script.key and every line in script.takes {
+    character_key(script.character) == script.key and every line in script.lines {
       story.rows.has(line.row) and is_said_by(line.row, script.key)
     }
   }
@@ -88,8 +88,8 @@ pub fn scripts_of(story: Story, reach: Reach) -> List<Script> {
   // No identifier is printed twice, in one script or in two.
   claim every a in 0..result.size {
     every b in 0..result.size {
-      every i, one in result[a].takes {
-        every j, other in result[b].takes {
+      every i, one in result[a].lines {
+        every j, other in result[b].lines {
           if code_of(one.row.id) == code_of(other.row.id) { a == b and i == j }
         }
       }
@@ -101,7 +101,7 @@ pub fn scripts_of(story: Story, reach: Reach) -> List<Script> {
   scripts = parts_of(story).map((key, part) => Script {
     key,
     character: speaker_of(rows[part[0]]),
-    takes: part.map(at => Take {
+    lines: part.map(at => LineToRead {
       row: rows[at],
       scene: rows[scene_of(rows, at)],
       lead_ins: lead_ins[at].map(before => rows[before]),
@@ -112,8 +112,8 @@ pub fn scripts_of(story: Story, reach: Reach) -> List<Script> {
   // No row is there twice, and different rows print differently.
   prove every a in 0..scripts.size {
     every b in 0..scripts.size {
-      every i, one in scripts[a].takes {
-        every j, other in scripts[b].takes {
+      every i, one in scripts[a].lines {
+        every j, other in scripts[b].lines {
           if one.row.id == other.row.id { a == b and i == j }
         }
       }
@@ -132,7 +132,7 @@ pub fn scripts_of(story: Story, reach: Reach) -> List<Script> {
 // A dash on its own isn't a word.
 pub fn Script.word_count(self) -> Int {
   var count = 0
-  for line in @takes {
+  for line in @lines {
     for word in unicode.words(line.row.content.text) {
       if word.chars.any(unicode.is_word_char) { count += 1 }
     }

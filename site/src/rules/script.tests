@@ -15,7 +15,7 @@ fn two_ways_in() -> List<Script> {
 
 test "a character has one script, however the name is typed" {
   sizes =
-    two_ways_in().map(script => "{script.character} {script.takes.size} {script.word_count()}")
+    two_ways_in().map(script => "{script.character} {script.lines.size} {script.word_count()}")
   expect sizes == ["Player 2 2", "Żaneta 2 4"]
 }
 
@@ -60,7 +60,7 @@ test "the sheet has a row for each line, and nothing that would run as a formula
 
 test "the scripts together have each spoken row once" (seeds: List<Seed>) {
   story = grown_from(seeds)
-  recorded = scripts(story).flat_map(script => script.takes.map(line => line.row))
+  recorded = scripts(story).flat_map(script => script.lines.map(line => line.row))
   expect recorded.sorted_by(row => row.id) == story.rows.filter(row => row.kind.is_spoken)
 }
 

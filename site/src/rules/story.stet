@@ -8,7 +8,7 @@ import ./facts { Fact, FactId, Mark, max_facts, no, set_mark }
 import ./ids { Prefix, RowId }
 import ./mentions { matches_new_word }
 import ./recordings {
-  Batch, Recording, as_recorded, has_one_each, is_replaced, is_take_of, put, status_of,
+  Batch, Recording, as_recorded, has_one_each, is_replaced, is_recording_of, put, status_of,
 }
 import ./rows { Content, Kind, Row, branch_end, is_well_nested }
 
@@ -33,7 +33,7 @@ pub type Story {
   // A new row takes `next_id` as its number, so an identifier is never given out twice.
   claim every method { @next_id >= old @next_id }
   // No edit of the outline touches a recording or a batch, even one that's added later.
-  claim every method except [restore, start_over, confirm_batch, keep_take, drop_recording] {
+  claim every method except [restore, start_over, confirm_batch, keep_recording, drop_recording] {
     @recordings == old @recordings
   }
   claim every method except [restore, start_over, open_batch, confirm_batch, cancel_batch] {
@@ -466,7 +466,7 @@ pub fn Story.confirm_batch(edit self, at: Size, ticked: Set<RowId>) {
   // So a line that's been rewritten since it was sent never passes for one that the actor read.
   claim every row in @rows {
     every recording in @recordings {
-      if is_take_of(recording, row) and not (old @recordings).has(recording) {
+      if is_recording_of(recording, row) and not (old @recordings).has(recording) {
         any line in batch.lines {
           line.id == row.id and unicode.trim(line.words) == unicode.trim(row.content.text)
         }
@@ -494,13 +494,14 @@ pub fn Story.cancel_batch(edit self, at: Size) {
   @batches.remove(at)
 }
 
-pub fn Story.can_keep_take(self, row: Row) -> Bool {
+pub fn Story.can_keep_recording(self, row: Row) -> Bool {
   row.kind.is_spoken and not row.content.text.is_blank() and status_of(@recordings, row) == :changed
 }
 
-pub fn Story.keep_take(edit self, at: Size) {
+// Makes a Changed line Recorded as it now stands. Its button says "Keep the take".
+pub fn Story.keep_recording(edit self, at: Size) {
   require at < @rows.size
-  claim if old @can_keep_take(@rows[at]) {
+  claim if old @can_keep_recording(@rows[at]) {
     is_replaced(old @recordings, @recordings, as_recorded(@rows[at]))
   } else {
     @recordings == old @recordings
@@ -508,7 +509,7 @@ pub fn Story.keep_take(edit self, at: Size) {
 
   claim self == Story { ..old self, recordings: @recordings }
 
-  if @can_keep_take(@rows[at]) { put(edit @recordings, as_recorded(@rows[at])) }
+  if @can_keep_recording(@rows[at]) { put(edit @recordings, as_recorded(@rows[at])) }
 }
 
 // It's for a retake, or for forgetting a line that's been cut.

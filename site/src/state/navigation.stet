@@ -7,7 +7,7 @@ const three_pane_width = 1000
 
 pub table Screen | label: Str {
   outline        | "Outline"
-  recording      | "Recording scripts"
+  scripts        | "Recording scripts"
 }
 
 pub table Panel | label: Str {

@@ -17,9 +17,9 @@ pub fn cancel(batch: Batch) {
   editor.change(story => story.cancel_batch(at))
 }
 
-pub fn keep_take(id: RowId) {
+pub fn keep_recording(id: RowId) {
   at = editor.story.position_of(id) else return
-  editor.change(story => story.keep_take(at))
+  editor.change(story => story.keep_recording(at))
 }
 
 pub fn drop_recording(id: RowId) { editor.change(story => story.drop_recording(id)) }

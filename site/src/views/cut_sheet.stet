@@ -49,7 +49,7 @@ pub view CutSheet(cuts: [Recording]) {
     <DataTable table={@table} label="Cut lines" empty="No recorded line has been cut.">
       view cell(entry, field) {
         match field {
-          "code" => <span class="take-code">{entry.code}</span>
+          "code" => <span class="line-code">{entry.code}</span>
           "character" => "{entry.character}"
           "words" => <div><Spoken words={entry.words} direction={entry.direction}/></div>
           else => <button

@@ -15,9 +15,9 @@ import ../state/editor
 import ../state/navigation
 import ../state/writing { rewrite }
 import ../wording { explain, tone_of }
+import ./line_recording { RecordingButtons, WhatWasRecorded }
 import ./parts { KindIcon, StatusMark }
 import ./row_facts { FactFields, OnArrival }
-import ./take { TakeButtons, WhatWasRecorded }
 import ./toolbar { RowButtons }
 
 pub view RowPanel() {
@@ -89,9 +89,9 @@ view SpokenFields(row: Row) {
     </label>
   </div>
   if status != :new {
-    <div class="take">
+    <div class="line-recording">
       <StatusMark status={status}/>
-      <TakeButtons row={row}/>
+      <RecordingButtons row={row}/>
       <WhatWasRecorded row={row}/>
     </div>
   }

@@ -8,16 +8,16 @@ import ../rules/exports { as_csv, as_text, quoted, unheard_note }
 import ../rules/ids { code_of, id_of }
 import ../rules/pickups { cut_lines, pickups_of, with_batches }
 import ../rules/recordings { Status, status_of }
-import ../rules/script { Script, Take, scripts_of }
+import ../rules/script { LineToRead, Script, scripts_of }
 import ../rules/story { Story }
 import ../state/analysis
 import ../state/editor
 import ../state/navigation
 import ../state/story_files
 import ./cut_sheet { CutSheet }
+import ./line_recording { RecordingButtons, WhatWasRecorded }
 import ./parts { Spoken, StatusMark }
 import ./sending { Pickups }
-import ./take { TakeButtons, WhatWasRecorded }
 
 type Sheet = script(Script) | cuts
 
@@ -31,7 +31,7 @@ fn choice_of(sheet: Sheet) -> Choice {
   if sheet is :script(script) { :script_of(script.key) } else { :cuts }
 }
 
-pub view Recording() {
+pub view ScriptsScreen() {
   live scripts = with_batches(editor.story, scripts_of(editor.story, analysis.reach))
   live cuts = cut_lines(editor.story)
   live sheets = @scripts.map(script => Sheet.script(script)) + [Sheet.cuts]
@@ -42,7 +42,7 @@ pub view Recording() {
       "Nobody speaks yet. Add a line to the outline, and its speaker gets a script."
     </p>
   } else {
-    <div class="recording">
+    <div class="scripts-screen">
       <section class="panel cast">
         <h2>"Cast"</h2>
         <tabs.Tabs
@@ -77,7 +77,7 @@ pub view Recording() {
 }
 
 view CastMember(script: Script) {
-  lines = script.takes.size.with_noun("line", "lines")
+  lines = script.lines.size.with_noun("line", "lines")
   pickups = pickups_of(editor.story, script).size.with_noun("pickup", "pickups")
 
   <span>{script.character}</span>
@@ -103,7 +103,7 @@ data Entry {
 
 Entry is fields.Fields
 
-fn entry_of(story: Story, line: Take) -> Entry {
+fn entry_of(story: Story, line: LineToRead) -> Entry {
   Entry {
     code: code_of(line.row.id),
     text: line.row.words(),
@@ -137,7 +137,7 @@ view ScriptSheet(script: Script) {
       searchable: false,
     ),
   ]
-  live entries = script.takes.map(line => entry_of(editor.story, line))
+  live entries = script.lines.map(line => entry_of(editor.story, line))
   live table = data_table.table(@entries, entry => entry.code, @columns)
 
   <article class="script">
@@ -145,18 +145,18 @@ view ScriptSheet(script: Script) {
       <hgroup>
         <h2>{script.character}</h2>
         <p>
-          "{script.takes.size.with_noun("line", "lines")}, {script.word_count().with_noun("word", "words")}"
+          "{script.lines.size.with_noun("line", "lines")}, {script.word_count().with_noun("word", "words")}"
         </p>
       </hgroup>
       <button
-        disabled={script.takes.is_empty()}
+        disabled={script.lines.is_empty()}
         on.click={download(as_csv([script]), script.character, "csv")}
       >
         "Download CSV"
       </button>
       <button
         class="primary"
-        disabled={script.takes.is_empty()}
+        disabled={script.lines.is_empty()}
         on.click={download(as_text(editor.story.title, script), script.character, "txt")}
       >
         <Icon name={icons.download}/>"Download script"
@@ -175,7 +175,7 @@ view Cell(entry: Entry, field: Str) {
 
   match field {
     "code" => <button
-      class="link take-code"
+      class="link line-code"
       data-tip="Show in the outline"
       on.click={navigation.edit_row(id_of(entry.code))}
     >
@@ -187,7 +187,9 @@ view Cell(entry: Entry, field: Str) {
       if not entry.can_be_heard { <span class="badge lost">{unheard_note}</span> }
     </div>
     "lead_ins" => <div class="lead-ins hint">{entry.lead_ins}</div>
-    "status" => <div class="take"><StatusMark status={entry.status}/><TakeButtons row={row}/></div>
+    "status" => <div class="line-recording">
+      <StatusMark status={entry.status}/><RecordingButtons row={row}/>
+    </div>
     else => "{entry.scene}"
   }
 }

@@ -1,6 +1,6 @@
-// One line's recording, as the row's panel and the Recording screen both show it.
+// One line's recording, as the row's panel and its script both show it.
 import ../rules/ids { code_of }
-import ../rules/pickups { was }
+import ../rules/pickups { what_was_recorded }
 import ../rules/recordings { recording_of, status_of }
 import ../rules/rows { Row }
 import ../state/editor
@@ -11,17 +11,17 @@ pub view WhatWasRecorded(row: Row) {
 
   recording = recording_of(editor.story.recordings, row.id) else return
 
-  <p class="was">{was(recording)}</p>
+  <p class="was">{what_was_recorded(recording)}</p>
 }
 
-pub view TakeButtons(row: Row) {
-  <div class="take-buttons">
-    if editor.story.can_keep_take(row) {
+pub view RecordingButtons(row: Row) {
+  <div class="recording-buttons">
+    if editor.story.can_keep_recording(row) {
       <button
         class="small"
         aria-label="Keep the take of {code_of(row.id)}"
         data-tip="Count the line as recorded, as it now stands"
-        on.click={studio.keep_take(row.id)}
+        on.click={studio.keep_recording(row.id)}
       >
         "Keep the take"
       </button>
