@@ -31,14 +31,20 @@ pub fn id_of(code: Str) -> RowId? {
   if code_of(id) == code { id } else { none }
 }
 
-pub fn first_repeat(ids: [RowId]) -> RowId? {
-  claim (result is none) == (every later in 0..ids.size {
-    every earlier in 0..later { ids[earlier] != ids[later] }
+// A row, a recording or a batch's line.
+pub trait Identified { identifier(self) -> read RowId }
+
+pub fn has_unique_ids<T: Identified>(items: [T]) -> Bool { first_repeat(items) is none }
+
+// Returns the position of the first item whose identifier has come before. It uses no Set, since
+// Story's claims call it, and the prover can't assume that a call which allocates will return.
+pub fn first_repeat<T: Identified>(items: [T]) -> Size? {
+  claim (result is none) == (every later in 0..items.size {
+    every earlier in 0..later { items[earlier].identifier() != items[later].identifier() }
   })
 
-  var seen = Set<RowId>()
-  for id in ids {
-    if not seen.add(id) { return id }
+  for later, item in items {
+    if items[..later].any(other => other.identifier() == item.identifier()) { return later }
   }
 
   none

@@ -3,11 +3,15 @@
 import json { Json }
 import unicode
 import ./characters { CharacterKey, character_key, speaker_key_of, speaker_of }
-import ./ids { RowId }
+import ./ids { Identified, RowId, has_unique_ids }
 import ./rows { Row }
 
 pub data Recording { key id: RowId, character: Text, words: Text, direction: Text = "" }
 pub Recording is Json
+
+pub Recording is Identified {
+  fn identifier(self) -> read RowId { @id }
+}
 
 pub table Status | label: Str {
   new            | "New"
@@ -39,7 +43,7 @@ pub spec fn is_recording_of(recording: Recording, row: Row) -> Bool {
 }
 
 pub fn status_of(recordings: [Recording], row: Row) -> Status {
-  proved require has_one_each(recordings)
+  proved require has_unique_ids(recordings)
   claim (result == :new) == (every recording in recordings { recording.id != row.id })
   claim (result == :recorded) == (any recording in recordings { is_recording_of(recording, row) })
 
@@ -49,22 +53,10 @@ pub fn status_of(recordings: [Recording], row: Row) -> Status {
   if character_key(recording.character) == speaker_key_of(row) { :recorded } else { :changed }
 }
 
-pub fn has_one_each(recordings: [Recording]) -> Bool {
-  claim result == (every later in 0..recordings.size {
-    every earlier in 0..later { recordings[earlier].id != recordings[later].id }
-  })
-
-  for later, recording in recordings {
-    if recordings[..later].any(other => other.id == recording.id) { return false }
-  }
-
-  true
-}
-
 // An earlier recording's place is kept, so that version control shows what changed in a file.
 pub fn put(edit recordings: List<Recording>, take recording: Recording) {
-  proved require has_one_each(recordings)
-  claim has_one_each(recordings) and is_replaced(old recordings, recordings, recording)
+  proved require has_unique_ids(recordings)
+  claim has_unique_ids(recordings) and is_replaced(old recordings, recordings, recording)
 
   match recordings.find_where(other => other.id == recording.id) {
     some(at) => recordings[at] = recording
@@ -91,6 +83,10 @@ pub data ScriptLine {
   note: Text,
 }
 
+pub ScriptLine is Identified {
+  fn identifier(self) -> read RowId { @id }
+}
+
 // All that an actor was given. `title` is the story's.
 pub data Batch { title: Text, character: Text, lines: List<ScriptLine> }
 pub Batch is Json
@@ -108,11 +104,7 @@ pub fn Batch.is_sound(self) -> Bool {
       every earlier in 0..later { @lines[earlier].id != @lines[later].id }
     })
 
-  for later, line in @lines {
-    if @lines[..later].any(other => other.id == line.id) { return false }
-  }
-
-  not @lines.is_empty()
+  not @lines.is_empty() and has_unique_ids(@lines)
 }
 
 // Returns a name that has two batches, if any has. Names that differ in their inner spaces, or in

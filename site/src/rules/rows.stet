@@ -2,7 +2,7 @@
 // it's nested. A row's *branch* is the row and all that's nested under it.
 import json { Json }
 import ./facts { Mark }
-import ./ids { RowId }
+import ./ids { Identified, RowId }
 
 pub table Kind | label: Str | is_spoken: Bool | holds_rows: Bool {
   scene        | "Scene"    | false           | true
@@ -24,6 +24,10 @@ pub data Content {
 }
 
 pub data Row { key id: RowId, depth: Size, kind: Kind, content: Content }
+
+pub Row is Identified {
+  fn identifier(self) -> read RowId { @id }
+}
 
 pub Row is Json {
   version = 2

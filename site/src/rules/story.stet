@@ -5,11 +5,9 @@ import json { Json }
 import unicode
 import ./characters { CharacterKey, character_key }
 import ./facts { Fact, FactId, Mark, max_facts, no, set_mark }
-import ./ids { Prefix, RowId }
+import ./ids { Prefix, RowId, has_unique_ids }
 import ./mentions { matches_new_word }
-import ./recordings {
-  Batch, Recording, as_recorded, has_one_each, is_replaced, is_recording_of, put, status_of,
-}
+import ./recordings { Batch, Recording, as_recorded, is_replaced, is_recording_of, put, status_of }
 import ./rows { Content, Kind, Row, branch_end, is_well_nested }
 
 pub type Story {
@@ -25,7 +23,7 @@ pub type Story {
   claim is_well_nested(@rows)
   claim are_distinct(@facts)
   claim every row in @rows { makes_sense(row.kind, row.content, @facts) }
-  claim has_one_each(@recordings)
+  claim has_unique_ids(@recordings)
   claim every recording in @recordings { recording.id.number < @next_id }
   claim every batch in @batches {
     batch.is_sound() and every line in batch.lines { line.id.number < @next_id }
@@ -87,18 +85,6 @@ pub spec fn without_branch(rows: [Row], at: Size) -> [Row] {
 // This is true of every story's rows.
 pub spec fn is_outline(rows: [Row]) -> Bool { has_unique_ids(rows) and is_well_nested(rows) }
 
-fn has_unique_ids(rows: [Row]) -> Bool {
-  claim result == (every later in 0..rows.size {
-    every earlier in 0..later { rows[earlier].id != rows[later].id }
-  })
-
-  for later in 0..rows.size {
-    if rows[..later].any(row => row.id == rows[later].id) { return false }
-  }
-
-  true
-}
-
 fn are_distinct(facts: [Fact]) -> Bool {
   claim result == (every later in 0..facts.size {
     every earlier in 0..later { facts[earlier].id != facts[later].id }
@@ -151,7 +137,7 @@ pub fn Story.of(
 ) -> Story? {
   if not has_unique_ids(rows) or not is_well_nested(rows) or not are_distinct(facts) { return none }
   if not rows.all(row => makes_sense(row.kind, row.content, facts)) { return none }
-  if not has_one_each(recordings) or not batches.all(batch => batch.is_sound()) { return none }
+  if not has_unique_ids(recordings) or not batches.all(batch => batch.is_sound()) { return none }
   next_id = (ids_in(rows, recordings, batches).map(id => id.number).max() else 0) + 1
   Story { title, facts, rows, next_id, recordings, batches }
 }

@@ -1,7 +1,7 @@
 // A story as JSON, for the browser's storage and for files.
 import json { Json }
 import ./facts { Fact }
-import ./ids { RowId, first_repeat, id_of }
+import ./ids { Identified, RowId, first_repeat, id_of }
 import ./recordings { Batch, Recording, sent_twice }
 import ./rows { Row }
 import ./story { Story, ids_in }
@@ -89,9 +89,9 @@ Merged is Json { is_saved = true }
 // only one prefix there's been no such merge, so a count that's too low is damage.
 fn read_merged(text: Str) -> Story {
   file = json.try_decode<Merged>(text) else fail Refusal.not_a_story
-  refuse_repeat(file.rows.map(row => row.id))
-  refuse_repeat(file.recordings.map(recording => recording.id))
-  for batch in file.batches { refuse_repeat(batch.lines.map(line => line.id)) }
+  refuse_repeat(file.rows)
+  refuse_repeat(file.recordings)
+  for batch in file.batches { refuse_repeat(batch.lines) }
 
   ids = ids_in(file.rows, file.recordings, file.batches)
   if Set.of(ids.map(id => id.prefix)).size < 2 { fail Refusal.not_a_story }
@@ -100,8 +100,8 @@ fn read_merged(text: Str) -> Story {
     else fail Refusal.not_a_story
 }
 
-fn refuse_repeat(ids: [RowId]) {
-  if first_repeat(ids) is some(id) { fail Refusal.repeated(id) }
+fn refuse_repeat<T: Identified>(items: [T]) {
+  if first_repeat(items) is some(at) { fail Refusal.repeated(items[at].identifier()) }
 }
 
 // A rise this large is likelier to be a slip than other writers' work.
