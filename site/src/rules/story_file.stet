@@ -59,7 +59,7 @@ pub fn story_in_file(text: Str, count: Int) -> Story {
 
   parsed = json.parse(text) catch _ { fail Refusal.not_a_story }
   check_fields(parsed.root(), "", "")
-  story = read_story(text) else read_merged(text)
+  story = read_story(text) else mend_or_refuse(text)
   if story.next_id > max(count, max_count) { fail Refusal.not_a_story }
   if sent_twice(story.batches) is some(character) { fail Refusal.two_batches(character) }
   for row in story.rows {
@@ -74,7 +74,7 @@ pub fn story_in_file(text: Str, count: Int) -> Story {
 }
 
 // A story's fields, before they've been tested against its claims.
-data Merged {
+data StoryFields {
   title: Text,
   facts: List<Fact>,
   rows: List<Row>,
@@ -83,21 +83,27 @@ data Merged {
   batches: List<Batch> = [],
 }
 
-Merged is Json { is_saved = true }
+StoryFields is Json { is_saved = true }
 
-// A file that's merged by hand has one writer's count, and the other's rows may go past it. With
-// only one prefix there's been no such merge, so a count that's too low is damage.
-fn read_merged(text: Str) -> Story {
-  file = json.try_decode<Merged>(text) else fail Refusal.not_a_story
+// It's for every file that doesn't read as a story. Only a merge's count can be mended, and of the
+// other faults only a repeated identifier is named.
+fn mend_or_refuse(text: Str) -> Story {
+  file = json.try_decode<StoryFields>(text) else fail Refusal.not_a_story
+  if as_merged(file) is some(story) { return story }
+
   refuse_repeat(file.rows)
   refuse_repeat(file.recordings)
   for batch in file.batches { refuse_repeat(batch.lines) }
+  fail Refusal.not_a_story
+}
 
+// A file that's merged by hand has one writer's count, and the other's rows may go past it. With
+// only one prefix there's been no such merge, so a count that's too low is damage.
+fn as_merged(file: StoryFields) -> Story? {
   ids = ids_in(file.rows, file.recordings, file.batches)
-  if Set.of(ids.map(id => id.prefix)).size < 2 { fail Refusal.not_a_story }
-  if ids.any(id => id.number >= max_count) { fail Refusal.not_a_story }
+  if Set.of(ids.map(id => id.prefix)).size < 2 { return none }
+  if ids.any(id => id.number >= max_count) { return none }
   Story.of(file.title, file.facts, file.rows, recordings: file.recordings, batches: file.batches)
-    else fail Refusal.not_a_story
 }
 
 fn refuse_repeat<T: Identified>(items: [T]) {
