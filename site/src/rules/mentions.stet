@@ -45,16 +45,6 @@ fn words_of(text: Str) -> List<Text> {
 
 fn has_cue(text: Str, fact: Fact) -> Bool { cues_of(fact).are_in(words_of(text)) }
 
-fn Cues.are_in(self, words: [Text]) -> Bool {
-  for phrase in @phrases {
-    for start in 0..=words.size - phrase.size {
-      if begins_with(words[start..], phrase) { return true }
-    }
-  }
-
-  false
-}
-
 // Whether a fact's cues now match a word of the text that they didn't match before. The same word
 // in another place counts as another.
 pub fn matches_new_word(before: Fact, after: Fact, text: Str) -> Bool {
@@ -64,16 +54,30 @@ pub fn matches_new_word(before: Fact, after: Fact, text: Str) -> Bool {
   cues_of(after).positions_in(words).any(at => not were_matched.has(at))
 }
 
+fn Cues.are_in(self, words: [Text]) -> Bool {
+  @phrases.any(phrase => find_phrase(words, phrase) is not none)
+}
+
 fn Cues.positions_in(self, words: [Text]) -> List<Int> {
   var positions = List<Int>()
   for phrase in @phrases {
-    for start in 0..=words.size - phrase.size {
-      if not begins_with(words[start..], phrase) { continue }
+    var from = 0
+    while find_phrase(words, phrase, from: from) is some(start) {
       for offset in 0..phrase.size { positions.push(start + offset) }
+      from = start + 1
     }
   }
 
   positions
+}
+
+// Returns the position of the phrase's first word.
+fn find_phrase(words: [Text], phrase: [CueWord], from: Int = 0) -> Int? {
+  for start in from..=words.size - phrase.size {
+    if begins_with(words[start..], phrase) { return start }
+  }
+
+  none
 }
 
 fn begins_with(words: [Text], phrase: [CueWord]) -> Bool {
