@@ -31,8 +31,6 @@
 .fact-7 { --hue: 120 }
 .fact-8 { --hue: 5 }
 .fact-9 { --hue: 225 }
-.fact-10 { --hue: 95 }
-.fact-11 { --hue: 178 }
 
 .words { font: 1.03rem/1.4 var(--font-story); overflow-wrap: anywhere }
 .speaker { font-size: 0.7rem; font-weight: 700; letter-spacing: 0.06em; text-transform: uppercase }

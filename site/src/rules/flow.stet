@@ -1,5 +1,5 @@
-// What it means to play a conversation. The search and the player both go by this file, and every
-// claim about routes is stated in its terms.
+// What it means to play a conversation. The search and the player both go by this file, and their
+// own claims are in its terms. promises.stet restates those in the terms of reading.stet.
 import ./facts { FactSet, Mark, meets, with_marks }
 
 // Where the conversation goes from a row.

@@ -14,8 +14,10 @@ pub type Source =
   | problem(id: RowId, problem: Problem)
   | arrival(id: RowId, mark: Mark)
 
-const longest_step = 550ms
-const longest_replay = 8s
+// These limit only the pauses between a replay's steps. Drawing each step takes time as well, so a
+// route of 1,000 steps plays for about half a minute.
+const longest_pause = 550ms
+const longest_total_pause = 8s
 
 pub var source: Source = :choices(nothing_true, [])
 
@@ -67,7 +69,7 @@ pub action replay(source: Source) {
   for step in 1..steps {
     @steps_shown = step
     select_last_row()
-    await sleep(min(longest_step, longest_replay / steps))
+    await sleep(min(longest_pause, longest_total_pause / steps))
   }
 
   @steps_shown = none
