@@ -71,7 +71,22 @@ pub fn explain_refusal(refusal: Refusal) -> Text {
   }
 }
 
-pub fn unsaved_warning(standing: Standing) -> Text? {
+pub data Warning { key text: Text, tone: Literal }
+
+// All that the page has to say of the browser's storage, most urgent first.
+pub fn storage_warnings(standing: Standing, is_unreadable: Bool) -> List<Warning> {
+  var warnings = List<Warning>()
+  if unsaved_warning(standing) is some(text) { warnings.push(Warning { text, tone: "danger" }) }
+  if is_unreadable and standing is :stand_in | :failed {
+    text = "The story saved in this browser couldn't be read, so this is the sample. "
+      + "The Story menu can download what was saved."
+    warnings.push(Warning { text, tone: "warning" })
+  }
+
+  warnings
+}
+
+fn unsaved_warning(standing: Standing) -> Text? {
   match standing {
     :stand_in | :saved => none
     :failed => "This browser couldn't save your changes. To keep them, use Story, Save to a file."

@@ -1,14 +1,13 @@
 // The story that's open, the row that's selected, and the history for Undo.
-import page
 import router
 import storage
 import extra/undo
 import widgets/toasts
 import ../rules/ids { RowId }
-import ../rules/open_story { OpenStory, Stored }
+import ../rules/open_story { OpenStory }
 import ../rules/story { Story }
-import ../rules/story_file { for_storage, read_story }
 import ../sample { sample_story }
+import ./browser_storage
 import ./writer
 
 data Version { story: Story, selected_id: RowId? }
@@ -22,34 +21,11 @@ var typing_in: Text? = none
 // The field that an overtaken tab last refused typing in, until the focus moves.
 var refused_in: Text? = none
 
-live saved = storage.slot(
-  "story",
-  sample_story(),
-  from_text: read_story,
-  to_text: for_storage,
-  area: :unsent,
-  shows_notice: false,
-)
-
-// The slot's value isn't what's shown. It goes back to the sample if storage is cleared, and takes
-// no notice of other tabs after a save has failed.
-var open = OpenStory(stored(), @saved.found, sample_story())
-live other_tabs = storage.watch("story", on.outside_change: catch_up())
-
-fn stored() -> Stored {
-  Stored { text: Storage.get(:unsent, "story"), era: Storage.get(:unsent, "era") }
-}
-
-// Before a slot saves over text that it couldn't read, it copies that to "story.unread", or if
-// that's taken to "story.unread.2", and so on.
-live set_aside = storage.slot("story.unread", "", from_text: as_written, area: :unsent)
-
-fn as_written(text: Str) -> Text? { text }
+var open = OpenStory(browser_storage.contents(), browser_storage.found(), sample_story())
+live other_tabs = storage.watch(browser_storage.story_key, on.outside_change: catch_up())
 
 pub live story = @open.story
 pub live standing = @open.standing
-pub live is_unreadable = @saved.is_unreadable
-pub live has_unreadable_text = @is_unreadable or @set_aside.found is not none
 pub live can_undo = @history.can_undo()
 pub live can_redo = @history.can_redo()
 
@@ -60,13 +36,6 @@ task guard_unsaved_work {
   run while @standing.is_unsaved
 
   await router.ask_before_leaving("Leave without saving the story?")
-}
-
-// Returns the latest, if there have been several.
-pub fn unreadable_text() -> Text? {
-  if @is_unreadable { return Storage.get(:unsent, "story") }
-  copies = Storage.keys(:unsent).filter(key => key.starts_with("story.unread"))
-  Storage.get(:unsent, try copies.max_by(key => (key.size, key[..])))
 }
 
 pub fn select(id: RowId?) {
@@ -94,10 +63,10 @@ pub fn change(make_change: fn(edit Story), typed_in: Str? = none) -> ignorable B
 
 // Returns true if another tab's story has taken this one's place.
 fn catch_up() -> ignorable Bool {
-  now = stored()
+  now = browser_storage.contents()
   if now == @open.seen { return false }
-  @saved.read_again()
-  if not @open.catch_up(now, if @is_unreadable { none } else { @saved.found }) { return false }
+  browser_storage.read_again()
+  if not @open.catch_up(now, browser_storage.found()) { return false }
 
   // Undo would erase the other tab's work.
   @history.clear()
@@ -123,9 +92,8 @@ fn save(take version: Story) {
   var edited = copy @story
   edited.restore(version)
   writer.keep_prefix_saved()
-  if Storage.get(:unsent, "era") is none { _ = Storage.set(:unsent, "era", page.uuid()) }
-  @saved.set(edited)
-  @open.take_edit(edited, if @saved.has_failed { none } else { stored() })
+  written = browser_storage.store(edited)
+  @open.take_edit(edited, written)
 }
 
 pub fn undo_change() {

@@ -10,6 +10,7 @@ import ../wording { explain_refusal }
 import ./editor
 import ./navigation
 import ./player
+import ./unreadable
 import ./writer
 
 pub fn save_file() {
@@ -23,7 +24,7 @@ pub fn download(contents: Str, title: Str, name: Str, extension: Str) {
 
 // Someone may be able to mend it by hand, and open it again.
 pub fn save_unreadable_file() {
-  text = editor.unreadable_text() else return
+  text = unreadable.latest_text() else return
   Files.download(File([text], "unreadable-story.json"))
 }
 

@@ -4,12 +4,14 @@ import widgets/dialog
 import widgets/menus
 import widgets/tabs
 import ../sample { sample_story }
+import ../state/browser_storage
 import ../state/commands
 import ../state/editor
 import ../state/navigation { Screen }
 import ../state/story_files
+import ../state/unreadable
 import ../state/writer
-import ../wording { unsaved_warning }
+import ../wording { storage_warnings }
 import ./prefix_dialog { PrefixDialog }
 
 pub view TopBar() {
@@ -68,14 +70,8 @@ pub view TopBar() {
       <Icon name={icons.circle_question_mark}/>
     </button>
     <StoryMenu/>
-    if unsaved_warning(editor.standing) is some(warning) {
-      <p class="alert danger" role="alert">{warning}</p>
-    }
-    if editor.is_unreadable and editor.standing is :stand_in | :failed {
-      <p class="alert warning" role="alert">
-        "The story saved in this browser couldn't be read, so this is the sample. "
-        "The Story menu can download what was saved."
-      </p>
+    for warning in storage_warnings(editor.standing, browser_storage.is_unreadable) {
+      <p class="alert {warning.tone}" role="alert">{warning.text}</p>
     }
   </header>
 }
@@ -102,7 +98,7 @@ view StoryMenu() {
     <menus.MenuItem on.click={@is_setting_prefix = true}>
       "Identifier prefix: {writer.prefix}"
     </menus.MenuItem>
-    if editor.has_unreadable_text {
+    if unreadable.has_text {
       <menus.MenuItem on.click={story_files.save_unreadable_file()}>
         "Download the unreadable story"
       </menus.MenuItem>
