@@ -6,6 +6,7 @@ import widgets/tooltips
 import ./state/commands
 import ./state/editor
 import ./state/navigation
+import ./state/typing
 import ./state/writer
 import ./views/help { Help }
 import ./views/scripts_screen { ScriptsScreen }
@@ -16,14 +17,14 @@ import ./views/workspace { Workspace }
 claim never uses Storage.set except [editor.save, writer.set_prefix]
 
 // Nor does any save the story without first looking at what it would replace.
-claim before editor.save(_) { editor.may_edit returned true }
+claim before editor.save(_) { editor.catch_up_or_refuse returned :allowed }
 
 view Page() {
   var listener = shortcuts.Listener()
 
   <div
     class="app"
-    on.focusin={editor.end_step()}
+    on.focusin={typing.end_run()}
     on.beforeinput={commands.keep_undo_in_its_field(event.handle)}
     on.keydown={
       if @listener.press(event, commands.available) is some(chosen) { commands.run(chosen) }

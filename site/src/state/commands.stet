@@ -45,8 +45,8 @@ fn command_for(row: Row) -> Command<Action> {
 pub fn run(chosen: Action) {
   match chosen {
     :add(kind) => writing.add(kind)
-    :undo => editor.undo_change()
-    :redo => editor.redo_change()
+    :undo => editor.retrace(:undo)
+    :redo => editor.retrace(:redo)
     :open(overlay) => @overlay = overlay
     :go_to(id) => navigation.edit_row(id)
   }

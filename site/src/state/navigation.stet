@@ -1,7 +1,7 @@
 // Which screen and which panel are showing.
 import ../rules/ids { RowId }
-import ./editor
 import ./player { Source }
+import ./selection
 
 const three_pane_width = 1000
 
@@ -46,7 +46,7 @@ pub fn show(panel: Panel) {
 
 pub fn edit_row(id: RowId?) {
   show(:row)
-  editor.select(id)
+  selection.select(id)
 }
 
 pub fn play_route(source: Source) {

@@ -8,6 +8,7 @@ import ../rules/playing { play, replies_in }
 import ../rules/problems { Problem }
 import ./analysis
 import ./editor
+import ./selection
 
 pub type Source =
   | choices(came_with: FactSet, ids: List<RowId>)
@@ -109,5 +110,5 @@ fn play_from(facts: FactSet, replies: [Size]) {
 }
 
 fn select_last_row() {
-  if @route.last() is some(last) { editor.select(editor.story.rows[last.at].id) }
+  if @route.last() is some(last) { selection.select(editor.story.rows[last.at].id) }
 }

@@ -9,6 +9,7 @@ import ../rules/story { Place }
 import ../wording { caption }
 import ./editor
 import ./navigation
+import ./selection
 import ./writer
 
 pub live tree = tree_of(editor.story.rows)
@@ -36,7 +37,7 @@ pub fn rewrite(id: RowId, make_change: fn(edit Content), typed_in: Str? = none) 
 pub fn can_add(kind: Kind) -> Bool { kind == :scene or not editor.story.rows.is_empty() }
 
 pub fn add(kind: Kind) {
-  place = place_for_new(editor.story.rows, editor.selected_at, kind)
+  place = place_for_new(editor.story.rows, selection.position, kind)
   content = first_content(editor.story.rows, place, kind)
   prefix = writer.latest_prefix()
   var added: RowId? = none
@@ -46,7 +47,7 @@ pub fn add(kind: Kind) {
 }
 
 pub fn remove_selected() {
-  at = editor.selected_at else return
+  at = selection.position else return
   rows = copy editor.story.rows
   neighbor = previous_sibling(rows, at) else parent_of(rows, at)
   if not editor.change(story => story.remove(at)) { return }

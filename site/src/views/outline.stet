@@ -8,6 +8,7 @@ import ../state/analysis
 import ../state/editor
 import ../state/navigation
 import ../state/player
+import ../state/selection
 import ../state/writing
 import ../wording { caption }
 import ./lanes { LaneHeadings, Lanes }
@@ -16,7 +17,7 @@ import ./toolbar { AddButtons }
 
 pub view Outline() {
   live deepest = editor.story.rows.map(row => row.depth).max() else 0
-  live selected = editor.selected_id.map(code_of)
+  live selected = selection.id.map(code_of)
   live tree = tree_view.tree(
     writing.tree,
     selected: @selected,

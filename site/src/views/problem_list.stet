@@ -5,6 +5,7 @@ import ../rules/rows { scene_of }
 import ../state/analysis
 import ../state/editor
 import ../state/navigation
+import ../state/selection
 import ../wording { caption, explain }
 import ./parts { ProblemBadge }
 
@@ -28,7 +29,7 @@ view ProblemCard(finding: Finding) {
   rows = editor.story.rows
   row = rows.get(finding.at) else return
 
-  <li class="problem" class.selected={editor.selected_id == row.id}>
+  <li class="problem" class.selected={selection.id == row.id}>
     <header>
       <ProblemBadge problem={finding.problem}/>
       <small class="muted">{rows[scene_of(rows, finding.at)].words()}</small>

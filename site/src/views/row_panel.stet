@@ -13,6 +13,7 @@ import ../state/analysis
 import ../state/commands
 import ../state/editor
 import ../state/navigation
+import ../state/selection
 import ../state/writing { rewrite }
 import ../wording { explain, tone_of }
 import ./line_recording { RecordingButtons, WhatWasRecorded }
@@ -22,7 +23,7 @@ import ./toolbar { RowButtons }
 
 pub view RowPanel() {
   <section class="panel row-panel" aria-label="Selected row">
-    if editor.selected_at is some(at) {
+    if selection.position is some(at) {
       <RowForm key={editor.story.rows[at].id} at={at}/>
     } else {
       <p class="empty">"Click a row in the outline to edit it."</p>

@@ -7,6 +7,7 @@ import ../sample { sample_story }
 import ../state/browser_storage
 import ../state/commands
 import ../state/editor
+import ../state/history
 import ../state/navigation { Screen }
 import ../state/story_files
 import ../state/unreadable
@@ -39,8 +40,8 @@ pub view TopBar() {
       class="ghost icon"
       aria-label="Undo"
       data-tip="Undo"
-      disabled={not editor.can_undo}
-      on.click={editor.undo_change()}
+      disabled={not history.can(:undo)}
+      on.click={editor.retrace(:undo)}
     >
       <Icon name={icons.undo_2}/>
     </button>
@@ -48,8 +49,8 @@ pub view TopBar() {
       class="ghost icon"
       aria-label="Redo"
       data-tip="Redo"
-      disabled={not editor.can_redo}
-      on.click={editor.redo_change()}
+      disabled={not history.can(:redo)}
+      on.click={editor.retrace(:redo)}
     >
       <Icon name={icons.redo_2}/>
     </button>
