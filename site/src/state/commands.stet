@@ -53,8 +53,7 @@ pub fn run(chosen: Action) {
 }
 
 // In a text field, the shortcuts leave these two to the browser, which knows nothing of rows. So
-// each field that holds the story's text sends its keys here. Returns true if the key was one of
-// them.
+// the views in story_fields.stet send their keys here. Returns true if the key was one of them.
 pub fn press_in_story_field(key: KeyEvent) -> ignorable Bool {
   keys = shortcuts.keys_of(key) else return false
   command =

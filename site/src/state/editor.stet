@@ -9,7 +9,7 @@ import ../sample { sample_story }
 import ./browser_storage
 import ./history { Version, Way }
 import ./selection
-import ./typing
+import ./typing { StoryField }
 import ./writer
 
 var this_tab = OpenStory(browser_storage.contents(), browser_storage.found(), sample_story())
@@ -18,7 +18,7 @@ pub live story = @this_tab.story
 pub live standing = @this_tab.standing
 
 // Makes a change that can be undone, and saves it. Returns false if another tab got there first.
-pub fn change(make_change: fn(edit Story), typed_in: Str? = none) -> ignorable Bool {
+pub fn change(make_change: fn(edit Story), typed_in: StoryField? = none) -> ignorable Bool {
   var changed = copy @story
   make_change(edit changed)
   if changed == @story { return true }
@@ -75,7 +75,7 @@ type Verdict = allowed | refused
 // A tab that was frozen hasn't heard of other tabs' saves, so it catches up before each edit. If
 // that replaces the story, or the tab has been overtaken, it tells the writer that the edit is
 // refused.
-fn catch_up_or_refuse(typed_in: Str? = none) -> Verdict {
+fn catch_up_or_refuse(typed_in: StoryField? = none) -> Verdict {
   was_replaced = catch_up()
   if not was_replaced and @standing != :overtaken { return :allowed }
 

@@ -10,6 +10,7 @@ import ../wording { caption }
 import ./editor
 import ./navigation
 import ./selection
+import ./typing { StoryField }
 import ./writer
 
 pub live tree = tree_of(editor.story.rows)
@@ -27,7 +28,7 @@ fn tree_of(rows: [Row]) -> trees.Tree {
   )
 }
 
-pub fn rewrite(id: RowId, make_change: fn(edit Content), typed_in: Str? = none) {
+pub fn rewrite(id: RowId, make_change: fn(edit Content), typed_in: StoryField? = none) {
   at = editor.story.position_of(id) else return
   var content = copy editor.story.rows[at].content
   make_change(edit content)

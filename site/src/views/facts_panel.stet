@@ -2,8 +2,8 @@ import icons { Icon }
 import widgets/toasts
 import ../rules/facts { Fact, FactId, Start, marked, max_facts }
 import ../state/analysis
-import ../state/commands
 import ../state/editor
+import ./story_fields { StoryInput }
 
 pub view FactsPanel() {
   live is_full = editor.story.facts.size >= max_facts
@@ -39,10 +39,6 @@ view FactCard(fact: Fact) {
   live needers = editor.story.rows.count(row => marked(row.content.needs, fact.id) is not none)
   live mentions = analysis.mentions.count(facts => facts.has(fact.id))
 
-  fn rewrite(changed: Fact, field: Str) {
-    editor.change(story => story.rewrite_fact(changed), typed_in: "{field} of fact {fact.id}")
-  }
-
   fn set_start(start: Start) {
     editor.change(story => story.rewrite_fact(Fact { ..fact, start }))
   }
@@ -53,13 +49,12 @@ view FactCard(fact: Fact) {
   }
 
   <li class="fact fact-{fact.id}">
-    <input
+    <StoryInput
+      field={:fact_name(fact.id)}
+      text={fact.name}
       id="fact-name-{fact.id}"
       aria-label="Name of fact {fact.id + 1}"
       placeholder="Fact {fact.id + 1}"
-      value={fact.name}
-      on.input={rewrite(Fact { ..fact, name: value }, "name")}
-      on.keydown={commands.press_in_story_field(event)}
     />
     <button
       class="ghost icon small"
@@ -71,11 +66,10 @@ view FactCard(fact: Fact) {
     </button>
     <label>
       "Cue words"
-      <input
+      <StoryInput
+        field={:cues(fact.id)}
+        text={fact.cues}
         aria-label="Cue words for {fact.label()}"
-        value={fact.cues}
-        on.input={rewrite(Fact { ..fact, cues: value }, "cues")}
-        on.keydown={commands.press_in_story_field(event)}
       />
     </label>
     <label>

@@ -1,6 +1,5 @@
 // The form for the selected row.
 import text_search
-import widgets/combobox
 import ../rules/evidence { can_happen }
 import ../rules/facts { set_mark, yes }
 import ../rules/ids { code_of, id_of }
@@ -10,7 +9,6 @@ import ../rules/rows { Row, scene_of }
 import ../rules/script { cast_of }
 import ../rules/wiring { jump_target, jumps_to }
 import ../state/analysis
-import ../state/commands
 import ../state/editor
 import ../state/navigation
 import ../state/selection
@@ -19,6 +17,7 @@ import ../wording { explain, tone_of }
 import ./line_recording { RecordingButtons, WhatWasRecorded }
 import ./parts { KindIcon, StatusMark }
 import ./row_facts { FactFields, OnArrival }
+import ./story_fields { StoryCombobox, StoryInput, StoryTextArea }
 import ./toolbar { RowButtons }
 
 pub view RowPanel() {
@@ -55,21 +54,19 @@ view RowForm(at: Size) {
 view TextField(row: Row, label: Str) {
   <label>
     {label}
-    <textarea
+    <StoryTextArea
+      field={:words(row.id)}
+      text={row.content.text}
       id="row-text"
+      class="words"
+      rows="1"
       on.keydown.enter={
         // With Ctrl or ⌘, it's the shortcut that adds a reply.
         if event.ctrl or event.meta { return }
         event.prevent_default()
         if row.kind.holds_rows { writing.add(:line) }
       }
-      // Undo may select another row, whose field takes this one's place.
-      on.keydown={if commands.press_in_story_field(event) { Window.focus("row-text") }}
-      class="words"
-      rows="1"
-      value={row.content.text}
-      on.input={rewrite(row.id, content => content.text = copy value, typed_in: "text")}
-    ></textarea>
+    />
   </label>
 }
 
@@ -81,11 +78,10 @@ view SpokenFields(row: Row) {
     if row.kind == :line { <SpeakerField row={row}/> }
     <label>
       "Direction"
-      <input
+      <StoryInput
+        field={:direction(row.id)}
+        text={row.content.direction}
         placeholder="A note for the actor"
-        value={row.content.direction}
-        on.input={rewrite(row.id, content => content.direction = copy value, typed_in: "direction")}
-        on.keydown={commands.press_in_story_field(event)}
       />
     </label>
   </div>
@@ -101,23 +97,14 @@ view SpokenFields(row: Row) {
 view SpeakerField(row: Row) {
   live others = cast_of(editor.story).filter(name => name != row.content.speaker.trim())
 
-  fn set_speaker(name: Text) {
-    rewrite(row.id, content => content.speaker = name, typed_in: "speaker")
-  }
-
   <div class="field">
     <label for="speaker">"Speaker"</label>
-    <combobox.Combobox
-      id="speaker"
+    <StoryCombobox
+      field={:speaker(row.id)}
       text={row.content.speaker}
-      no_options=""
+      id="speaker"
       options={@others.filter(name => text_search.contains(name, row.content.speaker))}
-      on.input={set_speaker(value)}
-      on.pick={set_speaker(value)}
-      on.keydown={commands.press_in_story_field(event)}
-    >
-      view row(name) { {name} }
-    </combobox.Combobox>
+    />
   </div>
 }
 

@@ -14,18 +14,18 @@ import ../state/unreadable
 import ../state/writer
 import ../wording { storage_warnings }
 import ./prefix_dialog { PrefixDialog }
+import ./story_fields { StoryInput }
 
 pub view TopBar() {
   <header class="top-bar">
     <span class="logo"><Icon name={icons.git_fork}/></span>
     <h1 class="sr-only">"Branching Dialogue Outline"</h1>
-    <input
+    <StoryInput
+      field={:title}
+      text={editor.story.title}
       class="title"
       aria-label="Story title"
       placeholder="Untitled story"
-      value={editor.story.title}
-      on.input={editor.change(story => story.title = copy value, typed_in: "title")}
-      on.keydown={commands.press_in_story_field(event)}
     />
     <tabs.Tabs
       id="screens"
