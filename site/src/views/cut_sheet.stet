@@ -3,18 +3,19 @@ import fields
 import icons { Icon }
 import extra/data_table { DataTable }
 import ../rules/exports { cuts_as_csv }
-import ../rules/ids { code_of, id_of }
+import ../rules/ids { RowId, code_of }
 import ../rules/recordings { Recording }
 import ../state/editor
 import ../state/story_files
 import ../state/studio
 import ./parts { Spoken }
 
-data Entry { code: Text, character: Text, words: Text, direction: Text }
-Entry is fields.Fields
+data CutEntry { id: RowId, code: Text, character: Text, words: Text, direction: Text }
+CutEntry is fields.Fields
 
-fn entry_of(cut: Recording) -> Entry {
-  Entry {
+fn entry_of(cut: Recording) -> CutEntry {
+  CutEntry {
+    id: cut.id,
     code: code_of(cut.id),
     character: cut.character,
     words: cut.words,
@@ -55,7 +56,7 @@ pub view CutSheet(cuts: [Recording]) {
           else => <button
             class="small"
             aria-label="Forget {entry.code}"
-            on.click={studio.drop_recording(id_of(entry.code) else return)}
+            on.click={studio.drop_recording(entry.id)}
           >
             "Forget"
           </button>

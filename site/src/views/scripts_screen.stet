@@ -5,9 +5,10 @@ import extra/data_table { DataTable }
 import widgets/tabs
 import ../rules/characters { CharacterKey }
 import ../rules/exports { as_csv, as_text, quoted, unheard_note }
-import ../rules/ids { code_of, id_of }
+import ../rules/ids { code_of }
 import ../rules/pickups { cut_lines, pickups_of, with_batches }
 import ../rules/recordings { Status, status_of }
+import ../rules/rows { Row }
 import ../rules/script { LineToRead, Script, scripts_of }
 import ../rules/story { Story }
 import ../state/analysis
@@ -91,7 +92,9 @@ fn download(contents: Str, name: Str, extension: Str) {
   story_files.download(contents, editor.story.title, name, extension)
 }
 
-data Entry {
+// A line as the table sorts, searches and filters it, with the row that it came from.
+data ScriptEntry {
+  row: Row,
   code: Text,
   text: Text,
   direction: Text,
@@ -101,10 +104,11 @@ data Entry {
   status: Status,
 }
 
-Entry is fields.Fields
+ScriptEntry is fields.Fields
 
-fn entry_of(story: Story, line: LineToRead) -> Entry {
-  Entry {
+fn entry_of(story: Story, line: LineToRead) -> ScriptEntry {
+  ScriptEntry {
+    row: line.row,
     code: code_of(line.row.id),
     text: line.row.words(),
     direction: line.row.content.direction,
@@ -169,26 +173,23 @@ view ScriptSheet(script: Script) {
   </article>
 }
 
-view Cell(entry: Entry, field: Str) {
-  at = editor.story.position_of(id_of(entry.code) else return) else return
-  row = editor.story.rows[at]
-
+view Cell(entry: ScriptEntry, field: Str) {
   match field {
     "code" => <button
       class="link line-code"
       data-tip="Show in the outline"
-      on.click={navigation.edit_row(id_of(entry.code))}
+      on.click={navigation.edit_row(entry.row.id)}
     >
       {entry.code}
     </button>
     "text" => <div>
       <Spoken words={entry.text} direction={entry.direction}/>
-      <WhatWasRecorded row={row}/>
+      <WhatWasRecorded row={entry.row}/>
       if not entry.can_be_heard { <span class="badge lost">{unheard_note}</span> }
     </div>
     "lead_ins" => <div class="lead-ins hint">{entry.lead_ins}</div>
     "status" => <div class="line-recording">
-      <StatusMark status={entry.status}/><RecordingButtons row={row}/>
+      <StatusMark status={entry.status}/><RecordingButtons row={entry.row}/>
     </div>
     else => "{entry.scene}"
   }

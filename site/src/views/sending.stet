@@ -4,7 +4,7 @@ import icons { Icon }
 import extra/data_table
 import widgets/dialog
 import ../rules/exports { batch_as_csv, batch_as_text }
-import ../rules/ids { code_of, id_of }
+import ../rules/ids { RowId, code_of }
 import ../rules/pickups { pickups_of }
 import ../rules/recordings { Batch }
 import ../rules/script { Script }
@@ -68,15 +68,16 @@ view OpenBatch(batch: Batch) {
   }
 }
 
-data Entry { code: Text, words: Text, direction: Text }
-Entry is fields.Fields
+data SentEntry { id: RowId, code: Text, words: Text, direction: Text }
+SentEntry is fields.Fields
 
 view Confirmation(batch: Batch, on.close) {
   live columns = [
     data_table.column("code", "ID", sortable: false, width: 100, cell_class: "wrap"),
     data_table.column("words", "Line, as it was sent", sortable: false, cell_class: "wrap"),
   ]
-  live entries = batch.lines.map(line => Entry {
+  live entries = batch.lines.map(line => SentEntry {
+    id: line.id,
     code: code_of(line.id),
     words: line.words,
     direction: line.direction,
@@ -88,7 +89,7 @@ view Confirmation(batch: Batch, on.close) {
   task tick_all { @table.select_all() }
 
   fn confirm() {
-    studio.confirm(batch, Set.of(@table.selected_rows().filter_map(entry => id_of(entry.code))))
+    studio.confirm(batch, Set.of(@table.selected_rows().map(entry => entry.id)))
     on.close()
   }
 
