@@ -39,10 +39,6 @@ pub fn has_unique_ids<T: Identified>(items: [T]) -> Bool { first_repeat(items) i
 // Returns the position of the first item whose identifier has come before. It uses no Set, since
 // Story's claims call it, and the prover can't assume that a call which allocates will return.
 pub fn first_repeat<T: Identified>(items: [T]) -> Size? {
-  claim (result is none) == (every later in 0..items.size {
-    every earlier in 0..later { items[earlier].identifier() != items[later].identifier() }
-  })
-
   for later, item in items {
     if items[..later].any(other => other.identifier() == item.identifier()) { return later }
   }

@@ -98,8 +98,8 @@ pub fn scripts_of(story: Story, reach: Reach) -> List<Script> {
 
   rows = story.rows
   lead_ins = lead_ins_of(rows, reach)
-  scripts = parts_of(story).map((key, part) => Script {
-    key,
+  scripts = parts_of(story).map((_, part) => Script {
+    key: speaker_key_of(rows[part[0]]),
     character: speaker_of(rows[part[0]]),
     lines: part.map(at => LineToRead {
       row: rows[at],

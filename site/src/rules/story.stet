@@ -73,6 +73,18 @@ spec fn no_dismissal_spreads(
 // This is true of every story's rows.
 pub spec fn is_outline(rows: [Row]) -> Bool { has_unique_ids(rows) and is_well_nested(rows) }
 
+// In a page, the prover can't read a claim on a function that calls a trait. So has_unique_ids is
+// claimed here for rows and recordings, and in Batch.is_sound for a batch's lines.
+pub proof fn unique_ids_never_repeat(rows: [Row], recordings: [Recording]) {
+  claim has_unique_ids(rows) == (every later in 0..rows.size {
+    every earlier in 0..later { rows[earlier].id != rows[later].id }
+  })
+
+  claim has_unique_ids(recordings) == (every later in 0..recordings.size {
+    every earlier in 0..later { recordings[earlier].id != recordings[later].id }
+  })
+}
+
 fn are_distinct(facts: [Fact]) -> Bool {
   claim result == (every later in 0..facts.size {
     every earlier in 0..later { facts[earlier].id != facts[later].id }

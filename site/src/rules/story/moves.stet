@@ -35,6 +35,7 @@ pub fn Story.move(edit self, from: Size, to: Place) -> Bool {
 // Indents or outdents the branch at `top`.
 fn at_depth(rows: [Row], top: Size, depth: Size) -> List<Row> {
   require top < rows.size
+  claim result.size == rows.size and every at, row in result { is_same_row(rows[at], row) }
 
   var nested: List<Row> = rows
   for at in top..branch_end(rows, top) {
@@ -47,6 +48,7 @@ fn at_depth(rows: [Row], top: Size, depth: Size) -> List<Row> {
 // Swaps the two runs of rows that meet at `middle`.
 fn swap_runs(rows: [Row], start: Size, middle: Size, end: Size) -> List<Row> {
   require start <= middle <= end <= rows.size
+  claim if has_unique_ids(rows) { has_unique_ids(result) }
 
   rows[..start] + rows[middle..end] + rows[start..middle] + rows[end..]
 }
