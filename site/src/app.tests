@@ -1,5 +1,5 @@
-import test_tabs { css }
-import ./driving { lanes, open_sample, row }
+import test_tabs { css, wait }
+import ./driving { download, lanes, open_sample, open_script, row }
 
 with test_tabs
 
@@ -95,4 +95,36 @@ test "clicking and typing at random doesn't break the page, or the saved story" 
   tab.run_random_steps(80)
   tab.reload()
   expect not tab.screen().contains("couldn't be read")
+}
+
+test "the example in README.md runs as it's shown" {
+  set_time_limit(120s)
+
+  tab = open_sample()
+  tab.click(css(".problem:nth-child(2) button", text: "Play a route to it"))
+  wait(10s)
+  expect tab.texts(css(".step.reply .words"))
+    == ["I've no time. Which way to the river?", "To fetch the doctor for my mother."]
+
+  tab.click(css(".problem .words", text: "I told Staszek that letter would bring you here."))
+  tab.click("Require that fact")
+  expect tab.texts(row(27, ".mark")) == ["if Seen letter"] and tab.is_visible("2 problems")
+
+  open_script(tab, "Błażej")
+  beginning = """
+    The Last Ferry
+    Recording script for Błażej
+
+    == The landing ==
+
+    L0025
+      [After Halina: Tell the ferryman that the heron flies at night.]
+      [After Halina: Take my ring. I've no more use for it.]
+      [After Wrona: Odd. The doctor lives the other way.]
+      [After Wrona: Śliwowica? I never saw you.]
+      (coiling a rope)
+      The ferry's done for the night.
+    """
+  expect download(tab, "Download script").starts_with(beginning)
+  expect tab.downloads()[0].name == "the-last-ferry-błażej.txt"
 }
